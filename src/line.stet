@@ -1,0 +1,42 @@
+// The layout of the factory's line, as the supervisor describes it in a file.
+import json { Json }
+import time
+
+pub type Name = Text where not it.is_empty(), "can't be empty"
+
+// Each rack follows one stage. Washed panes go on the assembly rack.
+pub type Rack = cut | tempered | assembly
+
+pub table Stage | rack_before: Rack? | rack_after: Rack {
+  cutting       | none               | :cut
+  tempering     | :cut               | :tempered
+  washing       | :tempered          | :assembly
+}
+
+pub data Machine { name: Name, stage: Stage }
+
+pub type Capacity = Size where it >= 1, "must be at least 1"
+pub data Racks { cut: Capacity, tempered: Capacity, assembly: Capacity }
+
+pub fn Racks.capacity(self, rack: Rack) -> Capacity {
+  match rack {
+    :cut => @cut
+    :tempered => @tempered
+    :assembly => @assembly
+  }
+}
+
+pub type Machines = List<Machine>
+  where Stage.all.all(stage => it.any(machine => machine.stage == stage)),
+    "must have a machine for each of cutting, tempering and washing",
+    Set.of(it.map(machine => machine.name)).size == it.size, "must have different names"
+
+pub data Line {
+  machines: Machines,
+  racks: Racks,
+  timeout_seconds: time.Seconds = 10m,  // How long a machine has to report on a job.
+  retries: Size = 2,  // How often a job is sent again before its machine is given up on.
+  remakes: Size = 3,  // How often one pane is remade before its order is abandoned.
+} where timeout_seconds > 0s, "timeout_seconds must be above 0"
+
+pub Line is Json
