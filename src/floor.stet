@@ -1,0 +1,174 @@
+// Where every pane is, and the only moves that can change that. The floor refuses a move that
+// isn't safe, so the code that chooses the moves can't break its rules.
+import ./line { Machine, Rack, Racks, Stage }
+import ./orders { Order }
+
+// A queued pane hasn't been cut yet, so it takes up no room.
+pub type Place = queued | machine(Machine) | rack(Rack)
+
+pub type Attempt = Int where it >= 1
+
+pub data Pane {
+  attempt: Attempt = 1,
+  place: Place = :queued,
+  is_done: Bool = false,  // Its machine has finished with it, and it waits there to be unloaded.
+}
+
+// Names one piece of glass. A remake has a new attempt, so it's never taken for the broken pane.
+pub data PaneId { order: Text, index: Size, attempt: Attempt }
+
+pub data Unit { order: Order, panes: List<Pane> }
+  where panes.size == order.glass.size, "must have a pane for each glass in the order"
+
+pub type Outcome = assembled
+pub data Closed { order: Order, outcome: Outcome, panes: List<PaneId> }
+
+pub type Floor {
+  pub readonly racks: Racks,
+  pub readonly open: Map<Text, Unit> = Map(),  // In the order that they were admitted.
+  pub readonly closed: Map<Text, Closed> = Map(),
+}
+  // No rack is over its capacity, and no machine holds two panes.
+  claim every rack: Rack { load(@open, :rack(rack)) <= @racks.capacity(rack) }
+  claim every machine: Machine { load(@open, :machine(machine)) <= 1 }
+
+  // If every open unit were one pane short, the assembly rack would still have a free slot.
+  claim most_unmatched(@open) < @racks.assembly
+
+  // An order that's closed is never opened again.
+  claim every id, _ in @open { not @closed.has(id) }
+  claim every method {
+    every id, _ in old @closed { @closed.has(id) }
+  }
+
+spec fn load(open: Map<Text, Unit>, place: Place) -> Int {
+  open.values().sum(unit => unit.panes.count(pane => pane.place == place))
+}
+
+spec fn most_unmatched(open: Map<Text, Unit>) -> Int {
+  open.values().sum(unit => unit.panes.size - 1)
+}
+
+// The assembly rack is only ever full if there's a complete set to take off it.
+pub proof fn never_clogs(floor: Floor) {
+  claim floor.has_room(:assembly) or any _, unit in floor.open { unit.is_complete() }
+}
+
+pub fn Floor.new(racks: Racks) -> Floor { Floor { racks } }
+
+pub fn Unit.is_complete(self) -> Bool { @panes.all(pane => pane.place == :rack(:assembly)) }
+
+// Where a pane waits for this stage.
+pub fn place_before(stage: Stage) -> Place {
+  if stage.rack_before is some(rack) { :rack(rack) } else { :queued }
+}
+
+// Returns none for a pane that isn't on the line, as after it was replaced or assembled.
+pub fn Floor.pane(self, id: PaneId) -> read Pane? {
+  unit = try @open.get(id.order)
+  pane = try unit.panes.get(id.index)
+  if pane.attempt == id.attempt { pane } else { none }
+}
+
+pub fn Floor.count_at(self, place: Place) -> Int {
+  claim result == load(@open, place)
+
+  var count = 0
+  for _, unit in @open { count += unit.panes.count(pane => pane.place == place) }
+  count
+}
+
+pub fn Floor.has_room(self, rack: Rack) -> Bool { @count_at(:rack(rack)) < @racks.capacity(rack) }
+
+// A unit's last pane completes it and frees its slots, so only the others can be left waiting.
+fn Floor.could_clog_with(self, order: Order) -> Bool {
+  claim result == (most_unmatched(@open) + order.glass.size - 1 >= @racks.assembly)
+
+  var unmatched = order.glass.size - 1
+  for _, unit in @open { unmatched += unit.panes.size - 1 }
+  unmatched >= @racks.assembly
+}
+
+pub fn Floor.knows(self, order_id: Str) -> Bool { @open.has(order_id) or @closed.has(order_id) }
+
+// Queues the order's panes for cutting, unless they could clog the assembly rack. The unit keeps
+// its share of that rack until it's closed, so a remake never needs to be admitted.
+pub fn Floor.admit(edit self, order: Order) -> Bool {
+  if @knows(order.id) or @could_clog_with(order) { return false }
+  @open[order.id] = Unit { order, panes: List.filled(order.glass.size, Pane {}) }
+  true
+}
+
+// Puts the pane in the machine, if that's empty and does the pane's next stage.
+pub fn Floor.start(edit self, id: PaneId, machine: Machine) -> Bool {
+  claim if result { (old self).pane(id)?.place == place_before(machine.stage) }
+
+  pane = @pane(id) else return false
+  if pane.place != place_before(machine.stage) or @count_at(:machine(machine)) > 0 { return false }
+  put(edit @open, id, Pane { attempt: id.attempt, place: :machine(machine) })
+  true
+}
+
+// Notes a machine's success. Returns false if that machine isn't working on that pane.
+pub fn Floor.finish(edit self, id: PaneId, machine: Machine) -> Bool {
+  pane = @pane(id) else return false
+  if pane.place != :machine(machine) or pane.is_done { return false }
+  put(edit @open, id, Pane { ..pane, is_done: true })
+  true
+}
+
+// Moves a finished pane from its machine to the next rack, if there's room, and returns that rack.
+pub fn Floor.unload(edit self, id: PaneId) -> Rack? {
+  claim if result is some(rack) {
+    (old self).pane(id) is some(was)
+      and was.is_done
+      and was.place is :machine(machine)
+      and machine.stage.rack_after == rack
+  }
+
+  pane = try @pane(id)
+  :machine(machine) = pane.place else return none
+  rack = machine.stage.rack_after
+  if not pane.is_done or not @has_room(rack) { return none }
+  put(edit @open, id, Pane { attempt: id.attempt, place: :rack(rack) })
+  rack
+}
+
+// Takes a complete set off the assembly rack, and returns its panes.
+pub fn Floor.assemble(edit self, order_id: Str) -> List<PaneId>? {
+  // The set is the unit's own panes, one for each position, and all were on the assembly rack.
+  claim if result is some(panes) {
+    (old @open).get(order_id) is some(unit)
+      and panes.size == unit.order.glass.size
+      and every index, id in panes {
+        id.order == order_id
+          and id.index == index
+          and (old self).pane(id)?.place == Place.rack(:assembly)
+      }
+  }
+
+  claim (result is not none) == ((old @open).get(order_id) is some(unit) and unit.is_complete())
+  claim if result is not none { @closed.has(order_id) }
+
+  unit = try @open.get(order_id)
+  if not unit.is_complete() { return none }
+  panes = pane_ids(order_id, unit)
+  @close(order_id, Closed { order: unit.order, outcome: :assembled, panes })
+  panes
+}
+
+fn Floor.close(edit self, order_id: Str, take closed: Closed) {
+  @open.retain((id, _) => id != order_id)
+  @closed[order_id] = closed
+}
+
+pub fn pane_ids(order_id: Str, unit: Unit) -> List<PaneId> {
+  List.filled_by(unit.panes.size, index => {
+    PaneId { order: order_id, index, attempt: unit.panes[index].attempt }
+  })
+}
+
+fn put(edit open: Map<Text, Unit>, id: PaneId, take pane: Pane) {
+  edit unit = open.get(id.order) else panic("the pane is on the line")
+  unit.panes[id.index] = pane
+}

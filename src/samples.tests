@@ -1,0 +1,16 @@
+// Values that several modules' tests share.
+import ./floor { PaneId }
+import ./line { Machine }
+import ./orders { Order }
+
+pub const cutter = Machine { name: "cutter", stage: :cutting }
+pub const furnace = Machine { name: "furnace", stage: :tempering }
+pub const washer = Machine { name: "washer", stage: :washing }
+
+pub fn order(id: Str, panes: Size = 2) -> Order {
+  Order { id, width_mm: 600, height_mm: 900, glass: List.filled(panes, "4 clear") }
+}
+
+pub fn pane(order_id: Str, index: Size, attempt: Int = 1) -> PaneId {
+  PaneId { order: order_id, index, attempt }
+}
