@@ -20,8 +20,14 @@ pub data PaneId { order: Text, index: Size, attempt: Attempt }
 pub data Unit { order: Order, panes: List<Pane> }
   where panes.size == order.glass.size, "must have a pane for each glass in the order"
 
-pub type Outcome = assembled
+// A damaged unit has a pane that was reported broken after it was assembled.
+pub type Outcome = assembled | abandoned | damaged
+
+// `panes` are the ones that went into the unit, so an abandoned order has none.
 pub data Closed { order: Order, outcome: Outcome, panes: List<PaneId> }
+
+// What came of a report that a pane is broken.
+pub type Loss = remade | abandoned(scrapped: List<PaneId>) | damaged | ignored
 
 pub type Floor {
   pub readonly racks: Racks,
@@ -40,6 +46,20 @@ pub type Floor {
   claim every method {
     every id, _ in old @closed { @closed.has(id) }
   }
+
+  // A pane that has left the line never comes back, so a later report of it can't remake it again.
+  claim every method {
+    every id: PaneId {
+      if has_left(old self, id) { has_left(self, id) }
+    }
+  }
+
+spec fn has_left(floor: Floor, id: PaneId) -> Bool {
+  floor.closed.has(id.order)
+    or (floor.open.get(id.order) is some(unit)
+      and id.index < unit.panes.size
+      and unit.panes[id.index].attempt > id.attempt)
+}
 
 spec fn load(open: Map<Text, Unit>, place: Place) -> Int {
   open.values().sum(unit => unit.panes.count(pane => pane.place == place))
@@ -155,6 +175,52 @@ pub fn Floor.assemble(edit self, order_id: Str) -> List<PaneId>? {
   panes = pane_ids(order_id, unit)
   @close(order_id, Closed { order: unit.order, outcome: :assembled, panes })
   panes
+}
+
+// Takes a broken pane off the line, and queues its replacement. If it has already been remade
+// `remakes` times, this abandons the order instead, which frees the room that its partners held.
+pub fn Floor.lose(edit self, id: PaneId, remakes: Size) -> Loss {
+  spec was_cut = (old self).pane(id) is some(was) and was.place is not :queued
+  claim (result is :remade) == (was_cut and id.attempt <= remakes)
+  claim (result is :abandoned(_)) == (was_cut and id.attempt > remakes)
+
+  // Only the first report counts.
+  claim if was_cut { has_left(self, id) }
+  claim if has_left(old self, id) { result is :ignored | :damaged }
+  claim if result is :ignored | :damaged { identical(@open, old @open) }
+
+  // There's one replacement, it starts from cutting, and no other pane is touched.
+  claim if result is :remade {
+    (old @open).get(id.order) is some(before)
+      and @open.get(id.order) is some(after)
+      and after.order == before.order
+      and after.panes == before.panes.with_item_at(id.index, Pane { attempt: id.attempt + 1 })
+  }
+
+  claim every other: Text {
+    other == id.order or @open.get(other) == (old @open).get(other)
+  }
+
+  pane = @pane(id) else return @mark_damaged(id)
+  if pane.place is :queued { return :ignored }
+  if id.attempt > remakes { return :abandoned(@abandon(id.order)) }
+  put(edit @open, id, Pane { attempt: id.attempt + 1 })
+  :remade
+}
+
+// Closes the order, and returns those of its panes that had been cut.
+fn Floor.abandon(edit self, order_id: Str) -> List<PaneId> {
+  unit = @open.get(order_id) else panic("the order is open")
+  glass = pane_ids(order_id, unit).filter(id => unit.panes[id.index].place is not :queued)
+  @close(order_id, Closed { order: unit.order, outcome: :abandoned, panes: [] })
+  glass
+}
+
+fn Floor.mark_damaged(edit self, id: PaneId) -> Loss {
+  edit closed = @closed.get(id.order) else return :ignored
+  if closed.outcome is not :assembled or not closed.panes.has(id) { return :ignored }
+  closed.outcome = :damaged
+  :damaged
 }
 
 fn Floor.close(edit self, order_id: Str, take closed: Closed) {

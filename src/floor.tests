@@ -51,3 +51,50 @@ test "an order is made only once" {
   expect floor.assemble("A") is not none
   expect floor.assemble("A") is none and not floor.admit(order("A"))
 }
+
+test "a breakage gets one replacement, however often and however late it's reported" {
+  var floor = floor_with([order("A")])
+  expect floor.start(pane("A", 0), cutter)
+  expect floor.lose(pane("A", 0), remakes: 3) == :remade
+  expect floor.lose(pane("A", 0), remakes: 3) == :ignored
+
+  // The replacement is in the same machine, and reports about the old pane don't reach it.
+  expect floor.start(pane("A", 0, attempt: 2), cutter)
+  expect floor.lose(pane("A", 0), remakes: 3) == :ignored
+  expect not floor.finish(pane("A", 0), cutter)
+  expect floor.pane(pane("A", 0, attempt: 2))?.place == :machine(cutter)
+}
+
+test "a pane that hasn't been cut can't break" {
+  var floor = floor_with([order("A")])
+  for id in [pane("A", 0), pane("A", 0, attempt: 2), pane("A", 2), pane("B", 0)] {
+    expect floor.lose(id, remakes: 3) == :ignored
+  }
+}
+
+test "a pane that breaks on the assembly rack is replaced before its unit is assembled" {
+  var floor = floor_with([order("A")], assembly: 2)
+  for index in 0..2 { floor.run_through(pane("A", index)) }
+  expect floor.lose(pane("A", 0), remakes: 3) == :remade
+  expect floor.assemble("A") is none
+
+  floor.run_through(pane("A", 0, attempt: 2))
+  expect floor.assemble("A") == [pane("A", 0, attempt: 2), pane("A", 1)]
+
+  // Only a pane that went into the unit can damage it.
+  expect floor.lose(pane("A", 0), remakes: 3) == :ignored
+  expect floor.lose(pane("A", 1), remakes: 3) == :damaged
+  expect floor.lose(pane("A", 1), remakes: 3) == :ignored
+}
+
+test "abandoning an order scraps its glass and makes room for the next" {
+  var floor = floor_with([order("A", 3)], assembly: 3)
+  floor.run_through(pane("A", 0))
+  expect floor.start(pane("A", 1), cutter) and floor.lose(pane("A", 1), remakes: 1) == :remade
+  expect not floor.admit(order("B"))
+
+  second = pane("A", 1, attempt: 2)
+  expect floor.start(second, cutter)
+  expect floor.lose(second, remakes: 1) == :abandoned([pane("A", 0), second])
+  expect floor.count_at(:rack(:assembly)) == 0 and floor.admit(order("B", 3))
+}
