@@ -1,0 +1,112 @@
+// A fake factory. It follows the glass by the commands alone, and fails the test at any command
+// that would do harm in a real one. It calls none of the program's logic.
+import ./floor { PaneId }
+import ./line { Line }
+import ./messages { Broke, Command, Done, Job, Report }
+import ./orders { Order }
+
+pub data Glass {
+  cut_as: Job,
+  at: Text,  // A machine's name, or "cut rack", "tempered rack" or "assembly rack".
+  stages_done: Int = 0,
+  is_broken: Bool = false,
+}
+
+pub data Factory {
+  line: Line,
+  orders: List<Order>,
+  glass: Map<PaneId, Glass> = Map(),
+  jobs: List<Job> = [],                 // Those that are running.
+  cuts: Map<(Text, Int), Int> = Map(),  // For each order and position.
+  losses: Map<(Text, Int), Int> = Map(),
+  assembled: List<Text> = [],
+  abandoned: List<Text> = [],
+  reports: List<Report> = [],  // All that were sent, for a test to repeat.
+}
+
+pub fn Factory.count_at(self, place: Str) -> Int { @glass.count((_, glass) => glass.at == place) }
+
+pub fn Factory.obey(edit self, command: Command) {
+  match command {
+    :start(job) => @start(job)
+    :unload(unload) => {
+      edit glass = @glass[unload.pane]
+      expect glass.at == unload.machine and not @jobs.any(job => job.pane == unload.pane)
+      expect unload.rack.name == ["cut", "tempered", "assembly"][glass.stages_done - 1]
+      glass.at = "{unload.rack.name} rack"
+    }
+    :scrap(scrap) => {
+      expect @glass.swap_remove(scrap.pane) is not none
+      @jobs.retain(job => job.pane != scrap.pane)
+    }
+    :assemble(assemble) => @assemble(assemble.order, assemble.panes)
+    :abandon(abandon) => {
+      expect @losses.any((key, lost) => key.0 == abandon.order and lost > @line.remakes)
+      expect not @glass.any((id, _) => id.order == abandon.order)
+      @abandoned.push(abandon.order)
+    }
+    :retry(_) | :offline(_) | :end => {}
+  }
+
+  expect @count_at("cut rack") <= @line.racks.cut
+  expect @count_at("tempered rack") <= @line.racks.tempered
+  expect @count_at("assembly rack") <= @line.racks.assembly
+}
+
+fn Factory.start(edit self, job: Job) {
+  expect @line.machines.any(machine => machine.name == job.machine and machine.stage == job.stage)
+  expect @count_at(job.machine) == 0 and not @abandoned.has(job.pane.order)
+  if job.stage is :cutting {
+    // The first cut is the order's, and each other one answers one loss.
+    key = (job.pane.order, job.pane.index)
+    @cuts.increment(key)
+    expect @cuts[key] == 1 + (@losses.get(key) else 0) and not @glass.has(job.pane)
+    @glass[job.pane] = Glass { cut_as: job, at: job.machine }
+  } else {
+    edit glass = @glass[job.pane]
+    expect glass.at == if job.stage is :tempering { "cut rack" } else { "tempered rack" }
+    glass.at = job.machine
+  }
+
+  @jobs.push(job)
+}
+
+fn Factory.assemble(edit self, order_id: Str, panes: [PaneId]) {
+  order = @orders.first_where(order => order.id == order_id) else panic("an unknown order")
+  expect panes.size == order.glass.size and not @assembled.has(order_id)
+  for index, id in panes {
+    glass = @glass.swap_remove(id) else panic("{id} isn't on the line")
+    expect glass.at == "assembly rack" and glass.stages_done == 3 and not glass.is_broken
+    expect id.order == order_id and id.index == index and glass.cut_as.glass == order.glass[index]
+    expect glass.cut_as.width_mm == order.width_mm and glass.cut_as.height_mm == order.height_mm
+  }
+
+  @assembled.push(order_id)
+}
+
+pub fn Factory.finish(edit self, job_index: Int) -> Report {
+  job = @jobs.remove(job_index)
+  @glass[job.pane].stages_done += 1
+  @send(:done(Done { machine: job.machine, pane: job.pane }))
+}
+
+pub fn Factory.break_pane(edit self, pane: PaneId) -> Report {
+  @ruin(pane)
+  @send(:broke(Broke { pane }))
+}
+
+fn Factory.ruin(edit self, pane: PaneId) {
+  if not @glass[pane].is_broken { @losses.increment((pane.order, pane.index)) }
+  @glass[pane].is_broken = true
+  @jobs.retain(job => job.pane != pane)
+}
+
+fn Factory.send(edit self, report: Report) -> Report {
+  @reports.push(report)
+  report
+}
+
+pub fn Factory.expect_day_done(self) {
+  expect @glass.is_empty()
+  expect (@assembled + @abandoned).sorted() == @orders.map(order => order.id).sorted()
+}

@@ -1,0 +1,141 @@
+// Decides what the line does next. It takes reports and returns commands, and uses no ports.
+import ./floor { Floor, Pane, PaneId, pane_ids, place_before }
+import ./line { Line, Machine, Stage }
+import ./messages { Abandon, Assemble, Command, Job, Report, Scrap, Unload }
+import ./orders { Order }
+
+pub type Sequencer {
+  line: Line,
+  pub readonly floor: Floor,
+  pub readonly waiting: Deque<Order>,  // The orders that haven't been admitted yet.
+  commands: List<Command> = [],
+}
+
+// What came of a report. One is ignored if it's repeated or late, or names something unknown.
+pub type Receipt = accepted | ignored | damaged
+
+pub fn Sequencer.new(line: Line, orders: [Order]) -> Sequencer {
+  var waiting = Deque<Order>()
+  for order in orders { waiting.push_back(order) }
+  Sequencer { line, floor: Floor(line.racks), waiting }
+}
+
+pub fn Sequencer.is_over(self) -> Bool { @waiting.is_empty() and @floor.open.is_empty() }
+
+// Call `advance` afterward, for the commands that follow from the report.
+pub fn Sequencer.receive(edit self, report: Report) -> Receipt {
+  match report {
+    :done(done) => {
+      machine = @line.machines.first_where(known => known.name == done.machine) else return :ignored
+      if @floor.finish(done.pane, machine) { :accepted } else { :ignored }
+    }
+    :broke(broke) => @lose(broke.pane)
+    :ready(_) | :stop => :ignored
+  }
+}
+
+// Makes every move that's possible now, and returns the commands, which have to be kept in order.
+pub fn Sequencer.advance(edit self) -> List<Command> {
+  loop {
+    before = @commands.size
+    @assemble_sets()
+
+    // Later stages go first, since they make room for the earlier ones.
+    for stage in reverse Stage.all {
+      @unload_machines(stage)
+      @start_jobs(stage)
+    }
+
+    if @commands.size == before { return replace(edit @commands, []) }
+  }
+}
+
+fn Sequencer.lose(edit self, id: PaneId) -> Receipt {
+  match @floor.lose(id, @line.remakes) {
+    :ignored => return :ignored
+    :damaged => return :damaged
+    :remade => @scrap(id)
+    :abandoned(scrapped) => {
+      for pane in scrapped { @scrap(pane) }
+      @commands.push(:abandon(Abandon { order: id.order }))
+    }
+  }
+
+  :accepted
+}
+
+fn Sequencer.scrap(edit self, pane: PaneId) { @commands.push(:scrap(Scrap { pane })) }
+
+fn Sequencer.assemble_sets(edit self) {
+  complete = @floor.open.filter_map((id, unit) => if unit.is_complete() { copy id } else { none })
+  for order in complete {
+    panes = @floor.assemble(order) else panic("the set is complete")
+    @commands.push(:assemble(Assemble { order, panes }))
+  }
+}
+
+fn Sequencer.unload_machines(edit self, stage: Stage) {
+  for (pane, machine) in panes_in_machines(@floor, pane => pane.is_done) {
+    if machine.stage != stage { continue }
+    rack = @floor.unload(pane) else return
+    @commands.push(:unload(Unload { machine: machine.name, pane, rack }))
+  }
+}
+
+fn Sequencer.start_jobs(edit self, stage: Stage) {
+  for machine in @idle_machines(stage) {
+    pane = @next_pane(stage) else return
+    if not @floor.start(pane, machine) { panic("the machine is idle and the pane waits for it") }
+    @commands.push(:start(@job(pane, machine)))
+  }
+}
+
+fn Sequencer.idle_machines(self, stage: Stage) -> List<Machine> {
+  busy = Set.of(panes_in_machines(@floor, _ => true).map(((_, machine)) => machine.name))
+  @line.machines.filter(machine => machine.stage == stage and not busy.has(machine.name))
+}
+
+// The oldest unit goes first at every stage, so a remake overtakes the panes of newer orders. An
+// order is only admitted when a cutter has nothing else to do.
+fn Sequencer.next_pane(edit self, stage: Stage) -> PaneId? {
+  if oldest_before(@floor, stage) is some(pane) { return pane }
+  if stage is not :cutting or not @floor.admit(try @waiting.first()) { return none }
+  _ = @waiting.pop_front()
+  oldest_before(@floor, stage)
+}
+
+fn Sequencer.job(self, pane: PaneId, machine: Machine) -> Job {
+  order = @floor.open[pane.order].order
+  Job {
+    machine: machine.name,
+    stage: machine.stage,
+    pane,
+    glass: order.glass[pane.index],
+    width_mm: order.width_mm,
+    height_mm: order.height_mm,
+  }
+}
+
+fn oldest_before(floor: Floor, stage: Stage) -> PaneId? {
+  place = place_before(stage)
+  for order, unit in floor.open {
+    index = unit.panes.find_where(pane => pane.place == place) else continue
+    return pane_ids(order, unit)[index]
+  }
+
+  none
+}
+
+// Lists the oldest unit's panes first.
+fn panes_in_machines(floor: Floor, is_wanted: fn(Pane) -> Bool) -> List<(PaneId, Machine)> {
+  var found = List<(PaneId, Machine)>()
+  for order, unit in floor.open {
+    for index, pane in unit.panes {
+      if pane.place is :machine(machine) and is_wanted(pane) {
+        found.push((PaneId { order, index, attempt: pane.attempt }, machine))
+      }
+    }
+  }
+
+  found
+}

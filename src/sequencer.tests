@@ -1,0 +1,93 @@
+import random
+import ./factory { Factory }
+import ./line { Name, Racks }
+import ./samples { cutter, furnace, order, pane, washer }
+
+// A sequencer that's wired straight to the fake factory.
+type Rig { sequencer: Sequencer, factory: Factory }
+
+fn Rig.new(line: Line, orders: [Order]) -> Rig {
+  var rig = Rig { sequencer: Sequencer(line, orders), factory: Factory { line, orders } }
+  rig.advance()
+  rig
+}
+
+fn Rig.advance(edit self) {
+  for command in @sequencer.advance() { @factory.obey(command) }
+}
+
+fn Rig.tell(edit self, report: Report) {
+  _ = @sequencer.receive(report)
+  @advance()
+}
+
+fn Rig.finish(edit self, machine: Str) {
+  index = @factory.jobs.find_where(job => job.machine == machine) else panic("{machine} is idle")
+  @tell(@factory.finish(index))
+}
+
+fn Rig.running(self) -> Text {
+  @factory.jobs.map(job => "{job.machine} {job.pane}").sorted().join(", ")
+}
+
+const small_line = Line {
+  machines: [cutter, Machine { ..cutter, name: "cutter2" }, furnace, washer],
+  racks: Racks { cut: 4, tempered: 4, assembly: 3 },
+}
+
+test "machines work at the same time, within a stage and across stages" {
+  var rig = Rig(small_line, [order("A"), order("B")])
+  expect rig.running() == "cutter A/1#1, cutter2 A/2#1"
+  for machine in ["cutter", "cutter2", "furnace"] { rig.finish(machine) }
+  expect rig.running() == "cutter B/1#1, cutter2 B/2#1, furnace A/2#1, washer A/1#1"
+}
+
+test "an order that could clog the assembly rack waits, even with a cutter idle" {
+  var rig = Rig(small_line, [order("A"), order("B", 3), order("C")])
+  for machine in ["cutter", "cutter2", "furnace", "furnace", "washer"] { rig.finish(machine) }
+  expect rig.running() == "washer A/2#1"
+  rig.finish("washer")
+  expect rig.factory.assembled == ["A"] and rig.running() == "cutter B/1#1, cutter2 B/2#1"
+}
+
+test "a remake starts from cutting, and overtakes newer orders" {
+  var rig = Rig(small_line, [order("A"), order("B")])
+  for machine in ["cutter", "cutter2", "cutter"] { rig.finish(machine) }
+  rig.tell(rig.factory.break_pane(pane("A", 0)))
+  expect rig.running() == "cutter A/1#2, cutter2 B/2#1, furnace A/2#1"
+  for machine in ["cutter", "furnace"] { rig.finish(machine) }
+  expect rig.running() == "cutter2 B/2#1, furnace A/1#2, washer A/2#1"
+}
+
+fn random_day(edit rng: random.Rng) -> Rig {
+  var machines = List<Machine>(), orders = List<Order>()
+  for stage in Stage.all {
+    for n in 0..=rng.below(3) { machines.push(Machine { name: "{stage.name}{n}", stage }) }
+  }
+
+  racks = Racks { cut: 1 + rng.below(3), tempered: 1 + rng.below(3), assembly: 2 + rng.below(6) }
+  for n in 0..rng.below(9) {
+    panes = min(2 + rng.below(2), racks.assembly)
+    glass: List<Name> = List.filled_by(panes, index => "glass {n}.{index}")
+    orders.push(Order { id: "U{n}", width_mm: 100 + n, height_mm: 200 + n, glass })
+  }
+
+  Rig(Line { machines, racks, remakes: rng.below(4) }, orders)
+}
+
+// One thing happens. A job that finishes may be any of those that are running.
+fn Rig.random_event(edit self, edit rng: random.Rng) {
+  expect not @factory.jobs.is_empty()  // Otherwise the line has jammed.
+  match rng.below(12) {
+    0 => @tell(@factory.break_pane(@factory.glass.keys()[rng.below(@factory.glass.size)]))
+    1..=3 => if rng.choice(@factory.reports) is some(repeat) { @tell(copy repeat) }
+    else => @tell(@factory.finish(rng.below(@factory.jobs.size)))
+  }
+}
+
+test "on any line, whatever breaks or is repeated, every order ends" (seed: u64) {
+  var rng = random.new(seed)
+  var rig = random_day(edit rng)
+  while not rig.sequencer.is_over() { rig.random_event(edit rng) }
+  rig.factory.expect_day_done()
+}
