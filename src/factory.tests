@@ -2,7 +2,7 @@
 // that would do harm in a real one. It calls none of the program's logic.
 import ./floor { PaneId }
 import ./line { Line }
-import ./messages { Broke, Command, Done, Job, Report }
+import ./messages { Broke, Command, Done, Job, Ready, Report }
 import ./orders { Order }
 
 pub data Glass {
@@ -21,6 +21,8 @@ pub data Factory {
   losses: Map<(Text, Int), Int> = Map(),
   assembled: List<Text> = [],
   abandoned: List<Text> = [],
+  offline: List<Text> = [],
+  retried: List<Job> = [],
   reports: List<Report> = [],  // All that were sent, for a test to repeat.
 }
 
@@ -45,7 +47,17 @@ pub fn Factory.obey(edit self, command: Command) {
       expect not @glass.any((id, _) => id.order == abandon.order)
       @abandoned.push(abandon.order)
     }
-    :retry(_) | :offline(_) | :end => {}
+    :retry(job) => {
+      expect @glass[job.pane].at == job.machine
+      @retried.push(job)
+    }
+    :offline(offline) => {
+      @offline.push_unique(offline.machine)
+      for pane in @glass.keys() {
+        if @glass[pane].at == offline.machine { @ruin(pane) }
+      }
+    }
+    :end => {}
   }
 
   expect @count_at("cut rack") <= @line.racks.cut
@@ -56,6 +68,7 @@ pub fn Factory.obey(edit self, command: Command) {
 fn Factory.start(edit self, job: Job) {
   expect @line.machines.any(machine => machine.name == job.machine and machine.stage == job.stage)
   expect @count_at(job.machine) == 0 and not @abandoned.has(job.pane.order)
+  expect not @offline.has(job.machine)
   if job.stage is :cutting {
     // The first cut is the order's, and each other one answers one loss.
     key = (job.pane.order, job.pane.index)
@@ -93,6 +106,11 @@ pub fn Factory.finish(edit self, job_index: Int) -> Report {
 pub fn Factory.break_pane(edit self, pane: PaneId) -> Report {
   @ruin(pane)
   @send(:broke(Broke { pane }))
+}
+
+pub fn Factory.repair(edit self, machine: Str) -> Report {
+  @offline.retain(name => name != machine)
+  :ready(Ready { machine })
 }
 
 fn Factory.ruin(edit self, pane: PaneId) {

@@ -1,15 +1,21 @@
-// Decides what the line does next. It takes reports and returns commands, and uses no ports.
+// Decides what the line does next. It takes reports and the time, and returns commands.
 import ./floor { Floor, Pane, PaneId, pane_ids, place_before }
 import ./line { Line, Machine, Stage }
-import ./messages { Abandon, Assemble, Command, Job, Report, Scrap, Unload }
+import ./messages { Abandon, Assemble, Command, Job, Offline, Report, Scrap, Unload }
 import ./orders { Order }
 
 pub type Sequencer {
   line: Line,
   pub readonly floor: Floor,
   pub readonly waiting: Deque<Order>,  // The orders that haven't been admitted yet.
+  // Machines that fell silent, and aren't ready again yet.
+  pub readonly offline: Set<Text> = Set(),
+  running: Map<PaneId, Running> = Map(),
   commands: List<Command> = [],
 }
+
+// A job that its machine hasn't reported on.
+data Running { job: Job, deadline: MonotonicTime, retries_left: Size }
 
 // What came of a report. One is ignored if it's repeated or late, or names something unknown.
 pub type Receipt = accepted | ignored | damaged
@@ -22,20 +28,29 @@ pub fn Sequencer.new(line: Line, orders: [Order]) -> Sequencer {
 
 pub fn Sequencer.is_over(self) -> Bool { @waiting.is_empty() and @floor.open.is_empty() }
 
+// When `advance` has to be called again, even if no report has come.
+pub fn Sequencer.next_deadline(self) -> MonotonicTime? {
+  @running.map((_, running) => running.deadline).min()
+}
+
 // Call `advance` afterward, for the commands that follow from the report.
 pub fn Sequencer.receive(edit self, report: Report) -> Receipt {
   match report {
     :done(done) => {
       machine = @line.machines.first_where(known => known.name == done.machine) else return :ignored
-      if @floor.finish(done.pane, machine) { :accepted } else { :ignored }
+      if not @floor.finish(done.pane, machine) { return :ignored }
+      @running.swap_remove(done.pane)
+      :accepted
     }
     :broke(broke) => @lose(broke.pane)
-    :ready(_) | :stop => :ignored
+    :ready(ready) => if @offline.swap_remove(ready.machine) { :accepted } else { :ignored }
+    :stop => :ignored
   }
 }
 
 // Makes every move that's possible now, and returns the commands, which have to be kept in order.
-pub fn Sequencer.advance(edit self) -> List<Command> {
+pub fn Sequencer.advance(edit self, now: MonotonicTime) -> List<Command> {
+  @chase_late_jobs(now)
   loop {
     before = @commands.size
     @assemble_sets()
@@ -43,11 +58,34 @@ pub fn Sequencer.advance(edit self) -> List<Command> {
     // Later stages go first, since they make room for the earlier ones.
     for stage in reverse Stage.all {
       @unload_machines(stage)
-      @start_jobs(stage)
+      @start_jobs(stage, now)
     }
 
     if @commands.size == before { return replace(edit @commands, []) }
   }
+}
+
+// Sends each late job again. When its retries are used up, nobody knows what state the pane is in,
+// so it's treated as broken, and the machine gets no more work.
+fn Sequencer.chase_late_jobs(edit self, now: MonotonicTime) {
+  for pane in @running.keys() {
+    // Giving up on an earlier job may have abandoned this one's order.
+    edit running = @running.get(pane) else continue
+    if now < running.deadline { continue }
+    if running.retries_left > 0 {
+      running.retries_left -= 1
+      running.deadline = now + @line.timeout_seconds
+      @commands.push(:retry(running.job))
+    } else {
+      @take_offline(copy running.job.machine)
+      _ = @lose(pane)
+    }
+  }
+}
+
+fn Sequencer.take_offline(edit self, machine: Str) {
+  @offline.add(machine)
+  @commands.push(:offline(Offline { machine }))
 }
 
 fn Sequencer.lose(edit self, id: PaneId) -> Receipt {
@@ -64,7 +102,10 @@ fn Sequencer.lose(edit self, id: PaneId) -> Receipt {
   :accepted
 }
 
-fn Sequencer.scrap(edit self, pane: PaneId) { @commands.push(:scrap(Scrap { pane })) }
+fn Sequencer.scrap(edit self, pane: PaneId) {
+  @running.swap_remove(pane)
+  @commands.push(:scrap(Scrap { pane }))
+}
 
 fn Sequencer.assemble_sets(edit self) {
   complete = @floor.open.filter_map((id, unit) => if unit.is_complete() { copy id } else { none })
@@ -82,17 +123,26 @@ fn Sequencer.unload_machines(edit self, stage: Stage) {
   }
 }
 
-fn Sequencer.start_jobs(edit self, stage: Stage) {
+fn Sequencer.start_jobs(edit self, stage: Stage, now: MonotonicTime) {
   for machine in @idle_machines(stage) {
     pane = @next_pane(stage) else return
     if not @floor.start(pane, machine) { panic("the machine is idle and the pane waits for it") }
-    @commands.push(:start(@job(pane, machine)))
+    job = @job(pane, machine)
+    @await_report(job, now)
+    @commands.push(:start(job))
   }
+}
+
+fn Sequencer.await_report(edit self, job: Job, now: MonotonicTime) {
+  deadline = now + @line.timeout_seconds
+  @running[job.pane] = Running { job, deadline, retries_left: @line.retries }
 }
 
 fn Sequencer.idle_machines(self, stage: Stage) -> List<Machine> {
   busy = Set.of(panes_in_machines(@floor, _ => true).map(((_, machine)) => machine.name))
-  @line.machines.filter(machine => machine.stage == stage and not busy.has(machine.name))
+  @line.machines.filter(machine => {
+    machine.stage == stage and not busy.has(machine.name) and not @offline.has(machine.name)
+  })
 }
 
 // The oldest unit goes first at every stage, so a remake overtakes the panes of newer orders. An

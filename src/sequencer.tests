@@ -1,23 +1,34 @@
 import random
 import ./factory { Factory }
 import ./line { Name, Racks }
+import ./messages { Broke, Done }
 import ./samples { cutter, furnace, order, pane, washer }
 
 // A sequencer that's wired straight to the fake factory.
-type Rig { sequencer: Sequencer, factory: Factory }
+type Rig { sequencer: Sequencer, factory: Factory, now: MonotonicTime }
 
 fn Rig.new(line: Line, orders: [Order]) -> Rig {
-  var rig = Rig { sequencer: Sequencer(line, orders), factory: Factory { line, orders } }
+  var rig = Rig {
+    sequencer: Sequencer(line, orders),
+    factory: Factory { line, orders },
+    now: Clock.monotonic(),
+  }
+
   rig.advance()
   rig
 }
 
 fn Rig.advance(edit self) {
-  for command in @sequencer.advance() { @factory.obey(command) }
+  for command in @sequencer.advance(@now) { @factory.obey(command) }
 }
 
 fn Rig.tell(edit self, report: Report) {
   _ = @sequencer.receive(report)
+  @advance()
+}
+
+fn Rig.wait(edit self, time: Duration) {
+  @now += time
   @advance()
 }
 
@@ -59,6 +70,40 @@ test "a remake starts from cutting, and overtakes newer orders" {
   expect rig.running() == "cutter2 B/2#1, furnace A/1#2, washer A/2#1"
 }
 
+test "a late job is sent again, and its answer still counts" {
+  var rig = Rig(small_line, [order("A")])
+  rig.wait(10m - 1ms)
+  rig.finish("cutter2")
+  expect rig.factory.retried.is_empty() and rig.sequencer.next_deadline() == rig.now + 1ms
+  rig.wait(1ms)
+  expect rig.factory.retried.map(job => job.pane) == [pane("A", 0)]
+  for machine in ["cutter", "furnace"] { rig.finish(machine) }
+  expect rig.running() == "furnace A/1#1, washer A/2#1"
+}
+
+test "a silent machine goes offline until it's ready, and its pane is remade elsewhere" {
+  var rig = Rig(small_line, [order("A"), order("B", 3)])
+  for machine in ["cutter2", "furnace", "washer"] { rig.finish(machine) }
+  for _ in 0..2 { rig.wait(10m) }
+  expect rig.factory.retried.size == 2 and rig.running() == "cutter A/1#1"
+  rig.wait(10m)
+  expect rig.factory.offline == ["cutter"] and rig.running() == "cutter2 A/1#2"
+
+  // Whatever it says about the scrapped pane now, there's no second replacement.
+  expect rig.sequencer.receive(:done(Done { machine: "cutter", pane: pane("A", 0) })) == :ignored
+  expect rig.sequencer.receive(:broke(Broke { pane: pane("A", 0) })) == :ignored
+  for machine in ["cutter2", "furnace", "washer"] { rig.finish(machine) }
+  expect rig.running() == "cutter2 B/1#1"
+  rig.tell(rig.factory.repair("cutter"))
+  expect rig.running() == "cutter B/2#1, cutter2 B/1#1"
+}
+
+test "two silent machines that hold one unit's panes abandon it only once" {
+  var rig = Rig(Line { ..small_line, retries: 0, remakes: 0 }, [order("A")])
+  rig.wait(10m)
+  expect rig.factory.abandoned == ["A"] and rig.sequencer.next_deadline() is none
+}
+
 fn random_day(edit rng: random.Rng) -> Rig {
   var machines = List<Machine>(), orders = List<Order>()
   for stage in Stage.all {
@@ -72,20 +117,31 @@ fn random_day(edit rng: random.Rng) -> Rig {
     orders.push(Order { id: "U{n}", width_mm: 100 + n, height_mm: 200 + n, glass })
   }
 
-  Rig(Line { machines, racks, remakes: rng.below(4) }, orders)
+  Rig(Line { machines, racks, retries: rng.below(3), remakes: rng.below(4) }, orders)
 }
 
 // One thing happens. A job that finishes may be any of those that are running.
 fn Rig.random_event(edit self, edit rng: random.Rng) {
-  expect not @factory.jobs.is_empty()  // Otherwise the line has jammed.
-  match rng.below(12) {
+  if @factory.jobs.is_empty() {
+    // The line may only stand still if a stage has no machine left.
+    machine = @factory.line.machines.first_where(down => {
+      @factory.line.machines.all(
+        other => other.stage != down.stage or @factory.offline.has(other.name)
+      )
+    }) else panic("the line has jammed")
+
+    return @tell(@factory.repair(copy machine.name))
+  }
+
+  match rng.below(14) {
     0 => @tell(@factory.break_pane(@factory.glass.keys()[rng.below(@factory.glass.size)]))
     1..=3 => if rng.choice(@factory.reports) is some(repeat) { @tell(copy repeat) }
+    4 => @wait(1m * rng.below(15))
     else => @tell(@factory.finish(rng.below(@factory.jobs.size)))
   }
 }
 
-test "on any line, whatever breaks or is repeated, every order ends" (seed: u64) {
+test "on any line, whatever breaks, is late or is repeated, every order ends" (seed: u64) {
   var rng = random.new(seed)
   var rig = random_day(edit rng)
   while not rig.sequencer.is_over() { rig.random_event(edit rng) }
