@@ -1,10 +1,15 @@
 // sequencer --line FILE ORDERS
+//
+// Writes commands for the machines to standard output, and reads their reports from standard input.
 import cli
 import error
 import io
 import settings
+import ./floor { Outcome }
 import ./line { Line }
 import ./orders { Order, Orders }
+import ./sequencer { Sequencer }
+import ./worker { Ending }
 
 // Directs the machines that make the day's sealed units.
 data Options {
@@ -23,11 +28,24 @@ fn read_orders(path: Path, line: Line) -> List<Order> {
   orders
 }
 
+// Logs how the day's orders stand, and returns the exit code.
+fn sum_up(sequencer: Sequencer, orders: [Order], ending: Ending) -> u8 {
+  outcomes = orders.filter_map(order => sequencer.floor.closed.get(order.id)?.outcome)
+  counts = Outcome.all.map(outcome => "{outcomes.count(each => each == outcome)} {outcome.name}")
+  io.print_error("{counts.join(", ")}, {orders.size - outcomes.size} unfinished")
+  match ending {
+    :orderly => if outcomes.all(outcome => outcome is :assembled) { 0 } else { 1 }
+    :input_closed => io.report(3, "sequencer: the machines' reports ended early")
+    :output_lost => io.report(3, "sequencer: the machines may have missed commands")
+  }
+}
+
 fn run(options: Options) -> u8 {
   line = settings.json_file<Line>(options.line.path())
   orders = read_orders(options.orders.path(), line)
-  Log.line("{orders.size} orders to make")
-  0
+  var sequencer = Sequencer(line, orders)
+  ending = worker.run(edit sequencer)
+  sum_up(sequencer, orders, ending)
 }
 
 fn main() -> u8 {

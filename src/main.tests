@@ -1,5 +1,9 @@
 // These tests run the real main on a simulated machine.
-import server/scenarios { CommandResult, run_command }
+import json
+import server/scenarios { HostProcess, run_command, start_command, wait }
+import ./factory { Factory }
+import ./messages { Command, Report }
+import ./samples { pane }
 
 const demo_line: Str = embed "../demo/line.json"
 const demo_orders: Str = embed "../demo/orders.json"
@@ -10,10 +14,107 @@ fn with_files(line: Str, orders: Str, scene: fn()) {
   scenarios.run(main, autostart: false, files: files, scene)
 }
 
-test "the demo's files are read" with scenarios {
-  with_files(demo_line, demo_orders, () => {
-    expect run_command(arguments) == CommandResult { stderr: "4 orders to make\n" }
+fn with_demo(scene: fn()) { with_files(demo_line, demo_orders, scene) }
+
+// A running program, with the fake factory at the other end of its pipes.
+type Shift { process: HostProcess, factory: Factory, lines_read: Int = 0 }
+
+fn Shift.new() -> Shift {
+  Orders { orders } = json.decode<Orders>(demo_orders)
+  factory = Factory { line: json.decode<Line>(demo_line), orders }
+  var shift = Shift { process: start_command(arguments), factory }
+  shift.pass(100ms)
+  shift
+}
+
+fn Shift.pass(edit self, time: Duration) {
+  wait(time)
+  output = @process.stdout()
+  lines = output.lines()
+  for line in lines[@lines_read..] { @factory.obey(json.decode<Command>(line)) }
+  @lines_read = lines.size
+}
+
+// Sends the reports together, as if their machines had spoken at the same moment.
+fn Shift.tell(edit self, reports: [Report]) {
+  for report in reports { @process.type_text("{json.encode(report)}\n") }
+  @pass(10ms)
+}
+
+fn Shift.finish_jobs(edit self) {
+  var reports = List<Report>()
+  while not @factory.jobs.is_empty() { reports.push(@factory.finish(0)) }
+  @tell(reports)
+}
+
+// Lets every job succeed until the program ends, and returns its exit code.
+fn Shift.run_out(edit self) -> Int? {
+  while not @factory.jobs.is_empty() { @finish_jobs() }
+  @process.wait_for_exit(1s)
+}
+
+test "a day with no trouble assembles every order" with scenarios {
+  with_demo(() => {
+    var shift = Shift()
+    expect shift.run_out() == 0 and shift.factory.assembled == ["A", "B", "C", "D"]
+    expect shift.process.stdout().ends_with(`{"type":"end"}` + "\n")
+    expect shift.process.stderr() == "4 assembled, 0 abandoned, 0 damaged, 0 unfinished\n"
   })
+}
+
+test "a pane that keeps breaking costs only its own order" with scenarios {
+  with_demo(() => {
+    var shift = Shift()
+    for attempt in 1..=4 {
+      report = shift.factory.break_pane(pane("A", 0, attempt))
+      shift.tell([report, report])
+    }
+
+    expect shift.run_out() == 1 and shift.factory.abandoned == ["A"]
+    expect shift.process.stderr().contains("abandoned order A")
+    shift.factory.expect_day_done()
+  })
+}
+
+test "when every cutter is silent, the line waits for one to be ready" with scenarios {
+  with_demo(() => {
+    var shift = Shift()
+    shift.pass(1s)
+    expect shift.factory.retried.size == 4 and shift.factory.offline.is_empty()
+    shift.pass(1h)
+    expect shift.factory.offline == ["cutter-1", "cutter-2"] and shift.factory.glass.is_empty()
+    shift.tell([shift.factory.repair("cutter-2")])
+    expect shift.run_out() == 0 and shift.factory.assembled.size == 4
+  })
+}
+
+test "noise is skipped, and a report may arrive in pieces" with scenarios {
+  with_demo(() => {
+    var shift = Shift()
+    shift.process.type_bytes([0xff, '\n', '\n', '{', '}', '\n'])
+    shift.process.type_text(`{"type":"done","machine":"nobody","pane":"A/1#1"}` + "\n")
+    report = json.encode(shift.factory.finish(0))
+    for piece in [report[..9], report[9..], "\r\n"] {
+      shift.process.type_text(piece)
+      shift.pass(10ms)
+    }
+
+    expect shift.run_out() == 0 and shift.factory.retried.is_empty()
+    expect shift.process.stderr().count("skipped") == 2
+    expect shift.process.stderr().count("ignored") == 1
+  })
+}
+
+test "the program doesn't wait for machines that have hung up" with scenarios {
+  with_demo(() => {
+    var shift = Shift()
+    if each(true, false) { shift.process.close_input() } else { shift.process.close_output() }
+    expect shift.process.wait_for_exit(1s) == 3
+  })
+}
+
+test "a day with no orders ends at once" with scenarios {
+  with_files(demo_line, `{"orders":[]}`, () => { expect run_command(arguments).exit_code == 0 })
 }
 
 // Each is an edit to the demo's files, and what the supervisor is then told.

@@ -1,0 +1,88 @@
+// Connects the sequencer to the machines. One task listens to them all the time, so their reports
+// are still read while commands are being written. Another owns the sequencer.
+import io
+import json
+import queue
+import tasks
+import ./messages { Command, Report }
+import ./sequencer { Sequencer }
+
+const inbox_size = 4096
+const write_time_limit = 1m
+
+type Event = line(List<u8>) | input_closed
+
+pub type Ending = orderly | input_closed | output_lost
+
+pub fn run(edit sequencer: Sequencer) -> Ending {
+  queue.Queue<Event>.new(inbox_size).with_handle(inbox => {
+    tasks.cancel_when(
+      () => direct(edit sequencer, inbox),
+      () => {
+        listen(inbox)
+        _ = tasks.sleep(forever)  // Ending here would cancel the last commands.
+      },
+    )
+  })
+}
+
+fn listen(inbox: fn(take queue.Request<Event>) -> queue.Response<Event>) {
+  io.each_stdin_line(line => { _ = queue.put(inbox, :line(line)) }) catch e {
+    if e.reason is not :canceled { Log.line("can't read reports: {e}") }
+  }
+
+  _ = queue.put(inbox, :input_closed)
+}
+
+fn direct(
+  edit sequencer: Sequencer,
+  inbox: fn(take queue.Request<Event>) -> queue.Response<Event>,
+) -> Ending {
+  var cut_short: Ending? = none
+  loop {
+    var commands = sequencer.advance(Clock.monotonic())
+    ending: Ending? = if sequencer.is_over() { :orderly } else { cut_short }
+    if ending is not none { commands.push(:end) }
+    send(commands) catch e {
+      Log.line("can't send commands: {e}")
+      return :output_lost
+    }
+
+    if ending is some(reason) { return reason }
+
+    // Every report that has come is handled before the next look at the deadlines.
+    time_left = sequencer.next_deadline().map(deadline => deadline - Clock.monotonic()) else forever
+    _ = tasks.limit_waits(time_left, () => queue.wait_for_item(inbox))
+    for event in queue.drain(inbox) {
+      match event {
+        :line(line) => receive(edit sequencer, line)
+        :input_closed => cut_short = :input_closed
+      }
+    }
+  }
+}
+
+fn receive(edit sequencer: Sequencer, line: [u8]) {
+  if line.trim().is_empty() { return }
+  report = json.decode<Report>(line) catch e {
+    return Log.line("skipped a report that can't be read: {e}")
+  }
+
+  match sequencer.receive(report) {
+    :accepted => {}
+    :ignored => Log.line("ignored a repeated, late or unknown report: {line.utf8_lossy()}")
+    :damaged => Log.line("a pane broke in a unit that's already assembled: {line.utf8_lossy()}")
+  }
+}
+
+fn send(commands: [Command]) {
+  if commands.is_empty() { return }
+  var lines = ""
+  for command in commands { lines.add("{json.encode(command)}\n") }
+  tasks.limit_waits(write_time_limit, () => io.write_stdout(lines))
+
+  for command in commands {
+    if command is :abandon(abandon) { Log.line("abandoned order {abandon.order}") }
+    if command is :offline(offline) { Log.line("{offline.machine} is offline until it's ready") }
+  }
+}
