@@ -5,6 +5,7 @@ import cli
 import error
 import io
 import settings
+import sockets
 import ./floor { Outcome }
 import ./line { Line }
 import ./orders { Order, Orders }
@@ -44,8 +45,10 @@ fn run(options: Options) -> u8 {
   line = settings.json_file<Line>(options.line.path())
   orders = read_orders(options.orders.path(), line)
   var sequencer = Sequencer(line, orders)
-  ending = worker.run(edit sequencer)
-  sum_up(sequencer, orders, ending)
+  sockets.receive_signals([:int, :term, :hup], signals => {
+    ending = worker.run(edit sequencer, signals)
+    sum_up(sequencer, orders, ending)
+  })
 }
 
 fn main() -> u8 {

@@ -113,6 +113,45 @@ test "the program doesn't wait for machines that have hung up" with scenarios {
   })
 }
 
+test "told to stop, it finishes the running jobs and starts no more" with scenarios {
+  with_demo(() => {
+    var shift = Shift()
+    match each(0..4) {
+      0 => shift.process.signal(:term)
+      1 => shift.process.signal(:int)
+      2 => shift.process.signal(:hup)
+      else => shift.tell([:stop, :stop])
+    }
+
+    shift.pass(100ms)
+    expect shift.process.exit_code() is none
+    shift.finish_jobs()
+    expect shift.process.wait_for_exit(1s) == 0
+    expect shift.factory.jobs.is_empty() and shift.factory.count_at("cut rack") == 2
+  })
+}
+
+test "a silent machine delays a stop only until it times out" with scenarios {
+  with_demo(() => {
+    var shift = Shift()
+    shift.process.signal(:term)
+    shift.pass(1.5s)
+    expect shift.process.exit_code() == 0 and shift.factory.glass.is_empty()
+  })
+}
+
+test "a second signal doesn't wait for the running jobs" with scenarios {
+  with_demo(() => {
+    var shift = Shift()
+    for _ in 0..2 {
+      shift.process.signal(:int)
+      shift.pass(10ms)
+    }
+
+    expect shift.process.exit_code() == 0 and shift.factory.jobs.size == 2
+  })
+}
+
 test "a day with no orders ends at once" with scenarios {
   with_files(demo_line, `{"orders":[]}`, () => { expect run_command(arguments).exit_code == 0 })
 }

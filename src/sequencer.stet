@@ -10,6 +10,7 @@ pub type Sequencer {
   pub readonly waiting: Deque<Order>,  // The orders that haven't been admitted yet.
   // Machines that fell silent, and aren't ready again yet.
   pub readonly offline: Set<Text> = Set(),
+  pub readonly is_stopping: Bool = false,
   running: Map<PaneId, Running> = Map(),
   commands: List<Command> = [],
 }
@@ -26,7 +27,12 @@ pub fn Sequencer.new(line: Line, orders: [Order]) -> Sequencer {
   Sequencer { line, floor: Floor(line.racks), waiting }
 }
 
-pub fn Sequencer.is_over(self) -> Bool { @waiting.is_empty() and @floor.open.is_empty() }
+// No job starts after this. Those that are running may finish, or else time out.
+pub fn Sequencer.stop(edit self) { @is_stopping = true }
+
+pub fn Sequencer.is_over(self) -> Bool {
+  if @is_stopping { @running.is_empty() } else { @waiting.is_empty() and @floor.open.is_empty() }
+}
 
 // When `advance` has to be called again, even if no report has come.
 pub fn Sequencer.next_deadline(self) -> MonotonicTime? {
@@ -44,7 +50,10 @@ pub fn Sequencer.receive(edit self, report: Report) -> Receipt {
     }
     :broke(broke) => @lose(broke.pane)
     :ready(ready) => if @offline.swap_remove(ready.machine) { :accepted } else { :ignored }
-    :stop => :ignored
+    :stop => {
+      @stop()
+      :accepted
+    }
   }
 }
 
@@ -58,7 +67,7 @@ pub fn Sequencer.advance(edit self, now: MonotonicTime) -> List<Command> {
     // Later stages go first, since they make room for the earlier ones.
     for stage in reverse Stage.all {
       @unload_machines(stage)
-      @start_jobs(stage, now)
+      if not @is_stopping { @start_jobs(stage, now) }
     }
 
     if @commands.size == before { return replace(edit @commands, []) }

@@ -1,8 +1,10 @@
 // Connects the sequencer to the machines. One task listens to them all the time, so their reports
-// are still read while commands are being written. Another owns the sequencer.
+// are still read while commands are being written. Another listens for signals, and a third owns
+// the sequencer.
 import io
 import json
 import queue
+import sockets
 import tasks
 import ./messages { Command, Report }
 import ./sequencer { Sequencer }
@@ -10,17 +12,19 @@ import ./sequencer { Sequencer }
 const inbox_size = 4096
 const write_time_limit = 1m
 
-type Event = line(List<u8>) | input_closed
+type Event = line(List<u8>) | input_closed | signal
 
 pub type Ending = orderly | input_closed | output_lost
 
-pub fn run(edit sequencer: Sequencer) -> Ending {
+pub fn run(edit sequencer: Sequencer, signals: sockets.SignalQueue) -> Ending {
   queue.Queue<Event>.new(inbox_size).with_handle(inbox => {
     tasks.cancel_when(
       () => direct(edit sequencer, inbox),
       () => {
-        listen(inbox)
-        _ = tasks.sleep(forever)  // Ending here would cancel the last commands.
+        _ = tasks.all(
+          () => listen(inbox),
+          () => while signals.next() is not none { _ = queue.put(inbox, :signal) },
+        )
       },
     )
   })
@@ -56,7 +60,15 @@ fn direct(
     for event in queue.drain(inbox) {
       match event {
         :line(line) => receive(edit sequencer, line)
-        :input_closed => cut_short = :input_closed
+        :input_closed => {
+          sequencer.stop()
+          cut_short = :input_closed
+        }
+        :signal if sequencer.is_stopping => cut_short = :orderly
+        :signal => {
+          sequencer.stop()
+          Log.line("stopping when the running jobs end, or at another signal")
+        }
       }
     }
   }
