@@ -1,6 +1,6 @@
 // A fake factory. It follows the glass by the commands alone, and fails the test at any command
 // that would do harm in a real one. It calls none of the program's logic.
-import ./floor { PaneId }
+import ./floor { PaneId, Unit }
 import ./line { Line }
 import ./messages { Broke, Command, Done, Job, Ready, Report }
 import ./orders { Order }
@@ -122,6 +122,26 @@ fn Factory.ruin(edit self, pane: PaneId) {
 fn Factory.send(edit self, report: Report) -> Report {
   @reports.push(report)
   report
+}
+
+// The units list every piece of glass in the factory, at its true place, and no other.
+pub fn Factory.expect_recorded(self, units: [Unit]) {
+  var recorded = Map<PaneId, Text>()
+  for unit in units {
+    for index, pane in unit.panes {
+      id = PaneId { order: unit.order.id, index, attempt: pane.attempt }
+      match pane.place {
+        :queued => {}
+        :rack(rack) => recorded[id] = "{rack.name} rack"
+        :machine(machine) => {
+          recorded[id] = machine.name
+          expect pane.is_done == not @jobs.any(job => job.pane == id)
+        }
+      }
+    }
+  }
+
+  expect recorded == Map.of_pairs(@glass.map((id, glass) => (id, glass.at)))
 }
 
 pub fn Factory.expect_day_done(self) {

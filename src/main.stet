@@ -1,4 +1,4 @@
-// sequencer --line FILE ORDERS
+// sequencer --line FILE --state FOLDER ORDERS
 //
 // Writes commands for the machines to standard output, and reads their reports from standard input.
 import cli
@@ -9,16 +9,20 @@ import sockets
 import ./floor { Outcome }
 import ./line { Line }
 import ./orders { Order, Orders }
+import ./record { Record }
 import ./sequencer { Sequencer }
 import ./worker { Ending }
 
 // Directs the machines that make the day's sealed units.
 data Options {
   orders: cli.File,
-  line: cli.File,  // the machines and the racks
+  line: cli.File,   // the machines and the racks
+  state: cli.File,  // where to keep the record of where everything is
 }
 
-Options is cli.Cli { orders as "ORDERS", line as "--line FILE" }
+Options is cli.Cli {
+  orders as "ORDERS", line as "--line FILE", state as "--state FOLDER"
+}
 
 fn read_orders(path: Path, line: Line) -> List<Order> {
   Orders { orders } = settings.json_file<Orders>(path)
@@ -44,9 +48,23 @@ fn sum_up(sequencer: Sequencer, orders: [Order], ending: Ending) -> u8 {
 fn run(options: Options) -> u8 {
   line = settings.json_file<Line>(options.line.path())
   orders = read_orders(options.orders.path(), line)
+  folder = options.state.path()
+  io.make_folders(folder)
+  _lock = io.lock("{folder}/", 0s) catch io.Error { reason: :busy, .. } {
+    fail error.other("another sequencer is using {folder.display()}")
+  }
+
   var sequencer = Sequencer(line, orders)
   sockets.receive_signals([:int, :term, :hup], signals => {
+    // This comes before any glass moves, so that a crash can't leave an old record looking current.
+    Record.of(sequencer, :running).save(folder)
     ending = worker.run(edit sequencer, signals)
+    record = Record.of(sequencer, if ending is :output_lost { :commands_lost } else { :stopped })
+    record.save(folder) catch e {
+      io.print_error(record.text())
+      return io.report(3, "sequencer: the record is printed above, since it can't be saved: {e}")
+    }
+
     sum_up(sequencer, orders, ending)
   })
 }

@@ -1,13 +1,13 @@
 // These tests run the real main on a simulated machine.
 import json
-import server/scenarios { HostProcess, run_command, start_command, wait }
+import server/scenarios { HostProcess, read_file, run_command, set_disk_fault, start_command, wait }
 import ./factory { Factory }
 import ./messages { Command, Report }
 import ./samples { pane }
 
 const demo_line: Str = embed "../demo/line.json"
 const demo_orders: Str = embed "../demo/orders.json"
-const arguments = "--line line.json orders.json"
+const arguments = "--line line.json --state state orders.json"
 
 fn with_files(line: Str, orders: Str, scene: fn()) {
   files: [(Str, [u8])] = [("line.json", line), ("orders.json", orders)]
@@ -15,6 +15,10 @@ fn with_files(line: Str, orders: Str, scene: fn()) {
 }
 
 fn with_demo(scene: fn()) { with_files(demo_line, demo_orders, scene) }
+
+fn saved_record() -> Record {
+  json.decode<Record>(read_file("state/record.json") else panic("there's no record"))
+}
 
 // A running program, with the fake factory at the other end of its pipes.
 type Shift { process: HostProcess, factory: Factory, lines_read: Int = 0 }
@@ -108,8 +112,10 @@ test "noise is skipped, and a report may arrive in pieces" with scenarios {
 test "the program doesn't wait for machines that have hung up" with scenarios {
   with_demo(() => {
     var shift = Shift()
-    if each(true, false) { shift.process.close_input() } else { shift.process.close_output() }
+    still_reads = each(true, false)
+    if still_reads { shift.process.close_input() } else { shift.process.close_output() }
     expect shift.process.wait_for_exit(1s) == 3
+    expect saved_record().status == if still_reads { :stopped } else { :commands_lost }
   })
 }
 
@@ -148,7 +154,42 @@ test "a second signal doesn't wait for the running jobs" with scenarios {
       shift.pass(10ms)
     }
 
-    expect shift.process.exit_code() == 0 and shift.factory.jobs.size == 2
+    expect shift.process.wait_for_exit(100ms) == 0 and shift.factory.jobs.size == 2
+  })
+}
+
+test "after a stop at any point, the record says where everything is" with scenarios {
+  with_demo(() => {
+    var shift = Shift()
+    for _ in 0..each(0..8) { shift.finish_jobs() }
+    shift.tell([:stop])
+    expect shift.run_out() == 0
+
+    record = saved_record()
+    expect record.status == :stopped
+    shift.factory.expect_recorded(record.open)
+    expect record.closed.map(closed => closed.order.id) == shift.factory.assembled
+    expect shift.factory.assembled + record.open.map(unit => unit.order.id) + record.waiting
+      == ["A", "B", "C", "D"]
+  })
+}
+
+test "a record that can't be saved is printed" with scenarios {
+  with_demo(() => {
+    var shift = Shift()
+    set_disk_fault(:full)
+    shift.tell([:stop])
+    expect shift.run_out() == 3 and saved_record().status == :running
+    expect shift.process.stderr().contains(`"status": "stopped"`)
+  })
+}
+
+test "two sequencers can't direct one line" with scenarios {
+  with_demo(() => {
+    var shift = Shift()
+    second = run_command(arguments)
+    expect second.exit_code == 2 and second.stdout == "" and second.stderr.contains("another")
+    expect shift.run_out() == 0
   })
 }
 

@@ -5,6 +5,6 @@ set -eu
 "$PROGRAM" --help | grep -q usage
 
 code=0
-"$PROGRAM" --line missing.json orders.json 2> err || code=$?
+"$PROGRAM" --line missing.json --state state orders.json 2> err || code=$?
 test "$code" = 2
 grep -q missing.json err
