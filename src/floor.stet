@@ -88,10 +88,26 @@ spec fn most_unmatched(open: Map<Text, Unit>) -> Int {
 
 // The assembly rack is only ever full if there's a complete set to take off it.
 pub proof fn never_clogs(floor: Floor) {
-  claim floor.has_room(:assembly) or any _, unit in floor.open { unit.is_complete() }
+  claim floor.has_room_at(:rack(:assembly)) or any _, unit in floor.open { unit.is_complete() }
 }
 
 pub fn Floor.new(racks: Racks) -> Floor { Floor { racks } }
+
+// Returns none if these units would break one of the floor's rules, as on racks that have shrunk.
+pub fn Floor.restore(racks: Racks, open: [Unit], closed: [Closed]) -> Floor? {
+  var floor = Floor(racks)
+  for entry in closed { floor.close(entry.order.id, entry) }
+  for unit in open {
+    if not floor.admit(unit.order) { return none }
+    for id in pane_ids(unit.order.id, unit) {
+      pane = unit.panes[id.index]
+      if not floor.has_room_at(pane.place) { return none }
+      put(edit floor.open, id, pane)
+    }
+  }
+
+  floor
+}
 
 pub fn Unit.is_complete(self) -> Bool { @panes.all(pane => pane.place == :rack(:assembly)) }
 
@@ -115,7 +131,13 @@ pub fn Floor.count_at(self, place: Place) -> Int {
   count
 }
 
-pub fn Floor.has_room(self, rack: Rack) -> Bool { @count_at(:rack(rack)) < @racks.capacity(rack) }
+fn Floor.has_room_at(self, place: Place) -> Bool {
+  match place {
+    :queued => true
+    :machine(_) => @count_at(place) == 0
+    :rack(rack) => @count_at(place) < @racks.capacity(rack)
+  }
+}
 
 // A unit's last pane completes it and frees its slots, so only the others can be left waiting.
 fn Floor.could_clog_with(self, order: Order) -> Bool {
@@ -141,7 +163,10 @@ pub fn Floor.start(edit self, id: PaneId, machine: Machine) -> Bool {
   claim if result { (old self).pane(id)?.place == place_before(machine.stage) }
 
   pane = @pane(id) else return false
-  if pane.place != place_before(machine.stage) or @count_at(:machine(machine)) > 0 { return false }
+  if pane.place != place_before(machine.stage) or not @has_room_at(:machine(machine)) {
+    return false
+  }
+
   put(edit @open, id, Pane { attempt: id.attempt, place: :machine(machine) })
   true
 }
@@ -166,7 +191,7 @@ pub fn Floor.unload(edit self, id: PaneId) -> Rack? {
   pane = try @pane(id)
   :machine(machine) = pane.place else return none
   rack = machine.stage.rack_after
-  if not pane.is_done or not @has_room(rack) { return none }
+  if not pane.is_done or not @has_room_at(:rack(rack)) { return none }
   put(edit @open, id, Pane { attempt: id.attempt, place: :rack(rack) })
   rack
 }

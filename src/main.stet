@@ -34,10 +34,10 @@ fn read_orders(path: Path, line: Line) -> List<Order> {
 }
 
 // Logs how the day's orders stand, and returns the exit code.
-fn sum_up(sequencer: Sequencer, orders: [Order], ending: Ending) -> u8 {
-  outcomes = orders.filter_map(order => sequencer.floor.closed.get(order.id)?.outcome)
+fn sum_up(sequencer: Sequencer, order_ids: [Text], ending: Ending) -> u8 {
+  outcomes = order_ids.filter_map(id => sequencer.floor.closed.get(id)?.outcome)
   counts = Outcome.all.map(outcome => "{outcomes.count(each => each == outcome)} {outcome.name}")
-  io.print_error("{counts.join(", ")}, {orders.size - outcomes.size} unfinished")
+  io.print_error("{counts.join(", ")}, {order_ids.size - outcomes.size} unfinished")
   match ending {
     :orderly => if outcomes.all(outcome => outcome is :assembled) { 0 } else { 1 }
     :input_closed => io.report(3, "sequencer: the machines' reports ended early")
@@ -54,7 +54,10 @@ fn run(options: Options) -> u8 {
     fail error.other("another sequencer is using {folder.display()}")
   }
 
-  var sequencer = Sequencer(line, orders)
+  var sequencer = Record.load(folder).resume(line, orders, Clock.monotonic())
+  var order_ids = Set.of(sequencer.floor.open.keys())
+  for order in orders { order_ids.add(order.id) }
+
   sockets.receive_signals([:int, :term, :hup], signals => {
     // This comes before any glass moves, so that a crash can't leave an old record looking current.
     Record.of(sequencer, :running).save(folder)
@@ -65,7 +68,7 @@ fn run(options: Options) -> u8 {
       return io.report(3, "sequencer: the record is printed above, since it can't be saved: {e}")
     }
 
-    sum_up(sequencer, orders, ending)
+    sum_up(sequencer, order_ids.keys(), ending)
   })
 }
 

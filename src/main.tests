@@ -1,6 +1,8 @@
 // These tests run the real main on a simulated machine.
 import json
-import server/scenarios { HostProcess, read_file, run_command, set_disk_fault, start_command, wait }
+import server/scenarios {
+  HostProcess, read_file, run_command, set_disk_fault, write_file, start_command, wait,
+}
 import ./factory { Factory }
 import ./messages { Command, Report }
 import ./samples { pane }
@@ -29,6 +31,12 @@ fn Shift.new() -> Shift {
   var shift = Shift { process: start_command(arguments), factory }
   shift.pass(100ms)
   shift
+}
+
+fn Shift.restart(edit self) {
+  @process = start_command(arguments)
+  @lines_read = 0
+  @pass(100ms)
 }
 
 fn Shift.pass(edit self, time: Duration) {
@@ -158,7 +166,8 @@ test "a second signal doesn't wait for the running jobs" with scenarios {
   })
 }
 
-test "after a stop at any point, the record says where everything is" with scenarios {
+test "after a stop at any point, the record says where everything is, and the next run goes on"
+    with scenarios {
   with_demo(() => {
     var shift = Shift()
     for _ in 0..each(0..8) { shift.finish_jobs() }
@@ -171,6 +180,75 @@ test "after a stop at any point, the record says where everything is" with scena
     expect record.closed.map(closed => closed.order.id) == shift.factory.assembled
     expect shift.factory.assembled + record.open.map(unit => unit.order.id) + record.waiting
       == ["A", "B", "C", "D"]
+
+    shift.restart()
+    expect shift.run_out() == 0
+    shift.factory.expect_day_done()
+  })
+}
+
+test "the next run asks about jobs that were left running, and knows who is offline"
+    with scenarios {
+  with_demo(() => {
+    var shift = Shift()
+    shift.pass(2s)
+    shift.tell([shift.factory.repair("cutter-2")])
+    shift.process.close_input()
+    expect shift.process.wait_for_exit(1s) == 3
+
+    shift.factory.retried.clear()
+    shift.restart()
+    expect shift.factory.retried == shift.factory.jobs and shift.factory.jobs.size == 1
+    expect shift.run_out() == 0
+    shift.factory.expect_day_done()
+  })
+}
+
+// Each is an edit to one file between two runs, with panes in the machines and two on the cut rack.
+table Change   | file: Str           | was: Str        | now: Str        | message: Str {
+  smaller_rack | "line.json"         | `"cut": 2`      | `"cut": 1`      | "don't fit"
+  would_clog   | "line.json"         | `"assembly": 5` | `"assembly": 3` | "don't fit"
+  machine_gone | "line.json"         | "cutter-1"      | "cutter-3"      | "holds a pane"
+  reused_id    | "orders.json"       | "600"           | "601"           | "a different order"
+  damaged      | "state/record.json" | "open"          | "opem"          | "damaged"
+}
+
+test "a record that doesn't fit today's files is refused, and kept" with scenarios {
+  change = each(Change.all)
+  with_demo(() => {
+    var shift = Shift()
+    shift.finish_jobs()
+    for id in [pane("B", 0), pane("B", 1)] {
+      index = shift.factory.jobs.find_where(job => job.pane == id) else panic("it's being cut")
+      shift.tell([shift.factory.finish(index)])
+    }
+
+    expect shift.factory.count_at("cut rack") == 2 and shift.factory.count_at("cutter-1") == 1
+    shift.process.close_input()
+    expect shift.process.wait_for_exit(1s) == 3
+
+    write_file(change.file, (read_file(change.file) else "").replace(change.was, change.now))
+    before = read_file("state/record.json")
+    result = run_command(arguments)
+    expect result.exit_code == 2 and result.stdout == "" and result.stderr.contains(change.message)
+    expect read_file("state/record.json") == before
+  })
+}
+
+test "whatever fails, the next run is either right about the line or refuses" with scenarios {
+  with_demo(() => {
+    var shift = Shift()
+    shift.tell([:stop])
+    expect shift.run_out() == 0
+
+    crashed = simulate(() => run_command(arguments))
+    for line in crashed.stdout.lines() { shift.factory.obey(json.decode<Command>(line)) }
+
+    is_trusted = saved_record().status is :stopped
+    if is_trusted { shift.factory.expect_recorded(saved_record().open) }
+    shift.restart()
+    expect shift.run_out() == if is_trusted { 0 } else { 2 }
+    if not is_trusted { expect shift.process.stdout() == "" }
   })
 }
 

@@ -1,7 +1,10 @@
 // The file that says where everything is when the sequencer isn't running.
+import error
 import io
 import json { Json }
-import ./floor { Closed, Unit }
+import ./floor { Closed, Floor, Unit }
+import ./line { Line }
+import ./orders { Order }
 import ./sequencer { Sequencer }
 
 // Only a `stopped` record is sure to match the line. One that's `running` is from the start of a
@@ -26,6 +29,42 @@ pub fn Record.of(sequencer: Sequencer, status: Status) -> Record {
     waiting: sequencer.waiting.map(order => order.id),
     offline: sequencer.offline.keys(),
   }
+}
+
+// With no record yet, the line is empty.
+pub fn Record.load(folder: Path) -> Record {
+  saved = io.read("{folder}/record.json") catch io.Error { reason: :missing, .. } {
+    return Record { status: :stopped, open: [], closed: [], waiting: [], offline: [] }
+  }
+
+  json.decode<Record>(saved) catch e { fail error.other("record.json is damaged: {e}") }
+}
+
+// Goes on from this record, or fails if it can't be trusted or doesn't fit today's files.
+pub fn Record.resume(self, line: Line, orders: [Order], now: MonotonicTime) -> Sequencer {
+  if @status is not :stopped {
+    fail error.other("the last run didn't stop cleanly, so clear the line and remove record.json")
+  }
+
+  floor = Floor.restore(line.racks, @open, @closed)
+    else fail error.other("the panes in record.json don't fit on this line")
+  for unit in @open {
+    for pane in unit.panes {
+      if pane.place is :machine(machine) and not line.machines.has(machine) {
+        fail error.other("{machine.name} holds a pane, but isn't on this line")
+      }
+    }
+  }
+
+  // An order that the record knows isn't made again, so a reused id would lose the new order.
+  for order in orders {
+    recorded = floor.open.get(order.id)?.order else floor.closed.get(order.id)?.order
+    if recorded is some(earlier) and earlier != order {
+      fail error.other("record.json has a different order with the id {order.id}")
+    }
+  }
+
+  Sequencer(line, orders, floor, @offline, now)
 }
 
 pub fn Record.text(self) -> Text { "{json.pretty(json.encode(self))}\n" }

@@ -21,10 +21,31 @@ data Running { job: Job, deadline: MonotonicTime, retries_left: Size }
 // What came of a report. One is ignored if it's repeated or late, or names something unknown.
 pub type Receipt = accepted | ignored | damaged
 
-pub fn Sequencer.new(line: Line, orders: [Order]) -> Sequencer {
-  var waiting = Deque<Order>()
-  for order in orders { waiting.push_back(order) }
-  Sequencer { line, floor: Floor(line.racks), waiting }
+// Takes over the floor as an earlier run left it. The machines are told again which of them are
+// offline, and are asked about the jobs that were still running.
+pub fn Sequencer.new(
+  line: Line,
+  orders: [Order],
+  floor: Floor,
+  offline: [Text],
+  now: MonotonicTime,
+) -> Sequencer {
+  var sequencer = Sequencer { line, floor, waiting: Deque() }
+  for order in orders {
+    if not floor.knows(order.id) { sequencer.waiting.push_back(order) }
+  }
+
+  for machine in line.machines {
+    if offline.has(machine.name) { sequencer.take_offline(machine.name) }
+  }
+
+  for (pane, machine) in panes_in_machines(floor, pane => not pane.is_done) {
+    job = sequencer.job(pane, machine)
+    sequencer.await_report(job, now)
+    sequencer.commands.push(:retry(job))
+  }
+
+  sequencer
 }
 
 // No job starts after this. Those that are running may finish, or else time out.

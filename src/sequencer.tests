@@ -1,17 +1,20 @@
+import json
 import random
 import ./factory { Factory }
 import ./line { Name, Racks }
 import ./messages { Broke, Done }
+import ./record { Record }
 import ./samples { cutter, furnace, order, pane, washer }
 
 // A sequencer that's wired straight to the fake factory.
 type Rig { sequencer: Sequencer, factory: Factory, now: MonotonicTime }
 
 fn Rig.new(line: Line, orders: [Order]) -> Rig {
+  now = Clock.monotonic()
   var rig = Rig {
-    sequencer: Sequencer(line, orders),
+    sequencer: Sequencer(line, orders, Floor(line.racks), [], now),
     factory: Factory { line, orders },
-    now: Clock.monotonic(),
+    now,
   }
 
   rig.advance()
@@ -35,6 +38,14 @@ fn Rig.wait(edit self, time: Duration) {
 fn Rig.finish(edit self, machine: Str) {
   index = @factory.jobs.find_where(job => job.machine == machine) else panic("{machine} is idle")
   @tell(@factory.finish(index))
+}
+
+// Ends the run at once, and starts another from its saved record.
+fn Rig.restart(edit self) {
+  record = json.decode<Record>(Record.of(@sequencer, :stopped).text())
+  @factory.expect_recorded(record.open)
+  @sequencer = record.resume(@factory.line, @factory.orders, @now)
+  @advance()
 }
 
 fn Rig.running(self) -> Text {
@@ -133,15 +144,18 @@ fn Rig.random_event(edit self, edit rng: random.Rng) {
     return @tell(@factory.repair(copy machine.name))
   }
 
-  match rng.below(14) {
+  match rng.below(15) {
     0 => @tell(@factory.break_pane(@factory.glass.keys()[rng.below(@factory.glass.size)]))
     1..=3 => if rng.choice(@factory.reports) is some(repeat) { @tell(copy repeat) }
     4 => @wait(1m * rng.below(15))
+    5 => @restart()
     else => @tell(@factory.finish(rng.below(@factory.jobs.size)))
   }
 }
 
-test "on any line, whatever breaks, is late or is repeated, every order ends" (seed: u64) {
+test "on any line, through breakages, silences, repeats and restarts, every order ends" (
+  seed: u64,
+) {
   var rng = random.new(seed)
   var rig = random_day(edit rng)
   while not rig.sequencer.is_over() { rig.random_event(edit rng) }
