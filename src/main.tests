@@ -4,7 +4,7 @@ import server/scenarios {
   HostProcess, read_file, run_command, set_disk_fault, write_file, start_command, wait,
 }
 import ./factory { Factory }
-import ./messages { Command, Report }
+import ./messages { Broke, Command, Report }
 import ./samples { pane }
 
 const demo_line: Str = embed "../demo/line.json"
@@ -85,6 +85,21 @@ test "a pane that keeps breaking costs only its own order" with scenarios {
     expect shift.run_out() == 1 and shift.factory.abandoned == ["A"]
     expect shift.process.stderr().contains("abandoned order A")
     shift.factory.expect_day_done()
+  })
+}
+
+test "a breakage that's reported after assembly marks the order as damaged" with scenarios {
+  with_demo(() => {
+    var shift = Shift()
+    while shift.factory.assembled.is_empty() { shift.finish_jobs() }
+    late = Report.broke(Broke { pane: pane("A", 1) })
+    shift.tell([late, late])
+    expect shift.run_out() == 1 and saved_record().closed[0].outcome == :damaged
+    expect shift.process.stderr().lines() == [
+      `"A/2#1" is broken, but its unit is already assembled`,
+      `ignored a repeated, late or unknown report: "A/2#1" is broken`,
+      "3 assembled, 0 abandoned, 1 damaged, 0 unfinished",
+    ]
   })
 }
 

@@ -34,5 +34,16 @@ pub data Done { machine: Text, pane: PaneId }
 pub data Broke { pane: PaneId }
 pub data Ready { machine: Text }
 
+pub Report is Shown {
+  fn text(self) -> LogLine {
+    match self {
+      :done(done) => "{done.machine} has finished {done.pane}"
+      :broke(broke) => "{broke.pane} is broken"
+      :ready(ready) => "{ready.machine} is ready"
+      :stop => "stop"
+    }
+  }
+}
+
 pub Command is Json { tag = :member("type") }
 pub Report is Json { tag = :member("type") }

@@ -82,8 +82,8 @@ fn receive(edit sequencer: Sequencer, line: [u8]) {
 
   match sequencer.receive(report) {
     :accepted => {}
-    :ignored => Log.line("ignored a repeated, late or unknown report: {line.utf8_lossy()}")
-    :damaged => Log.line("a pane broke in a unit that's already assembled: {line.utf8_lossy()}")
+    :ignored => Log.line("ignored a repeated, late or unknown report: {report}")
+    :damaged => Log.line("{report}, but its unit is already assembled")
   }
 }
 
