@@ -17,3 +17,20 @@
 5. A silent machine doesn't hold up the line: while each stage has a machine that answers, every
    order ends.
 6. After a stop, the record says where every pane is, and the next run goes on from there.
+
+## Other rules
+- After a kill, a power cut or commands that couldn't be written, nobody knows which moves were
+  made, so the next run refuses to start. The supervisor clears the line, takes the orders that were
+  made out of the orders file, and removes record.json. Progress isn't saved during a run.
+- Commands count as lost if a batch of them can't be written within a minute.
+- If standard input closes, the run ends without waiting. The next run asks about the running jobs.
+- If a record can't be saved at the end, it's printed on standard error.
+- An order that the record lists as closed is never made again, even if it was abandoned, and its id
+  can't be used for a different order. To make it again, give it a new id.
+- An order that has been started is finished even if it's no longer in the orders file. One that
+  hasn't been started is only made if it's still there.
+- A run refuses to start if an order has more panes than the assembly rack holds, if the recorded
+  panes don't fit the line's racks and machines, or if another run is using the state folder.
+- A pane that's lost to a silent machine uses up one of its remakes, as a broken one does.
+- If every machine of a stage is offline, the line waits for a `ready` or a stop. A machine stays
+  offline from one run to the next.

@@ -52,7 +52,9 @@ pub type Floor {
   pub readonly closed: Map<Text, Closed> = Map(),
 }
   // No rack is over its capacity, and no machine holds two panes.
-  claim every rack: Rack { load(@open, :rack(rack)) <= @racks.capacity(rack) }
+  claim load(@open, :rack(:cut)) <= @racks.cut
+  claim load(@open, :rack(:tempered)) <= @racks.tempered
+  claim load(@open, :rack(:assembly)) <= @racks.assembly
   claim every machine: Machine { load(@open, :machine(machine)) <= 1 }
 
   // If every open unit were one pane short, the assembly rack would still have a free slot.
@@ -88,7 +90,8 @@ spec fn most_unmatched(open: Map<Text, Unit>) -> Int {
 
 // The assembly rack is only ever full if there's a complete set to take off it.
 pub proof fn never_clogs(floor: Floor) {
-  claim floor.has_room_at(:rack(:assembly)) or any _, unit in floor.open { unit.is_complete() }
+  claim load(floor.open, :rack(:assembly)) < floor.racks.assembly
+    or any _, unit in floor.open { unit.is_complete() }
 }
 
 pub fn Floor.new(racks: Racks) -> Floor { Floor { racks } }
@@ -153,6 +156,10 @@ pub fn Floor.knows(self, order_id: Str) -> Bool { @open.has(order_id) or @closed
 // Queues the order's panes for cutting, unless they could clog the assembly rack. The unit keeps
 // its share of that rack until it's closed, so a remake never needs to be admitted.
 pub fn Floor.admit(edit self, order: Order) -> Bool {
+  // A new order is held back only if it has to be.
+  spec is_new = not (old @open).has(order.id) and not (old @closed).has(order.id)
+  claim result == (is_new and most_unmatched(old @open) + order.glass.size <= @racks.assembly)
+
   if @knows(order.id) or @could_clog_with(order) { return false }
   @open[order.id] = Unit { order, panes: List.filled(order.glass.size, Pane {}) }
   true
@@ -186,6 +193,11 @@ pub fn Floor.unload(edit self, id: PaneId) -> Rack? {
       and was.is_done
       and was.place is :machine(machine)
       and machine.stage.rack_after == rack
+  }
+
+  // A finished pane is only kept in its machine by a full rack.
+  claim if (old self).pane(id) is some(was) and was.is_done and was.place is :machine(machine) {
+    (result is not none) == (old self).has_room_at(:rack(machine.stage.rack_after))
   }
 
   pane = try @pane(id)
