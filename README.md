@@ -59,8 +59,8 @@ Reports come on standard input. Repeated, late and malformed ones are logged and
 These hold for the sequencer's own account of the line (src/floor.stet), whatever is reported:
 - No rack is over its capacity, and no machine holds two panes.
 - The assembly rack is only ever full when there's a complete set on it, which can be assembled.
-- The first report of a broken pane queues one replacement for cutting, or abandons the order if its
-  remakes are used up. No later report of that pane queues another.
+- The first report that a pane on the line is broken queues one replacement for cutting, or abandons
+  the order if its remakes are used up. No later report of that pane queues another.
 - A unit is assembled at most once, from one pane for each of its own positions, all of which were
   on the assembly rack.
 
