@@ -91,7 +91,8 @@ test "a pane that keeps breaking costs only its own order" with scenarios {
 test "a breakage that's reported after assembly marks the order as damaged" with scenarios {
   with_demo(() => {
     var shift = Shift()
-    while shift.factory.assembled.is_empty() { shift.finish_jobs() }
+    for _ in 0..3 { shift.finish_jobs() }
+    expect shift.factory.assembled == ["A"]
     late = Report.broke(Broke { pane: pane("A", 1) })
     shift.tell([late, late])
     expect shift.run_out() == 1 and saved_record().closed[0].outcome == :damaged
