@@ -3,6 +3,7 @@ import json
 import server/scenarios {
   HostProcess, read_file, run_command, set_disk_fault, write_file, start_command, wait,
 }
+import tasks
 import ./factory { Factory }
 import ./messages { Broke, Command, Report }
 import ./samples { pane }
@@ -57,6 +58,15 @@ fn Shift.finish_jobs(edit self) {
   var reports = List<Report>()
   while not @factory.jobs.is_empty() { reports.push(@factory.finish(0)) }
   @tell(reports)
+}
+
+// Breaks the order's first pane until the demo's three remakes are used up.
+fn Shift.keep_breaking(edit self, order_id: Str) {
+  for attempt in 1..=4 { @tell([@factory.break_pane(pane(order_id, 0, attempt))]) }
+}
+
+fn Shift.summary(self) -> Text {
+  @process.stderr().lines().last() else panic("nothing was logged")
 }
 
 // Lets every job succeed until the program ends, and returns its exit code.
@@ -140,6 +150,34 @@ test "the program doesn't wait for machines that have hung up" with scenarios {
     if still_reads { shift.process.close_input() } else { shift.process.close_output() }
     expect shift.process.wait_for_exit(1s) == 3
     expect saved_record().status == if still_reads { :stopped } else { :commands_lost }
+  })
+}
+
+// Standard output, when its pipe is full and nobody reads it.
+type StalledOutput {}
+
+StalledOutput is Stdout {
+  fn write_unbuffered(self, _data: [u8], _more_ms: Int) -> Stdout.write_unbuffered {
+    _ = tasks.sleep(forever)
+    :timed_out
+  }
+
+  forward write, flush
+}
+
+fn main_with_stalled_output() -> u8 {
+  with Stdout = StalledOutput {} { main() }
+}
+
+test "commands count as lost when nobody has read them for a minute" with scenarios {
+  files: [(Str, [u8])] = [("line.json", demo_line), ("orders.json", demo_orders)]
+  scenarios.run(main_with_stalled_output, autostart: false, files: files, () => {
+    process = start_command(arguments)
+    expect process.wait_for_exit(59s) is none
+    expect process.wait_for_exit(2s) == 3 and saved_record().status == :commands_lost
+
+    next = run_command(arguments)
+    expect next.exit_code == 2 and next.stderr.contains("didn't stop cleanly")
   })
 }
 
@@ -248,6 +286,55 @@ test "a record that doesn't fit today's files is refused, and kept" with scenari
     result = run_command(arguments)
     expect result.exit_code == 2 and result.stdout == "" and result.stderr.contains(change.message)
     expect read_file("state/record.json") == before
+  })
+}
+
+test "a closed order isn't made again, and its id can't be used for another" with scenarios {
+  with_demo(() => {
+    var shift = Shift()
+    is_abandoned = each(true, false)
+    if is_abandoned { shift.keep_breaking("A") }
+    exit_code = if is_abandoned { 1 } else { 0 }
+    expect shift.run_out() == exit_code
+    before = read_file("state/record.json")
+
+    again = run_command(arguments)
+    expect again.exit_code == exit_code and again.stdout == `{"type":"end"}` + "\n"
+
+    (was, now) = each(("600", "601"), ("900", "901"), ("4 low-e", "6 low-e"))
+    write_file("orders.json", demo_orders.replace(was, now))
+    reused = run_command(arguments)
+    expect reused.exit_code == 2 and reused.stdout == ""
+    expect reused.stderr.contains("a different order with the id A")
+    expect read_file("state/record.json") == before
+  })
+}
+
+test "a started order is finished and counted, even if it has left the orders file" with scenarios {
+  with_demo(() => {
+    var shift = Shift()
+    shift.tell([:stop])
+    expect shift.run_out() == 0
+    write_file("orders.json", `{"orders":[]}`)
+    shift.restart()
+
+    outcome: Outcome? = each(:assembled, :abandoned, none)
+    match outcome {
+      :assembled => {
+        expect shift.run_out() == 0 and shift.factory.assembled == ["A"]
+        expect shift.summary() == "1 assembled, 0 abandoned, 0 damaged, 0 unfinished"
+      }
+      :abandoned => {
+        shift.keep_breaking("A")
+        expect shift.run_out() == 1 and shift.factory.abandoned == ["A"]
+        expect shift.summary() == "0 assembled, 1 abandoned, 0 damaged, 0 unfinished"
+      }
+      else => {
+        shift.tell([:stop])
+        expect shift.run_out() == 0
+        expect shift.summary() == "0 assembled, 0 abandoned, 0 damaged, 1 unfinished"
+      }
+    }
   })
 }
 

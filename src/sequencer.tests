@@ -81,6 +81,19 @@ test "a remake starts from cutting, and overtakes newer orders" {
   expect rig.running() == "cutter2 B/2#1, furnace A/1#2, washer A/2#1"
 }
 
+test "the last slot on a rack goes to the oldest unit, whichever finished first" {
+  line = Line { ..small_line, racks: Racks { cut: 1, tempered: 1, assembly: 3 } }
+  var rig = Rig(line, [order("A"), order("B")])
+  rig.finish("cutter")
+  rig.finish("cutter")
+  expect rig.factory.glass[pane("B", 0)].at == "cut rack"
+  for machine in each(["cutter", "cutter2"], ["cutter2", "cutter"]) { rig.finish(machine) }
+
+  rig.finish("furnace")
+  expect rig.factory.glass[pane("A", 1)].at == "cut rack"
+  expect rig.factory.glass[pane("B", 1)].at == "cutter"
+}
+
 test "a late job is sent again, and its answer still counts" {
   var rig = Rig(small_line, [order("A")])
   rig.wait(10m - 1ms)
@@ -107,6 +120,25 @@ test "a silent machine goes offline until it's ready, and its pane is remade els
   expect rig.running() == "cutter2 B/1#1"
   rig.tell(rig.factory.repair("cutter"))
   expect rig.running() == "cutter B/2#1, cutter2 B/1#1"
+}
+
+test "a job that's taken over from the last run times out as a new one does" {
+  var rig = Rig(small_line, [order("A")])
+  rig.finish("cutter2")
+  rig.wait(9m)
+  rig.restart()
+  rig.finish("furnace")
+  rig.finish("washer")
+
+  // Asking about the job at the restart isn't one of its retries.
+  for sent in 1..=3 {
+    rig.wait(10m - 1ms)
+    expect rig.factory.retried.count(job => job.machine == "cutter") == sent
+    expect rig.factory.offline.is_empty()
+    rig.wait(1ms)
+  }
+
+  expect rig.factory.offline == ["cutter"] and rig.running() == "cutter2 A/1#2"
 }
 
 test "two silent machines that hold one unit's panes abandon it only once" {

@@ -1,0 +1,14 @@
+test "a line has the defaults that README.md gives" {
+  line = json.decode<Line>("""
+    \{
+      "machines": [
+        \{"name": "cutter", "stage": "cutting"},
+        \{"name": "furnace", "stage": "tempering"},
+        \{"name": "washer", "stage": "washing"}
+      ],
+      "racks": \{"cut": 1, "tempered": 2, "assembly": 3}
+    }
+    """)
+  expect line.timeout_seconds == 600s and line.retries == 2 and line.remakes == 3
+  expect [Rack.cut, :tempered, :assembly].map(rack => line.racks.capacity(rack)) == [1, 2, 3]
+}
