@@ -24,6 +24,7 @@
   made out of the orders file, and removes record.json. Progress isn't saved during a run.
 - Commands count as lost if a batch of them can't be written within a minute.
 - If standard input closes, the run ends without waiting. The next run asks about the running jobs.
+  That's lost contact (code 3), unless the day is done, or a stop was asked for and no job is left.
 - If a record can't be saved at the end, it's printed on standard error.
 - An order that the record lists as closed is never made again, even if it was abandoned, and its id
   can't be used for a different order. To make it again, give it a new id.

@@ -153,6 +153,17 @@ test "the program doesn't wait for machines that have hung up" with scenarios {
   })
 }
 
+test "machines that hang up while no job runs leave the day unfinished, which isn't a success"
+    with scenarios {
+  with_demo(() => {
+    var shift = Shift()
+    shift.pass(1h)
+    expect shift.factory.jobs.is_empty()
+    shift.process.close_input()
+    expect shift.process.wait_for_exit(1s) == 3 and saved_record().status == :stopped
+  })
+}
+
 // Standard output, when its pipe is full and nobody reads it.
 type StalledOutput {}
 

@@ -51,8 +51,10 @@ pub fn Sequencer.new(
 // No job starts after this. Those that are running may finish, or else time out.
 pub fn Sequencer.stop(edit self) { @is_stopping = true }
 
+pub fn Sequencer.is_day_done(self) -> Bool { @waiting.is_empty() and @floor.open.is_empty() }
+
 pub fn Sequencer.is_over(self) -> Bool {
-  if @is_stopping { @running.is_empty() } else { @waiting.is_empty() and @floor.open.is_empty() }
+  if @is_stopping { @running.is_empty() } else { @is_day_done() }
 }
 
 // When `advance` has to be called again, even if no report has come.

@@ -43,9 +43,11 @@ fn direct(
   inbox: fn(take queue.Request<Event>) -> queue.Response<Event>,
 ) -> Ending {
   var cut_short: Ending? = none
+  var is_stop_unasked = false  // Only the end of the input stopped the sequencer.
   loop {
     var commands = sequencer.advance(Clock.monotonic())
-    ending: Ending? = if sequencer.is_over() { :orderly } else { cut_short }
+    is_orderly = if is_stop_unasked { sequencer.is_day_done() } else { sequencer.is_over() }
+    ending: Ending? = if is_orderly { :orderly } else { cut_short }
     if ending is not none { commands.push(:end) }
     send(commands) catch e {
       Log.line("can't send commands: {e}")
@@ -61,6 +63,7 @@ fn direct(
       match event {
         :line(line) => receive(edit sequencer, line)
         :input_closed => {
+          is_stop_unasked = not sequencer.is_stopping
           sequencer.stop()
           cut_short = :input_closed
         }

@@ -1,0 +1,56 @@
+// These tests fill the inbox first, so that several events are sure to be handled as one batch.
+import system { FakeStdout }
+import ./floor { Floor, PaneId }
+import ./line { Line, Machine, Racks }
+import ./messages { Done }
+import ./samples { cutter, furnace, order, pane, washer }
+
+with Stdout, Console = FakeStdout.new()
+
+const one_of_each = Line {
+  machines: [cutter, furnace, washer],
+  racks: Racks { cut: 2, tempered: 2, assembly: 2 },
+}
+
+fn sequencer_for_a() -> Sequencer {
+  Sequencer(one_of_each, [order("A")], Floor(one_of_each.racks), [], Clock.monotonic())
+}
+
+fn done(machine: Machine, id: PaneId) -> Report { :done(Done { machine: machine.name, pane: id }) }
+
+fn said(report: Report) -> Event { :line(json.encode(report).into_bytes()) }
+
+fn direct_batch(edit sequencer: Sequencer, events: [Event]) -> Ending {
+  queue.Queue<Event>.new(inbox_size).with_handle(inbox => {
+    for event in events { _ = queue.put(inbox, event) }
+    direct(edit sequencer, inbox)
+  })
+}
+
+test "no job starts after the machines have hung up, and the day counts as cut short" {
+  var sequencer = sequencer_for_a()
+  ending = direct_batch(edit sequencer, [said(done(cutter, pane("A", 0))), :input_closed])
+  expect ending == :input_closed
+  expect sequencer.floor.open["A"].panes.map(each => each.place) == [:rack(:cut), :queued]
+}
+
+test "the machines may hang up with their last report of a stop" {
+  var sequencer = sequencer_for_a()
+  stop = each(Event.signal, said(:stop))
+  ending = direct_batch(edit sequencer, [stop, said(done(cutter, pane("A", 0))), :input_closed])
+  expect ending == :orderly
+}
+
+test "the machines may hang up with their last report of the day" {
+  var sequencer = sequencer_for_a()
+  for index in 0..2 {
+    for machine in [cutter, furnace, washer] {
+      _ = sequencer.advance(Clock.monotonic())
+      if index == 1 and machine == washer { break }
+      expect sequencer.receive(done(machine, pane("A", index))) == :accepted
+    }
+  }
+
+  ending = direct_batch(edit sequencer, [said(done(washer, pane("A", 1))), :input_closed])
+  expect ending == :orderly and sequencer.floor.closed["A"].outcome == :assembled
+}
