@@ -30,6 +30,8 @@
   can't be used for a different order. To make it again, give it a new id.
 - An order that has been started is finished even if it's no longer in the orders file. One that
   hasn't been started is only made if it's still there.
+- The summary and the exit code count the orders in the file, those that were carried over
+  unfinished, and any earlier unit that's first reported damaged during the run.
 - A run refuses to start if an order has more panes than the assembly rack holds, if the recorded
   panes don't fit the line's racks and machines, or if another run is using the state folder.
 - A pane that's lost to a silent machine uses up one of its remakes, as a broken one does.

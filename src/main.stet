@@ -33,6 +33,12 @@ fn read_orders(path: Path, line: Line) -> List<Order> {
   orders
 }
 
+fn damaged_ids(sequencer: Sequencer) -> Set<Text> {
+  Set.of(sequencer.floor.closed.filter_map((id, closed) => {
+    if closed.outcome is :damaged { copy id } else { none }
+  }))
+}
+
 // Logs how the day's orders stand, and returns the exit code.
 fn sum_up(sequencer: Sequencer, order_ids: [Text], ending: Ending) -> u8 {
   outcomes = order_ids.filter_map(id => sequencer.floor.closed.get(id)?.outcome)
@@ -57,6 +63,7 @@ fn run(options: Options) -> u8 {
   var sequencer = Record.load(folder).resume(line, orders, Clock.monotonic())
   var order_ids = Set.of(sequencer.floor.open.keys())
   for order in orders { order_ids.add(order.id) }
+  damaged_before = damaged_ids(sequencer)
 
   sockets.receive_signals([:int, :term, :hup], signals => {
     // This comes before any glass moves, so that a crash can't leave an old record looking current.
@@ -68,6 +75,8 @@ fn run(options: Options) -> u8 {
       return io.report(3, "sequencer: the record is printed above, since it can't be saved: {e}")
     }
 
+    // A unit from an earlier day may have been reported as damaged during this run.
+    order_ids.add_all(damaged_ids(sequencer).difference(damaged_before))
     sum_up(sequencer, order_ids.keys(), ending)
   })
 }

@@ -349,6 +349,27 @@ test "a started order is finished and counted, even if it has left the orders fi
   })
 }
 
+test "an earlier day's unit counts as lost in the run that hears of its damage" with scenarios {
+  with_demo(() => {
+    var shift = Shift()
+    expect shift.run_out() == 0
+    write_file(
+      "orders.json",
+      `{"orders": [{"id": "E", "width_mm": 1, "height_mm": 1, "glass": ["clear", "clear"]}]}`,
+    )
+
+    shift.restart()
+    shift.tell([:broke(Broke { pane: pane("A", 1) }), :stop])
+    expect shift.run_out() == 1
+    expect shift.summary() == "0 assembled, 0 abandoned, 1 damaged, 1 unfinished"
+
+    shift.restart()
+    shift.tell([:broke(Broke { pane: pane("A", 1) }), :stop])
+    expect shift.run_out() == 0
+    expect shift.summary() == "0 assembled, 0 abandoned, 0 damaged, 1 unfinished"
+  })
+}
+
 test "whatever fails, the next run is either right about the line or refuses" with scenarios {
   with_demo(() => {
     var shift = Shift()
