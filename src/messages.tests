@@ -6,6 +6,34 @@ test "a command is one line of JSON" {
   expect json.encode(Command.end) == `{"type":"end"}`
 }
 
+test "each message has the fields that README.md gives" {
+  id = pane("A", 1, 3)
+  job = Job { machine: "m", stage: :tempering, pane: id, glass: "g", width_mm: 6, height_mm: 9 }
+  fields = `"machine":"m","stage":"tempering","pane":"A/2#3","glass":"g","width_mm":6,"height_mm":9`
+  commands: List<(Command, Text)> = [
+    (:start(job), `{"type":"start",` + fields + "}"),
+    (:retry(job), `{"type":"retry",` + fields + "}"),
+    (:scrap(Scrap { pane: id }), `{"type":"scrap","pane":"A/2#3"}`),
+    (
+      :assemble(Assemble { order: "A", panes: [pane("A", 0), id] }),
+      `{"type":"assemble","order":"A","panes":["A/1#1","A/2#3"]}`,
+    ),
+    (:abandon(Abandon { order: "A" }), `{"type":"abandon","order":"A"}`),
+    (:offline(Offline { machine: "m" }), `{"type":"offline","machine":"m"}`),
+  ]
+
+  for (command, text) in commands { expect json.encode(command) == text }
+
+  reports: List<(Text, Report)> = [
+    (`{"type":"done","machine":"m","pane":"A/2#3"}`, :done(Done { machine: "m", pane: id })),
+    (`{"type":"broke","pane":"A/2#3"}`, :broke(Broke { pane: id })),
+    (`{"type":"ready","machine":"m"}`, :ready(Ready { machine: "m" })),
+    (`{"type":"stop"}`, :stop),
+  ]
+
+  for (text, report) in reports { expect json.decode<Report>(text) == report }
+}
+
 test "a report may have fields that the sequencer doesn't need" {
   expect json.decode<Report>(`{"type":"broke","machine":"c","pane":"A/1#2"}`)
     == :broke(Broke { pane: pane("A", 0, 2) })

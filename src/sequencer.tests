@@ -40,6 +40,24 @@ fn Rig.finish(edit self, machine: Str) {
   @tell(@factory.finish(index))
 }
 
+// Asks for a stop, and lets each running job succeed, break or time out.
+fn Rig.stop(edit self, edit rng: random.Rng) {
+  @tell(:stop)
+  while not @sequencer.is_over() {
+    running = copy @factory.jobs
+    index = rng.below(running.size)
+    match rng.below(6) {
+      0 => @tell(@factory.break_pane(running[index].pane))
+      1 => @wait(10m)
+      else => @tell(@factory.finish(index))
+    }
+
+    expect @factory.jobs.all(job => running.has(job))
+  }
+
+  expect @factory.jobs.is_empty()
+}
+
 // Ends the run at once, and starts another from its saved record.
 fn Rig.restart(edit self) {
   record = json.decode<Record>(Record.of(@sequencer, :stopped).text())
@@ -147,6 +165,36 @@ test "two silent machines that hold one unit's panes abandon it only once" {
   expect rig.factory.abandoned == ["A"] and rig.sequencer.next_deadline() is none
 }
 
+test "a restart tells the machines again which of them are offline" {
+  var rig = Rig(Line { ..small_line, retries: 0 }, [order("A")])
+  rig.finish("cutter2")
+  rig.wait(10m)
+  expect rig.factory.offline == ["cutter", "furnace"]
+  rig.factory.offline.clear()
+  rig.restart()
+  expect rig.factory.offline == ["cutter", "furnace"] and rig.running() == "cutter2 A/1#2"
+}
+
+test "during a stop, a late job is still sent again, and a set that's completed is assembled" {
+  var rig = Rig(small_line, [order("A"), order("B", 3)])
+  for machine in ["cutter", "cutter2", "furnace", "furnace", "washer"] { rig.finish(machine) }
+  rig.tell(:stop)
+  rig.wait(10m)
+  expect rig.factory.retried.map(job => job.pane) == [pane("A", 1)] and not rig.sequencer.is_over()
+  rig.finish("washer")
+  expect rig.factory.assembled == ["A"] and rig.factory.glass.is_empty() and rig.sequencer.is_over()
+}
+
+test "a record is refused if a machine that holds a pane now does another stage" {
+  rig = Rig(small_line, [order("A")])
+  line = Line {
+    ..small_line,
+    machines: [cutter, Machine { name: "cutter2", stage: :washing }, furnace, washer],
+  }
+
+  expect Record.of(rig.sequencer, :stopped).resume(line, [], rig.now) fails
+}
+
 fn random_day(edit rng: random.Rng) -> Rig {
   var machines = List<Machine>(), orders = List<Order>()
   for stage in Stage.all {
@@ -176,16 +224,20 @@ fn Rig.random_event(edit self, edit rng: random.Rng) {
     return @tell(@factory.repair(copy machine.name))
   }
 
-  match rng.below(15) {
+  match rng.below(16) {
     0 => @tell(@factory.break_pane(@factory.glass.keys()[rng.below(@factory.glass.size)]))
     1..=3 => if rng.choice(@factory.reports) is some(repeat) { @tell(copy repeat) }
     4 => @wait(1m * rng.below(15))
     5 => @restart()
+    6 => {
+      @stop(edit rng)
+      @restart()
+    }
     else => @tell(@factory.finish(rng.below(@factory.jobs.size)))
   }
 }
 
-test "on any line, through breakages, silences, repeats and restarts, every order ends" (
+test "on any line, through breakages, silences, repeats, stops and restarts, every order ends" (
   seed: u64,
 ) {
   var rng = random.new(seed)

@@ -54,3 +54,12 @@ test "the machines may hang up with their last report of the day" {
   ending = direct_batch(edit sequencer, [said(done(washer, pane("A", 1))), :input_closed])
   expect ending == :orderly and sequencer.floor.closed["A"].outcome == :assembled
 }
+
+test "the reports in a batch are handled in the order that they came" {
+  var sequencer = sequencer_for_a()
+  started = Clock.monotonic()
+
+  // The stop comes first, so the signal is a second request, which doesn't wait for the job.
+  expect direct_batch(edit sequencer, [said(:stop), :signal]) == :orderly
+  expect Clock.monotonic() - started < 1s and not sequencer.is_over()
+}
