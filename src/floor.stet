@@ -73,6 +73,68 @@ pub type Floor {
     }
   }
 
+  // A pane joins the line uncut, and goes along its route one step at a time, skipping none.
+  claim every pub method {
+    every id: PaneId {
+      if @pane(id) is some(now) {
+        if (old self).pane(id) is some(was) {
+          now == was or steps_taken(now) == steps_taken(was) + 1
+        } else {
+          steps_taken(now) == 0
+        }
+      }
+    }
+  }
+
+  // Only a breakage queues another pane for an order that has been admitted.
+  claim every pub method except [lose] {
+    every id: PaneId {
+      if @pane(id) is not none and (old self).knows(id.order) { (old self).pane(id) is not none }
+    }
+  }
+
+  // Nothing but a breakage or an assembly takes a pane off the line.
+  claim every pub method except [lose, assemble] {
+    every id: PaneId {
+      if (old self).pane(id) is not none { @pane(id) is not none }
+    }
+  }
+
+  claim every method { @racks == old @racks }
+
+// The route as the spec gives it. This doesn't use Stage's columns, so that it checks them.
+spec fn steps_taken(pane: Pane) -> Int {
+  reported = if pane.is_done { 1 } else { 0 }
+  match pane.place {
+    :queued => 0
+    :machine(Machine { stage: :cutting, .. }) => 1 + reported
+    :rack(:cut) => 3
+    :machine(Machine { stage: :tempering, .. }) => 4 + reported
+    :rack(:tempered) => 6
+    :machine(Machine { stage: :washing, .. }) => 7 + reported
+    :rack(:assembly) => 9
+  }
+}
+
+// The only difference is that `pane` is at this id's position in its unit.
+spec fn is_only_change(before: Floor, after: Floor, id: PaneId, pane: Pane) -> Bool {
+  before.open.get(id.order) is some(was)
+    and after.open.get(id.order) is some(now)
+    and now.order == was.order
+    and id.index < was.panes.size
+    and now.panes == was.panes.with_item_at(id.index, pane)
+    and keeps_other_orders(before, after, id.order)
+    and identical(after.closed, before.closed)
+}
+
+spec fn keeps_other_orders(before: Floor, after: Floor, order_id: Str) -> Bool {
+  every other: Text {
+    other == order_id
+      or (after.open.get(other) == before.open.get(other)
+        and after.closed.get(other) == before.closed.get(other))
+  }
+}
+
 spec fn has_left(floor: Floor, id: PaneId) -> Bool {
   floor.closed.has(id.order)
     or (floor.open.get(id.order) is some(unit)
@@ -112,7 +174,11 @@ pub fn Floor.restore(racks: Racks, open: [Unit], closed: [Closed]) -> Floor? {
   floor
 }
 
-pub fn Unit.is_complete(self) -> Bool { @panes.all(pane => pane.place == :rack(:assembly)) }
+pub fn Unit.is_complete(self) -> Bool {
+  claim result == every pane in @panes { steps_taken(pane) == 9 }
+
+  @panes.all(pane => pane.place == :rack(:assembly))
+}
 
 // Where a pane waits for this stage.
 pub fn place_before(stage: Stage) -> Place {
@@ -121,6 +187,9 @@ pub fn place_before(stage: Stage) -> Place {
 
 // Returns none for a pane that isn't on the line, as after it was replaced or assembled.
 pub fn Floor.pane(self, id: PaneId) -> read Pane? {
+  claim (result is not none) == (@open.get(id.order)?.panes.get(id.index)?.attempt == id.attempt)
+  claim if result is some(pane) { pane == @open[id.order].panes[id.index] }
+
   unit = try @open.get(id.order)
   pane = try unit.panes.get(id.index)
   if pane.attempt == id.attempt { pane } else { none }
@@ -160,6 +229,15 @@ pub fn Floor.admit(edit self, order: Order) -> Bool {
   spec is_new = not (old @open).has(order.id) and not (old @closed).has(order.id)
   claim result == (is_new and most_unmatched(old @open) + order.glass.size <= @racks.assembly)
 
+  claim if result {
+    @open.get(order.id) is some(unit)
+      and unit.order == order
+      and every pane in unit.panes { pane == Pane {} }
+  }
+
+  claim keeps_other_orders(old self, self, order.id) and identical(@closed, old @closed)
+  claim result or identical(self, old self)
+
   if @knows(order.id) or @could_clog_with(order) { return false }
   @open[order.id] = Unit { order, panes: List.filled(order.glass.size, Pane {}) }
   true
@@ -167,7 +245,11 @@ pub fn Floor.admit(edit self, order: Order) -> Bool {
 
 // Puts the pane in the machine, if that's empty and does the pane's next stage.
 pub fn Floor.start(edit self, id: PaneId, machine: Machine) -> Bool {
-  claim if result { (old self).pane(id)?.place == place_before(machine.stage) }
+  spec is_waiting = (old self).pane(id)?.place == place_before(machine.stage)
+  claim result == (is_waiting and load(old @open, :machine(machine)) == 0)
+
+  spec started = Pane { attempt: id.attempt, place: :machine(machine), is_done: false }
+  claim if result { is_only_change(old self, self, id, started) } else { identical(self, old self) }
 
   pane = @pane(id) else return false
   if pane.place != place_before(machine.stage) or not @has_room_at(:machine(machine)) {
@@ -180,6 +262,12 @@ pub fn Floor.start(edit self, id: PaneId, machine: Machine) -> Bool {
 
 // Notes a machine's success. Returns false if that machine isn't working on that pane.
 pub fn Floor.finish(edit self, id: PaneId, machine: Machine) -> Bool {
+  spec started = Pane { attempt: id.attempt, place: :machine(machine), is_done: false }
+  claim result == ((old self).pane(id) == started)
+
+  spec done = Pane { ..started, is_done: true }
+  claim if result { is_only_change(old self, self, id, done) } else { identical(self, old self) }
+
   pane = @pane(id) else return false
   if pane.place != :machine(machine) or pane.is_done { return false }
   put(edit @open, id, Pane { ..pane, is_done: true })
@@ -193,11 +281,16 @@ pub fn Floor.unload(edit self, id: PaneId) -> Rack? {
       and was.is_done
       and was.place is :machine(machine)
       and machine.stage.rack_after == rack
+      and is_only_change(old self, self, id, Pane { attempt: id.attempt, place: :rack(rack) })
+  } else {
+    identical(self, old self)
   }
 
   // A finished pane is only kept in its machine by a full rack.
   claim if (old self).pane(id) is some(was) and was.is_done and was.place is :machine(machine) {
-    (result is not none) == (old self).has_room_at(:rack(machine.stage.rack_after))
+    (result is not none)
+      == (load(old @open, :rack(machine.stage.rack_after))
+        < @racks.capacity(machine.stage.rack_after))
   }
 
   pane = try @pane(id)
@@ -222,7 +315,17 @@ pub fn Floor.assemble(edit self, order_id: Str) -> List<PaneId>? {
   }
 
   claim (result is not none) == ((old @open).get(order_id) is some(unit) and unit.is_complete())
-  claim if result is not none { @closed.has(order_id) }
+
+  // The order is closed with those panes, and nothing else changes.
+  claim if result is some(panes) {
+    @closed.get(order_id) is some(closed)
+      and closed.order == (old @open).get(order_id)?.order
+      and closed.outcome is :assembled
+      and closed.panes == panes
+      and keeps_other_orders(old self, self, order_id)
+  } else {
+    identical(self, old self)
+  }
 
   unit = try @open.get(order_id)
   if not unit.is_complete() { return none }
@@ -245,15 +348,13 @@ pub fn Floor.lose(edit self, id: PaneId, remakes: Size) -> Loss {
 
   // There's one replacement, it starts from cutting, and no other pane is touched.
   claim if result is :remade {
-    (old @open).get(id.order) is some(before)
-      and @open.get(id.order) is some(after)
-      and after.order == before.order
-      and after.panes == before.panes.with_item_at(id.index, Pane { attempt: id.attempt + 1 })
+    is_only_change(old self, self, id, Pane { attempt: id.attempt + 1, place: :queued })
   }
 
-  claim every other: Text {
-    other == id.order or @open.get(other) == (old @open).get(other)
-  }
+  claim keeps_other_orders(old self, self, id.order)
+
+  // An abandoned order is recorded as such.
+  claim if result is :abandoned(_) { @closed.get(id.order)?.outcome == Outcome.abandoned }
 
   pane = @pane(id) else return @mark_damaged(id)
   if pane.place is :queued { return :ignored }
