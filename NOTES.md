@@ -33,7 +33,8 @@
 - The summary and the exit code count the orders in the file, those that were carried over
   unfinished, and any earlier unit that's first reported damaged during the run.
 - A run refuses to start if an order has more panes than the assembly rack holds, if the recorded
-  panes don't fit the line's racks and machines, or if another run is using the state folder.
+  panes don't fit the line's racks and machines, if the record lists an order twice, or if another
+  run is using the state folder.
 - A pane that's lost to a silent machine uses up one of its remakes, as a broken one does.
 - If every machine of a stage is offline, the line waits for a `ready` or a stop. A machine stays
   offline from one run to the next.

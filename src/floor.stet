@@ -60,6 +60,10 @@ pub type Floor {
   // If every open unit were one pane short, the assembly rack would still have a free slot.
   claim most_unmatched(@open) < @racks.assembly
 
+  // Each order is filed under its own id.
+  claim every id, unit in @open { unit.order.id == id }
+  claim every id, entry in @closed { entry.order.id == id }
+
   // An order that's closed is never opened again.
   claim every id, _ in @open { not @closed.has(id) }
   claim every method {
@@ -143,7 +147,7 @@ spec fn has_left(floor: Floor, id: PaneId) -> Bool {
 }
 
 spec fn load(open: Map<Text, Unit>, place: Place) -> Int {
-  open.values().sum(unit => unit.panes.count(pane => pane.place == place))
+  open.values().sum(unit => panes_at(unit, place))
 }
 
 spec fn most_unmatched(open: Map<Text, Unit>) -> Int {
@@ -158,20 +162,104 @@ pub proof fn never_clogs(floor: Floor) {
 
 pub fn Floor.new(racks: Racks) -> Floor { Floor { racks } }
 
-// Returns none if these units would break one of the floor's rules, as on racks that have shrunk.
+// Returns none if an order is listed twice, or if these units would break one of the floor's rules,
+// as on racks that have shrunk.
 pub fn Floor.restore(racks: Racks, open: [Unit], closed: [Closed]) -> Floor? {
+  // The floor is the recorded one, and its units are in the same order of age.
+  claim if result is some(floor) {
+    floor.racks == racks and floor.open.values() == open and floor.closed.values() == closed
+  }
+
+  claim if fits(racks, open, closed) { result is not none }
+
   var floor = Floor(racks)
-  for entry in closed { floor.close(entry.order.id, entry) }
-  for unit in open {
-    if not floor.admit(unit.order) { return none }
-    for id in pane_ids(unit.order.id, unit) {
-      pane = unit.panes[id.index]
-      if not floor.has_room_at(pane.place) { return none }
-      put(edit floor.open, id, pane)
+  for at, entry in closed {
+    invariant floor.racks == racks and floor.open.is_empty()
+    invariant floor.closed.values() == closed[..at]
+
+    if floor.knows(entry.order.id) { return none }
+    floor.closed[entry.order.id] = entry
+  }
+
+  for at, unit in open {
+    invariant floor.racks == racks and floor.closed.values() == closed
+    invariant floor.open.values() == open[..at]
+
+    prove if fits(racks, open, closed) { can_add(floor, unit) } by {
+      next_unit_fits(floor, open, closed, at)
     }
+
+    if not floor.restore_unit(unit) { return none }
   }
 
   floor
+}
+
+fn Floor.restore_unit(edit self, unit: Unit) -> Bool {
+  claim if can_add(old self, unit) { result }
+  claim if result { @open.values() == (old @open).values() + [unit] }
+  claim identical(@closed, old @closed)
+
+  if @knows(unit.order.id) or @could_clog_with(unit.order) { return false }
+  for pane in unit.panes {
+    if not @has_room_for(unit.panes.count(each => each.place == pane.place), pane.place) {
+      return false
+    }
+  }
+
+  @open[unit.order.id] = unit
+  true
+}
+
+// A record lists each order once, and its panes keep the floor's rules on these racks.
+pub spec fn fits(racks: Racks, open: [Unit], closed: [Closed]) -> Bool {
+  open.all_distinct(unit => unit.order.id)
+    and closed.all_distinct(entry => entry.order.id)
+    and every unit in open {
+      every entry in closed { unit.order.id != entry.order.id }
+    }
+    and open.sum(unit => unit.panes.size - 1) < racks.assembly
+    and every place: Place {
+      is_within(racks, place, open.sum(unit => panes_at(unit, place)))
+    }
+}
+
+spec fn panes_at(unit: Unit, place: Place) -> Int { unit.panes.count(pane => pane.place == place) }
+
+pub spec fn is_within(racks: Racks, place: Place, panes: Int) -> Bool {
+  match place {
+    :queued => true
+    :machine(_) => panes <= 1
+    :rack(:cut) => panes <= racks.cut
+    :rack(:tempered) => panes <= racks.tempered
+    :rack(:assembly) => panes <= racks.assembly
+  }
+}
+
+spec fn can_add(floor: Floor, unit: Unit) -> Bool {
+  not floor.knows(unit.order.id)
+    and most_unmatched(floor.open) + unit.panes.size - 1 < floor.racks.assembly
+    and every place: Place {
+      is_within(floor.racks, place, load(floor.open, place) + panes_at(unit, place))
+    }
+}
+
+proof fn next_unit_fits(floor: Floor, open: [Unit], closed: [Closed], at: Int) {
+  require 0 <= at < open.size, fits(floor.racks, open, closed)
+  require floor.open.values() == open[..at], floor.closed.values() == closed
+  claim can_add(floor, open[at])
+
+  prove not floor.knows(open[at].order.id)
+  prove most_unmatched(floor.open) + open[at].panes.size - 1
+    <= open.sum(unit => unit.panes.size - 1)
+  prove every place: Place {
+    load(floor.open, place) + panes_at(open[at], place) <= open.sum(unit => panes_at(unit, place))
+  }
+}
+
+// No floor's own record is ever refused, on the same racks.
+pub proof fn own_record_fits(floor: Floor) {
+  claim fits(floor.racks, floor.open.values(), floor.closed.values())
 }
 
 pub fn Unit.is_complete(self) -> Bool {
@@ -203,11 +291,13 @@ pub fn Floor.count_at(self, place: Place) -> Int {
   count
 }
 
-fn Floor.has_room_at(self, place: Place) -> Bool {
+fn Floor.has_room_at(self, place: Place) -> Bool { @has_room_for(1, place) }
+
+fn Floor.has_room_for(self, panes: Size, place: Place) -> Bool {
   match place {
     :queued => true
-    :machine(_) => @count_at(place) == 0
-    :rack(rack) => @count_at(place) < @racks.capacity(rack)
+    :machine(_) => @count_at(place) + panes <= 1
+    :rack(rack) => @count_at(place) + panes <= @racks.capacity(rack)
   }
 }
 
@@ -379,6 +469,8 @@ fn Floor.mark_damaged(edit self, id: PaneId) -> Loss {
 }
 
 fn Floor.close(edit self, order_id: Str, take closed: Closed) {
+  proved require closed.order.id == order_id
+
   @open.retain((id, _) => id != order_id)
   @closed[order_id] = closed
 }

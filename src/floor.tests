@@ -98,3 +98,17 @@ test "abandoning an order scraps its glass and makes room for the next" {
   expect floor.lose(second, remakes: 1) == :abandoned([pane("A", 0), second])
   expect floor.count_at(:rack(:assembly)) == 0 and floor.admit(order("B", 3))
 }
+
+test "a record that lists an order twice, or has two panes in one machine, is refused" {
+  racks = Racks { cut: 1, tempered: 1, assembly: 4 }
+  in_cutter = Pane { place: :machine(cutter) }
+  a = Unit { order: order("A"), panes: [in_cutter, Pane {}] }
+  b = Unit { order: order("B"), panes: [Pane {}, Pane {}] }
+  closed = Closed { order: b.order, outcome: :abandoned, panes: [] }
+  expect Floor.restore(racks, [a], [closed]) is not none
+  expect Floor.restore(racks, [b, b], []) is none
+  expect Floor.restore(racks, [b], [closed]) is none
+  expect Floor.restore(racks, [], [closed, Closed { ..closed, outcome: :assembled }]) is none
+  expect Floor.restore(racks, [a, Unit { ..b, panes: a.panes }], []) is none
+  expect Floor.restore(racks, [Unit { ..a, panes: [in_cutter, in_cutter] }], []) is none
+}

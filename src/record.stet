@@ -22,6 +22,10 @@ pub data Record {
 pub Record is Json { is_saved = true }
 
 pub fn Record.of(sequencer: Sequencer, status: Status) -> Record {
+  claim result.status == status
+  claim result.open == sequencer.floor.open.values()
+  claim result.closed == sequencer.floor.closed.values()
+
   Record {
     status,
     open: sequencer.floor.open.values(),
@@ -42,6 +46,22 @@ pub fn Record.load(folder: Path) -> Record {
 
 // Goes on from this record, or fails if it can't be trusted or doesn't fit today's files.
 pub fn Record.resume(self, line: Line, orders: [Order], now: MonotonicTime) -> Sequencer {
+  claim if succeeds {
+    @status is :stopped
+      and result.floor.racks == line.racks
+      and result.floor.open.values() == @open
+      and result.floor.closed.values() == @closed
+  }
+
+  // None of today's orders is dropped. Each is waiting, or is the very one that the record has.
+  claim if succeeds {
+    every order in orders {
+      result.waiting.items().has(order)
+        or result.floor.open.get(order.id)?.order == order
+        or result.floor.closed.get(order.id)?.order == order
+    }
+  }
+
   if @status is not :stopped {
     fail error.other("the last run didn't stop cleanly, so clear the line and remove record.json")
   }

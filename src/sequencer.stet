@@ -30,6 +30,9 @@ pub fn Sequencer.new(
   offline: [Text],
   now: MonotonicTime,
 ) -> Sequencer {
+  claim identical(result.floor, floor)
+  claim every order in orders { floor.knows(order.id) or result.waiting.items().has(order) }
+
   var sequencer = Sequencer { line, floor, waiting: Deque() }
   for order in orders {
     if not floor.knows(order.id) { sequencer.waiting.push_back(order) }
