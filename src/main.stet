@@ -34,14 +34,14 @@ fn read_orders(path: Path, line: Line) -> List<Order> {
 }
 
 fn damaged_ids(sequencer: Sequencer) -> Set<Text> {
-  Set.of(sequencer.floor.closed.filter_map((id, closed) => {
+  Set.of(sequencer.floor().closed.filter_map((id, closed) => {
     if closed.outcome is :damaged { copy id } else { none }
   }))
 }
 
 // Logs how the day's orders stand, and returns the exit code.
 fn sum_up(sequencer: Sequencer, order_ids: [Text], ending: Ending) -> u8 {
-  outcomes = order_ids.filter_map(id => sequencer.floor.closed.get(id)?.outcome)
+  outcomes = order_ids.filter_map(id => sequencer.floor().closed.get(id)?.outcome)
   counts = Outcome.all.map(outcome => "{outcomes.count(each => each == outcome)} {outcome.name}")
   io.print_error("{counts.join(", ")}, {order_ids.size - outcomes.size} unfinished")
   match ending {
@@ -61,7 +61,7 @@ fn run(options: Options) -> u8 {
   }
 
   var sequencer = Record.load(folder).resume(line, orders, Clock.monotonic())
-  var order_ids = Set.of(sequencer.floor.open.keys())
+  var order_ids = Set.of(sequencer.floor().open.keys())
   for order in orders { order_ids.add(order.id) }
   damaged_before = damaged_ids(sequencer)
 

@@ -23,13 +23,13 @@ pub Record is Json { is_saved = true }
 
 pub fn Record.of(sequencer: Sequencer, status: Status) -> Record {
   claim result.status == status
-  claim result.open == sequencer.floor.open.values()
-  claim result.closed == sequencer.floor.closed.values()
+  claim result.open == sequencer.floor().open.values()
+  claim result.closed == sequencer.floor().closed.values()
 
   Record {
     status,
-    open: sequencer.floor.open.values(),
-    closed: sequencer.floor.closed.values(),
+    open: sequencer.floor().open.values(),
+    closed: sequencer.floor().closed.values(),
     waiting: sequencer.waiting.map(order => order.id),
     offline: sequencer.offline.keys(),
   }
@@ -48,17 +48,17 @@ pub fn Record.load(folder: Path) -> Record {
 pub fn Record.resume(self, line: Line, orders: [Order], now: MonotonicTime) -> Sequencer {
   claim if succeeds {
     @status is :stopped
-      and result.floor.racks == line.racks
-      and result.floor.open.values() == @open
-      and result.floor.closed.values() == @closed
+      and result.floor().racks == line.racks
+      and result.floor().open.values() == @open
+      and result.floor().closed.values() == @closed
   }
 
   // None of today's orders is dropped. Each is waiting, or is the very one that the record has.
   claim if succeeds {
     every order in orders {
       result.waiting.items().has(order)
-        or result.floor.open.get(order.id)?.order == order
-        or result.floor.closed.get(order.id)?.order == order
+        or result.floor().open.get(order.id)?.order == order
+        or result.floor().closed.get(order.id)?.order == order
     }
   }
 

@@ -1,22 +1,22 @@
 // Decides what the line does next. It takes reports and the time, and returns commands.
+import ./dispatcher { Dispatcher }
 import ./floor { Floor, Pane, PaneId, pane_ids, place_before }
 import ./line { Line, Machine, Stage }
-import ./messages { Abandon, Assemble, Command, Job, Offline, Report, Scrap, Unload }
+import ./messages { Command, Report }
 import ./orders { Order }
 
 pub type Sequencer {
   line: Line,
-  pub readonly floor: Floor,
+  pub readonly dispatcher: Dispatcher,
   pub readonly waiting: Deque<Order>,  // The orders that haven't been admitted yet.
   // Machines that fell silent, and aren't ready again yet.
   pub readonly offline: Set<Text> = Set(),
   pub readonly is_stopping: Bool = false,
   running: Map<PaneId, Running> = Map(),
-  commands: List<Command> = [],
 }
 
 // A job that its machine hasn't reported on.
-data Running { job: Job, deadline: MonotonicTime, retries_left: Size }
+data Running { machine: Text, deadline: MonotonicTime, retries_left: Size }
 
 // What came of a report. One is ignored if it's repeated or late, or names something unknown.
 pub type Receipt = accepted | ignored | damaged
@@ -30,10 +30,10 @@ pub fn Sequencer.new(
   offline: [Text],
   now: MonotonicTime,
 ) -> Sequencer {
-  claim identical(result.floor, floor)
+  claim identical(result.floor(), floor)
   claim every order in orders { floor.knows(order.id) or result.waiting.items().has(order) }
 
-  var sequencer = Sequencer { line, floor, waiting: Deque() }
+  var sequencer = Sequencer { line, dispatcher: Dispatcher(floor), waiting: Deque() }
   for order in orders {
     if not floor.knows(order.id) { sequencer.waiting.push_back(order) }
   }
@@ -43,18 +43,19 @@ pub fn Sequencer.new(
   }
 
   for (pane, machine) in panes_in_machines(floor, pane => not pane.is_done) {
-    job = sequencer.job(pane, machine)
-    sequencer.await_report(job, now)
-    sequencer.commands.push(:retry(job))
+    sequencer.await_report(pane, machine, now)
+    sequencer.retry(pane)
   }
 
   sequencer
 }
 
+pub fn Sequencer.floor(self) -> read Floor { @dispatcher.floor }
+
 // No job starts after this. Those that are running may finish, or else time out.
 pub fn Sequencer.stop(edit self) { @is_stopping = true }
 
-pub fn Sequencer.is_day_done(self) -> Bool { @waiting.is_empty() and @floor.open.is_empty() }
+pub fn Sequencer.is_day_done(self) -> Bool { @waiting.is_empty() and @floor().open.is_empty() }
 
 pub fn Sequencer.is_over(self) -> Bool {
   if @is_stopping { @running.is_empty() } else { @is_day_done() }
@@ -70,7 +71,7 @@ pub fn Sequencer.receive(edit self, report: Report) -> Receipt {
   match report {
     :done(done) => {
       machine = @line.machines.first_where(known => known.name == done.machine) else return :ignored
-      if not @floor.finish(done.pane, machine) { return :ignored }
+      if not @dispatcher.finish(done.pane, machine) { return :ignored }
       @running.swap_remove(done.pane)
       :accepted
     }
@@ -87,7 +88,7 @@ pub fn Sequencer.receive(edit self, report: Report) -> Receipt {
 pub fn Sequencer.advance(edit self, now: MonotonicTime) -> List<Command> {
   @chase_late_jobs(now)
   loop {
-    before = @commands.size
+    before = @dispatcher.commands.size
     @assemble_sets()
 
     // Later stages go first, since they make room for the earlier ones.
@@ -96,7 +97,7 @@ pub fn Sequencer.advance(edit self, now: MonotonicTime) -> List<Command> {
       if not @is_stopping { @start_jobs(stage, now) }
     }
 
-    if @commands.size == before { return replace(edit @commands, []) }
+    if @dispatcher.commands.size == before { return @dispatcher.take_commands() }
   }
 }
 
@@ -110,71 +111,65 @@ fn Sequencer.chase_late_jobs(edit self, now: MonotonicTime) {
     if running.retries_left > 0 {
       running.retries_left -= 1
       running.deadline = now + @line.timeout_seconds
-      @commands.push(:retry(running.job))
+      @retry(pane)
     } else {
-      @take_offline(copy running.job.machine)
+      @take_offline(copy running.machine)
       _ = @lose(pane)
     }
   }
 }
 
+fn Sequencer.retry(edit self, pane: PaneId) {
+  if not @dispatcher.retry(pane) { panic("the job is running") }
+}
+
 fn Sequencer.take_offline(edit self, machine: Str) {
   @offline.add(machine)
-  @commands.push(:offline(Offline { machine }))
+  @dispatcher.announce_offline(machine)
 }
 
 fn Sequencer.lose(edit self, id: PaneId) -> Receipt {
-  match @floor.lose(id, @line.remakes) {
+  match @dispatcher.lose(id, @line.remakes) {
     :ignored => return :ignored
     :damaged => return :damaged
-    :remade => @scrap(id)
-    :abandoned(scrapped) => {
-      for pane in scrapped { @scrap(pane) }
-      @commands.push(:abandon(Abandon { order: id.order }))
-    }
+    :remade => @running.swap_remove(id)
+    :abandoned(scrapped) => for pane in scrapped { @running.swap_remove(pane) }
   }
 
   :accepted
 }
 
-fn Sequencer.scrap(edit self, pane: PaneId) {
-  @running.swap_remove(pane)
-  @commands.push(:scrap(Scrap { pane }))
-}
-
 fn Sequencer.assemble_sets(edit self) {
-  complete = @floor.open.filter_map((id, unit) => if unit.is_complete() { copy id } else { none })
+  complete = @floor().open.filter_map((id, unit) => if unit.is_complete() { copy id } else { none })
   for order in complete {
-    panes = @floor.assemble(order) else panic("the set is complete")
-    @commands.push(:assemble(Assemble { order, panes }))
+    if not @dispatcher.assemble(order) { panic("the set is complete") }
   }
 }
 
 fn Sequencer.unload_machines(edit self, stage: Stage) {
-  for (pane, machine) in panes_in_machines(@floor, pane => pane.is_done) {
-    if machine.stage != stage { continue }
-    rack = @floor.unload(pane) else return
-    @commands.push(:unload(Unload { machine: machine.name, pane, rack }))
+  for (pane, machine) in panes_in_machines(@floor(), pane => pane.is_done) {
+    if machine.stage == stage and not @dispatcher.unload(pane) { return }
   }
 }
 
 fn Sequencer.start_jobs(edit self, stage: Stage, now: MonotonicTime) {
   for machine in @idle_machines(stage) {
     pane = @next_pane(stage) else return
-    if not @floor.start(pane, machine) { panic("the machine is idle and the pane waits for it") }
-    job = @job(pane, machine)
-    @await_report(job, now)
-    @commands.push(:start(job))
+    if not @dispatcher.start(pane, machine) {
+      panic("the machine is idle and the pane waits for it")
+    }
+
+    @await_report(pane, machine, now)
   }
 }
 
-fn Sequencer.await_report(edit self, job: Job, now: MonotonicTime) {
+fn Sequencer.await_report(edit self, pane: PaneId, machine: Machine, now: MonotonicTime) {
   deadline = now + @line.timeout_seconds
-  @running[job.pane] = Running { job, deadline, retries_left: @line.retries }
+  @running[pane] = Running { machine: machine.name, deadline, retries_left: @line.retries }
 }
 
 fn Sequencer.idle_machines(self, stage: Stage) -> List<Machine> {
-  busy = Set.of(panes_in_machines(@floor, _ => true).map(((_, machine)) => machine.name))
+  busy = Set.of(panes_in_machines(@floor(), _ => true).map(((_, machine)) => machine.name))
   @line.machines.filter(machine => {
     machine.stage == stage and not busy.has(machine.name) and not @offline.has(machine.name)
   })
@@ -183,22 +178,10 @@ fn Sequencer.idle_machines(self, stage: Stage) -> List<Machine> {
 // The oldest unit goes first at every stage, so a remake overtakes the panes of newer orders. An
 // order is only admitted when a cutter has nothing else to do.
 fn Sequencer.next_pane(edit self, stage: Stage) -> PaneId? {
-  if oldest_before(@floor, stage) is some(pane) { return pane }
-  if stage is not :cutting or not @floor.admit(try @waiting.first()) { return none }
+  if oldest_before(@floor(), stage) is some(pane) { return pane }
+  if stage is not :cutting or not @dispatcher.admit(try @waiting.first()) { return none }
   _ = @waiting.pop_front()
-  oldest_before(@floor, stage)
-}
-
-fn Sequencer.job(self, pane: PaneId, machine: Machine) -> Job {
-  order = @floor.open[pane.order].order
-  Job {
-    machine: machine.name,
-    stage: machine.stage,
-    pane,
-    glass: order.glass[pane.index],
-    width_mm: order.width_mm,
-    height_mm: order.height_mm,
-  }
+  oldest_before(@floor(), stage)
 }
 
 fn oldest_before(floor: Floor, stage: Stage) -> PaneId? {

@@ -31,7 +31,7 @@ test "no job starts after the machines have hung up, and the day counts as cut s
   var sequencer = sequencer_for_a()
   ending = direct_batch(edit sequencer, [said(done(cutter, pane("A", 0))), :input_closed])
   expect ending == :input_closed
-  expect sequencer.floor.open["A"].panes.map(each => each.place) == [:rack(:cut), :queued]
+  expect sequencer.floor().open["A"].panes.map(each => each.place) == [:rack(:cut), :queued]
 }
 
 test "the machines may hang up with their last report of a stop" {
@@ -52,7 +52,7 @@ test "the machines may hang up with their last report of the day" {
   }
 
   ending = direct_batch(edit sequencer, [said(done(washer, pane("A", 1))), :input_closed])
-  expect ending == :orderly and sequencer.floor.closed["A"].outcome == :assembled
+  expect ending == :orderly and sequencer.floor().closed["A"].outcome == :assembled
 }
 
 test "the reports in a batch are handled in the order that they came" {
