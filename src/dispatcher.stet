@@ -1,34 +1,67 @@
 // Makes each move on the floor, and writes the command for it in the same step. No other module
 // writes a command that moves glass, so the scheduler can't put the two out of step.
-import ./floor { Floor, Loss, PaneId }
+part proofs/dispatcher
+
+import ./floor { Floor, Loss, PaneId, glass_at, keeps_other_orders }
 import ./line { Machine }
 import ./messages { Abandon, Assemble, Command, Job, Offline, Scrap, Unload }
 import ./orders { Order }
+import ./plant { Plant, part_is_within_capacity, plant_of }
 
 pub type Dispatcher {
   pub readonly floor: Floor,
   pub readonly commands: List<Command> = [],  // Those that haven't been taken yet.
+  pub readonly plant: ProofOnly<Plant>,       // The real line, after the commands that were taken.
+}
+  // The real line can follow the commands, and is then just as the floor says.
+  claim @plant.can_follow(@commands)
+  claim @plant.after_all(@commands).matches(@floor)
+
+  claim every method except [take_commands] { identical(@plant, old @plant) }
+
+pub fn Dispatcher.new(floor: Floor) -> Dispatcher {
+  claim result.plant.matches(floor)
+
+  Dispatcher { floor, plant: proof_only(plant_of(floor)) }
 }
 
-pub fn Dispatcher.new(floor: Floor) -> Dispatcher { Dispatcher { floor } }
-
 // The commands have to be carried out in this order.
-pub fn Dispatcher.take_commands(edit self) -> List<Command> { replace(edit @commands, []) }
+pub fn Dispatcher.take_commands(edit self) -> List<Command> {
+  claim (old @plant).can_follow(result) and identical(@plant, (old @plant).after_all(result))
+  claim @plant.matches(@floor)
+
+  @plant = proof_only(@plant.after_all(@commands))
+  replace(edit @commands, [])
+}
 
 pub fn Dispatcher.admit(edit self, order: Order) -> Bool { @floor.admit(order) }
 
 pub fn Dispatcher.start(edit self, id: PaneId, machine: Machine) -> Bool {
+  claim if result {
+    @commands.last() is some(:start(sent)) and is_job_for(sent, id, machine, @floor)
+  }
+
   if not @floor.start(id, machine) { return false }
-  @commands.push(:start(job(@floor.open[id.order].order, id, machine)))
+  command: Command = :start(job(@floor.open[id.order].order, id, machine))
+  proof add_command(@plant, @commands, command, @floor)
+  @commands.push(command)
   true
 }
 
 // Sends the pane's job again. Returns false if no machine is working on it.
 pub fn Dispatcher.retry(edit self, id: PaneId) -> Bool {
+  claim if result {
+    @floor.pane(id)?.place is some(:machine(machine))
+      and @commands.last() is some(:retry(sent))
+      and is_job_for(sent, id, machine, @floor)
+  }
+
   pane = @floor.pane(id) else return false
   :machine(machine) = pane.place else return false
   if pane.is_done { return false }
-  @commands.push(:retry(job(@floor.open[id.order].order, id, machine)))
+  command: Command = :retry(job(@floor.open[id.order].order, id, machine))
+  proof add_command(@plant, @commands, command, @floor)
+  @commands.push(command)
   true
 }
 
@@ -39,13 +72,23 @@ pub fn Dispatcher.finish(edit self, id: PaneId, machine: Machine) -> Bool {
 pub fn Dispatcher.unload(edit self, id: PaneId) -> Bool {
   some(:machine(machine)) = @floor.pane(id)?.place else return false
   rack = @floor.unload(id) else return false
-  @commands.push(:unload(Unload { machine: machine.name, pane: id, rack }))
+  command: Command = :unload(Unload { machine: machine.name, pane: id, rack })
+  proof add_command(@plant, @commands, command, @floor)
+  @commands.push(command)
   true
 }
 
 pub fn Dispatcher.assemble(edit self, order_id: Str) -> Bool {
+  claim if result {
+    @commands.last() is some(:assemble(sent))
+      and sent.order == order_id
+      and sent.panes.size == (old @floor).open.get(order_id)?.order.glass.size
+  }
+
   panes = @floor.assemble(order_id) else return false
-  @commands.push(:assemble(Assemble { order: order_id, panes }))
+  command: Command = :assemble(Assemble { order: order_id, panes })
+  proof add_command(@plant, @commands, command, @floor)
+  @commands.push(command)
   true
 }
 
@@ -53,9 +96,29 @@ pub fn Dispatcher.lose(edit self, id: PaneId, remakes: Size) -> Loss {
   loss = @floor.lose(id, remakes)
   match loss {
     :ignored | :damaged => {}
-    :remade => @commands.push(:scrap(Scrap { pane: id }))
+    :remade => {
+      proof add_command(@plant, @commands, :scrap(Scrap { pane: id }), @floor)
+      @commands.push(:scrap(Scrap { pane: id }))
+    }
     :abandoned(scrapped) => {
-      for pane in scrapped { @commands.push(:scrap(Scrap { pane })) }
+      spec before = @plant.after_all(@commands)
+      for at, pane in scrapped {
+        invariant @plant.can_follow(@commands)
+        invariant has_scrapped(before, @plant.after_all(@commands), scrapped[..at])
+
+        proof add_scrap(@plant, @commands, before, old @floor, scrapped[..at], pane)
+        @commands.push(:scrap(Scrap { pane }))
+      }
+
+      proof abandon_matches(
+        before,
+        @plant.after_all(@commands),
+        old @floor,
+        @floor,
+        id.order,
+        scrapped,
+      )
+      proof add_command(@plant, @commands, :abandon(Abandon { order: id.order }), @floor)
       @commands.push(:abandon(Abandon { order: id.order }))
     }
   }
@@ -64,7 +127,9 @@ pub fn Dispatcher.lose(edit self, id: PaneId, remakes: Size) -> Loss {
 }
 
 pub fn Dispatcher.announce_offline(edit self, machine: Str) {
-  @commands.push(:offline(Offline { machine }))
+  command: Command = :offline(Offline { machine })
+  proof add_command(@plant, @commands, command, @floor)
+  @commands.push(command)
 }
 
 fn job(order: Order, pane: PaneId, machine: Machine) -> Job {
@@ -76,4 +141,12 @@ fn job(order: Order, pane: PaneId, machine: Machine) -> Job {
     width_mm: order.width_mm,
     height_mm: order.height_mm,
   }
+}
+
+// The job has the size and the kind of glass that were ordered for this pane.
+spec fn is_job_for(job: Job, id: PaneId, machine: Machine, floor: Floor) -> Bool {
+  (job.pane, job.machine, job.stage) == (id, machine.name, machine.stage)
+    and floor.open.get(id.order) is some(unit)
+    and (job.width_mm, job.height_mm) == (unit.order.width_mm, unit.order.height_mm)
+    and unit.order.glass.get(id.index) == job.glass
 }

@@ -131,7 +131,7 @@ spec fn is_only_change(before: Floor, after: Floor, id: PaneId, pane: Pane) -> B
     and identical(after.closed, before.closed)
 }
 
-spec fn keeps_other_orders(before: Floor, after: Floor, order_id: Str) -> Bool {
+pub spec fn keeps_other_orders(before: Floor, after: Floor, order_id: Str) -> Bool {
   every other: Text {
     other == order_id
       or (after.open.get(other) == before.open.get(other)
@@ -139,14 +139,19 @@ spec fn keeps_other_orders(before: Floor, after: Floor, order_id: Str) -> Bool {
   }
 }
 
-spec fn has_left(floor: Floor, id: PaneId) -> Bool {
+// Where the floor says that this piece of glass is. A queued pane hasn't been cut.
+pub spec fn glass_at(floor: Floor, id: PaneId) -> Place? {
+  if floor.pane(id) is some(pane) and pane.place is not :queued { pane.place } else { none }
+}
+
+pub spec fn has_left(floor: Floor, id: PaneId) -> Bool {
   floor.closed.has(id.order)
     or (floor.open.get(id.order) is some(unit)
       and id.index < unit.panes.size
       and unit.panes[id.index].attempt > id.attempt)
 }
 
-spec fn load(open: Map<Text, Unit>, place: Place) -> Int {
+pub spec fn load(open: Map<Text, Unit>, place: Place) -> Int {
   open.values().sum(unit => panes_at(unit, place))
 }
 
@@ -224,7 +229,9 @@ pub spec fn fits(racks: Racks, open: [Unit], closed: [Closed]) -> Bool {
     }
 }
 
-spec fn panes_at(unit: Unit, place: Place) -> Int { unit.panes.count(pane => pane.place == place) }
+pub spec fn panes_at(unit: Unit, place: Place) -> Int {
+  unit.panes.count(pane => pane.place == place)
+}
 
 pub spec fn is_within(racks: Racks, place: Place, panes: Int) -> Bool {
   match place {
@@ -443,7 +450,13 @@ pub fn Floor.lose(edit self, id: PaneId, remakes: Size) -> Loss {
 
   claim keeps_other_orders(old self, self, id.order)
 
-  // An abandoned order is recorded as such.
+  // An abandoned order is recorded as such, and each piece of its glass is scrapped once.
+  claim if result is :abandoned(scrapped) {
+    scrapped.all_distinct(each => each) and every each: PaneId {
+      scrapped.has(each) == (each.order == id.order and glass_at(old self, each) is not none)
+    }
+  }
+
   claim if result is :abandoned(_) { @closed.get(id.order)?.outcome == Outcome.abandoned }
 
   pane = @pane(id) else return @mark_damaged(id)

@@ -1,7 +1,7 @@
 // What the sequencer and the machines say to each other. Each message is one line of JSON.
 import json { Json }
 import ./floor { PaneId }
-import ./line { Rack, Stage }
+import ./line { Name, Rack, Stage }
 
 pub type Command =
   | start(Job)
@@ -14,7 +14,7 @@ pub type Command =
   | end
 
 pub data Job {
-  machine: Text,
+  machine: Name,
   stage: Stage,
   pane: PaneId,
   glass: Text,
