@@ -24,6 +24,17 @@ Options is cli.Cli {
   orders as "ORDERS", line as "--line FILE", state as "--state FOLDER"
 }
 
+// There's no other way to take commands from the sequencer, or to write to the machines. The
+// cli module only prints help, before a run begins.
+claim never uses Sequencer.advance except [worker.direct]
+claim never uses Stdout except [worker.send, cli.read, cli.report]
+claim never uses worker.send except [worker.direct]
+
+// No glass moves until the record says that a run is under way.
+claim before worker.run(_, _) {
+  any Record.save(saved, _) returned _ { saved.status is :running }
+}
+
 fn read_orders(path: Path, line: Line) -> List<Order> {
   Orders { orders } = settings.json_file<Orders>(path)
   if orders.first_where(order => order.glass.size > line.racks.assembly) is some(order) {

@@ -1,6 +1,6 @@
 // Decides what the line does next. It takes reports and the time, and returns commands.
 import ./dispatcher { Dispatcher }
-import ./floor { Floor, Pane, PaneId, pane_ids, place_before }
+import ./floor { Floor, Pane, PaneId, glass_at, pane_ids, place_before }
 import ./line { Line, Machine, Stage }
 import ./messages { Command, Report }
 import ./orders { Order }
@@ -14,6 +14,8 @@ pub type Sequencer {
   pub readonly is_stopping: Bool = false,
   running: Map<PaneId, Running> = Map(),
 }
+  // Only `advance` takes commands from the dispatcher, so none is dropped on the way.
+  claim every method except [advance] { identical(@dispatcher.plant, old @dispatcher.plant) }
 
 // A job that its machine hasn't reported on.
 data Running { machine: Text, deadline: MonotonicTime, retries_left: Size }
@@ -30,7 +32,7 @@ pub fn Sequencer.new(
   offline: [Text],
   now: MonotonicTime,
 ) -> Sequencer {
-  claim identical(result.floor(), floor)
+  claim identical(result.floor(), floor) and result.dispatcher.plant.matches(floor)
   claim every order in orders { floor.knows(order.id) or result.waiting.items().has(order) }
 
   var sequencer = Sequencer { line, dispatcher: Dispatcher(floor), waiting: Deque() }
@@ -68,6 +70,19 @@ pub fn Sequencer.next_deadline(self) -> MonotonicTime? {
 
 // Call `advance` afterward, for the commands that follow from the report.
 pub fn Sequencer.receive(edit self, report: Report) -> Receipt {
+  // Glass that's reported broken leaves the line, so it can't be assembled.
+  claim if report is :broke(broke) { glass_at(@floor(), broke.pane) is none }
+
+  // A success only counts for the pane that it names, and only from the machine that has it.
+  claim if report is :done(done) {
+    every id: PaneId {
+      @floor().pane(id) == (old self).floor().pane(id)
+        or (id == done.pane
+          and glass_at(@floor(), id) is some(:machine(machine))
+          and machine.name == done.machine)
+    }
+  }
+
   match report {
     :done(done) => {
       machine = @line.machines.first_where(known => known.name == done.machine) else return :ignored
@@ -86,6 +101,11 @@ pub fn Sequencer.receive(edit self, report: Report) -> Receipt {
 
 // Makes every move that's possible now, and returns the commands, which have to be kept in order.
 pub fn Sequencer.advance(edit self, now: MonotonicTime) -> List<Command> {
+  // The real line can follow these commands, and is then just as the floor says.
+  spec plant = old @dispatcher.plant
+  claim plant.can_follow(result) and identical(@dispatcher.plant, plant.after_all(result))
+  claim @dispatcher.plant.matches(@floor())
+
   @chase_late_jobs(now)
   loop {
     before = @dispatcher.commands.size

@@ -42,6 +42,18 @@ fn direct(
   edit sequencer: Sequencer,
   inbox: fn(take queue.Request<Event>) -> queue.Response<Event>,
 ) -> Ending {
+  // Each batch of commands is sent once, whole and in its turn, and nothing follows one that's
+  // lost.
+  claim before send(commands) {
+    Sequencer.advance.calls.size == send.calls.size + 1
+      and last Sequencer.advance returned due
+      and (commands == due or commands == due + [:end])
+  }
+
+  claim before Sequencer.advance(_, _) { send never failed }
+  claim Sequencer.advance.calls.size == send.calls.size
+  claim (result is :output_lost) == (send failed _)
+
   var cut_short: Ending? = none
   var is_stop_unasked = false  // Only the end of the input stopped the sequencer.
   loop {
