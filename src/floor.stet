@@ -70,6 +70,14 @@ pub type Floor {
     every id, _ in old @closed { @closed.has(id) }
   }
 
+  // What was recorded of it stands, except that an assembled unit may turn out to be damaged.
+  claim every pub method {
+    every id, was in old @closed {
+      @closed.get(id) == was
+        or (was.outcome is :assembled and @closed.get(id) == Closed { ..was, outcome: :damaged })
+    }
+  }
+
   // A pane that has left the line never comes back, so a later report of it can't remake it again.
   claim every method {
     every id: PaneId {
@@ -437,6 +445,14 @@ pub fn Floor.lose(edit self, id: PaneId, remakes: Size) -> Loss {
   spec was_cut = (old self).pane(id) is some(was) and was.place is not :queued
   claim (result is :remade) == (was_cut and id.attempt <= remakes)
   claim (result is :abandoned(_)) == (was_cut and id.attempt > remakes)
+
+  // A unit is marked as damaged just when the pane is one that went into it.
+  claim (result is :damaged)
+    == ((old @closed).get(id.order) is some(sealed)
+      and sealed.outcome is :assembled
+      and sealed.panes.has(id))
+  claim if result is :damaged { @closed.get(id.order)?.outcome == Outcome.damaged }
+  claim if result is :ignored { identical(self, old self) }
 
   // Only the first report counts.
   claim if was_cut { has_left(self, id) }

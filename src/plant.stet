@@ -52,9 +52,11 @@ pub spec fn Plant.allows(self, command: Command) -> Bool {
     :retry(job) => @glass.get(job.pane) == place_of(job)
     :unload(unload) => @glass.get(unload.pane) is some(:machine(machine))
       and machine.name == unload.machine
-      and (machine.stage, unload.rack) is (:cutting, :cut)
-        | (:tempering, :tempered)
-        | (:washing, :assembly)
+      and match unload.rack {
+        :cut => machine.stage is :cutting
+        :tempered => machine.stage is :tempering
+        :assembly => machine.stage is :washing
+      }
     :scrap(scrap) => @glass.has(scrap.pane)
     :assemble(assemble) => not @closed.has(assemble.order)
       and every index, id in assemble.panes {

@@ -42,8 +42,7 @@ fn direct(
   edit sequencer: Sequencer,
   inbox: fn(take queue.Request<Event>) -> queue.Response<Event>,
 ) -> Ending {
-  // Each batch of commands is sent once, whole and in its turn, and nothing follows one that's
-  // lost.
+  // Each batch of commands is sent once, whole and in its turn. Nothing follows a lost one.
   claim before send(commands) {
     Sequencer.advance.calls.size == send.calls.size + 1
       and last Sequencer.advance returned due
