@@ -56,15 +56,45 @@ Reports come on standard input. Repeated, late and malformed ones are logged and
 | `stop` | | Stop, as at SIGTERM |
 
 ## What's proved
-These hold for the sequencer's own account of the line (src/floor.stet), whatever is reported:
-- No rack is over its capacity, and no machine holds two panes.
-- The assembly rack is only ever full when there's a complete set on it, which can be assembled.
-- The first report that a pane on the line is broken queues one replacement for cutting, or abandons
-  the order if its remakes are used up. No later report of that pane queues another.
-- A unit is assembled at most once, from one pane for each of its own positions, all of which were
-  on the assembly rack.
+**The commands,** whatever is reported and whatever the scheduler chooses. The proof follows them on
+a model of the real line (src/plant.stet). It assumes that the line starts as the record says, or
+empty if there's none, and that glass moves just as it's commanded to.
+- After each command, no rack is over its capacity, and no machine holds two panes.
+- Each command finds its pane where it expects to. After each batch, all the glass is where the
+  sequencer's account says.
+- Each job has the size and the glass that were ordered. A unit never has two pieces of glass for
+  one position.
+- A unit is assembled at most once, from one pane for each of its own positions, all of which are on
+  the assembly rack. An order is only abandoned once all its glass has been scrapped.
+- Each batch is handed over for writing once, whole and in order, and none follows a failed write.
+  None is written before the record has been saved as `running`.
 
-The rest is only tested: that the commands match that account, that each pane goes through all three
-stages, that every order ends, and the priorities, timeouts, stopping and record. Those tests use a
-fake factory that follows the glass by the commands alone, simulated crashes and disk faults, and a
-day of 20,000 orders through the built program.
+**The sequencer's account** of the line (src/floor.stet):
+- The assembly rack is only ever full when there's a complete set on it, which can be assembled.
+- A pane starts uncut, and goes through cutting, tempering and washing in that order, skipping none.
+  It only goes on from a machine once its job is marked done, and a `done` report can only mark the
+  pane that it names, in the machine that it names. Moving one pane leaves the others alone.
+- A pane that's reported broken leaves the line. Its first loss queues one replacement for cutting,
+  or abandons the order if its remakes are used up. No later report of it queues another, and
+  nothing but a loss does.
+- A closed order stays as it was recorded, except that it's marked damaged if one of the panes that
+  went into it is lost.
+- The record is made from that account, and the next run starts from exactly the recorded units and
+  closed orders. On the same racks, they're never refused as not fitting. Each order in the file is
+  then either waiting, or the very one that's recorded.
+
+**Checked as it runs:** the rules for the three files, and that the floor accepts each start, retry
+and assembly that the scheduler chooses. A refusal there would be a bug, and ends the run as a crash
+does.
+
+**Only tested:**
+- That every order ends. The proofs say that no move does harm, and not that one is made.
+- That the scheduler marks a job done only for a `done` report, and counts a pane as lost only for a
+  `broke` report or a timeout.
+- The priorities, defaults, timeouts, offline machines, stopping, summary and exit codes.
+- Reading and writing JSON, and saving the record. The proofs stop at the values on either side.
+- That the machines have different names, which the proof takes for granted: it tells them apart by
+  name and stage.
+
+Those tests use a fake factory that follows the glass by the commands alone, simulated crashes, disk
+faults and a stalled reader, and a day of 20,000 orders through the built program.
