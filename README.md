@@ -80,8 +80,8 @@ empty if there's none, and that glass moves just as it's commanded to.
 - A closed order stays as it was recorded, except that it's marked damaged if one of the panes that
   went into it is lost.
 - The record is made from that account, and the next run starts from exactly the recorded units and
-  closed orders. On the same racks, they're never refused as not fitting. Each order in the file is
-  then either waiting, or the very one that's recorded.
+  closed orders. On the same racks, the floor never refuses them. Each order in the file is then
+  either waiting, or the very one that's recorded.
 
 **Checked as it runs:** the rules for the three files, and that the floor accepts each start, retry
 and assembly that the scheduler chooses. A refusal there would be a bug, and ends the run as a crash
@@ -90,7 +90,8 @@ does.
 **Only tested:**
 - That every order ends. The proofs say that no move does harm, and not that one is made.
 - That the scheduler marks a job done only for a `done` report, and counts a pane as lost only for a
-  `broke` report or a timeout.
+  `broke` report or a timeout, with the line's limit on remakes.
+- That a run does start when its files are sound.
 - The priorities, defaults, timeouts, offline machines, stopping, summary and exit codes.
 - Reading and writing JSON, and saving the record. The proofs stop at the values on either side.
 - That the machines have different names, which the proof takes for granted: it tells them apart by

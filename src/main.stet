@@ -29,6 +29,7 @@ Options is cli.Cli {
 claim never uses Sequencer.advance except [worker.direct]
 claim never uses Stdout except [worker.send, cli.read, cli.report]
 claim never uses worker.send except [worker.direct]
+claim never uses worker.direct except [worker.run]
 
 // No glass moves until the record says that a run is under way.
 claim before worker.run(_, _) {
