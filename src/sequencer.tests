@@ -165,6 +165,12 @@ test "two silent machines that hold one unit's panes abandon it only once" {
   expect rig.factory.abandoned == ["A"] and rig.sequencer.next_deadline() is none
 }
 
+test "two silent machines both go offline, even if the first one's pane abandons their unit" {
+  var rig = Rig(Line { ..small_line, retries: 0, remakes: 0 }, [order("A"), order("B")])
+  rig.wait(10m)
+  expect rig.factory.offline == ["cutter", "cutter2"] and rig.running() == ""
+}
+
 test "a restart tells the machines again which of them are offline" {
   var rig = Rig(Line { ..small_line, retries: 0 }, [order("A")])
   rig.finish("cutter2")
