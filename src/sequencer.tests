@@ -2,12 +2,17 @@ import json
 import random
 import ./factory { Factory }
 import ./line { Name, Racks }
-import ./messages { Broke, Done }
+import ./messages { Broke, Done, Job }
 import ./record { Record }
 import ./samples { cutter, furnace, order, pane, washer }
 
 // A sequencer that's wired straight to the fake factory.
-type Rig { sequencer: Sequencer, factory: Factory, now: MonotonicTime }
+type Rig {
+  sequencer: Sequencer,
+  factory: Factory,
+  now: MonotonicTime,
+  sent: Map<Job, List<MonotonicTime>> = Map(),  // Each time that this run sent the job.
+}
 
 fn Rig.new(line: Line, orders: [Order]) -> Rig {
   now = Clock.monotonic()
@@ -21,8 +26,21 @@ fn Rig.new(line: Line, orders: [Order]) -> Rig {
   rig
 }
 
+// A machine with a job has to go offline just when it has had all its time.
 fn Rig.advance(edit self) {
-  for command in @sequencer.advance(@now) { @factory.obey(command) }
+  verdicts = @factory.jobs.map(job => (copy job.machine, @has_had_its_time(job)))
+  for command in @sequencer.advance(@now) {
+    if command is :start(job) | :retry(job) { @sent.get_or_insert(job, []).push(@now) }
+    @factory.obey(command)
+  }
+
+  for (machine, is_silent) in verdicts { expect @factory.offline.has(machine) == is_silent }
+}
+
+fn Rig.has_had_its_time(self, job: Job) -> Bool {
+  times = @sent.get(job) else return false
+  times.size > @factory.line.retries
+    and times.all(time => @now - time >= @factory.line.timeout_seconds)
 }
 
 fn Rig.tell(edit self, report: Report) {
@@ -63,6 +81,7 @@ fn Rig.restart(edit self) {
   record = json.decode<Record>(Record.of(@sequencer, :stopped).text())
   @factory.expect_recorded(record.open)
   @sequencer = record.resume(@factory.line, @factory.orders, @now)
+  @sent.clear()
   @advance()
 }
 
