@@ -124,9 +124,9 @@ pub fn Sequencer.advance(edit self, now: MonotonicTime) -> List<Command> {
 // Sends each late job again. When its retries are used up, nobody knows what state the pane is in,
 // so it's treated as broken, and the machine gets no more work.
 fn Sequencer.chase_late_jobs(edit self, now: MonotonicTime) {
+  var lost = List<PaneId>()
   for pane in @running.keys() {
-    // Giving up on an earlier job may have abandoned this one's order.
-    edit running = @running.get(pane) else continue
+    edit running = @running[pane]
     if now < running.deadline { continue }
     if running.retries_left > 0 {
       running.retries_left -= 1
@@ -134,9 +134,12 @@ fn Sequencer.chase_late_jobs(edit self, now: MonotonicTime) {
       @retry(pane)
     } else {
       @take_offline(copy running.machine)
-      _ = @lose(pane)
+      lost.push(pane)
     }
   }
+
+  // This comes last, since a loss may abandon an order and end its other late jobs.
+  for pane in lost { _ = @lose(pane) }
 }
 
 fn Sequencer.retry(edit self, pane: PaneId) {
