@@ -192,6 +192,40 @@ test "commands count as lost when nobody has read them for a minute" with scenar
   })
 }
 
+// Standard output, when its pipe is full and each batch has to wait for the reader.
+type SlowOutput { delay: Duration }
+
+SlowOutput is Stdout {
+  fn write_unbuffered(self, data: [u8], more_ms: Int) -> Stdout.write_unbuffered {
+    _ = tasks.sleep(@delay)
+    Stdout.write_unbuffered(data, more_ms)
+  }
+
+  forward write, flush
+}
+
+fn main_with_slow_readers(output_delay: Duration) -> u8 {
+  with Stdout = SlowOutput { delay: output_delay } { main() }
+}
+
+// Any job that's late here is given up on at once.
+fn with_slow_readers(output_delay: Duration, scene: fn()) {
+  line = demo_line.replace(`"retries": 2`, `"retries": 0`)
+  files: [(Str, [u8])] = [("line.json", line), ("orders.json", demo_orders)]
+  scenarios.run(() => main_with_slow_readers(output_delay), autostart: false, files: files, scene)
+}
+
+test "a job's time doesn't run while its command waits to be written" with scenarios {
+  with_slow_readers(output_delay: 1s, () => {
+    var shift = Shift()
+    shift.pass(1.3s)
+    expect shift.factory.jobs.size == 2
+    shift.finish_jobs()
+    shift.pass(1.2s)
+    expect shift.factory.offline.is_empty() and shift.factory.losses.is_empty()
+  })
+}
+
 test "told to stop, it finishes the running jobs and starts no more" with scenarios {
   with_demo(() => {
     var shift = Shift()
