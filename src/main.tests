@@ -226,6 +226,21 @@ test "a job's time doesn't run while its command waits to be written" with scena
   })
 }
 
+test "machines that answer in time lose nothing, however slow the readers are" with scenarios {
+  answer_time = each(100ms, 400ms)
+  with_slow_readers(output_delay: each(0s, 200ms, 700ms, 59s), () => {
+    var shift = Shift()
+    while shift.process.exit_code() is none {
+      shift.pass(answer_time)
+      shift.finish_jobs()
+      expect shift.factory.offline.is_empty() and shift.factory.losses.is_empty()
+    }
+
+    expect shift.process.exit_code() == 0
+    shift.factory.expect_day_done()
+  })
+}
+
 test "told to stop, it finishes the running jobs and starts no more" with scenarios {
   with_demo(() => {
     var shift = Shift()
