@@ -22,7 +22,8 @@
 - After a kill, a power cut or commands that couldn't be written, nobody knows which moves were
   made, so the next run refuses to start. The supervisor clears the line, takes the orders that were
   made out of the orders file, and removes record.json. Progress isn't saved during a run.
-- Commands count as lost if a batch of them can't be written within a minute.
+- Commands count as lost if a batch of them can't be written within a minute. A job's time runs
+  from when its command has been written.
 - If standard input closes, the run ends without waiting. The next run asks about the running jobs.
   That's lost contact (code 3), unless the day is done, or a stop was asked for and no job is left.
 - If a record can't be saved at the end, it's printed on standard error.

@@ -72,7 +72,7 @@ fn run(options: Options) -> u8 {
     fail error.other("another sequencer is using {folder.display()}")
   }
 
-  var sequencer = Record.load(folder).resume(line, orders, Clock.monotonic())
+  var sequencer = Record.load(folder).resume(line, orders)
   var order_ids = Set.of(sequencer.floor().open.keys())
   for order in orders { order_ids.add(order.id) }
   damaged_before = damaged_ids(sequencer)

@@ -45,7 +45,7 @@ pub fn Record.load(folder: Path) -> Record {
 }
 
 // Goes on from this record, or fails if it can't be trusted or doesn't fit today's files.
-pub fn Record.resume(self, line: Line, orders: [Order], now: MonotonicTime) -> Sequencer {
+pub fn Record.resume(self, line: Line, orders: [Order]) -> Sequencer {
   claim if succeeds {
     @status is :stopped
       and result.floor().racks == line.racks
@@ -84,7 +84,7 @@ pub fn Record.resume(self, line: Line, orders: [Order], now: MonotonicTime) -> S
     }
   }
 
-  Sequencer(line, orders, floor, @offline, now)
+  Sequencer(line, orders, floor, @offline)
 }
 
 pub fn Record.text(self) -> Text { "{json.pretty(json.encode(self))}\n" }

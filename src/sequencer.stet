@@ -17,21 +17,15 @@ pub type Sequencer {
   // Only `advance` takes commands from the dispatcher, so none is dropped on the way.
   claim every method except [advance] { identical(@dispatcher.plant, old @dispatcher.plant) }
 
-// A job that its machine hasn't reported on.
-data Running { machine: Text, deadline: MonotonicTime, retries_left: Size }
+// A job that its machine hasn't reported on. It has no deadline while its command is unsent.
+data Running { machine: Text, retries_left: Size, deadline: MonotonicTime? = none }
 
 // What came of a report. One is ignored if it's repeated or late, or names something unknown.
 pub type Receipt = accepted | ignored | damaged
 
 // Takes over the floor as an earlier run left it. The machines are told again which of them are
 // offline, and are asked about the jobs that were still running.
-pub fn Sequencer.new(
-  line: Line,
-  orders: [Order],
-  floor: Floor,
-  offline: [Text],
-  now: MonotonicTime,
-) -> Sequencer {
+pub fn Sequencer.new(line: Line, orders: [Order], floor: Floor, offline: [Text]) -> Sequencer {
   claim identical(result.floor(), floor) and result.dispatcher.plant.matches(floor)
   claim every order in orders { floor.knows(order.id) or result.waiting.items().has(order) }
 
@@ -45,7 +39,7 @@ pub fn Sequencer.new(
   }
 
   for (pane, machine) in panes_in_machines(floor, pane => not pane.is_done) {
-    sequencer.await_report(pane, machine, now)
+    sequencer.await_report(pane, machine)
     sequencer.retry(pane)
   }
 
@@ -63,9 +57,16 @@ pub fn Sequencer.is_over(self) -> Bool {
   if @is_stopping { @running.is_empty() } else { @is_day_done() }
 }
 
+// Call this once the commands from `advance` have been sent. A job's time runs from then.
+pub fn Sequencer.start_timers(edit self, now: MonotonicTime) {
+  for _, edit running in @running {
+    if running.deadline is none { running.deadline = now + @line.timeout_seconds }
+  }
+}
+
 // When `advance` has to be called again, even if no report has come.
 pub fn Sequencer.next_deadline(self) -> MonotonicTime? {
-  @running.map((_, running) => running.deadline).min()
+  @running.filter_map((_, running) => running.deadline).min()
 }
 
 // Call `advance` afterward, for the commands that follow from the report.
@@ -114,7 +115,7 @@ pub fn Sequencer.advance(edit self, now: MonotonicTime) -> List<Command> {
     // Later stages go first, since they make room for the earlier ones.
     for stage in reverse Stage.all {
       @unload_machines(stage)
-      if not @is_stopping { @start_jobs(stage, now) }
+      if not @is_stopping { @start_jobs(stage) }
     }
 
     if @dispatcher.commands.size == before { return @dispatcher.take_commands() }
@@ -127,10 +128,11 @@ fn Sequencer.chase_late_jobs(edit self, now: MonotonicTime) {
   var lost = List<PaneId>()
   for pane in @running.keys() {
     edit running = @running[pane]
-    if now < running.deadline { continue }
+    deadline = running.deadline else continue
+    if now < deadline { continue }
     if running.retries_left > 0 {
       running.retries_left -= 1
-      running.deadline = now + @line.timeout_seconds
+      running.deadline = none
       @retry(pane)
     } else {
       @take_offline(copy running.machine)
@@ -175,20 +177,19 @@ fn Sequencer.unload_machines(edit self, stage: Stage) {
   }
 }
 
-fn Sequencer.start_jobs(edit self, stage: Stage, now: MonotonicTime) {
+fn Sequencer.start_jobs(edit self, stage: Stage) {
   for machine in @idle_machines(stage) {
     pane = @next_pane(stage) else return
     if not @dispatcher.start(pane, machine) {
       panic("the machine is idle and the pane waits for it")
     }
 
-    @await_report(pane, machine, now)
+    @await_report(pane, machine)
   }
 }
 
-fn Sequencer.await_report(edit self, pane: PaneId, machine: Machine, now: MonotonicTime) {
-  deadline = now + @line.timeout_seconds
-  @running[pane] = Running { machine: machine.name, deadline, retries_left: @line.retries }
+fn Sequencer.await_report(edit self, pane: PaneId, machine: Machine) {
+  @running[pane] = Running { machine: machine.name, retries_left: @line.retries }
 }
 
 fn Sequencer.idle_machines(self, stage: Stage) -> List<Machine> {

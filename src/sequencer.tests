@@ -15,11 +15,10 @@ type Rig {
 }
 
 fn Rig.new(line: Line, orders: [Order]) -> Rig {
-  now = Clock.monotonic()
   var rig = Rig {
-    sequencer: Sequencer(line, orders, Floor(line.racks), [], now),
+    sequencer: Sequencer(line, orders, Floor(line.racks), []),
     factory: Factory { line, orders },
-    now,
+    now: Clock.monotonic(),
   }
 
   rig.advance()
@@ -34,6 +33,7 @@ fn Rig.advance(edit self) {
     @factory.obey(command)
   }
 
+  @sequencer.start_timers(@now)
   for (machine, is_silent) in verdicts { expect @factory.offline.has(machine) == is_silent }
 }
 
@@ -80,7 +80,7 @@ fn Rig.stop(edit self, edit rng: random.Rng) {
 fn Rig.restart(edit self) {
   record = json.decode<Record>(Record.of(@sequencer, :stopped).text())
   @factory.expect_recorded(record.open)
-  @sequencer = record.resume(@factory.line, @factory.orders, @now)
+  @sequencer = record.resume(@factory.line, @factory.orders)
   @sent.clear()
   @advance()
 }
@@ -217,7 +217,7 @@ test "a record is refused if a machine that holds a pane now does another stage"
     machines: [cutter, Machine { name: "cutter2", stage: :washing }, furnace, washer],
   }
 
-  expect Record.of(rig.sequencer, :stopped).resume(line, [], rig.now) fails
+  expect Record.of(rig.sequencer, :stopped).resume(line, []) fails
 }
 
 fn random_day(edit rng: random.Rng) -> Rig {

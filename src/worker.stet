@@ -66,6 +66,7 @@ fn direct(
     }
 
     if ending is some(reason) { return reason }
+    sequencer.start_timers(Clock.monotonic())
 
     // Every report that has come is handled before the next look at the deadlines.
     time_left = sequencer.next_deadline().map(deadline => deadline - Clock.monotonic()) else forever

@@ -13,7 +13,7 @@ const one_of_each = Line {
 }
 
 fn sequencer_for_a() -> Sequencer {
-  Sequencer(one_of_each, [order("A")], Floor(one_of_each.racks), [], Clock.monotonic())
+  Sequencer(one_of_each, [order("A")], Floor(one_of_each.racks), [])
 }
 
 fn done(machine: Machine, id: PaneId) -> Report { :done(Done { machine: machine.name, pane: id }) }
