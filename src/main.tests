@@ -419,6 +419,18 @@ test "an earlier day's unit counts as lost in the run that hears of its damage" 
   })
 }
 
+test "a breakage that was kept for the next run is heard, even if nothing is left to make"
+    with scenarios {
+  with_demo(() => {
+    var shift = Shift()
+    expect shift.run_out() == 0
+    kept = json.encode(Report.broke(Broke { pane: pane("D", 0) }))
+    next = run_command(arguments, input: "{kept}\n")
+    expect next.exit_code == 1
+    expect next.stderr.ends_with("3 assembled, 0 abandoned, 1 damaged, 0 unfinished\n")
+  })
+}
+
 test "whatever fails, the next run is either right about the line or refuses" with scenarios {
   with_demo(() => {
     var shift = Shift()
