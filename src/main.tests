@@ -437,8 +437,16 @@ test "whatever fails, the next run is either right about the line or refuses" wi
     shift.tell([:stop])
     expect shift.run_out() == 0
 
-    crashed = simulate(() => run_command(arguments))
-    for line in crashed.stdout.lines() { shift.factory.obey(json.decode<Command>(line)) }
+    // Its input stays open for long enough that it starts some jobs.
+    output = simulate(() => {
+      process = start_command(arguments)
+      wait(200ms)
+      process.close_input()
+      expect process.wait_for_exit(1h) is not none
+      process.stdout()
+    })
+
+    for line in output.lines() { shift.factory.obey(json.decode<Command>(line)) }
 
     is_trusted = saved_record().status is :stopped
     if is_trusted { shift.factory.expect_recorded(saved_record().open) }

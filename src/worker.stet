@@ -10,6 +10,8 @@ import ./messages { Command, Report }
 import ./sequencer { Sequencer }
 
 const inbox_size = 4096
+const max_backlog = 65_536  // A pipe of 1 MiB holds no more reports than this.
+const opening_pause = 50ms  // For the machines to send the reports that they kept for this run.
 const write_time_limit = 1m
 
 type Event = line(List<u8>) | input_closed | signal
@@ -53,10 +55,27 @@ fn direct(
   claim Sequencer.advance.calls.size == send.calls.size
   claim (result is :output_lost) == (send failed _)
 
+  _ = tasks.sleep(opening_pause)
   var cut_short: Ending? = none
   var is_stop_unasked = false  // Only the end of the input stopped the sequencer.
   loop {
-    var commands = sequencer.advance(Clock.monotonic())
+    // The time is read first, so a job is only late if its report hadn't come by then.
+    now = Clock.monotonic()
+    catch_up(inbox, event => match event {
+      :line(line) => receive(edit sequencer, line)
+      :input_closed => {
+        is_stop_unasked = not sequencer.is_stopping
+        sequencer.stop()
+        cut_short = :input_closed
+      }
+      :signal if sequencer.is_stopping => cut_short = :orderly
+      :signal => {
+        sequencer.stop()
+        Log.line("stopping when the running jobs end, or at another signal")
+      }
+    })
+
+    var commands = sequencer.advance(now)
     is_orderly = if is_stop_unasked { sequencer.is_day_done() } else { sequencer.is_over() }
     ending: Ending? = if is_orderly { :orderly } else { cut_short }
     if ending is not none { commands.push(:end) }
@@ -68,24 +87,22 @@ fn direct(
     if ending is some(reason) { return reason }
     sequencer.start_timers(Clock.monotonic())
 
-    // Every report that has come is handled before the next look at the deadlines.
     time_left = sequencer.next_deadline().map(deadline => deadline - Clock.monotonic()) else forever
     _ = tasks.limit_waits(time_left, () => queue.wait_for_item(inbox))
-    for event in queue.drain(inbox) {
-      match event {
-        :line(line) => receive(edit sequencer, line)
-        :input_closed => {
-          is_stop_unasked = not sequencer.is_stopping
-          sequencer.stop()
-          cut_short = :input_closed
-        }
-        :signal if sequencer.is_stopping => cut_short = :orderly
-        :signal => {
-          sequencer.stop()
-          Log.line("stopping when the running jobs end, or at another signal")
-        }
-      }
-    }
+  }
+}
+
+// Handles everything that has come so far, including reports that are still in the pipe. It gives
+// up on a machine that never pauses, so that the line goes on.
+fn catch_up(inbox: fn(take queue.Request<Event>) -> queue.Response<Event>, handle: fn(Event)) {
+  var handled = 0
+  while handled < max_backlog {
+    // The listeners only get new input during a real wait, which a sleep of 0s isn't.
+    _ = tasks.sleep(1us)
+    events = queue.drain(inbox)
+    if events.is_empty() { return }
+    for event in events { handle(event) }
+    handled += events.size
   }
 }
 

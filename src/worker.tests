@@ -12,8 +12,11 @@ const one_of_each = Line {
   racks: Racks { cut: 2, tempered: 2, assembly: 2 },
 }
 
+// The first pane is being cut.
 fn sequencer_for_a() -> Sequencer {
-  Sequencer(one_of_each, [order("A")], Floor(one_of_each.racks), [])
+  var sequencer = Sequencer(one_of_each, [order("A")], Floor(one_of_each.racks), [])
+  _ = sequencer.advance(Clock.monotonic())
+  sequencer
 }
 
 fn done(machine: Machine, id: PaneId) -> Report { :done(Done { machine: machine.name, pane: id }) }
