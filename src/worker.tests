@@ -66,3 +66,8 @@ test "the reports in a batch are handled in the order that they came" {
   expect direct_batch(edit sequencer, [said(:stop), :signal]) == :orderly
   expect Clock.monotonic() - started < 1s and not sequencer.is_over()
 }
+
+test "a signal after the machines have hung up doesn't hide the lost contact" {
+  var sequencer = sequencer_for_a()
+  expect direct_batch(edit sequencer, [:input_closed, :signal]) == :input_closed
+}
