@@ -71,3 +71,28 @@ test "a signal after the machines have hung up doesn't hide the lost contact" {
   var sequencer = sequencer_for_a()
   expect direct_batch(edit sequencer, [:input_closed, :signal]) == :input_closed
 }
+
+type Happening = signal | stop_report | last_job_done
+
+test "a hang-up is lost contact, unless a stop was asked for and no job is left" (
+  before: List<Happening>,
+) {
+  var events = before.map(happening => match happening {
+    :signal => Event.signal
+    :stop_report => said(:stop)
+    :last_job_done => said(done(cutter, pane("A", 0)))
+  })
+
+  events.push(:input_closed)
+  events.grow_by(each(0..=2), :signal)
+
+  is_stop_asked = events.has(:signal) or before.has(:stop_report)
+  expected: Ending = if is_stop_asked and before.has(:last_job_done) {
+    :orderly
+  } else {
+    :input_closed
+  }
+
+  var sequencer = sequencer_for_a()
+  expect direct_batch(edit sequencer, events) == expected
+}
