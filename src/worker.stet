@@ -56,28 +56,25 @@ fn direct(
   claim (result is :output_lost) == (send failed _)
 
   _ = tasks.sleep(opening_pause)
-  var cut_short: Ending? = none
-  var is_stop_unasked = false  // Only the end of the input stopped the sequencer.
+  var is_input_closed = false, skips_wait = false
   loop {
     // The time is read first, so a job is only late if its report hadn't come by then.
     now = Clock.monotonic()
     catch_up(inbox, event => match event {
       :line(line) => receive(edit sequencer, line)
-      :input_closed => {
-        is_stop_unasked = not sequencer.is_stopping
-        sequencer.stop()
-        cut_short = :input_closed
-      }
-      :signal if sequencer.is_stopping => cut_short = :orderly
+      :input_closed => is_input_closed = true
+      :signal if sequencer.is_stopping => skips_wait = true
       :signal => {
         sequencer.stop()
         Log.line("stopping when the running jobs end, or at another signal")
       }
     })
 
+    is_stop_asked = sequencer.is_stopping
+    if is_input_closed { sequencer.stop() }
     var commands = sequencer.advance(now)
-    is_orderly = if is_stop_unasked { sequencer.is_day_done() } else { sequencer.is_over() }
-    ending: Ending? = if is_orderly { :orderly } else { cut_short }
+    is_finished = if is_stop_asked { sequencer.is_over() } else { sequencer.is_day_done() }
+    ending = ending_for(is_finished, is_input_closed, skips_wait)
     if ending is not none { commands.push(:end) }
     send(commands) catch e {
       Log.line("can't send commands: {e}")
@@ -90,6 +87,14 @@ fn direct(
     time_left = sequencer.next_deadline().map(deadline => deadline - Clock.monotonic()) else forever
     _ = tasks.limit_waits(time_left, () => queue.wait_for_item(inbox))
   }
+}
+
+// The run goes on if this is none.
+table ending_for(is_finished: Bool, is_input_closed: Bool, skips_wait: Bool) -> Ending? {
+  true  | _     | _     => :orderly
+  false | true  | _     => :input_closed
+  false | false | true  => :orderly
+  false | false | false => none
 }
 
 // Handles everything that has come so far, including reports that are still in the pipe. It gives
