@@ -466,6 +466,21 @@ test "a record that can't be saved is printed" with scenarios {
   })
 }
 
+test "a printed record can be read back, whatever is in an order's id" with scenarios {
+  id: Text = each("B\u{200f}", "B\u{7f}", "B\u{85}")
+  with_files(demo_line, demo_orders.replace(`"B"`, json.encode(id)), () => {
+    process = start_command(arguments)
+    wait(100ms)
+    set_disk_fault(:full)
+    process.close_input()
+    expect process.wait_for_exit(1s) == 3
+
+    log = process.stderr()
+    (printed, _) = log.cut_text("sequencer: the record is printed above")
+    expect json.try_decode<Record>(printed) is some(record) and record.waiting == [id, "C", "D"]
+  })
+}
+
 test "two sequencers can't direct one line" with scenarios {
   with_demo(() => {
     var shift = Shift()
