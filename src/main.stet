@@ -83,7 +83,7 @@ fn run(options: Options) -> u8 {
     ending = worker.run(edit sequencer, signals)
     record = Record.of(sequencer, if ending is :output_lost { :commands_lost } else { :stopped })
     record.save(folder) catch e {
-      io.print_error(record.text())
+      _ = Stderr.write(record.text())  // This escapes nothing, so it's still JSON.
       return io.report(3, "sequencer: the record is printed above, since it can't be saved: {e}")
     }
 
