@@ -325,6 +325,7 @@ table Change   | file: Str           | was: Str        | now: Str        | messa
   machine_gone | "line.json"         | "cutter-1"      | "cutter-3"      | "holds a pane"
   reused_id    | "orders.json"       | "600"           | "601"           | "a different order"
   damaged      | "state/record.json" | "open"          | "opem"          | "damaged"
+  lost_places  | "state/record.json" | "place"         | "plaec"         | "damaged"
 }
 
 test "a record that doesn't fit today's files is refused, and kept" with scenarios {
