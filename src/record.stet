@@ -41,7 +41,7 @@ pub fn Record.load(folder: Path) -> Record {
     return Record { status: :stopped, open: [], closed: [], waiting: [], offline: [] }
   }
 
-  json.decode<Record>(saved) catch e { fail error.other("record.json is damaged: {e}") }
+  json.decode_strict<Record>(saved) catch e { fail error.other("record.json is damaged: {e}") }
 }
 
 // Goes on from this record, or fails if it can't be trusted or doesn't fit today's files.
