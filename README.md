@@ -10,7 +10,8 @@ panes, and never lets incomplete sets clog the assembly rack.
     python3 demo/machines.py tmp/main --line demo/line.json --state tmp/state demo/orders.json
 
 The script plays unreliable machines, and shows the conversation. Remove tmp/state to play the day
-again. In a factory, the program that drives the machines takes the script's place.
+again. In a factory, the program that drives the machines takes the script's place. It has to keep
+reading commands until `end`, even after Ctrl-C, or the next run will refuse to start.
 
 - **The line** (demo/line.json) lists the machines and each rack's capacity. A machine has
   `timeout_seconds` (600 by default) to report on a job. The job is sent again `retries` times (2),

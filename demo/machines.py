@@ -1,6 +1,9 @@
 # Plays the machines for a sequencer, and prints what the two sides say. Its arguments are the
 # sequencer's command line. Some panes break, some reports come twice and some are lost.
-import json, random, subprocess, sys, threading
+import json, random, signal, subprocess, sys, threading
+
+# Ctrl-C reaches the sequencer too, and it needs the machines until it has stopped.
+signal.signal(signal.SIGINT, lambda *_: None)
 
 sequencer = subprocess.Popen(sys.argv[1:], stdin=subprocess.PIPE, stdout=subprocess.PIPE, bufsize=0)
 results = {}
