@@ -36,6 +36,11 @@ claim before worker.run(_, _) {
   any Record.save(saved, _) returned _ { saved.status is :running }
 }
 
+// The next run trusts a `stopped` record, so one is only saved once every command has been written.
+claim before Record.save(saved, _) {
+  saved.status is not :stopped or (last worker.run returned ending and ending is not :output_lost)
+}
+
 fn read_orders(path: Path, line: Line) -> List<Order> {
   Orders { orders } = settings.json_file<Orders>(path)
   if orders.first_where(order => order.glass.size > line.racks.assembly) is some(order) {
