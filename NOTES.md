@@ -6,7 +6,23 @@
 - **What if a pane is reported broken after its unit was assembled?** A single pane can't be
   replaced in a sealed unit, so it isn't remade. The order is recorded as damaged instead.
 - **Who moves the glass?** We assume handling equipment that carries out every command, in order.
-  Only the machines fail, and a machine never puts a pane on a rack unasked.
+  Only the machines fail, and a machine never puts a pane on a rack unasked. A command counts as
+  carried out once it's in the pipe, so the record is wrong if the driver never reads it. Only an
+  acknowledgement of `end` could show that.
+- **Should a machine that keeps breaking glass be taken offline?** Today only silence does that, and
+  a remake goes to the first idle machine. So one bad cutter can get most orders abandoned while a
+  good one is working beside it. A limit on breakages in a row would stop that.
+- **Should progress be saved during a run?** After a kill or a power cut, nothing that the program
+  keeps says which units were made that day. Removing record.json also forgets the earlier days, and
+  labels start again at #1, so the driver has to drop any reports that it kept.
+- **Should a driver that quits before `end` cost the record?** Today it does, even if `end` is all
+  that it missed, since earlier commands may have been left unread too.
+- **Should orders that the next day's file leaves out be carried over, or at least logged?** Today
+  those that weren't started are dropped without a word.
+- **Can an id come back on a later day?** If the size and the glass are the same too, the new order
+  is counted as assembled and isn't made. Orders would need a date to tell them apart.
+- **Should the log drop lines when nobody reads it?** Today it loses none, so a full pipe on
+  standard error halts the line, and even a stop, until it's read.
 
 ## Rules that must always hold
 1. No rack ever holds more than its capacity, and no machine holds two panes.
@@ -37,8 +53,8 @@
 - The summary and the exit code count the orders in the file, those that were carried over
   unfinished, and any earlier unit that's first reported damaged during the run.
 - A run refuses to start if an order has more panes than the assembly rack holds, if the recorded
-  panes don't fit the line's racks and machines, if the record lists an order twice, or if another
-  run is using the state folder.
+  panes don't fit the line's racks and machines, if the record lists an order twice or has an
+  unknown field, or if another run is using the state folder.
 - A pane that's lost to a silent machine uses up one of its remakes, as a broken one does.
 - If every machine of a stage is offline, the line waits for a `ready` or a stop. A machine stays
   offline from one run to the next.

@@ -68,7 +68,8 @@ empty if there's none, and that glass moves just as it's commanded to.
 - A unit is assembled at most once, from one pane for each of its own positions, all of which are on
   the assembly rack. An order is only abandoned once all its glass has been scrapped.
 - Each batch is handed over for writing once, whole and in order, and none follows a failed write.
-  None is written before the record has been saved as `running`.
+  None is written before the record has been saved as `running`, and the record is never saved as
+  `stopped` after a failed write.
 
 **The sequencer's account** of the line (src/floor.stet):
 - The assembly rack is only ever full when there's a complete set on it, which can be assembled.
@@ -90,13 +91,16 @@ does.
 
 **Only tested:**
 - That every order ends. The proofs say that no move does harm, and not that one is made.
+- That every report reaches the account, and does so before the next move is chosen.
 - That the scheduler marks a job done only for a `done` report, and counts a pane as lost only for a
   `broke` report or a timeout, with the line's limit on remakes.
 - That a run does start when its files are sound.
 - The priorities, defaults, timeouts, offline machines, stopping, summary and exit codes.
-- Reading and writing JSON, and saving the record. The proofs stop at the values on either side.
+- Reading and writing JSON, and saving the record. The proofs stop at the values on either side, and
+  don't say that the last record is made from the account as it stands at the end of the run.
 - That the machines have different names, which the proof takes for granted: it tells them apart by
   name and stage.
 
 Those tests use a fake factory that follows the glass by the commands alone, simulated crashes, disk
-faults and a stalled reader, and a day of 20,000 orders through the built program.
+faults, and slow or stalled readers. The built program is tried on a day of 20,000 orders, and held
+up while reports wait in its pipe.
