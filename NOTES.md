@@ -41,7 +41,7 @@
 - Commands count as lost if a batch of them can't be written within a minute. A job's time runs
   from when its command has been written.
 - Reports that have already come are handled before any move is made or any job is timed out. Only
-  a backlog of more than 65,536 is handled in parts. A run listens for 50 ms before its first move,
+  a backlog of more than 65,536 is handled in parts. A run listens for 20 ms before its first move,
   for the reports that were kept for it.
 - If standard input closes, the run ends without waiting. The next run asks about the running jobs.
   That's lost contact (code 3), unless the day is done, or a stop was asked for and no job is left.

@@ -11,8 +11,12 @@ import ./sequencer { Sequencer }
 
 const inbox_size = 4096
 const max_backlog = 65_536  // A pipe of 1 MiB holds no more reports than this.
-const opening_pause = 50ms  // For the machines to send the reports that they kept for this run.
+const opening_pause = 20ms  // For the machines to send the reports that they kept for this run.
 const write_time_limit = 1m
+
+// Standard input can't be asked whether it's empty, and on a busy computer its listener may pass a
+// turn with reports still to read. So it counts as empty after this many turns that bring nothing.
+const turns_to_listen = 4
 
 type Event = line(List<u8>) | input_closed | signal
 
@@ -100,12 +104,12 @@ table ending_for(is_finished: Bool, is_input_closed: Bool, skips_wait: Bool) -> 
 // Handles everything that has come so far, including reports that are still in the pipe. It gives
 // up on a machine that never pauses, so that the line goes on.
 fn catch_up(inbox: fn(take queue.Request<Event>) -> queue.Response<Event>, handle: fn(Event)) {
-  var handled = 0
-  while handled < max_backlog {
+  var handled = 0, quiet_turns = 0
+  while handled < max_backlog and quiet_turns < turns_to_listen {
     // The listeners only get new input during a real wait, which a sleep of 0s isn't.
     _ = tasks.sleep(1us)
     events = queue.drain(inbox)
-    if events.is_empty() { return }
+    quiet_turns = if events.is_empty() { quiet_turns + 1 } else { 0 }
     for event in events { handle(event) }
     handled += events.size
   }
