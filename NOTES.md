@@ -1,28 +1,11 @@
 # Notes
 
 ## Open questions
-- **Is "work in progress" at a stop the running jobs, or the whole orders?** We take it to be the
-  running jobs, since the spec also asks where everything is. Panes may be left on the racks.
-- **What if a pane is reported broken after its unit was assembled?** A single pane can't be
-  replaced in a sealed unit, so it isn't remade. The order is recorded as damaged instead.
-- **Who moves the glass?** We assume handling equipment that carries out every command, in order.
-  Only the machines fail, and a machine never puts a pane on a rack unasked. A command counts as
-  carried out once it's in the pipe, so the record is wrong if the driver never reads it. Only an
-  acknowledgement of `end` could show that.
 - **Should a machine that keeps breaking glass be taken offline?** Today only silence does that, and
   a remake goes to the first idle machine. So one bad cutter can get most orders abandoned while a
   good one is working beside it. A limit on breakages in a row would stop that.
-- **Should progress be saved during a run?** After a kill or a power cut, nothing that the program
-  keeps says which units were made that day. Removing record.json also forgets the earlier days, and
-  labels start again at #1, so the driver has to drop any reports that it kept.
-- **Should a driver that quits before `end` cost the record?** Today it does, even if `end` is all
-  that it missed, since earlier commands may have been left unread too.
 - **Should orders that the next day's file leaves out be carried over, or at least logged?** Today
   those that weren't started are dropped without a word.
-- **Can an id come back on a later day?** If the size and the glass are the same too, the new order
-  is counted as assembled and isn't made. Orders would need a date to tell them apart.
-- **Should the log drop lines when nobody reads it?** Today it loses none, so a full pipe on
-  standard error halts the line, and even a stop, until it's read.
 
 ## Rules that must always hold
 1. No rack ever holds more than its capacity, and no machine holds two panes.
@@ -35,9 +18,16 @@
 6. After a stop, the record says where every pane is, and the next run goes on from there.
 
 ## Other rules
+- A stop finishes the running jobs only, and not their orders.
+- A breakage that's reported after assembly marks the unit as damaged, and gets no remake.
+- The handling equipment obeys every command, in order, and a machine never puts a pane on a rack
+  unasked. A command counts as carried out once it's in the pipe. A driver that quits before `end`
+  costs the record, even if `end` is all that it missed.
+- The log loses no line, so it has to be read.
+- For now, progress isn't saved during a run.
 - After a kill, a power cut or commands that couldn't be written, nobody knows which moves were
   made, so the next run refuses to start. The supervisor clears the line, takes the orders that were
-  made out of the orders file, and removes record.json. Progress isn't saved during a run.
+  made out of the orders file, and removes record.json.
 - Commands count as lost if a batch of them can't be written within a minute. A job's time runs
   from when its command has been written.
 - Reports that have already come are handled before any move is made or any job is timed out. Only
@@ -46,8 +36,8 @@
 - If standard input closes, the run ends without waiting. The next run asks about the running jobs.
   That's lost contact (code 3), unless the day is done, or a stop was asked for and no job is left.
 - If a record can't be saved at the end, it's printed on standard error.
-- An order that the record lists as closed is never made again, even if it was abandoned, and its id
-  can't be used for a different order. To make it again, give it a new id.
+- A new order needs a new id. One that the record lists as closed is never made again, even if it
+  was abandoned, and its id can't be used for a different order.
 - An order that has been started is finished even if it's no longer in the orders file. One that
   hasn't been started is only made if it's still there.
 - The summary and the exit code count the orders in the file, those that were carried over

@@ -10,8 +10,7 @@ panes, and never lets incomplete sets clog the assembly rack.
     python3 demo/machines.py tmp/main --line demo/line.json --state tmp/state demo/orders.json
 
 The script plays unreliable machines, and shows the conversation. Remove tmp/state to play the day
-again. In a factory, the program that drives the machines takes the script's place. It has to keep
-reading commands until `end`, even after Ctrl-C, or the next run will refuse to start.
+again. In a factory, the program that drives the machines takes the script's place.
 
 - **The line** (demo/line.json) lists the machines and each rack's capacity. A machine has
   `timeout_seconds` (600 by default) to report on a job. The job is sent again `retries` times (2),
@@ -30,6 +29,21 @@ reading commands until `end`, even after Ctrl-C, or the next run will refuse to 
 | 1 | The same, but an order was abandoned or damaged |
 | 2 | It couldn't start, and no glass was moved |
 | 3 | It lost contact with the machines, or couldn't save the record |
+
+## Limits
+- **A stop only finishes the running jobs,** so it may leave panes on the racks and in the machines.
+- **A unit whose pane is reported broken after assembly isn't remade.** It's recorded as damaged.
+- **The handling equipment has to obey every command, in order.** Nothing checks that it did, so the
+  record is wrong if a command is skipped or never read. The driver has to keep reading until `end`,
+  even after Ctrl-C. Quitting sooner costs the record, and the next run refuses to start.
+- **A new order needs a new id.** With the id, size and glass of a closed order, it's counted as that
+  order and isn't made. With a recorded id and another size or glass, the run refuses to start.
+- **The log has to be read.** It loses no line, so a full pipe on standard error halts the line, and
+  even a stop.
+- **Progress isn't saved during a run.** After a kill or a power cut, the record doesn't say which
+  units were made in that run, and the next one refuses to start. Clear the line, take the orders
+  that were made out of the orders file, and remove record.json. That forgets the earlier days too,
+  and labels start again at #1, so the driver has to drop any reports that it kept.
 
 ## Messages
 Each is a line of JSON, such as `{"type":"done","machine":"cutter-1","pane":"A/2#1"}`. That label
