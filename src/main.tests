@@ -6,7 +6,7 @@ import server/scenarios {
 import tasks
 import ./factory { Factory }
 import ./messages { Broke, Command, Report }
-import ./samples { pane }
+import ./samples { order, pane }
 
 const demo_line: Str = embed "../demo/line.json"
 const demo_orders: Str = embed "../demo/orders.json"
@@ -19,16 +19,18 @@ fn with_files(line: Str, orders: Str, scene: fn()) {
 
 fn with_demo(scene: fn()) { with_files(demo_line, demo_orders, scene) }
 
-fn saved_record() -> Record {
-  json.decode<Record>(read_file("state/record.json") else panic("there's no record"))
+fn read_json<T: json.Json + Owned>(file: Str) -> T {
+  json.decode<T>(read_file(file) else panic("there's no {file}"))
 }
+
+fn saved_record() -> Record { read_json<Record>("state/record.json") }
 
 // A running program, with the fake factory at the other end of its pipes.
 type Shift { process: HostProcess, factory: Factory, lines_read: Int = 0 }
 
 fn Shift.new() -> Shift {
-  Orders { orders } = json.decode<Orders>(demo_orders)
-  factory = Factory { line: json.decode<Line>(demo_line), orders }
+  Orders { orders } = read_json<Orders>("orders.json")
+  factory = Factory { line: read_json<Line>("line.json"), orders }
   var shift = Shift { process: start_command(arguments), factory }
   shift.pass(100ms)
   shift
@@ -95,6 +97,24 @@ test "a pane that keeps breaking costs only its own order" with scenarios {
     expect shift.run_out() == 1 and shift.factory.abandoned == ["A"]
     expect shift.process.stderr().contains("abandoned order A")
     shift.factory.expect_day_done()
+  })
+}
+
+test "a cutter that breaks every pane costs three panes and no order" with scenarios {
+  orders = List.filled_by(20, n => order("U{n}"))
+  with_files(demo_line, json.encode(Orders { orders }), () => {
+    var shift = Shift()
+    while not shift.factory.jobs.is_empty() {
+      if shift.factory.jobs.first_where(job => job.machine == "cutter-1") is some(job) {
+        shift.tell([shift.factory.break_pane(copy job.pane)])
+      } else {
+        shift.finish_jobs()
+      }
+    }
+
+    expect shift.summary() == "20 assembled, 0 abandoned, 0 damaged, 0 unfinished"
+    expect shift.run_out() == 0 and shift.factory.offline == ["cutter-1"]
+    expect shift.process.stdout().count("scrap") == 3
   })
 }
 
