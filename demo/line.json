@@ -10,5 +10,6 @@
   "racks": {"cut": 2, "tempered": 2, "assembly": 5},
   "timeout_seconds": 0.5,
   "retries": 2,
-  "remakes": 3
+  "remakes": 3,
+  "breakages_in_a_row": 3
 }

@@ -22,6 +22,8 @@ pub data Factory {
   assembled: List<Text> = [],
   abandoned: List<Text> = [],
   offline: List<Text> = [],
+  streaks: Map<Text, Int> = Map(),  // The panes that each machine has broken in a row, in this run.
+  due_offline: List<Text> = [],     // Those that have broken too many, and aren't offline yet.
   retried: List<Job> = [],
   reports: List<Report> = [],  // All that were sent, for a test to repeat.
 }
@@ -38,6 +40,7 @@ pub fn Factory.obey(edit self, command: Command) {
       glass.at = "{unload.rack.name} rack"
     }
     :scrap(scrap) => {
+      expect not @due_offline.has(@glass[scrap.pane].at)
       expect @glass.swap_remove(scrap.pane) is not none
       @jobs.retain(job => job.pane != scrap.pane)
     }
@@ -53,11 +56,12 @@ pub fn Factory.obey(edit self, command: Command) {
     }
     :offline(offline) => {
       @offline.push_unique(offline.machine)
+      @due_offline.retain(name => name != offline.machine)
       for pane in @glass.keys() {
         if @glass[pane].at == offline.machine { @ruin(pane) }
       }
     }
-    :end => {}
+    :end => @streaks.clear()
   }
 
   expect @count_at("cut rack") <= @line.racks.cut
@@ -100,17 +104,31 @@ fn Factory.assemble(edit self, order_id: Str, panes: [PaneId]) {
 pub fn Factory.finish(edit self, job_index: Int) -> Report {
   job = @jobs.remove(job_index)
   @glass[job.pane].stages_done += 1
+  @streaks[job.machine] = 0
   @send(:done(Done { machine: job.machine, pane: job.pane }))
 }
 
 pub fn Factory.break_pane(edit self, pane: PaneId) -> Report {
+  if @jobs.first_where(job => job.pane == pane) is some(job) { @blame(copy job) }
   @ruin(pane)
   @send(:broke(Broke { pane }))
 }
 
 pub fn Factory.repair(edit self, machine: Str) -> Report {
+  if @offline.has(machine) { @streaks[machine] = 0 }
   @offline.retain(name => name != machine)
   :ready(Ready { machine })
+}
+
+fn Factory.blame(edit self, job: Job) {
+  @streaks.increment(job.machine)
+  online = @line.machines.count(machine => {
+    machine.stage == job.stage and not (@offline + @due_offline).has(machine.name)
+  })
+
+  if @streaks[job.machine] >= @line.breakages_in_a_row and online > 1 {
+    @due_offline.push(job.machine)
+  }
 }
 
 fn Factory.ruin(edit self, pane: PaneId) {

@@ -31,12 +31,15 @@ pub type Machines = List<Machine>
     "must have a machine for each of cutting, tempering and washing",
     Set.of(it.map(machine => machine.name)).size == it.size, "must have different names"
 
+pub type BreakageLimit = Int where it >= 1, "must be at least 1"
+
 pub data Line {
   machines: Machines,
   racks: Racks,
   timeout_seconds: time.Seconds = 10m,  // How long a machine has to report on a job.
   retries: Size = 2,  // How often a job is sent again before its machine is given up on.
   remakes: Size = 3,  // How often one pane is remade before its order is abandoned.
+  breakages_in_a_row: BreakageLimit = 3,  // How many take a machine offline.
 } where timeout_seconds > 0s, "timeout_seconds must be above 0"
 
 pub Line is Json

@@ -522,6 +522,8 @@ table Mistake | good: Str       | bad: Str                 | message: Str {
   no_room     | `"cut": 2`      | `"cut": 0`               | "must be at least 1"
   small_rack  | `"assembly": 5` | `"assembly": 2`          | "order B has more panes than"
   no_time     | "0.5"           | "0"                      | "must be above 0"
+  no_limit    | `row": 3`       | `row": 0`                | "must be at least 1"
+  half_a_pane | `row": 3`       | `row": 1.5`              | "breakages_in_a_row"
   misspelled  | "retries"       | "retrys"                 | "isn't allowed here"
   same_id     | `"B"`           | `"A"`                    | "two orders have the same id"
   empty_id    | `"B"`           | `""`                     | "can't be empty"

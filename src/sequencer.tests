@@ -43,9 +43,12 @@ fn Rig.has_had_its_time(self, job: Job) -> Bool {
     and times.all(time => @now - time >= @factory.line.timeout_seconds)
 }
 
+// No time passes, so a machine only goes offline for the glass that it has broken.
 fn Rig.tell(edit self, report: Report) {
+  expected_offline = @factory.offline + @factory.due_offline
   _ = @sequencer.receive(report)
   @advance()
+  expect @factory.offline == expected_offline
 }
 
 fn Rig.wait(edit self, time: Duration) {
@@ -82,6 +85,7 @@ fn Rig.restart(edit self) {
   @factory.expect_recorded(record.open)
   @sequencer = record.resume(@factory.line, @factory.orders)
   @sent.clear()
+  @factory.obey(:end)
   @advance()
 }
 
@@ -220,7 +224,7 @@ test "a record is refused if a machine that holds a pane now does another stage"
   expect Record.of(rig.sequencer, :stopped).resume(line, []) fails
 }
 
-fn random_day(edit rng: random.Rng) -> Rig {
+fn random_day(edit rng: random.Rng) -> (Line, List<Order>) {
   var machines = List<Machine>(), orders = List<Order>()
   for stage in Stage.all {
     for n in 0..=rng.below(3) { machines.push(Machine { name: "{stage.name}{n}", stage }) }
@@ -233,7 +237,19 @@ fn random_day(edit rng: random.Rng) -> Rig {
     orders.push(Order { id: "U{n}", width_mm: 100 + n, height_mm: 200 + n, glass })
   }
 
-  Rig(Line { machines, racks, retries: rng.below(3), remakes: rng.below(4) }, orders)
+  line = Line {
+    machines,
+    racks,
+    retries: rng.below(3),
+    remakes: rng.below(4),
+    breakages_in_a_row: 1 + rng.below(3),
+  }
+
+  (line, orders)
+}
+
+fn Rig.any_machine(self, edit rng: random.Rng) -> Text {
+  @factory.line.machines[rng.below(@factory.line.machines.size)].name
 }
 
 // One thing happens. A job that finishes may be any of those that are running.
@@ -249,7 +265,7 @@ fn Rig.random_event(edit self, edit rng: random.Rng) {
     return @tell(@factory.repair(copy machine.name))
   }
 
-  match rng.below(16) {
+  match rng.below(20) {
     0 => @tell(@factory.break_pane(@factory.glass.keys()[rng.below(@factory.glass.size)]))
     1..=3 => if rng.choice(@factory.reports) is some(repeat) { @tell(copy repeat) }
     4 => @wait(1m * rng.below(15))
@@ -258,6 +274,8 @@ fn Rig.random_event(edit self, edit rng: random.Rng) {
       @stop(edit rng)
       @restart()
     }
+    7..=9 => @tell(@factory.break_pane(copy @factory.jobs[rng.below(@factory.jobs.size)].pane))
+    10 => @tell(@factory.repair(@any_machine(edit rng)))
     else => @tell(@factory.finish(rng.below(@factory.jobs.size)))
   }
 }
@@ -266,7 +284,33 @@ test "on any line, through breakages, silences, repeats, stops and restarts, eve
   seed: u64,
 ) {
   var rng = random.new(seed)
-  var rig = random_day(edit rng)
+  (line, orders) = random_day(edit rng)
+  var rig = Rig(line, orders)
   while not rig.sequencer.is_over() { rig.random_event(edit rng) }
   rig.factory.expect_day_done()
+}
+
+test "at any stage, a machine that breaks every pane costs no order, and only a few panes" (
+  seed: u64,
+  stage: Stage,
+) {
+  var rng = random.new(seed)
+  (sound, orders) = random_day(edit rng)
+  var machines: List<Machine> = copy sound.machines
+  machines.insert(rng.below(machines.size + 1), Machine { name: "bad", stage })
+
+  // One pane may take every breakage, so it needs that many remakes.
+  line = Line { ..sound, machines, remakes: sound.breakages_in_a_row }
+  var rig = Rig(line, orders)
+  while not rig.sequencer.is_over() {
+    job = copy rig.factory.jobs[rng.below(rig.factory.jobs.size)]
+    if job.machine == "bad" {
+      rig.tell(rig.factory.break_pane(job.pane))
+    } else {
+      rig.finish(job.machine)
+    }
+  }
+
+  expect rig.factory.assembled.size == orders.size
+  expect rig.factory.losses.values().sum() <= line.breakages_in_a_row
 }
