@@ -1,9 +1,6 @@
 # Notes
 
 ## Open questions
-- **Should a machine that keeps breaking glass be taken offline?** Today only silence does that, and
-  a remake goes to the first idle machine. So one bad cutter can get most orders abandoned while a
-  good one is working beside it. A limit on breakages in a row would stop that.
 - **Should orders that the next day's file leaves out be carried over, or at least logged?** Today
   those that weren't started are dropped without a word.
 
@@ -13,9 +10,11 @@
 3. A breakage gets exactly one replacement, however often or late it's reported, unless it's the
    one at which the order is abandoned.
 4. A unit is assembled once, from its own panes, each of them cut, tempered, washed and unbroken.
-5. A silent machine doesn't hold up the line: while each stage has a machine that answers, every
-   order ends.
+5. Breakages never take a stage's last online machine offline, and every order ends while each stage
+   has an online machine that answers.
 6. After a stop, the record says where every pane is, and the next run goes on from there.
+7. An offline machine gets no job until it reports `ready`, even in a later run.
+8. Each breakage counts at most once, and only against the machine that was working on the pane.
 
 ## Other rules
 - A stop finishes the running jobs only, and not their orders.
@@ -46,5 +45,7 @@
   panes don't fit the line's racks and machines, if the record lists an order twice or has an
   unknown field, or if another run is using the state folder.
 - A pane that's lost to a silent machine uses up one of its remakes, as a broken one does.
-- If every machine of a stage is offline, the line waits for a `ready` or a stop. A machine stays
-  offline from one run to the next.
+- If every machine of a stage is offline, the line waits for a `ready` or a stop.
+- A `ready` for a machine that's online is ignored, so it doesn't clear that machine's breakages.
+- A stage's last online machine goes on counting its breakages. Once another is ready, its next one
+  takes it offline, unless a `done` comes first.

@@ -1,7 +1,8 @@
 # Sealed unit line sequencer
 Directs glass panes through parallel cutting, tempering and washing machines, and has each sealed
 unit assembled when its two or three panes are ready. It retries silent machines, remakes broken
-panes, and never lets incomplete sets clog the assembly rack.
+panes, takes a machine that keeps breaking glass offline, and never lets incomplete sets clog the
+assembly rack.
 
     cutters → cut rack → furnaces → tempered rack → washers → assembly rack → sealed unit
 
@@ -16,6 +17,11 @@ again. In a factory, the program that drives the machines takes the script's pla
   `timeout_seconds` (600 by default) to report on a job. The job is sent again `retries` times (2),
   and then its pane is scrapped and remade, and the machine goes offline. A pane is remade up to
   `remakes` times (3), and the next loss abandons its order.
+- **A machine that breaks `breakages_in_a_row` panes** (3) goes offline too, even during a stop, and
+  the log says why. A breakage counts if the pane was in the machine, with its job not yet reported
+  done. The count is zero at the start of a run, and after each `done` or `ready` that's accepted
+  for the machine. A stage's last online machine is kept, with a warning in the log. Each breakage
+  still uses up a remake, so with a limit above `remakes`, one bad machine can cost orders.
 - **The orders** (demo/orders.json) are for one unit each. They're admitted in the file's order, and
   only if the assembly rack would have a free slot with every admitted unit one pane short. At each
   stage the oldest unit goes first.

@@ -62,9 +62,16 @@ fn Shift.finish_jobs(edit self) {
   @tell(reports)
 }
 
+fn Shift.repair_all(edit self) {
+  for machine in copy @factory.offline { @tell([@factory.repair(machine)]) }
+}
+
 // Breaks the order's first pane until the demo's three remakes are used up.
 fn Shift.keep_breaking(edit self, order_id: Str) {
-  for attempt in 1..=4 { @tell([@factory.break_pane(pane(order_id, 0, attempt))]) }
+  for attempt in 1..=4 {
+    @tell([@factory.break_pane(pane(order_id, 0, attempt))])
+    @repair_all()
+  }
 }
 
 fn Shift.summary(self) -> Text {
@@ -92,6 +99,7 @@ test "a pane that keeps breaking costs only its own order" with scenarios {
     for attempt in 1..=4 {
       report = shift.factory.break_pane(pane("A", 0, attempt))
       shift.tell([report, report])
+      shift.repair_all()
     }
 
     expect shift.run_out() == 1 and shift.factory.abandoned == ["A"]
@@ -112,9 +120,13 @@ test "a cutter that breaks every pane costs three panes and no order" with scena
       }
     }
 
-    expect shift.summary() == "20 assembled, 0 abandoned, 0 damaged, 0 unfinished"
     expect shift.run_out() == 0 and shift.factory.offline == ["cutter-1"]
+    expect shift.summary() == "20 assembled, 0 abandoned, 0 damaged, 0 unfinished"
     expect shift.process.stdout().count("scrap") == 3
+    expect shift.process.stderr().lines()[..2] == [
+      `"cutter-1" has broken glass, 3 in a row, so it goes offline`,
+      `"cutter-1" is offline until it's ready`,
+    ]
   })
 }
 

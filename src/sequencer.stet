@@ -9,10 +9,11 @@ pub type Sequencer {
   line: Line,
   pub readonly dispatcher: Dispatcher,
   pub readonly waiting: Deque<Order>,  // The orders that haven't been admitted yet.
-  // Machines that fell silent, and aren't ready again yet.
+  // Machines that fell silent or kept breaking glass, and aren't ready again yet.
   pub readonly offline: Set<Text> = Set(),
   pub readonly is_stopping: Bool = false,
   running: Map<PaneId, Running> = Map(),
+  breakages: Map<Text, Int> = Map(),  // Each machine's, since its last `done` or `ready`.
 }
   // Only `advance` takes commands from the dispatcher, so none is dropped on the way.
   claim every method except [advance] { identical(@dispatcher.plant, old @dispatcher.plant) }
@@ -21,7 +22,19 @@ pub type Sequencer {
 data Running { machine: Text, retries_left: Size, deadline: MonotonicTime? = none }
 
 // What came of a report. One is ignored if it's repeated or late, or names something unknown.
-pub type Receipt = accepted | ignored | damaged
+pub type Receipt =
+  | accepted
+  | ignored
+  | damaged
+  | taken_offline(Streak)
+  | kept_online(Streak)  // It's the last online machine of its stage.
+
+// A machine has broken this many panes in a row, which is at or above the line's limit.
+pub data Streak { machine: Machine, panes: Int }
+
+pub Streak is Shown {
+  fn text(self) -> LogLine { "{@machine.name} has broken glass, {@panes} in a row" }
+}
 
 // Takes over the floor as an earlier run left it. The machines are told again which of them are
 // offline, and are asked about the jobs that were still running.
@@ -89,10 +102,20 @@ pub fn Sequencer.receive(edit self, report: Report) -> Receipt {
       machine = @line.machines.first_where(known => known.name == done.machine) else return :ignored
       if not @dispatcher.finish(done.pane, machine) { return :ignored }
       @running.swap_remove(done.pane)
+      @breakages.swap_remove(done.machine)
       :accepted
     }
-    :broke(broke) => @lose(broke.pane)
-    :ready(ready) => if @offline.swap_remove(ready.machine) { :accepted } else { :ignored }
+    :broke(broke) => {
+      machine = machine_working_on(@floor(), broke.pane) else return @lose(broke.pane)
+      receipt = @count_breakage(machine)  // This comes first, so `offline` is sent before `scrap`.
+      _ = @lose(broke.pane)
+      receipt
+    }
+    :ready(ready) => {
+      if not @offline.swap_remove(ready.machine) { return :ignored }
+      @breakages.swap_remove(ready.machine)
+      :accepted
+    }
     :stop => {
       @stop()
       :accepted
@@ -146,6 +169,22 @@ fn Sequencer.chase_late_jobs(edit self, now: MonotonicTime) {
 
 fn Sequencer.retry(edit self, pane: PaneId) {
   if not @dispatcher.retry(pane) { panic("the job is running") }
+}
+
+fn Sequencer.count_breakage(edit self, machine: Machine) -> Receipt {
+  @breakages.increment(machine.name)
+  streak = Streak { machine, panes: @breakages[machine.name] }
+  if streak.panes < @line.breakages_in_a_row { return :accepted }
+  if not @has_stand_in(machine) { return :kept_online(streak) }
+  @take_offline(machine.name)
+  :taken_offline(streak)
+}
+
+// Whether another online machine does the same stage.
+fn Sequencer.has_stand_in(self, machine: Machine) -> Bool {
+  @line.machines.any(other => {
+    other.stage == machine.stage and other.name != machine.name and not @offline.has(other.name)
+  })
 }
 
 fn Sequencer.take_offline(edit self, machine: Str) {
@@ -216,6 +255,12 @@ fn oldest_before(floor: Floor, stage: Stage) -> PaneId? {
   }
 
   none
+}
+
+// Returns none unless the pane is in a machine that hasn't reported its job as done.
+fn machine_working_on(floor: Floor, id: PaneId) -> Machine? {
+  pane = try floor.pane(id)
+  if pane.place is :machine(machine) and not pane.is_done { machine } else { none }
 }
 
 // Lists the oldest unit's panes first.
