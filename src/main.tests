@@ -5,7 +5,9 @@ import server/scenarios {
 }
 import tasks
 import ./factory { Factory }
-import ./messages { Broke, Command, Report }
+import ./floor { Pane, PaneId, Unit }
+import ./line { Machine, Rack, Racks }
+import ./messages { Broke, Command, Done, Job, Offline, Report, Scrap, Unload }
 import ./samples { order, pane }
 
 const demo_line: Str = embed "../demo/line.json"
@@ -551,5 +553,106 @@ test "a mistake in a file is refused before any glass moves" with scenarios {
     result = run_command(arguments)
     expect result.exit_code == 2 and result.stdout == ""
     expect result.stderr.contains(mistake.message)
+  })
+}
+
+// The tests from here on start from a record that's made for them, on this line.
+const c1 = Machine { name: "c1", stage: :cutting }
+const c2 = Machine { name: "c2", stage: :cutting }
+const f1 = Machine { name: "f1", stage: :tempering }
+const w1 = Machine { name: "w1", stage: :washing }
+
+const two_cutters = Line {
+  machines: [c1, c2, f1, w1],
+  racks: Racks { cut: 2, tempered: 2, assembly: 5 },
+}
+
+fn with_record(record: Record, line: Line, orders: [Order], scene: fn()) {
+  with_files(json.encode(line), json.encode(Orders { orders }), () => {
+    write_file("state/record.json", record.text())
+    scene()
+  })
+}
+
+// The last run stopped with order A open, and that's the only one in the file.
+fn with_open_order(line: Line, panes: [Pane], offline: [Text], scene: fn()) {
+  unit = Unit { order: order("A", panes.size), panes }
+  record = Record { status: :stopped, open: [unit], closed: [], waiting: [], offline }
+  with_record(record, line, [unit.order], scene)
+}
+
+fn inside(machine: Machine, is_done: Bool = false) -> Pane {
+  Pane { attempt: 1, place: :machine(machine), is_done }
+}
+
+fn on_rack(rack: Rack) -> Pane { Pane { attempt: 1, place: :rack(rack), is_done: false } }
+
+fn broke(index: Size) -> Report { :broke(Broke { pane: pane("A", index) }) }
+
+fn done(machine: Machine, index: Size) -> Report {
+  :done(Done { machine: machine.name, pane: pane("A", index) })
+}
+
+fn retry(machine: Machine, index: Size) -> Command {
+  :retry(Job {
+    machine: machine.name,
+    stage: machine.stage,
+    pane: pane("A", index),
+    glass: "4 clear",
+    width_mm: 600,
+    height_mm: 900,
+  })
+}
+
+fn unload(machine: Machine, index: Size, rack: Rack) -> Command {
+  :unload(Unload { machine: machine.name, pane: pane("A", index), rack })
+}
+
+fn scrap(index: Size) -> Command { :scrap(Scrap { pane: pane("A", index) }) }
+
+fn offline(machine: Machine) -> Command { :offline(Offline { machine: machine.name }) }
+
+data Run { exit_code: Int, commands: List<Command>, log: List<Text> }
+
+// Runs the program with these reports waiting for it, and no more to come.
+fn run_with(reports: [Report]) -> Run {
+  input = reports.map(report => "{json.encode(report)}\n").join("")
+  result = run_command(arguments, input: input)
+  Run {
+    exit_code: result.exit_code,
+    commands: result.stdout.lines().map(line => json.decode<Command>(line)),
+    log: result.stderr.lines().map(line => copy line),
+  }
+}
+
+test "during a stop too, a breakage takes a machine offline, unless it's the stage's last"
+    with scenarios {
+  line = Line { ..two_cutters, breakages_in_a_row: 1 }
+  with_open_order(line, [inside(c1), inside(c2)], [], () => {
+    run = run_with([:stop, broke(0), broke(0), broke(1)])
+    expect run.commands == [retry(c1, 0), retry(c2, 1), offline(c1), scrap(0), scrap(1), :end]
+    expect run.exit_code == 0 and saved_record().offline == ["c1"]
+    expect run.log.has(
+      `warning: "c2" has broken glass, 1 in a row, but it's the last one online for cutting`
+    )
+  })
+}
+
+test "a breakage that's reported twice counts once" with scenarios {
+  line = Line { ..two_cutters, breakages_in_a_row: 2 }
+  with_open_order(line, [inside(c1), inside(c2)], [], () => {
+    run = run_with([:stop, broke(0), broke(0), done(c2, 1)])
+    expect run.commands == [retry(c1, 0), retry(c2, 1), scrap(0), unload(c2, 1, :cut), :end]
+    expect run.exit_code == 0
+  })
+}
+
+test "a pane that breaks on a rack, or after its job is done, counts against no machine"
+    with scenarios {
+  line = Line { ..two_cutters, racks: Racks { ..two_cutters.racks, cut: 1 }, breakages_in_a_row: 1 }
+  with_open_order(line, [inside(f1), on_rack(:cut), inside(c1, is_done: true)], [], () => {
+    run = run_with([:stop, broke(2), broke(1), done(f1, 0)])
+    expect run.commands == [retry(f1, 0), scrap(2), scrap(1), unload(f1, 0, :tempered), :end]
+    expect run.exit_code == 0
   })
 }

@@ -194,6 +194,38 @@ test "two silent machines both go offline, even if the first one's pane abandons
   expect rig.factory.offline == ["cutter", "cutter2"] and rig.running() == ""
 }
 
+test "a stage's last machine stays online, until it breaks a pane after another is ready" {
+  var rig = Rig(Line { ..small_line, remakes: 9, breakages_in_a_row: 2 }, [order("A")])
+  for id in [pane("A", 0), pane("A", 0, 2), pane("A", 1), pane("A", 0, 3)] {
+    rig.tell(rig.factory.break_pane(id))
+  }
+
+  expect rig.factory.offline == ["cutter"] and rig.running() == "cutter2 A/1#4"
+  rig.tell(rig.factory.repair("cutter"))
+  expect rig.factory.offline.is_empty()
+  rig.tell(rig.factory.break_pane(pane("A", 0, 4)))
+  expect rig.factory.offline == ["cutter2"] and rig.running() == "cutter A/2#2"
+}
+
+test "a last machine that was kept online still goes offline if it falls silent" {
+  var rig = Rig(Line { ..small_line, retries: 0, breakages_in_a_row: 1 }, [order("A")])
+  for index in 0..2 { rig.tell(rig.factory.break_pane(pane("A", index))) }
+  rig.wait(10m)
+  expect rig.factory.offline == ["cutter", "cutter2"] and rig.running() == ""
+  expect not rig.sequencer.is_over()
+}
+
+test "a breakage that abandons an order counts against its own machine alone" {
+  line = Line { ..small_line, remakes: 0, breakages_in_a_row: 2 }
+  var rig = Rig(line, [order("A"), order("B"), order("C")])
+  rig.tell(rig.factory.break_pane(pane("A", 0)))
+  rig.tell(:broke(Broke { pane: pane("A", 1) }))
+  rig.tell(rig.factory.break_pane(pane("B", 1)))
+  expect rig.factory.abandoned == ["A", "B"] and rig.factory.offline.is_empty()
+  rig.tell(rig.factory.break_pane(pane("C", 0)))
+  expect rig.factory.offline == ["cutter"]
+}
+
 test "a restart tells the machines again which of them are offline" {
   var rig = Rig(Line { ..small_line, retries: 0 }, [order("A")])
   rig.finish("cutter2")
