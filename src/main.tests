@@ -656,3 +656,18 @@ test "a pane that breaks on a rack, or after its job is done, counts against no 
     expect run.exit_code == 0
   })
 }
+
+test "a record that doesn't say where a pane is gets refused, and kept" with scenarios {
+  with_open_order(two_cutters, [inside(f1), inside(c1)], [], () => {
+    var tree = read_json<json.Tree>("state/record.json")
+    expect tree.remove_at(["open", "0", "panes", "0", "place"]) is not none
+    expect_refused_as_damaged(tree.json())
+  })
+}
+
+fn expect_refused_as_damaged(record: Str) {
+  write_file("state/record.json", record)
+  result = run_command(arguments)
+  expect result.exit_code == 2 and result.stdout == "" and result.stderr.contains("damaged")
+  expect read_file("state/record.json") == record
+}
