@@ -665,6 +665,44 @@ test "a record that doesn't say where a pane is gets refused, and kept" with sce
   })
 }
 
+// The fields are found in what the program wrote, so any that's added later is tried too.
+test "a record opens as it was written, and is refused without any one of its fields"
+    with scenarios {
+  with_demo(() => {
+    var shift = Shift()
+    for _ in 0..3 { shift.finish_jobs() }
+    shift.process.close_input()
+    expect shift.process.wait_for_exit(1s) == 3
+    expect not saved_record().closed.is_empty() and not shift.factory.jobs.is_empty()
+
+    whole = read_json<json.Tree>("state/record.json")
+    for path in field_paths(whole) {
+      var tree = copy whole
+      expect tree.remove_at(path.map(name => name[..])) is not none
+      expect_refused_as_damaged(tree.json())
+    }
+
+    write_file("state/record.json", whole.json())
+    shift.restart()
+    expect shift.run_out() == 0
+  })
+}
+
+// The path to each member of each object, at any depth.
+fn field_paths(tree: json.Tree, path: [Text] = []) -> List<List<Text>> {
+  var paths = List<List<Text>>()
+  match tree {
+    :object(fields) => for at, name in fields.names {
+      paths.push(path + [name])
+      paths.append(field_paths(fields.values[at], path + [name]))
+    }
+    :list(items) => for at, item in items { paths.append(field_paths(item, path + ["{at}"])) }
+    else => {}
+  }
+
+  paths
+}
+
 fn expect_refused_as_damaged(record: Str) {
   write_file("state/record.json", record)
   result = run_command(arguments)
