@@ -42,8 +42,9 @@
 - The summary and the exit code count the orders in the file, those that were carried over
   unfinished, and any earlier unit that's first reported damaged during the run.
 - A run refuses to start if an order has more panes than the assembly rack holds, if the recorded
-  panes don't fit the line's racks and machines, if the record lists an order twice or has an
-  unknown field, or if another run is using the state folder.
+  panes don't fit the line's racks and machines, if the record lists an order twice, lacks a
+  field or has an unknown one, or if another run is using the state folder. The record is left as
+  it is.
 - A pane that's lost to a silent machine uses up one of its remakes, as a broken one does.
 - If every machine of a stage is offline, the line waits for a `ready` or a stop.
 - A `ready` for a machine that's online is ignored, so it doesn't clear that machine's breakages.

@@ -2,7 +2,7 @@
 import error
 import io
 import json { Json }
-import ./floor { Closed, Floor, Unit }
+import ./floor { Attempt, Closed, Floor, Place, Unit }
 import ./line { Line }
 import ./orders { Order }
 import ./sequencer { Sequencer }
@@ -20,6 +20,12 @@ pub data Record {
 }
 
 pub Record is Json { is_saved = true }
+
+// Reading a Record fills in a pane's missing fields with their defaults, which a saved type can't
+// drop. So the file is also read as these types, which have none.
+data WholePanes is Json { open: List<WholeUnit> }
+data WholeUnit { panes: List<WholePane> }
+data WholePane { attempt: Attempt, place: Place, is_done: Bool }
 
 pub fn Record.of(sequencer: Sequencer, status: Status) -> Record {
   claim result.status == status
@@ -41,7 +47,13 @@ pub fn Record.load(folder: Path) -> Record {
     return Record { status: :stopped, open: [], closed: [], waiting: [], offline: [] }
   }
 
-  json.decode_strict<Record>(saved) catch e { fail error.other("record.json is damaged: {e}") }
+  decode(saved) catch e { fail error.other("record.json is damaged: {e}") }
+}
+
+fn decode(saved: [u8]) -> Record {
+  record = json.decode_strict<Record>(saved)
+  _ = json.decode<WholePanes>(saved)
+  record
 }
 
 // Goes on from this record, or fails if it can't be trusted or doesn't fit today's files.
