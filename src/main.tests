@@ -5,7 +5,7 @@ import server/scenarios {
 }
 import tasks
 import ./factory { Factory }
-import ./floor { Pane, PaneId, Unit }
+import ./floor { Closed, Pane, Unit }
 import ./line { Machine, Rack, Racks }
 import ./messages { Broke, Command, Done, Job, Offline, Report, Scrap, Unload }
 import ./samples { order, pane }
@@ -708,4 +708,21 @@ fn expect_refused_as_damaged(record: Str) {
   result = run_command(arguments)
   expect result.exit_code == 2 and result.stdout == "" and result.stderr.contains("damaged")
   expect read_file("state/record.json") == record
+}
+
+test "the log names a waiting order that's dropped, and one that's already closed" with scenarios {
+  made = Closed {
+    order: order("OLD-3"),
+    outcome: :assembled,
+    panes: [pane("OLD-3", 0), pane("OLD-3", 1)],
+  }
+
+  record = Record { status: :stopped, open: [], closed: [made], waiting: ["LEFT-7"], offline: [] }
+  with_record(record, two_cutters, [made.order], () => {
+    dropped: Text = `dropped waiting order "LEFT-7", which isn't in the orders file`
+    closed: Text = `order "OLD-3" is already assembled, and won't be made`
+    summary: Text = "1 assembled, 0 abandoned, 0 damaged, 0 unfinished"
+    expect run_with([]) == Run { exit_code: 0, commands: [:end], log: [dropped, closed, summary] }
+    expect run_with([]) == Run { exit_code: 0, commands: [:end], log: [closed, summary] }
+  })
 }
