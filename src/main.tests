@@ -726,3 +726,47 @@ test "the log names a waiting order that's dropped, and one that's already close
     expect run_with([]) == Run { exit_code: 0, commands: [:end], log: [closed, summary] }
   })
 }
+
+// What the last run recorded of an order, and whether today's file lists it.
+type Past = unknown | waiting | open | closed(Outcome)
+data History { past: Past, is_in_file: Bool }
+type Histories = List<History> where it.size <= 4  // The assembly rack allows four open units.
+
+test "each order that's wanted is either made, or named in the log before any glass moves" (
+  histories: Histories,
+) with scenarios {
+  var record = Record { status: :stopped, open: [], closed: [], waiting: [], offline: [] }
+  var in_file = List<Order>()
+  for n, history in histories {
+    ordered = order("U-{n}")
+    if history.is_in_file { in_file.push(ordered) }
+    match history.past {
+      :unknown => {}
+      :waiting => record.waiting.push(ordered.id)
+      :open => record.open.push(Unit { order: ordered, panes: [Pane {}, Pane {}] })
+      :closed(outcome) => record.closed.push(Closed { order: ordered, outcome, panes: [] })
+    }
+  }
+
+  with_record(record, two_cutters, in_file, () => {
+    factory = Factory { line: two_cutters, orders: in_file + record.open.map(unit => unit.order) }
+    var shift = Shift { process: start_command(arguments), factory }
+    var early_log = ""
+    while shift.process.stdout() == "" {
+      early_log = shift.process.stderr()
+      wait(5ms)
+    }
+
+    shift.pass(100ms)
+    expect shift.run_out() is not none
+    for n, history in histories {
+      is_wanted = history.is_in_file or history.past is :waiting | :open
+      is_made = shift.factory.assembled.has("U-{n}")
+      mentions = early_log.lines().filter(line => line.contains("U-{n}"))
+      expect mentions.size == if is_wanted and not is_made { 1 } else { 0 }
+      if history.past is :closed(outcome) {
+        expect mentions.all(line => line.contains(outcome.name))
+      }
+    }
+  })
+}
