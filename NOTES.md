@@ -1,8 +1,7 @@
 # Notes
 
 ## Open questions
-- **Should orders that the next day's file leaves out be carried over, or at least logged?** Today
-  those that weren't started are dropped without a word.
+None.
 
 ## Rules that must always hold
 1. No rack ever holds more than its capacity, and no machine holds two panes.

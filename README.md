@@ -24,7 +24,9 @@ again. In a factory, the program that drives the machines takes the script's pla
   still uses up a remake, so with a limit above `remakes`, one bad machine can cost orders.
 - **The orders** (demo/orders.json) are for one unit each. They're admitted in the file's order, and
   only if the assembly rack would have a free slot with every admitted unit one pane short. At each
-  stage the oldest unit goes first.
+  stage the oldest unit goes first. Before any glass moves, the log names each order that won't be
+  made: one that was waiting and has left the file, or one in the file that's already closed, with
+  its outcome.
 - **To stop it,** send SIGTERM, SIGINT, SIGHUP or a `stop` report. It starts no more jobs, waits for
   the running ones, and writes where everything is to record.json in the state folder. A signal
   while it's stopping skips the wait. The next run with that folder goes on from the record.

@@ -6,7 +6,7 @@ import error
 import io
 import settings
 import sockets
-import ./floor { Outcome }
+import ./floor { Floor, Outcome }
 import ./line { Line }
 import ./orders { Order, Orders }
 import ./record { Record }
@@ -50,6 +50,21 @@ fn read_orders(path: Path, line: Line) -> List<Order> {
   orders
 }
 
+// Names the orders that the supervisor may be expecting, but that this run won't make.
+fn log_unmade_orders(floor: Floor, was_waiting: [Text], orders: [Order]) {
+  in_file = Set.of(orders.map(order => order.id))
+  for id in was_waiting {
+    if not in_file.has(id) {
+      Log.line("dropped waiting order {id}, which isn't in the orders file")
+    }
+  }
+
+  for order in orders {
+    closed = floor.closed.get(order.id) else continue
+    Log.line("order {order.id} is already {closed.outcome.name}, and won't be made")
+  }
+}
+
 fn damaged_ids(sequencer: Sequencer) -> Set<Text> {
   Set.of(sequencer.floor().closed.filter_map((id, closed) => {
     if closed.outcome is :damaged { copy id } else { none }
@@ -77,7 +92,9 @@ fn run(options: Options) -> u8 {
     fail error.other("another sequencer is using {folder.display()}")
   }
 
-  var sequencer = Record.load(folder).resume(line, orders)
+  last_record = Record.load(folder)
+  var sequencer = last_record.resume(line, orders)
+  log_unmade_orders(sequencer.floor(), last_record.waiting, orders)
   var order_ids = Set.of(sequencer.floor().open.keys())
   for order in orders { order_ids.add(order.id) }
   damaged_before = damaged_ids(sequencer)

@@ -7,7 +7,7 @@ import tasks
 import ./factory { Factory }
 import ./floor { Closed, Pane, Unit }
 import ./line { Machine, Rack, Racks }
-import ./messages { Broke, Command, Done, Job, Offline, Report, Scrap, Unload }
+import ./messages { Broke, Command, Done, Job, Offline, Ready, Report, Scrap, Unload }
 import ./samples { order, pane }
 
 const demo_line: Str = embed "../demo/line.json"
@@ -719,8 +719,8 @@ test "the log names a waiting order that's dropped, and one that's already close
 
   record = Record { status: :stopped, open: [], closed: [made], waiting: ["LEFT-7"], offline: [] }
   with_record(record, two_cutters, [made.order], () => {
-    dropped: Text = `dropped waiting order "LEFT-7", which isn't in the orders file`
-    closed: Text = `order "OLD-3" is already assembled, and won't be made`
+    dropped: Text = "dropped waiting order LEFT-7, which isn't in the orders file"
+    closed: Text = "order OLD-3 is already assembled, and won't be made"
     summary: Text = "1 assembled, 0 abandoned, 0 damaged, 0 unfinished"
     expect run_with([]) == Run { exit_code: 0, commands: [:end], log: [dropped, closed, summary] }
     expect run_with([]) == Run { exit_code: 0, commands: [:end], log: [closed, summary] }
@@ -768,5 +768,15 @@ test "each order that's wanted is either made, or named in the log before any gl
         expect mentions.all(line => line.contains(outcome.name))
       }
     }
+  })
+}
+
+test "a machine that's ready during a stop isn't offline in the next run" with scenarios {
+  with_open_order(two_cutters, [inside(c1), on_rack(:assembly)], ["c2"], () => {
+    stopped = run_with([:stop, :ready(Ready { machine: "c2" })])
+    expect stopped.exit_code == 3 and stopped.commands == [offline(c2), retry(c1, 0), :end]
+
+    next = run_with([:stop, done(c1, 0)])
+    expect next.exit_code == 0 and next.commands == [retry(c1, 0), unload(c1, 0, :cut), :end]
   })
 }

@@ -97,6 +97,9 @@ pub fn Sequencer.receive(edit self, report: Report) -> Receipt {
     }
   }
 
+  // A `ready` always counts, even during a stop.
+  claim if report is :ready(ready) { not @offline.has(ready.machine) }
+
   match report {
     :done(done) => {
       machine = @line.machines.first_where(known => known.name == done.machine) else return :ignored

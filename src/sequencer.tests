@@ -61,7 +61,8 @@ fn Rig.finish(edit self, machine: Str) {
   @tell(@factory.finish(index))
 }
 
-// Asks for a stop, and lets each running job succeed, break or time out.
+// Asks for a stop, and lets each running job succeed, break or time out. Machines may be
+// repaired meanwhile.
 fn Rig.stop(edit self, edit rng: random.Rng) {
   @tell(:stop)
   while not @sequencer.is_over() {
@@ -70,6 +71,7 @@ fn Rig.stop(edit self, edit rng: random.Rng) {
     match rng.below(6) {
       0 => @tell(@factory.break_pane(running[index].pane))
       1 => @wait(10m)
+      2 => @tell(@factory.repair(@any_machine(edit rng)))
       else => @tell(@factory.finish(index))
     }
 
