@@ -3,6 +3,7 @@ import json
 import server/scenarios {
   HostProcess, read_file, run_command, set_disk_fault, write_file, start_command, wait,
 }
+import sim
 import tasks
 import ./factory { Factory }
 import ./floor { Closed, Pane, Unit }
@@ -778,5 +779,16 @@ test "a machine that's ready during a stop isn't offline in the next run" with s
 
     next = run_with([:stop, done(c1, 0)])
     expect next.exit_code == 0 and next.commands == [retry(c1, 0), unload(c1, 0, :cut), :end]
+  })
+}
+
+test "a run listens for 20 ms before its first move" with scenarios {
+  sim.set_max_delay(0ms)  // The simulated disk's delays would add to the pause.
+  with_open_order(two_cutters, [on_rack(:cut), on_rack(:assembly)], [], () => {
+    process = start_command(arguments)
+    wait(each(12ms, 19ms))
+    process.type_text("{json.encode(broke(0))}\n")
+    wait(100ms)
+    expect json.decode<Command>(process.stdout().lines()[0]) == scrap(0)
   })
 }
