@@ -792,3 +792,16 @@ test "a run listens for 20 ms before its first move" with scenarios {
     expect json.decode<Command>(process.stdout().lines()[0]) == scrap(0)
   })
 }
+
+test "a machine is still offline after a run whose line file left it out" with scenarios {
+  with_open_order(two_cutters, [Pane {}, Pane {}], ["c2"], () => {
+    write_file("line.json", json.encode(Line { ..two_cutters, machines: [c1, f1, w1] }))
+    expect run_with([:stop]).commands == [:end]
+
+    write_file("line.json", json.encode(two_cutters))
+    process = start_command(arguments)
+    wait(100ms)
+    commands = process.stdout().lines().map(line => json.decode<Command>(line))
+    expect commands is [first, :start(job)] and first == offline(c2) and job.machine == "c1"
+  })
+}
