@@ -31,6 +31,7 @@ pub fn Record.of(sequencer: Sequencer, status: Status) -> Record {
   claim result.status == status
   claim result.open == sequencer.floor().open.values()
   claim result.closed == sequencer.floor().closed.values()
+  claim result.offline == sequencer.offline.keys()
 
   Record {
     status,
@@ -63,6 +64,7 @@ pub fn Record.resume(self, line: Line, orders: [Order]) -> Sequencer {
       and result.floor().racks == line.racks
       and result.floor().open.values() == @open
       and result.floor().closed.values() == @closed
+      and every name in @offline { result.offline.has(name) }
   }
 
   // None of today's orders is dropped. Each is waiting, or is the very one that the record has.

@@ -18,6 +18,11 @@ pub type Sequencer {
   // Only `advance` takes commands from the dispatcher, so none is dropped on the way.
   claim every method except [advance] { identical(@dispatcher.plant, old @dispatcher.plant) }
 
+  // Only a report brings a machine back.
+  claim every method except [receive] {
+    every name in old @offline { @offline.has(name) }
+  }
+
 // A job that its machine hasn't reported on. It has no deadline while its command is unsent.
 data Running { machine: Text, retries_left: Size, deadline: MonotonicTime? = none }
 
@@ -41,6 +46,7 @@ pub Streak is Shown {
 pub fn Sequencer.new(line: Line, orders: [Order], floor: Floor, offline: [Text]) -> Sequencer {
   claim identical(result.floor(), floor) and result.dispatcher.plant.matches(floor)
   claim every order in orders { floor.knows(order.id) or result.waiting.items().has(order) }
+  claim every name in offline { result.offline.has(name) }
 
   var sequencer = Sequencer { line, dispatcher: Dispatcher(floor), waiting: Deque() }
   for order in orders {
@@ -97,8 +103,11 @@ pub fn Sequencer.receive(edit self, report: Report) -> Receipt {
     }
   }
 
-  // A `ready` always counts, even during a stop.
+  // A machine comes back just when it reports `ready`, even during a stop.
   claim if report is :ready(ready) { not @offline.has(ready.machine) }
+  claim every name in old @offline {
+    @offline.has(name) or (report is :ready(ready) and ready.machine == name)
+  }
 
   match report {
     :done(done) => {
