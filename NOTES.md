@@ -46,6 +46,8 @@ None.
   it is.
 - A pane that's lost to a silent machine uses up one of its remakes, as a broken one does.
 - If every machine of a stage is offline, the line waits for a `ready` or a stop.
+- An offline machine that's taken out of the line file stays in the record as offline, so it's still
+  offline if it's put back.
 - A `ready` for a machine that's online is ignored, so it doesn't clear that machine's breakages.
 - A stage's last online machine goes on counting its breakages. Once another is ready, its next one
   takes it offline, unless a `done` comes first.

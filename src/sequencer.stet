@@ -10,7 +10,7 @@ pub type Sequencer {
   pub readonly dispatcher: Dispatcher,
   pub readonly waiting: Deque<Order>,  // The orders that haven't been admitted yet.
   // Machines that fell silent or kept breaking glass, and aren't ready again yet.
-  pub readonly offline: Set<Text> = Set(),
+  pub readonly offline: Set<Text>,
   pub readonly is_stopping: Bool = false,
   running: Map<PaneId, Running> = Map(),
   breakages: Map<Text, Int> = Map(),  // Each machine's, since its last `done` or `ready`.
@@ -48,13 +48,20 @@ pub fn Sequencer.new(line: Line, orders: [Order], floor: Floor, offline: [Text])
   claim every order in orders { floor.knows(order.id) or result.waiting.items().has(order) }
   claim every name in offline { result.offline.has(name) }
 
-  var sequencer = Sequencer { line, dispatcher: Dispatcher(floor), waiting: Deque() }
+  // A machine that isn't on today's line stays offline too, since it may be put back.
+  var sequencer = Sequencer {
+    line,
+    dispatcher: Dispatcher(floor),
+    waiting: Deque(),
+    offline: Set.of(offline),
+  }
+
   for order in orders {
     if not floor.knows(order.id) { sequencer.waiting.push_back(order) }
   }
 
   for machine in line.machines {
-    if offline.has(machine.name) { sequencer.take_offline(machine.name) }
+    if offline.has(machine.name) { sequencer.dispatcher.announce_offline(machine.name) }
   }
 
   for (pane, machine) in panes_in_machines(floor, pane => not pane.is_done) {
