@@ -1,7 +1,9 @@
 # Notes
 
 ## Open questions
-None.
+- **Should a `ready` say which `offline` it answers?** Today any `ready` that's read after the
+  breakage or the timeout brings the machine back, even a late repeat of an earlier one, and even
+  if the `offline` command hasn't been written yet.
 
 ## Rules that must always hold
 1. No rack ever holds more than its capacity, and no machine holds two panes.

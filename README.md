@@ -107,6 +107,15 @@ empty if there's none, and that glass moves just as it's commanded to.
   closed orders. On the same racks, the floor never refuses them. Each order in the file is then
   either waiting, or the very one that's recorded.
 
+**Offline machines** (src/sequencer.stet):
+- No report takes a stage's last online machine offline. Only silence can.
+- A breakage adds one to the count of the machine that was working on the pane, and to no other. It
+  can't count twice. Nothing else changes a count during a run, except that an accepted `done` or
+  `ready` clears it.
+- A report only takes a machine offline for a breakage of its own, at or above the limit.
+- No `start` is chosen for an offline machine. It stays offline, in the record and in the next run,
+  until it reports `ready`, which counts during a stop too.
+
 **Checked as it runs:** the rules for the three files, and that the floor accepts each start, retry
 and assembly that the scheduler chooses. A refusal there would be a bug, and ends the run as a crash
 does.
@@ -117,9 +126,12 @@ does.
 - That the scheduler marks a job done only for a `done` report, and counts a pane as lost only for a
   `broke` report or a timeout, with the line's limit on remakes.
 - That a run does start when its files are sound.
-- The priorities, defaults, timeouts, offline machines, stopping, summary and exit codes.
-- Reading and writing JSON, and saving the record. The proofs stop at the values on either side, and
-  don't say that the last record is made from the account as it stands at the end of the run.
+- That a machine does go offline for silence or at the limit, that `offline` comes before the
+  `scrap`, and that each count starts a run at zero.
+- The priorities, defaults, timeouts, opening pause, stopping, log, summary and exit codes.
+- Reading and writing JSON, refusing a record that lacks a field, and saving the record. The proofs
+  stop at the values on either side, and don't say that the last record is made from the account as
+  it stands at the end of the run.
 - That the machines have different names, which the proof takes for granted: it tells them apart by
   name and stage.
 

@@ -6,6 +6,7 @@ import error
 import io
 import settings
 import sockets
+import ./dispatcher { Dispatcher }
 import ./floor { Floor, Outcome }
 import ./line { Line }
 import ./orders { Order, Orders }
@@ -30,6 +31,9 @@ claim never uses Sequencer.advance except [worker.direct]
 claim never uses Stdout except [worker.send, cli.read, cli.report]
 claim never uses worker.send except [worker.direct]
 claim never uses worker.direct except [worker.run]
+
+// Nor is there a way around the claim that an offline machine gets no job.
+claim never uses Dispatcher.start except [Sequencer.start_jobs]
 
 // No glass moves until the record says that a run is under way.
 claim before worker.run(_, _) {

@@ -116,6 +116,30 @@ pub fn Sequencer.receive(edit self, report: Report) -> Receipt {
     @offline.has(name) or (report is :ready(ready) and ready.machine == name)
   }
 
+  // Whatever is reported, each stage that had an online machine still has one.
+  claim every stage: Stage {
+    if has_online_machine(old self, stage) { has_online_machine(self, stage) }
+  }
+
+  // A breakage counts against the machine that was working on the pane, and no other. The pane then
+  // leaves the line, so it can't count again.
+  claim every name: Text {
+    streak_of(self, name) == match report {
+      :broke(broke) if is_working_on(old self, name, broke.pane) => streak_of(old self, name) + 1
+      :done(done) if done.machine == name and result is :accepted => 0
+      :ready(ready) if ready.machine == name and result is :accepted => 0
+      else => streak_of(old self, name)
+    }
+  }
+
+  // A report only takes a machine offline for a breakage of its own, at or above the limit.
+  claim every name in @offline {
+    (old @offline).has(name)
+      or (report is :broke(broke)
+        and is_working_on(old self, name, broke.pane)
+        and streak_of(self, name) >= @line.breakages_in_a_row)
+  }
+
   match report {
     :done(done) => {
       machine = @line.machines.first_where(known => known.name == done.machine) else return :ignored
@@ -125,7 +149,7 @@ pub fn Sequencer.receive(edit self, report: Report) -> Receipt {
       :accepted
     }
     :broke(broke) => {
-      machine = machine_working_on(@floor(), broke.pane) else return @lose(broke.pane)
+      machine = @machine_working_on(broke.pane) else return @lose(broke.pane)
       receipt = @count_breakage(machine)  // This comes first, so `offline` is sent before `scrap`.
       _ = @lose(broke.pane)
       receipt
@@ -142,12 +166,31 @@ pub fn Sequencer.receive(edit self, report: Report) -> Receipt {
   }
 }
 
+spec fn has_online_machine(sequencer: Sequencer, stage: Stage) -> Bool {
+  any machine in sequencer.line.machines {
+    machine.stage == stage and not sequencer.offline.has(machine.name)
+  }
+}
+
+spec fn streak_of(sequencer: Sequencer, name: Str) -> Int { sequencer.breakages.get(name) else 0 }
+
+spec fn is_working_on(sequencer: Sequencer, name: Str, id: PaneId) -> Bool {
+  sequencer.floor().pane(id) is some(pane)
+    and pane.place is :machine(machine)
+    and sequencer.line.machines.has(machine)
+    and machine.name == name
+    and not pane.is_done
+}
+
 // Makes every move that's possible now, and returns the commands, which have to be kept in order.
 pub fn Sequencer.advance(edit self, now: MonotonicTime) -> List<Command> {
   // The real line can follow these commands, and is then just as the floor says.
   spec plant = old @dispatcher.plant
   claim plant.can_follow(result) and identical(@dispatcher.plant, plant.after_all(result))
   claim @dispatcher.plant.matches(@floor())
+
+  // A pane that's lost to silence, or scrapped with its order, counts against no machine.
+  claim identical(@breakages, old @breakages)
 
   @chase_late_jobs(now)
   loop {
@@ -190,8 +233,19 @@ fn Sequencer.retry(edit self, pane: PaneId) {
   if not @dispatcher.retry(pane) { panic("the job is running") }
 }
 
+// Returns none unless the pane is in a machine that hasn't reported its job as done.
+fn Sequencer.machine_working_on(self, id: PaneId) -> Machine? {
+  pane = try @floor().pane(id)
+  @line.machines.first_where(machine => pane.place == :machine(machine) and not pane.is_done)
+}
+
 fn Sequencer.count_breakage(edit self, machine: Machine) -> Receipt {
-  @breakages.increment(machine.name)
+  proved require @line.machines.has(machine)
+  claim every stage: Stage {
+    if has_online_machine(old self, stage) { has_online_machine(self, stage) }
+  }
+
+  @breakages.get_or_insert(machine.name, 0) += 1
   streak = Streak { machine, panes: @breakages[machine.name] }
   if streak.panes < @line.breakages_in_a_row { return :accepted }
   if not @has_stand_in(machine) { return :kept_online(streak) }
@@ -212,6 +266,9 @@ fn Sequencer.take_offline(edit self, machine: Str) {
 }
 
 fn Sequencer.lose(edit self, id: PaneId) -> Receipt {
+  claim glass_at(@floor(), id) is none
+  claim identical(self, Sequencer { ..old self, dispatcher: @dispatcher, running: @running })
+
   match @dispatcher.lose(id, @line.remakes) {
     :ignored => return :ignored
     :damaged => return :damaged
@@ -236,6 +293,10 @@ fn Sequencer.unload_machines(edit self, stage: Stage) {
 }
 
 fn Sequencer.start_jobs(edit self, stage: Stage) {
+  // No job is started on a machine that's offline.
+  claim before Dispatcher.start(_, _, machine) { not (old @offline).has(machine.name) }
+  claim identical(@offline, old @offline)
+
   for machine in @idle_machines(stage) {
     pane = @next_pane(stage) else return
     if not @dispatcher.start(pane, machine) {
@@ -274,12 +335,6 @@ fn oldest_before(floor: Floor, stage: Stage) -> PaneId? {
   }
 
   none
-}
-
-// Returns none unless the pane is in a machine that hasn't reported its job as done.
-fn machine_working_on(floor: Floor, id: PaneId) -> Machine? {
-  pane = try floor.pane(id)
-  if pane.place is :machine(machine) and not pane.is_done { machine } else { none }
 }
 
 // Lists the oldest unit's panes first.
