@@ -108,7 +108,7 @@ empty if there's none, and that glass moves just as it's commanded to.
   either waiting, or the very one that's recorded.
 
 **Offline machines** (src/sequencer.stet):
-- No report takes a stage's last online machine offline. Only silence can.
+- No report takes a stage's last online machine offline.
 - A breakage adds one to the count of the machine that was working on the pane, and to no other. It
   can't count twice. Nothing else changes a count during a run, except that an accepted `done` or
   `ready` clears it.

@@ -23,6 +23,9 @@ pub type Sequencer {
     every name in old @offline { @offline.has(name) }
   }
 
+  // Only a report changes a count, so a pane that's lost to silence counts against no machine.
+  claim every pub method except [receive] { identical(@breakages, old @breakages) }
+
 // A job that its machine hasn't reported on. It has no deadline while its command is unsent.
 data Running { machine: Text, retries_left: Size, deadline: MonotonicTime? = none }
 
@@ -188,9 +191,6 @@ pub fn Sequencer.advance(edit self, now: MonotonicTime) -> List<Command> {
   spec plant = old @dispatcher.plant
   claim plant.can_follow(result) and identical(@dispatcher.plant, plant.after_all(result))
   claim @dispatcher.plant.matches(@floor())
-
-  // A pane that's lost to silence, or scrapped with its order, counts against no machine.
-  claim identical(@breakages, old @breakages)
 
   @chase_late_jobs(now)
   loop {
