@@ -1,21 +1,25 @@
 # Notes
 
 ## Open questions
-- **Should a `ready` say which `offline` it answers?** Today any `ready` that's read after the
-  breakage or the timeout brings the machine back, even a late repeat of an earlier one, and even
-  if the `offline` command hasn't been written yet.
+- **Should a bad furnace go offline when its load ends by an abandoned order?** It only goes offline
+  at a breakage of the load's last unreported pane. If an abandoned order takes the last ones away
+  instead, even at that very breakage, it stays online with its count, and gets another load. With
+  `remakes` at 0 and two panes of one glass in each unit, that can go on all day.
 
 ## Rules that must always hold
-1. No rack ever holds more than its capacity, and no machine holds two panes.
+1. No rack ever holds more than its capacity. A furnace holds one load at a time: all of one glass,
+   within its limit, and nothing joins it once it's fired. Every other machine holds one pane at most.
 2. Panes that wait for their partners never fill the assembly rack, whatever breaks.
 3. A breakage gets exactly one replacement, however often or late it's reported, unless it's the
    one at which the order is abandoned.
 4. A unit is assembled once, from its own panes, each of them cut, tempered, washed and unbroken.
 5. Breakages never take a stage's last online machine offline, and every order ends while each stage
-   has an online machine that answers.
+   has an online machine that answers, whatever the mix of glass and however small the racks.
 6. After a stop, the record says where every pane is, and the next run goes on from there.
 7. An offline machine gets no job until it reports `ready`, even in a later run.
 8. Each breakage counts at most once, and only against the machine that was working on the pane.
+9. A load with a pane reported done in this run never takes its furnace offline for breakages, in
+   whatever order the reports come.
 
 ## Other rules
 - A stop finishes the running jobs only, and not their orders.
@@ -43,13 +47,22 @@
 - The summary and the exit code count the orders in the file, those that were carried over
   unfinished, and any earlier unit that's first reported damaged during the run.
 - A run refuses to start if an order has more panes than the assembly rack holds, if the recorded
-  panes don't fit the line's racks and machines, if the record lists an order twice, lacks a
-  field or has an unknown one, or if another run is using the state folder. The record is left as
-  it is.
+  panes don't fit the line's racks and machines, if a furnace holds mixed glass, if the record lists
+  an order twice, lacks a field or has an unknown one, or if another run is using the state folder.
+  The record is left as it is. A furnace's finished panes count as part of its load.
 - A pane that's lost to a silent machine uses up one of its remakes, as a broken one does.
 - If every machine of a stage is offline, the line waits for a `ready` or a stop.
 - An offline machine that's taken out of the line file stays in the record as offline, so it's still
   offline if it's put back.
 - A `ready` for a machine that's online is ignored, so it doesn't clear that machine's breakages.
+- A `ready` doesn't say which `offline` it answers. Any that's read after the breakage or the timeout
+  brings the machine back, even if the `offline` command hasn't been written yet.
 - A stage's last online machine goes on counting its breakages. Once another is ready, its next one
-  takes it offline, unless a `done` comes first.
+  takes it offline, unless a `done` comes first. In a load, that has to be the last unreported pane.
+- Only a `done` that's accepted stops a load's breakages from counting. A repeat of one from the last
+  run doesn't, and nor does one for a pane that has been scrapped.
+- A pane that's scrapped with its order has left its load, so it's no longer an unreported pane.
+- A load's panes share one deadline, which a report on one of them doesn't move. They're retried, and
+  scrapped for silence, in the order that they were loaded.
+- A furnace with a limit above 1 is named in the log even if it was never fired. A load that was
+  taken over from the last run isn't counted.
