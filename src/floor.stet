@@ -52,10 +52,10 @@ pub type Floor {
   pub readonly closed: Map<Text, Closed> = Map(),
 }
   // No rack is over its capacity, and no machine holds two panes.
-  claim load(@open, :rack(:cut)) <= @racks.cut
-  claim load(@open, :rack(:tempered)) <= @racks.tempered
-  claim load(@open, :rack(:assembly)) <= @racks.assembly
-  claim every machine: Machine { load(@open, :machine(machine)) <= 1 }
+  claim occupancy(@open, :rack(:cut)) <= @racks.cut
+  claim occupancy(@open, :rack(:tempered)) <= @racks.tempered
+  claim occupancy(@open, :rack(:assembly)) <= @racks.assembly
+  claim every machine: Machine { occupancy(@open, :machine(machine)) <= 1 }
 
   // If every open unit were one pane short, the assembly rack would still have a free slot.
   claim most_unmatched(@open) < @racks.assembly
@@ -159,7 +159,7 @@ pub spec fn has_left(floor: Floor, id: PaneId) -> Bool {
       and unit.panes[id.index].attempt > id.attempt)
 }
 
-pub spec fn load(open: Map<Text, Unit>, place: Place) -> Int {
+pub spec fn occupancy(open: Map<Text, Unit>, place: Place) -> Int {
   open.values().sum(unit => panes_at(unit, place))
 }
 
@@ -169,7 +169,7 @@ spec fn most_unmatched(open: Map<Text, Unit>) -> Int {
 
 // The assembly rack is only ever full if there's a complete set to take off it.
 pub proof fn never_clogs(floor: Floor) {
-  claim load(floor.open, :rack(:assembly)) < floor.racks.assembly
+  claim occupancy(floor.open, :rack(:assembly)) < floor.racks.assembly
     or any _, unit in floor.open { unit.is_complete() }
 }
 
@@ -255,7 +255,7 @@ spec fn can_add(floor: Floor, unit: Unit) -> Bool {
   not floor.knows(unit.order.id)
     and most_unmatched(floor.open) + unit.panes.size - 1 < floor.racks.assembly
     and every place: Place {
-      is_within(floor.racks, place, load(floor.open, place) + panes_at(unit, place))
+      is_within(floor.racks, place, occupancy(floor.open, place) + panes_at(unit, place))
     }
 }
 
@@ -268,7 +268,8 @@ proof fn next_unit_fits(floor: Floor, open: [Unit], closed: [Closed], at: Int) {
   prove most_unmatched(floor.open) + open[at].panes.size - 1
     <= open.sum(unit => unit.panes.size - 1)
   prove every place: Place {
-    load(floor.open, place) + panes_at(open[at], place) <= open.sum(unit => panes_at(unit, place))
+    occupancy(floor.open, place) + panes_at(open[at], place)
+      <= open.sum(unit => panes_at(unit, place))
   }
 }
 
@@ -299,7 +300,7 @@ pub fn Floor.pane(self, id: PaneId) -> read Pane? {
 }
 
 pub fn Floor.count_at(self, place: Place) -> Int {
-  claim result == load(@open, place)
+  claim result == occupancy(@open, place)
 
   var count = 0
   for _, unit in @open { count += unit.panes.count(pane => pane.place == place) }
@@ -351,7 +352,7 @@ pub fn Floor.admit(edit self, order: Order) -> Bool {
 // Puts the pane in the machine, if that's empty and does the pane's next stage.
 pub fn Floor.start(edit self, id: PaneId, machine: Machine) -> Bool {
   spec is_waiting = (old self).pane(id)?.place == place_before(machine.stage)
-  claim result == (is_waiting and load(old @open, :machine(machine)) == 0)
+  claim result == (is_waiting and occupancy(old @open, :machine(machine)) == 0)
 
   spec started = Pane { attempt: id.attempt, place: :machine(machine), is_done: false }
   claim if result { is_only_change(old self, self, id, started) } else { identical(self, old self) }
@@ -394,7 +395,7 @@ pub fn Floor.unload(edit self, id: PaneId) -> Rack? {
   // A finished pane is only kept in its machine by a full rack.
   claim if (old self).pane(id) is some(was) and was.is_done and was.place is :machine(machine) {
     (result is not none)
-      == (load(old @open, :rack(machine.stage.rack_after))
+      == (occupancy(old @open, :rack(machine.stage.rack_after))
         < @racks.capacity(machine.stage.rack_after))
   }
 

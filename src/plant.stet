@@ -2,7 +2,9 @@
 // which commands would do harm there.
 part proofs/plant
 
-import ./floor { Floor, Pane, PaneId, Place, Unit, glass_at, has_left, is_within, load, panes_at }
+import ./floor {
+  Floor, Pane, PaneId, Place, Unit, glass_at, has_left, is_within, occupancy, panes_at,
+}
 import ./line { Machine, Racks }
 import ./messages { Command, Job }
 

@@ -68,7 +68,7 @@ pub proof fn part_is_within_capacity(plant: Plant, floor: Floor) {
   claim plant.is_within_capacity()
 
   prove every place: Place {
-    plant.glass.entry_list().count(entry => entry.value == place) <= load(floor.open, place)
+    plant.glass.entry_list().count(entry => entry.value == place) <= occupancy(floor.open, place)
   } by {
     spec there = plant.glass.entry_list().filter(entry => entry.value == place)
     spec ids = ids_at(floor.open.values(), place)
