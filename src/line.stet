@@ -15,6 +15,15 @@ pub table Stage | rack_before: Rack? | rack_after: Rack {
 
 pub data Machine { name: Name, stage: Stage }
 
+pub type LoadLimit = Int where it >= 1, "must be at least 1"
+
+// A machine with today's settings. The record only names the Machine, so these can change.
+pub data Station { name: Name, stage: Stage, panes_per_load: LoadLimit = 1 }
+  where panes_per_load == 1 or stage is :tempering,
+    "panes_per_load can only be above 1 on a furnace"
+
+pub fn Station.machine(self) -> Machine { Machine { name: @name, stage: @stage } }
+
 pub type Capacity = Size where it >= 1, "must be at least 1"
 pub data Racks { cut: Capacity, tempered: Capacity, assembly: Capacity }
 
@@ -26,7 +35,7 @@ pub fn Racks.capacity(self, rack: Rack) -> Capacity {
   }
 }
 
-pub type Machines = List<Machine>
+pub type Machines = List<Station>
   where Stage.all.all(stage => it.any(machine => machine.stage == stage)),
     "must have a machine for each of cutting, tempering and washing",
     Set.of(it.map(machine => machine.name)).size == it.size, "must have different names"
@@ -43,3 +52,7 @@ pub data Line {
 } where timeout_seconds > 0s, "timeout_seconds must be above 0"
 
 pub Line is Json
+
+pub fn Line.has(self, machine: Machine) -> Bool {
+  @machines.any(station => station.machine() == machine)
+}

@@ -9,7 +9,7 @@ import ./factory { Factory }
 import ./floor { Closed, Pane, Unit }
 import ./line { Machine, Rack, Racks }
 import ./messages { Broke, Command, Done, Job, Offline, Ready, Report, Scrap, Unload }
-import ./samples { order, pane }
+import ./samples { order, pane, stations }
 
 const demo_line: Str = embed "../demo/line.json"
 const demo_orders: Str = embed "../demo/orders.json"
@@ -557,6 +557,23 @@ test "a mistake in a file is refused before any glass moves" with scenarios {
   })
 }
 
+test "panes_per_load is a whole number from 1 up, and only a furnace's can be above 1"
+    with scenarios {
+  stage = each("cutting", "tempering", "washing")
+  value = each("1", "2", "9223372036854775807", "0", "-1", "1.5", `"two"`, "null")
+  is_allowed = value == "1" or (stage == "tempering" and value is "2" | "9223372036854775807")
+  line = demo_line.replace("\"{stage}\"", "\"{stage}\", \"panes_per_load\": {value}")
+  with_files(line, `{"orders":[]}`, () => {
+    result = run_command(arguments)
+    if is_allowed {
+      expect result.exit_code == 0
+    } else {
+      expect result.exit_code == 2 and result.stdout == ""
+      expect result.stderr.contains("panes_per_load")
+    }
+  })
+}
+
 // The tests from here on start from a record that's made for them, on this line.
 const c1 = Machine { name: "c1", stage: :cutting }
 const c2 = Machine { name: "c2", stage: :cutting }
@@ -564,7 +581,7 @@ const f1 = Machine { name: "f1", stage: :tempering }
 const w1 = Machine { name: "w1", stage: :washing }
 
 const two_cutters = Line {
-  machines: [c1, c2, f1, w1],
+  machines: stations([c1, c2, f1, w1]),
   racks: Racks { cut: 2, tempered: 2, assembly: 5 },
 }
 
@@ -795,7 +812,7 @@ test "a run listens for 20 ms before its first move" with scenarios {
 
 test "a machine is still offline after a run whose line file left it out" with scenarios {
   with_open_order(two_cutters, [Pane {}, Pane {}], ["c2"], () => {
-    write_file("line.json", json.encode(Line { ..two_cutters, machines: [c1, f1, w1] }))
+    write_file("line.json", json.encode(Line { ..two_cutters, machines: stations([c1, f1, w1]) }))
     expect run_with([:stop]).commands == [:end]
 
     write_file("line.json", json.encode(two_cutters))

@@ -84,7 +84,7 @@ pub fn Record.resume(self, line: Line, orders: [Order]) -> Sequencer {
     else fail error.other("the panes in record.json don't fit on this line")
   for unit in @open {
     for pane in unit.panes {
-      if pane.place is :machine(machine) and not line.machines.has(machine) {
+      if pane.place is :machine(machine) and not line.has(machine) {
         fail error.other("{machine.name} holds a pane, but isn't on this line")
       }
     }

@@ -1,7 +1,7 @@
 // Decides what the line does next. It takes reports and the time, and returns commands.
 import ./dispatcher { Dispatcher }
 import ./floor { Floor, Pane, PaneId, glass_at, pane_ids, place_before }
-import ./line { Line, Machine, Stage }
+import ./line { Line, Machine, Stage, Station }
 import ./messages { Command, Report }
 import ./orders { Order }
 
@@ -145,8 +145,8 @@ pub fn Sequencer.receive(edit self, report: Report) -> Receipt {
 
   match report {
     :done(done) => {
-      machine = @line.machines.first_where(known => known.name == done.machine) else return :ignored
-      if not @dispatcher.finish(done.pane, machine) { return :ignored }
+      station = @line.machines.first_where(known => known.name == done.machine) else return :ignored
+      if not @dispatcher.finish(done.pane, station.machine()) { return :ignored }
       @running.swap_remove(done.pane)
       @breakages.swap_remove(done.machine)
       :accepted
@@ -180,7 +180,7 @@ spec fn streak_of(sequencer: Sequencer, name: Str) -> Int { sequencer.breakages.
 spec fn is_working_on(sequencer: Sequencer, name: Str, id: PaneId) -> Bool {
   sequencer.floor().pane(id) is some(pane)
     and pane.place is :machine(machine)
-    and sequencer.line.machines.has(machine)
+    and sequencer.line.has(machine)
     and machine.name == name
     and not pane.is_done
 }
@@ -236,11 +236,12 @@ fn Sequencer.retry(edit self, pane: PaneId) {
 // Returns none unless the pane is in a machine that hasn't reported its job as done.
 fn Sequencer.machine_working_on(self, id: PaneId) -> Machine? {
   pane = try @floor().pane(id)
-  @line.machines.first_where(machine => pane.place == :machine(machine) and not pane.is_done)
+  :machine(machine) = pane.place else return none
+  if @line.has(machine) and not pane.is_done { machine } else { none }
 }
 
 fn Sequencer.count_breakage(edit self, machine: Machine) -> Receipt {
-  proved require @line.machines.has(machine)
+  proved require @line.has(machine)
   claim every stage: Stage {
     if has_online_machine(old self, stage) { has_online_machine(self, stage) }
   }
@@ -297,7 +298,8 @@ fn Sequencer.start_jobs(edit self, stage: Stage) {
   claim before Dispatcher.start(_, _, machine) { not (old @offline).has(machine.name) }
   claim identical(@offline, old @offline)
 
-  for machine in @idle_machines(stage) {
+  for station in @idle_stations(stage) {
+    machine = station.machine()
     pane = @next_pane(stage) else return
     if not @dispatcher.start(pane, machine) {
       panic("the machine is idle and the pane waits for it")
@@ -311,10 +313,10 @@ fn Sequencer.await_report(edit self, pane: PaneId, machine: Machine) {
   @running[pane] = Running { machine: machine.name, retries_left: @line.retries }
 }
 
-fn Sequencer.idle_machines(self, stage: Stage) -> List<Machine> {
+fn Sequencer.idle_stations(self, stage: Stage) -> List<Station> {
   busy = Set.of(panes_in_machines(@floor(), _ => true).map(((_, machine)) => machine.name))
-  @line.machines.filter(machine => {
-    machine.stage == stage and not busy.has(machine.name) and not @offline.has(machine.name)
+  @line.machines.filter(station => {
+    station.stage == stage and not busy.has(station.name) and not @offline.has(station.name)
   })
 }
 

@@ -4,7 +4,7 @@ import ./factory { Factory }
 import ./line { Name, Racks }
 import ./messages { Broke, Done, Job }
 import ./record { Record }
-import ./samples { cutter, furnace, order, pane, washer }
+import ./samples { cutter, furnace, order, pane, stations, washer }
 
 // A sequencer that's wired straight to the fake factory.
 type Rig {
@@ -96,7 +96,7 @@ fn Rig.running(self) -> Text {
 }
 
 const small_line = Line {
-  machines: [cutter, Machine { ..cutter, name: "cutter2" }, furnace, washer],
+  machines: stations([cutter, Machine { ..cutter, name: "cutter2" }, furnace, washer]),
   racks: Racks { cut: 4, tempered: 4, assembly: 3 },
 }
 
@@ -252,16 +252,16 @@ test "a record is refused if a machine that holds a pane now does another stage"
   rig = Rig(small_line, [order("A")])
   line = Line {
     ..small_line,
-    machines: [cutter, Machine { name: "cutter2", stage: :washing }, furnace, washer],
+    machines: stations([cutter, Machine { name: "cutter2", stage: :washing }, furnace, washer]),
   }
 
   expect Record.of(rig.sequencer, :stopped).resume(line, []) fails
 }
 
 fn random_day(edit rng: random.Rng) -> (Line, List<Order>) {
-  var machines = List<Machine>(), orders = List<Order>()
+  var machines = List<Station>(), orders = List<Order>()
   for stage in Stage.all {
-    for n in 0..=rng.below(3) { machines.push(Machine { name: "{stage.name}{n}", stage }) }
+    for n in 0..=rng.below(3) { machines.push(Station { name: "{stage.name}{n}", stage }) }
   }
 
   racks = Racks { cut: 1 + rng.below(3), tempered: 1 + rng.below(3), assembly: 2 + rng.below(6) }
@@ -330,8 +330,8 @@ test "at any stage, a machine that breaks every pane costs no order, and only a 
 ) {
   var rng = random.new(seed)
   (sound, orders) = random_day(edit rng)
-  var machines: List<Machine> = copy sound.machines
-  machines.insert(rng.below(machines.size + 1), Machine { name: "bad", stage })
+  var machines: List<Station> = copy sound.machines
+  machines.insert(rng.below(machines.size + 1), Station { name: "bad", stage })
 
   // One pane may take every breakage, so it needs that many remakes.
   line = Line { ..sound, machines, remakes: sound.breakages_in_a_row }

@@ -3,12 +3,12 @@ import system { FakeStdout }
 import ./floor { Floor, PaneId }
 import ./line { Line, Machine, Racks }
 import ./messages { Done }
-import ./samples { cutter, furnace, order, pane, washer }
+import ./samples { cutter, furnace, order, pane, stations, washer }
 
 with Stdout, Console = FakeStdout.new()
 
 const one_of_each = Line {
-  machines: [cutter, furnace, washer],
+  machines: stations([cutter, furnace, washer]),
   racks: Racks { cut: 2, tempered: 2, assembly: 2 },
 }
 
