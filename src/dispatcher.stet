@@ -41,7 +41,7 @@ pub fn Dispatcher.start(edit self, id: PaneId, machine: Machine) -> Bool {
     @commands.last() is some(:start(sent)) and is_job_for(sent, id, machine, @floor)
   }
 
-  if not @floor.start(id, machine) { return false }
+  if not @floor.start([id], machine) { return false }
   command: Command = :start(job(@floor.open[id.order].order, id, machine))
   proof add_command(@plant, @commands, command, @floor)
   @commands.push(command)

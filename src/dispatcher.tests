@@ -1,8 +1,9 @@
 import ./line { Racks }
-import ./samples { cutter, furnace, order, pane }
+import ./samples { cutter, furnace, order, pane, stations }
 
 test "a move that the floor refuses writes no command" {
-  var dispatcher = Dispatcher(Floor(Racks { cut: 1, tempered: 1, assembly: 2 }))
+  racks = Racks { cut: 1, tempered: 1, assembly: 2 }
+  var dispatcher = Dispatcher(Floor(racks, stations([cutter, furnace])))
   (first, second) = (pane("A", 0), pane("A", 1))
   expect not dispatcher.start(first, cutter) and not dispatcher.retry(first)
   expect dispatcher.admit(order("A")) and dispatcher.start(first, cutter)

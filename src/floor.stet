@@ -1,6 +1,6 @@
 // Where every pane is, and the only moves that can change that. The floor refuses a move that
 // isn't safe, so the code that chooses the moves can't break its rules.
-import ./line { Machine, Rack, Racks, Stage }
+import ./line { Machine, Name, Rack, Racks, Stage, Station, load_limit }
 import ./orders { Order }
 
 // A queued pane hasn't been cut yet, so it takes up no room.
@@ -48,14 +48,32 @@ pub type Loss = remade | abandoned(scrapped: List<PaneId>) | damaged | ignored
 
 pub type Floor {
   pub readonly racks: Racks,
+  pub readonly stations: List<Station>,
   pub readonly open: Map<Text, Unit> = Map(),  // In the order that they were admitted.
   pub readonly closed: Map<Text, Closed> = Map(),
 }
-  // No rack is over its capacity, and no machine holds two panes.
+  // No rack is over its capacity, and no machine is over its limit.
   claim occupancy(@open, :rack(:cut)) <= @racks.cut
   claim occupancy(@open, :rack(:tempered)) <= @racks.tempered
   claim occupancy(@open, :rack(:assembly)) <= @racks.assembly
-  claim every machine: Machine { occupancy(@open, :machine(machine)) <= 1 }
+  claim every machine: Machine {
+    occupancy(@open, :machine(machine)) <= load_limit(@stations, machine)
+  }
+
+  // What's in a machine is all of one glass.
+  claim every _, unit in @open {
+    every _, other in @open { are_unmixed(unit, other) }
+  }
+
+  // Nothing joins a load: a pane only goes into a machine that was empty.
+  claim every pub method {
+    every id: PaneId {
+      if glass_at(self, id) is some(:machine(machine)) {
+        glass_at(old self, id) == Place.machine(machine)
+          or occupancy(old @open, :machine(machine)) == 0
+      }
+    }
+  }
 
   // If every open unit were one pane short, the assembly rack would still have a free slot.
   claim most_unmatched(@open) < @racks.assembly
@@ -112,7 +130,7 @@ pub type Floor {
     }
   }
 
-  claim every method { @racks == old @racks }
+  claim every method { @racks == old @racks and @stations == old @stations }
 
 // The route as the spec gives it. This doesn't use Stage's columns, so that it checks them.
 spec fn steps_taken(pane: Pane) -> Int {
@@ -125,6 +143,17 @@ spec fn steps_taken(pane: Pane) -> Int {
     :rack(:tempered) => 6
     :machine(Machine { stage: :washing, .. }) => 7 + reported
     :rack(:assembly) => 9
+  }
+}
+
+// Where panes of these units share a machine, they were ordered in the same glass.
+spec fn are_unmixed(unit: Unit, other: Unit) -> Bool {
+  every i, pane in unit.panes {
+    every j, neighbor in other.panes {
+      if pane.place is :machine(_) and pane.place == neighbor.place {
+        unit.order.glass[i] == other.order.glass[j]
+      }
+    }
   }
 }
 
@@ -173,21 +202,24 @@ pub proof fn never_clogs(floor: Floor) {
     or any _, unit in floor.open { unit.is_complete() }
 }
 
-pub fn Floor.new(racks: Racks) -> Floor { Floor { racks } }
+pub fn Floor.new(racks: Racks, stations: [Station]) -> Floor { Floor { racks, stations } }
 
 // Returns none if an order is listed twice, or if these units would break one of the floor's rules,
 // as on racks that have shrunk.
-pub fn Floor.restore(racks: Racks, open: [Unit], closed: [Closed]) -> Floor? {
+pub fn Floor.restore(racks: Racks, stations: [Station], open: [Unit], closed: [Closed]) -> Floor? {
   // The floor is the recorded one, and its units are in the same order of age.
   claim if result is some(floor) {
-    floor.racks == racks and floor.open.values() == open and floor.closed.values() == closed
+    floor.racks == racks
+      and floor.stations == stations
+      and floor.open.values() == open
+      and floor.closed.values() == closed
   }
 
-  claim if fits(racks, open, closed) { result is not none }
+  claim if fits(racks, stations, open, closed) { result is not none }
 
-  var floor = Floor(racks)
+  var floor = Floor(racks, stations)
   for at, entry in closed {
-    invariant floor.racks == racks and floor.open.is_empty()
+    invariant floor.racks == racks and floor.stations == stations and floor.open.is_empty()
     invariant floor.closed.values() == closed[..at]
 
     if floor.knows(entry.order.id) { return none }
@@ -195,10 +227,12 @@ pub fn Floor.restore(racks: Racks, open: [Unit], closed: [Closed]) -> Floor? {
   }
 
   for at, unit in open {
-    invariant floor.racks == racks and floor.closed.values() == closed
+    invariant floor.racks == racks
+      and floor.stations == stations
+      and floor.closed.values() == closed
     invariant floor.open.values() == open[..at]
 
-    prove if fits(racks, open, closed) { can_add(floor, unit) } by {
+    prove if fits(racks, stations, open, closed) { can_add(floor, unit) } by {
       next_unit_fits(floor, open, closed, at)
     }
 
@@ -214,6 +248,7 @@ fn Floor.restore_unit(edit self, unit: Unit) -> Bool {
   claim identical(@closed, old @closed)
 
   if @knows(unit.order.id) or @could_clog_with(unit.order) { return false }
+  if unit.mixes_with(unit) or @open.any((_, other) => unit.mixes_with(other)) { return false }
   for pane in unit.panes {
     if not @has_room_for(unit.panes.count(each => each.place == pane.place), pane.place) {
       return false
@@ -224,16 +259,19 @@ fn Floor.restore_unit(edit self, unit: Unit) -> Bool {
   true
 }
 
-// A record lists each order once, and its panes keep the floor's rules on these racks.
-pub spec fn fits(racks: Racks, open: [Unit], closed: [Closed]) -> Bool {
+// A record lists each order once, and its panes keep the floor's rules on this line.
+pub spec fn fits(racks: Racks, stations: [Station], open: [Unit], closed: [Closed]) -> Bool {
   open.all_distinct(unit => unit.order.id)
     and closed.all_distinct(entry => entry.order.id)
     and every unit in open {
       every entry in closed { unit.order.id != entry.order.id }
     }
+    and every unit in open {
+      every other in open { are_unmixed(unit, other) }
+    }
     and open.sum(unit => unit.panes.size - 1) < racks.assembly
     and every place: Place {
-      is_within(racks, place, open.sum(unit => panes_at(unit, place)))
+      is_within(racks, stations, place, open.sum(unit => panes_at(unit, place)))
     }
 }
 
@@ -241,10 +279,10 @@ pub spec fn panes_at(unit: Unit, place: Place) -> Int {
   unit.panes.count(pane => pane.place == place)
 }
 
-pub spec fn is_within(racks: Racks, place: Place, panes: Int) -> Bool {
+pub spec fn is_within(racks: Racks, stations: [Station], place: Place, panes: Int) -> Bool {
   match place {
     :queued => true
-    :machine(_) => panes <= 1
+    :machine(machine) => panes <= load_limit(stations, machine)
     :rack(:cut) => panes <= racks.cut
     :rack(:tempered) => panes <= racks.tempered
     :rack(:assembly) => panes <= racks.assembly
@@ -253,14 +291,21 @@ pub spec fn is_within(racks: Racks, place: Place, panes: Int) -> Bool {
 
 spec fn can_add(floor: Floor, unit: Unit) -> Bool {
   not floor.knows(unit.order.id)
+    and are_unmixed(unit, unit)
+    and every _, other in floor.open { are_unmixed(unit, other) }
     and most_unmatched(floor.open) + unit.panes.size - 1 < floor.racks.assembly
     and every place: Place {
-      is_within(floor.racks, place, occupancy(floor.open, place) + panes_at(unit, place))
+      is_within(
+        floor.racks,
+        floor.stations,
+        place,
+        occupancy(floor.open, place) + panes_at(unit, place),
+      )
     }
 }
 
 proof fn next_unit_fits(floor: Floor, open: [Unit], closed: [Closed], at: Int) {
-  require 0 <= at < open.size, fits(floor.racks, open, closed)
+  require 0 <= at < open.size, fits(floor.racks, floor.stations, open, closed)
   require floor.open.values() == open[..at], floor.closed.values() == closed
   claim can_add(floor, open[at])
 
@@ -273,15 +318,29 @@ proof fn next_unit_fits(floor: Floor, open: [Unit], closed: [Closed], at: Int) {
   }
 }
 
-// No floor's own record is ever refused, on the same racks.
+// No floor's own record is ever refused, on the same line.
 pub proof fn own_record_fits(floor: Floor) {
-  claim fits(floor.racks, floor.open.values(), floor.closed.values())
+  claim fits(floor.racks, floor.stations, floor.open.values(), floor.closed.values())
 }
 
 pub fn Unit.is_complete(self) -> Bool {
   claim result == every pane in @panes { steps_taken(pane) == 9 }
 
   @panes.all(pane => pane.place == :rack(:assembly))
+}
+
+// Whether a machine holds panes of both units that differ in their glass.
+fn Unit.mixes_with(self, other: Unit) -> Bool {
+  claim result == not are_unmixed(self, other)
+
+  for i, pane in @panes {
+    if pane.place is not :machine(_) { continue }
+    for j, neighbor in other.panes {
+      if neighbor.place == pane.place and other.order.glass[j] != @order.glass[i] { return true }
+    }
+  }
+
+  false
 }
 
 // Where a pane waits for this stage.
@@ -299,6 +358,11 @@ pub fn Floor.pane(self, id: PaneId) -> read Pane? {
   if pane.attempt == id.attempt { pane } else { none }
 }
 
+// The kind of glass that was ordered for this pane, if its order is open.
+pub fn Floor.glass_for(self, id: PaneId) -> read Name? {
+  @open.get(id.order)?.order.glass.get(id.index)
+}
+
 pub fn Floor.count_at(self, place: Place) -> Int {
   claim result == occupancy(@open, place)
 
@@ -307,12 +371,10 @@ pub fn Floor.count_at(self, place: Place) -> Int {
   count
 }
 
-fn Floor.has_room_at(self, place: Place) -> Bool { @has_room_for(1, place) }
-
 fn Floor.has_room_for(self, panes: Size, place: Place) -> Bool {
   match place {
     :queued => true
-    :machine(_) => @count_at(place) + panes <= 1
+    :machine(machine) => @count_at(place) + panes <= load_limit(@stations, machine)
     :rack(rack) => @count_at(place) + panes <= @racks.capacity(rack)
   }
 }
@@ -349,21 +411,54 @@ pub fn Floor.admit(edit self, order: Order) -> Bool {
   true
 }
 
-// Puts the pane in the machine, if that's empty and does the pane's next stage.
-pub fn Floor.start(edit self, id: PaneId, machine: Machine) -> Bool {
-  spec is_waiting = (old self).pane(id)?.place == place_before(machine.stage)
-  claim result == (is_waiting and occupancy(old @open, :machine(machine)) == 0)
+// Puts a whole load in the machine, if that's empty and does the panes' next stage. They have to be
+// of one glass, and within the machine's limit.
+pub fn Floor.start(edit self, load: [PaneId], machine: Machine) -> Bool {
+  claim result
+    == (is_load_for(old self, load, machine) and occupancy(old @open, :machine(machine)) == 0)
+  claim if result { is_loaded(old self, self, load, machine) } else { identical(self, old self) }
 
-  spec started = Pane { attempt: id.attempt, place: :machine(machine), is_done: false }
-  claim if result { is_only_change(old self, self, id, started) } else { identical(self, old self) }
-
-  pane = @pane(id) else return false
-  if pane.place != place_before(machine.stage) or not @has_room_at(:machine(machine)) {
-    return false
+  if not @is_fit_load(load, machine) or @count_at(:machine(machine)) > 0 { return false }
+  for id in load {
+    put(edit @open, id, Pane { attempt: id.attempt, place: :machine(machine) })
   }
 
-  put(edit @open, id, Pane { attempt: id.attempt, place: :machine(machine) })
   true
+}
+
+fn Floor.is_fit_load(self, load: [PaneId], machine: Machine) -> Bool {
+  claim result == is_load_for(self, load, machine)
+
+  1 <= load.size <= load_limit(@stations, machine)
+    and Set.of(load).size == load.size
+    and load.all(id => {
+      @pane(id)?.place == place_before(machine.stage) and @glass_for(id) == @glass_for(load[0])
+    })
+}
+
+pub spec fn is_load_for(floor: Floor, load: [PaneId], machine: Machine) -> Bool {
+  1 <= load.size <= load_limit(floor.stations, machine)
+    and load.all_distinct(id => id)
+    and every id in load {
+      floor.pane(id)?.place == place_before(machine.stage)
+        and floor.glass_for(id) == floor.glass_for(load[0])
+    }
+}
+
+// The only difference is that these panes are in the machine, with their jobs begun.
+pub spec fn is_loaded(before: Floor, after: Floor, load: [PaneId], machine: Machine) -> Bool {
+  every id: PaneId {
+    after.pane(id)
+      == if load.has(id) {
+        Pane { attempt: id.attempt, place: :machine(machine), is_done: false }
+      } else {
+        before.pane(id)
+      }
+  }
+    and every order: Text {
+      after.open.get(order)?.order == before.open.get(order)?.order
+    }
+    and identical(after.closed, before.closed)
 }
 
 // Notes a machine's success. Returns false if that machine isn't working on that pane.
@@ -402,7 +497,7 @@ pub fn Floor.unload(edit self, id: PaneId) -> Rack? {
   pane = try @pane(id)
   :machine(machine) = pane.place else return none
   rack = machine.stage.rack_after
-  if not pane.is_done or not @has_room_at(:rack(rack)) { return none }
+  if not pane.is_done or not @has_room_for(1, :rack(rack)) { return none }
   put(edit @open, id, Pane { attempt: id.attempt, place: :rack(rack) })
   rack
 }

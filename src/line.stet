@@ -24,6 +24,12 @@ pub data Station { name: Name, stage: Stage, panes_per_load: LoadLimit = 1 }
 
 pub fn Station.machine(self) -> Machine { Machine { name: @name, stage: @stage } }
 
+// How many panes the machine may hold.
+pub fn load_limit(stations: [Station], machine: Machine) -> LoadLimit {
+  station = stations.first_where(each => each.name == machine.name and each.stage == machine.stage)
+  station?.panes_per_load else 1
+}
+
 pub type Capacity = Size where it >= 1, "must be at least 1"
 pub data Racks { cut: Capacity, tempered: Capacity, assembly: Capacity }
 

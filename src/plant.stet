@@ -5,11 +5,12 @@ part proofs/plant
 import ./floor {
   Floor, Pane, PaneId, Place, Unit, glass_at, has_left, is_within, occupancy, panes_at,
 }
-import ./line { Machine, Racks }
+import ./line { Machine, Racks, Station }
 import ./messages { Command, Job }
 
 pub spec data Plant {
   racks: Racks,
+  stations: List<Station>,
   glass: SpecMap<PaneId, Place>,  // Every piece that's in a machine or on a rack.
   scrapped: SpecSet<PaneId>,
   closed: SpecSet<Text>,  // The orders that were assembled or abandoned.
@@ -81,10 +82,10 @@ pub spec fn Plant.can_cut(self, id: PaneId) -> Bool {
   }
 }
 
-// No rack is over its capacity, and no machine holds two panes.
+// No rack is over its capacity, and no machine is over its limit.
 pub spec fn Plant.is_within_capacity(self) -> Bool {
   every place: Place {
-    is_within(@racks, place, @glass.entry_list().count(entry => entry.value == place))
+    is_within(@racks, @stations, place, @glass.entry_list().count(entry => entry.value == place))
   }
 }
 
@@ -100,6 +101,7 @@ pub spec fn Plant.can_follow(self, commands: [Command]) -> Bool {
 // The floor's account lists every piece of glass in the plant, at its true place, and no other.
 pub spec fn Plant.matches(self, floor: Floor) -> Bool {
   @racks == floor.racks
+    and @stations == floor.stations
     and every id: PaneId { @glass.get(id) == glass_at(floor, id) }
     and every id: PaneId {
       if @scrapped.has(id) { has_left(floor, id) }
@@ -113,6 +115,7 @@ pub spec fn plant_of(floor: Floor) -> Plant {
 
   Plant {
     racks: floor.racks,
+    stations: floor.stations,
     glass: glass_of(floor, ids_of(floor.open.values())),
     scrapped: SpecSet(),
     closed: SpecSet.of(floor.closed.keys()),

@@ -62,6 +62,7 @@ pub fn Record.resume(self, line: Line, orders: [Order]) -> Sequencer {
   claim if succeeds {
     @status is :stopped
       and result.floor().racks == line.racks
+      and result.floor().stations == line.machines
       and result.floor().open.values() == @open
       and result.floor().closed.values() == @closed
       and every name in @offline { result.offline.has(name) }
@@ -80,8 +81,8 @@ pub fn Record.resume(self, line: Line, orders: [Order]) -> Sequencer {
     fail error.other("the last run didn't stop cleanly, so clear the line and remove record.json")
   }
 
-  floor = Floor.restore(line.racks, @open, @closed)
-    else fail error.other("the panes in record.json don't fit on this line")
+  floor = Floor.restore(line.racks, line.machines, @open, @closed)
+    else fail error.other("the panes in record.json don't fit on this line, or mix glass in a load")
   for unit in @open {
     for pane in unit.panes {
       if pane.place is :machine(machine) and not line.has(machine) {

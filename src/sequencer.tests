@@ -16,7 +16,7 @@ type Rig {
 
 fn Rig.new(line: Line, orders: [Order]) -> Rig {
   var rig = Rig {
-    sequencer: Sequencer(line, orders, Floor(line.racks), []),
+    sequencer: Sequencer(line, orders, Floor(line.racks, line.machines), []),
     factory: Factory { line, orders },
     now: Clock.monotonic(),
   }

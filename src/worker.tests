@@ -14,7 +14,8 @@ const one_of_each = Line {
 
 // The first pane is being cut.
 fn sequencer_for_a() -> Sequencer {
-  var sequencer = Sequencer(one_of_each, [order("A")], Floor(one_of_each.racks), [])
+  floor = Floor(one_of_each.racks, one_of_each.machines)
+  var sequencer = Sequencer(one_of_each, [order("A")], floor, [])
   _ = sequencer.advance(Clock.monotonic())
   sequencer
 }

@@ -14,6 +14,7 @@ proof fn add_command(plant: Plant, commands: [Command], command: Command, floor:
 // The rest is for abandoning an order, which is one move on the floor but several commands.
 spec fn has_scrapped(before: Plant, now: Plant, panes: [PaneId]) -> Bool {
   now.racks == before.racks
+    and now.stations == before.stations
     and identical(now.closed, before.closed)
     and every id: PaneId {
       now.glass.get(id) == if panes.has(id) { none } else { before.glass.get(id) }
@@ -50,7 +51,8 @@ proof fn abandon_matches(
   scrapped: [PaneId],
 ) {
   require before.matches(was), has_scrapped(before, now, scrapped)
-  require was.open.has(order), floor.closed.has(order), floor.racks == was.racks
+  require was.open.has(order), floor.closed.has(order)
+  require floor.racks == was.racks, floor.stations == was.stations
   require keeps_other_orders(was, floor, order)
   require every id: PaneId {
     scrapped.has(id) == (id.order == order and glass_at(was, id) is not none)
