@@ -12,8 +12,8 @@ pub type Sequencer {
   // Machines that fell silent or kept breaking glass, and aren't ready again yet.
   pub readonly offline: Set<Text>,
   pub readonly is_stopping: Bool = false,
-  running: Map<PaneId, Running> = Map(),
-  breakages: Map<Text, Int> = Map(),  // Each machine's, since its last `done` or `ready`.
+  running: Map<Text, Running> = Map(),  // For each machine that still has something to report.
+  breakages: Map<Text, Int> = Map(),    // Each machine's, since its last `done` or `ready`.
 }
   // Only `advance` takes commands from the dispatcher, so none is dropped on the way.
   claim every method except [advance] { identical(@dispatcher.plant, old @dispatcher.plant) }
@@ -26,8 +26,9 @@ pub type Sequencer {
   // Only a report changes a count, so a pane that's lost to silence counts against no machine.
   claim every pub method except [receive] { identical(@breakages, old @breakages) }
 
-// A job that its machine hasn't reported on. It has no deadline while its command is unsent.
-data Running { machine: Text, retries_left: Size, deadline: MonotonicTime? = none }
+// The panes that a machine hasn't reported on, in the order that it got them. They have no deadline
+// while their commands are unsent.
+data Running { panes: List<PaneId> = [], retries_left: Size, deadline: MonotonicTime? = none }
 
 // What came of a report. One is ignored if it's repeated or late, or names something unknown.
 pub type Receipt =
@@ -147,7 +148,7 @@ pub fn Sequencer.receive(edit self, report: Report) -> Receipt {
     :done(done) => {
       station = @line.machines.first_where(known => known.name == done.machine) else return :ignored
       if not @dispatcher.finish(done.pane, station.machine()) { return :ignored }
-      @running.swap_remove(done.pane)
+      @end_job(done.pane)
       @breakages.swap_remove(done.machine)
       :accepted
     }
@@ -211,17 +212,17 @@ pub fn Sequencer.advance(edit self, now: MonotonicTime) -> List<Command> {
 // so it's treated as broken, and the machine gets no more work.
 fn Sequencer.chase_late_jobs(edit self, now: MonotonicTime) {
   var lost = List<PaneId>()
-  for pane in @running.keys() {
-    edit running = @running[pane]
+  for machine in @running.keys() {
+    edit running = @running[machine]
     deadline = running.deadline else continue
     if now < deadline { continue }
     if running.retries_left > 0 {
       running.retries_left -= 1
       running.deadline = none
-      @retry(pane)
+      for pane in copy running.panes { @retry(pane) }
     } else {
-      @take_offline(copy running.machine)
-      lost.push(pane)
+      lost.extend(running.panes)
+      @take_offline(machine)
     }
   }
 
@@ -273,8 +274,8 @@ fn Sequencer.lose(edit self, id: PaneId) -> Receipt {
   match @dispatcher.lose(id, @line.remakes) {
     :ignored => return :ignored
     :damaged => return :damaged
-    :remade => @running.swap_remove(id)
-    :abandoned(scrapped) => for pane in scrapped { @running.swap_remove(pane) }
+    :remade => @end_job(id)
+    :abandoned(scrapped) => for pane in scrapped { @end_job(pane) }
   }
 
   :accepted
@@ -310,7 +311,17 @@ fn Sequencer.start_jobs(edit self, stage: Stage) {
 }
 
 fn Sequencer.await_report(edit self, pane: PaneId, machine: Machine) {
-  @running[pane] = Running { machine: machine.name, retries_left: @line.retries }
+  @running.get_or_insert(machine.name, Running { retries_left: @line.retries }).panes.push(pane)
+}
+
+// Stops waiting for a report on this pane, if one was due.
+fn Sequencer.end_job(edit self, pane: PaneId) {
+  for machine, edit running in @running {
+    at = running.panes.find(pane) else continue
+    _ = running.panes.remove(at)
+    if running.panes.is_empty() { @running.swap_remove(copy machine) }
+    return
+  }
 }
 
 fn Sequencer.idle_stations(self, stage: Stage) -> List<Station> {
