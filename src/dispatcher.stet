@@ -3,8 +3,8 @@
 part proofs/dispatcher
 
 import ./floor { Floor, Loss, PaneId, glass_at, keeps_other_orders }
-import ./line { Machine }
-import ./messages { Abandon, Assemble, Command, Job, Offline, Scrap, Unload }
+import ./line { Machine, load_limit }
+import ./messages { Abandon, Assemble, Command, Fire, Job, Offline, Scrap, Unload }
 import ./orders { Order }
 import ./plant { Plant, part_is_within_capacity, plant_of }
 
@@ -36,15 +36,24 @@ pub fn Dispatcher.take_commands(edit self) -> List<Command> {
 
 pub fn Dispatcher.admit(edit self, order: Order) -> Bool { @floor.admit(order) }
 
-pub fn Dispatcher.start(edit self, id: PaneId, machine: Machine) -> Bool {
+// Starts each pane of the load. A furnace that takes more than one pane is then fired.
+pub fn Dispatcher.start(edit self, load: [PaneId], machine: Machine) -> Bool {
+  spec first = (old @commands).size
   claim if result {
-    @commands.last() is some(:start(sent)) and is_job_for(sent, id, machine, @floor)
+    every at, id in load {
+      @commands.get(first + at) is some(:start(sent)) and is_job_for(sent, id, machine, @floor)
+    }
   }
 
-  if not @floor.start([id], machine) { return false }
-  command: Command = :start(job(@floor.open[id.order].order, id, machine))
-  proof add_command(@plant, @commands, command, @floor)
-  @commands.push(command)
+  if not @floor.start(load, machine) { return false }
+  for id in load {
+    @commands.push(:start(job(@floor.open[id.order].order, id, machine)))
+  }
+
+  if load_limit(@floor.stations, machine) > 1 {
+    @commands.push(:fire(Fire { machine: machine.name, panes: load }))
+  }
+
   true
 }
 

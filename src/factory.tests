@@ -2,7 +2,7 @@
 // that would do harm in a real one. It calls none of the program's logic.
 import ./floor { PaneId, Unit }
 import ./line { Line }
-import ./messages { Broke, Command, Done, Job, Ready, Report }
+import ./messages { Broke, Command, Done, Fire, Job, Ready, Report }
 import ./orders { Order }
 
 pub data Glass {
@@ -16,7 +16,10 @@ pub data Factory {
   line: Line,
   orders: List<Order>,
   glass: Map<PaneId, Glass> = Map(),
-  jobs: List<Job> = [],                 // Those that are running.
+  jobs: List<Job> = [],         // Those that are running.
+  unfired: List<Job> = [],      // Those of the load that's being put in a furnace.
+  due_load: List<PaneId> = [],  // What that load should be.
+  fired: List<Fire> = [],
   cuts: Map<(Text, Int), Int> = Map(),  // For each order and position.
   losses: Map<(Text, Int), Int> = Map(),
   assembled: List<Text> = [],
@@ -31,8 +34,15 @@ pub data Factory {
 pub fn Factory.count_at(self, place: Str) -> Int { @glass.count((_, glass) => glass.at == place) }
 
 pub fn Factory.obey(edit self, command: Command) {
+  expect @unfired.is_empty() or command is :start(_) | :fire(_)
   match command {
     :start(job) => @start(job)
+    :fire(fire) => {
+      expect not fire.panes.is_empty() and fire.panes == @due_load
+      expect @unfired.map(job => job.pane) == fire.panes and @unfired[0].machine == fire.machine
+      @jobs.append(replace(edit @unfired, []))
+      @fired.push(fire)
+    }
     :unload(unload) => {
       edit glass = @glass[unload.pane]
       expect glass.at == unload.machine and not @jobs.any(job => job.pane == unload.pane)
@@ -57,8 +67,8 @@ pub fn Factory.obey(edit self, command: Command) {
     :offline(offline) => {
       @offline.push_unique(offline.machine)
       @due_offline.retain(name => name != offline.machine)
-      for pane in @glass.keys() {
-        if @glass[pane].at == offline.machine { @ruin(pane) }
+      for job in copy @jobs {
+        if job.machine == offline.machine { @ruin(job.pane) }
       }
     }
     :end => @streaks.clear()
@@ -70,9 +80,13 @@ pub fn Factory.obey(edit self, command: Command) {
 }
 
 fn Factory.start(edit self, job: Job) {
-  expect @line.machines.any(machine => machine.name == job.machine and machine.stage == job.stage)
-  expect @count_at(job.machine) == 0 and not @abandoned.has(job.pane.order)
+  station =
+    @line.machines.first_where(each => each.name == job.machine) else panic("no such machine")
+  expect station.stage == job.stage and @unfired.all(earlier => earlier.machine == job.machine)
+  expect @count_at(job.machine) == @unfired.size and not @abandoned.has(job.pane.order)
   expect not @offline.has(job.machine)
+  is_load = station.panes_per_load > 1
+  if is_load and @unfired.is_empty() { @due_load = @load_for(station.panes_per_load) }
   if job.stage is :cutting {
     // The first cut is the order's, and each other one answers one loss.
     key = (job.pane.order, job.pane.index)
@@ -85,7 +99,17 @@ fn Factory.start(edit self, job: Job) {
     glass.at = job.machine
   }
 
-  @jobs.push(job)
+  if is_load { @unfired.push(job) } else { @jobs.push(job) }
+}
+
+// The cut rack's oldest pane, and its others of the same glass, by oldest unit and then position.
+fn Factory.load_for(self, limit: Int) -> List<PaneId> {
+  rack = @glass.keys().filter(id => @glass[id].at == "cut rack").sorted_by(id => {
+    (@orders.find_where(order => order.id == id.order) else panic("an unknown order"), id.index)
+  })
+
+  alike = rack.filter(id => @glass[id].cut_as.glass == @glass[rack[0]].cut_as.glass)
+  copy alike.first_items(limit)
 }
 
 fn Factory.assemble(edit self, order_id: Str, panes: [PaneId]) {

@@ -600,7 +600,7 @@ fn Floor.close(edit self, order_id: Str, take closed: Closed) {
   @closed[order_id] = closed
 }
 
-pub fn pane_ids(order_id: Str, unit: Unit) -> List<PaneId> {
+fn pane_ids(order_id: Str, unit: Unit) -> List<PaneId> {
   List.filled_by(unit.panes.size, index => {
     PaneId { order: order_id, index, attempt: unit.panes[index].attempt }
   })

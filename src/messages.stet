@@ -5,6 +5,7 @@ import ./line { Name, Rack, Stage }
 
 pub type Command =
   | start(Job)
+  | fire(Fire)
   | retry(Job)
   | unload(Unload)
   | scrap(Scrap)
@@ -22,6 +23,7 @@ pub data Job {
   height_mm: Int,
 }
 
+pub data Fire { machine: Text, panes: List<PaneId> }
 pub data Unload { machine: Text, pane: PaneId, rack: Rack }
 pub data Scrap { pane: PaneId }
 pub data Assemble { order: Text, panes: List<PaneId> }

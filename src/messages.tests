@@ -13,6 +13,10 @@ test "each message has the fields that README.md gives" {
   commands: List<(Command, Text)> = [
     (:start(job), `{"type":"start",` + fields + "}"),
     (:retry(job), `{"type":"retry",` + fields + "}"),
+    (
+      :fire(Fire { machine: "m", panes: [id, pane("B", 0)] }),
+      `{"type":"fire","machine":"m","panes":["A/2#3","B/1#1"]}`,
+    ),
     (:scrap(Scrap { pane: id }), `{"type":"scrap","pane":"A/2#3"}`),
     (
       :assemble(Assemble { order: "A", panes: [pane("A", 0), id] }),

@@ -35,7 +35,7 @@ pub spec fn Plant.after(self, command: Command) -> Plant {
       closed: @closed.with_key(assemble.order),
     }
     :abandon(abandon) => Plant { ..self, closed: @closed.with_key(abandon.order) }
-    :retry(_) | :offline(_) | :end => self
+    :fire(_) | :retry(_) | :offline(_) | :end => self
   }
 }
 
@@ -71,7 +71,7 @@ pub spec fn Plant.allows(self, command: Command) -> Bool {
     :abandon(abandon) => not @closed.has(abandon.order) and every id: PaneId {
       if @glass.has(id) { id.order != abandon.order }
     }
-    :offline(_) | :end => true
+    :fire(_) | :offline(_) | :end => true
   }
 }
 

@@ -1,6 +1,6 @@
 // Decides what the line does next. It takes reports and the time, and returns commands.
 import ./dispatcher { Dispatcher }
-import ./floor { Floor, Pane, PaneId, glass_at, pane_ids, place_before }
+import ./floor { Floor, Pane, PaneId, glass_at, place_before }
 import ./line { Line, Machine, Stage, Station }
 import ./messages { Command, Report }
 import ./orders { Order }
@@ -208,8 +208,8 @@ pub fn Sequencer.advance(edit self, now: MonotonicTime) -> List<Command> {
   }
 }
 
-// Sends each late job again. When its retries are used up, nobody knows what state the pane is in,
-// so it's treated as broken, and the machine gets no more work.
+// Sends each late job again. When a machine's retries are used up, nobody knows what state its
+// unreported panes are in, so they're treated as broken, and it gets no more work.
 fn Sequencer.chase_late_jobs(edit self, now: MonotonicTime) {
   var lost = List<PaneId>()
   for machine in @running.keys() {
@@ -301,12 +301,12 @@ fn Sequencer.start_jobs(edit self, stage: Stage) {
 
   for station in @idle_stations(stage) {
     machine = station.machine()
-    pane = @next_pane(stage) else return
-    if not @dispatcher.start(pane, machine) {
-      panic("the machine is idle and the pane waits for it")
+    load = @next_load(station) else return
+    if not @dispatcher.start(load, machine) {
+      panic("the machine is idle and the load waits for it")
     }
 
-    @await_report(pane, machine)
+    for pane in load { @await_report(pane, machine) }
   }
 }
 
@@ -333,21 +333,30 @@ fn Sequencer.idle_stations(self, stage: Stage) -> List<Station> {
 
 // The oldest unit goes first at every stage, so a remake overtakes the panes of newer orders. An
 // order is only admitted when a cutter has nothing else to do.
-fn Sequencer.next_pane(edit self, stage: Stage) -> PaneId? {
-  if oldest_before(@floor(), stage) is some(pane) { return pane }
-  if stage is not :cutting or not @dispatcher.admit(try @waiting.first()) { return none }
+fn Sequencer.next_load(edit self, station: Station) -> List<PaneId>? {
+  if oldest_load(@floor(), station) is some(load) { return load }
+  if station.stage is not :cutting or not @dispatcher.admit(try @waiting.first()) { return none }
   _ = @waiting.pop_front()
-  oldest_before(@floor(), stage)
+  oldest_load(@floor(), station)
 }
 
-fn oldest_before(floor: Floor, stage: Stage) -> PaneId? {
-  place = place_before(stage)
+// The oldest pane that waits for this station, and then as many of the same glass as it takes.
+fn oldest_load(floor: Floor, station: Station) -> List<PaneId>? {
+  place = place_before(station.stage)
+  var load = List<PaneId>()
   for order, unit in floor.open {
-    index = unit.panes.find_where(pane => pane.place == place) else continue
-    return pane_ids(order, unit)[index]
+    for index, pane in unit.panes {
+      if pane.place != place { continue }
+      if load.first() is some(first) and floor.glass_for(first) != unit.order.glass[index] {
+        continue
+      }
+
+      load.push(PaneId { order, index, attempt: pane.attempt })
+      if load.size == station.panes_per_load { return load }
+    }
   }
 
-  none
+  if load.is_empty() { none } else { load }
 }
 
 // Lists the oldest unit's panes first.

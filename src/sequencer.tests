@@ -2,7 +2,7 @@ import json
 import random
 import ./factory { Factory }
 import ./line { Name, Racks }
-import ./messages { Broke, Done, Job }
+import ./messages { Broke, Done, Job, Offline, Scrap }
 import ./record { Record }
 import ./samples { cutter, furnace, order, pane, stations, washer }
 
@@ -256,6 +256,94 @@ test "a record is refused if a machine that holds a pane now does another stage"
   }
 
   expect Record.of(rig.sequencer, :stopped).resume(line, []) fails
+}
+
+// Six cutters fill the cut rack at one stroke.
+fn line_with_furnaces(f1_takes: Int, f2_takes: Int) -> Line {
+  cutters = List.filled_by(6, n => Machine { ..cutter, name: "c{n}" })
+  others = [Machine { ..furnace, name: "f1" }, Machine { ..furnace, name: "f2" }, washer]
+  Line {
+    machines: stations(cutters + others, [("f1", f1_takes), ("f2", f2_takes)]),
+    racks: Racks { cut: 6, tempered: 1, assembly: 8 },
+  }
+}
+
+// A, B and C differ in size. Each has a clear pane and then a low-e one.
+fn three_orders() -> List<Order> {
+  List.filled_by(3, n => {
+    Order { ..order(["A", "B", "C"][n]), width_mm: 600 + n, glass: ["4 clear", "4 low-e"] }
+  })
+}
+
+// All the cutters have reported together, the newest pane first, and the furnaces have been loaded.
+fn Rig.loaded(line: Line, orders: [Order] = three_orders()) -> Rig {
+  var rig = Rig(line, orders)
+  for index in reverse 0..rig.factory.jobs.size {
+    expect rig.sequencer.receive(rig.factory.finish(index)) == :accepted
+  }
+
+  rig.advance()
+  rig
+}
+
+fn Rig.loads(self) -> List<Text> {
+  @factory.fired.map(fire => "{fire.machine} {fire.panes.map(id => "{id}").join(" ")}")
+}
+
+test "furnaces choose in order, and each takes the oldest pane with others of its glass" {
+  var rig = Rig.loaded(line_with_furnaces(2, 4))
+  expect rig.loads() == ["f1 A/1#1 B/1#1", "f2 A/2#1 B/2#1 C/2#1"]
+  expect rig.factory.glass[pane("C", 0)].at == "cut rack"
+
+  // A furnace with a pane left in it isn't loaded, and a single pane is fired too.
+  for _ in 0..2 { rig.finish("f2") }
+  for _ in 0..2 { rig.finish("f1") }
+  rig.finish("washer")
+  expect rig.factory.count_at("f1") == 1 and rig.loads().size == 2
+  rig.finish("washer")
+  expect rig.loads()[2..] == ["f1 C/1#1"]
+}
+
+test "a furnace that takes one pane isn't fired, and glass has to match exactly" {
+  orders = [
+    Order { ..order("A"), glass: ["4 clear", "4 clear", "4 Clear"] },
+    Order { ..order("B"), glass: ["4 clear ", "4 clear", "4 clear"] },
+  ]
+
+  rig = Rig.loaded(line_with_furnaces(1, 4), orders)
+  expect rig.loads() == ["f2 A/2#1 B/2#1 B/3#1"] and rig.factory.glass[pane("A", 0)].at == "f1"
+}
+
+test "abandoning an order leaves the rest of each load running" {
+  var rig = Rig.loaded(Line { ..line_with_furnaces(4, 4), remakes: 0 })
+  rig.tell(rig.factory.break_pane(pane("B", 0)))
+  expect rig.factory.abandoned == ["B"]
+  expect rig.running() == "f1 A/1#1, f1 C/1#1, f2 A/2#1, f2 C/2#1"
+  while not rig.sequencer.is_over() { rig.tell(rig.factory.finish(0)) }
+  expect rig.factory.assembled == ["A", "C"]
+}
+
+test "a silent furnace goes offline once, and loses only its unreported panes" {
+  line = Line { ..line_with_furnaces(6, 1), retries: 1 }
+  var rig = Rig.loaded(line, [order("A", 3), order("B", 3)])
+  rig.tell(:stop)
+  rig.wait(9m)
+  for _ in 0..3 { rig.finish("f1") }
+  rig.wait(1m)
+  expect rig.factory.retried.map(job => job.pane) == [pane("B", 0), pane("B", 1), pane("B", 2)]
+
+  commands = rig.sequencer.advance(rig.now + 10m)
+  scraps = List.filled_by(3, index => Command.scrap(Scrap { pane: pane("B", index) }))
+  expect commands == [Command.offline(Offline { machine: "f1" })] + scraps
+  expect rig.sequencer.floor().open["B"].panes.all(each => each == Pane { attempt: 2 })
+  expect rig.sequencer.is_over()
+
+  // Two finished panes are still in the furnace, and they're used although it stays offline.
+  for command in commands { rig.factory.obey(command) }
+  expect rig.factory.count_at("f1") == 2
+  rig.restart()
+  while not rig.sequencer.is_over() { rig.tell(rig.factory.finish(0)) }
+  expect rig.factory.assembled.size == 2 and rig.loads().size == 1
 }
 
 fn random_day(edit rng: random.Rng) -> (Line, List<Order>) {
