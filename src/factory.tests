@@ -27,6 +27,7 @@ pub data Factory {
   offline: List<Text> = [],
   streaks: Map<Text, Int> = Map(),  // The panes that each machine has broken in a row, in this run.
   due_offline: List<Text> = [],     // Those that have broken too many, and aren't offline yet.
+  good_loads: Set<Text> = Set(),    // The furnaces whose load has had a pane done, in this run.
   retried: List<Job> = [],
   reports: List<Report> = [],  // All that were sent, for a test to repeat.
 }
@@ -42,6 +43,7 @@ pub fn Factory.obey(edit self, command: Command) {
       expect @unfired.map(job => job.pane) == fire.panes and @unfired[0].machine == fire.machine
       @jobs.append(replace(edit @unfired, []))
       @fired.push(fire)
+      @good_loads.swap_remove(fire.machine)
     }
     :unload(unload) => {
       edit glass = @glass[unload.pane]
@@ -71,7 +73,10 @@ pub fn Factory.obey(edit self, command: Command) {
         if job.machine == offline.machine { @ruin(job.pane) }
       }
     }
-    :end => @streaks.clear()
+    :end => {
+      @streaks.clear()
+      @good_loads.clear()
+    }
   }
 
   expect @count_at("cut rack") <= @line.racks.cut
@@ -129,6 +134,7 @@ pub fn Factory.finish(edit self, job_index: Int) -> Report {
   job = @jobs.remove(job_index)
   @glass[job.pane].stages_done += 1
   @streaks[job.machine] = 0
+  if @fired.any(fire => fire.machine == job.machine) { @good_loads.add(job.machine) }
   @send(:done(Done { machine: job.machine, pane: job.pane }))
 }
 
@@ -145,7 +151,9 @@ pub fn Factory.repair(edit self, machine: Str) -> Report {
 }
 
 fn Factory.blame(edit self, job: Job) {
+  if @good_loads.has(job.machine) { return }
   @streaks.increment(job.machine)
+  if @jobs.any(other => other.machine == job.machine and other != job) { return }
   online = @line.machines.count(machine => {
     machine.stage == job.stage and not (@offline + @due_offline).has(machine.name)
   })

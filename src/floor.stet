@@ -371,6 +371,17 @@ pub fn Floor.count_at(self, place: Place) -> Int {
   count
 }
 
+// The panes in this machine whose jobs it hasn't reported done.
+pub fn Floor.count_unreported(self, machine: Machine) -> Int {
+  place: Place = :machine(machine)
+  var count = 0
+  for _, unit in @open {
+    count += unit.panes.count(pane => pane.place == place and not pane.is_done)
+  }
+
+  count
+}
+
 fn Floor.has_room_for(self, panes: Size, place: Place) -> Bool {
   match place {
     :queued => true

@@ -14,6 +14,8 @@ pub type Sequencer {
   pub readonly is_stopping: Bool = false,
   running: Map<Text, Running> = Map(),  // For each machine that still has something to report.
   breakages: Map<Text, Int> = Map(),    // Each machine's, since its last `done` or `ready`.
+  // Machines that have reported a pane of their latest load done, in this run.
+  vindicated: Set<Text> = Set(),
 }
   // Only `advance` takes commands from the dispatcher, so none is dropped on the way.
   claim every method except [advance] { identical(@dispatcher.plant, old @dispatcher.plant) }
@@ -125,22 +127,22 @@ pub fn Sequencer.receive(edit self, report: Report) -> Receipt {
     if has_online_machine(old self, stage) { has_online_machine(self, stage) }
   }
 
-  // A breakage counts against the machine that was working on the pane, and no other. The pane then
-  // leaves the line, so it can't count again.
+  // A breakage counts against the machine that was working on the pane, and no other, unless its
+  // load has had a success. The pane then leaves the line, so it can't count again.
   claim every name: Text {
     streak_of(self, name) == match report {
-      :broke(broke) if is_working_on(old self, name, broke.pane) => streak_of(old self, name) + 1
+      :broke(broke) if counts_against(old self, name, broke.pane) => streak_of(old self, name) + 1
       :done(done) if done.machine == name and result is :accepted => 0
       :ready(ready) if ready.machine == name and result is :accepted => 0
       else => streak_of(old self, name)
     }
   }
 
-  // A report only takes a machine offline for a breakage of its own, at or above the limit.
+  // A report only takes a machine offline for a counted breakage, at or above the limit.
   claim every name in @offline {
     (old @offline).has(name)
       or (report is :broke(broke)
-        and is_working_on(old self, name, broke.pane)
+        and counts_against(old self, name, broke.pane)
         and streak_of(self, name) >= @line.breakages_in_a_row)
   }
 
@@ -150,10 +152,12 @@ pub fn Sequencer.receive(edit self, report: Report) -> Receipt {
       if not @dispatcher.finish(done.pane, station.machine()) { return :ignored }
       @end_job(done.pane)
       @breakages.swap_remove(done.machine)
+      @vindicated.add(done.machine)
       :accepted
     }
     :broke(broke) => {
       machine = @machine_working_on(broke.pane) else return @lose(broke.pane)
+      if @vindicated.has(machine.name) { return @lose(broke.pane) }
       receipt = @count_breakage(machine)  // This comes first, so `offline` is sent before `scrap`.
       _ = @lose(broke.pane)
       receipt
@@ -177,6 +181,10 @@ spec fn has_online_machine(sequencer: Sequencer, stage: Stage) -> Bool {
 }
 
 spec fn streak_of(sequencer: Sequencer, name: Str) -> Int { sequencer.breakages.get(name) else 0 }
+
+spec fn counts_against(sequencer: Sequencer, name: Str, id: PaneId) -> Bool {
+  is_working_on(sequencer, name, id) and not sequencer.vindicated.has(name)
+}
 
 spec fn is_working_on(sequencer: Sequencer, name: Str, id: PaneId) -> Bool {
   sequencer.floor().pane(id) is some(pane)
@@ -250,6 +258,9 @@ fn Sequencer.count_breakage(edit self, machine: Machine) -> Receipt {
   @breakages.get_or_insert(machine.name, 0) += 1
   streak = Streak { machine, panes: @breakages[machine.name] }
   if streak.panes < @line.breakages_in_a_row { return :accepted }
+
+  // The broken pane is still among these. Any other may yet be reported done.
+  if @floor().count_unreported(machine) > 1 { return :accepted }
   if not @has_stand_in(machine) { return :kept_online(streak) }
   @take_offline(machine.name)
   :taken_offline(streak)
@@ -306,6 +317,7 @@ fn Sequencer.start_jobs(edit self, stage: Stage) {
       panic("the machine is idle and the load waits for it")
     }
 
+    @vindicated.swap_remove(machine.name)
     for pane in load { @await_report(pane, machine) }
   }
 }

@@ -56,9 +56,11 @@ fn Rig.wait(edit self, time: Duration) {
   @advance()
 }
 
-fn Rig.finish(edit self, machine: Str) {
+fn Rig.finish(edit self, machine: Str) { @tell(@report_done(machine)) }
+
+fn Rig.report_done(edit self, machine: Str) -> Report {
   index = @factory.jobs.find_where(job => job.machine == machine) else panic("{machine} is idle")
-  @tell(@factory.finish(index))
+  @factory.finish(index)
 }
 
 // Asks for a stop, and lets each running job succeed, break or time out. Machines may be
@@ -346,16 +348,106 @@ test "a silent furnace goes offline once, and loses only its unreported panes" {
   expect rig.factory.assembled.size == 2 and rig.loads().size == 1
 }
 
-fn random_day(edit rng: random.Rng) -> (Line, List<Order>) {
-  var machines = List<Station>(), orders = List<Order>()
-  for stage in Stage.all {
-    for n in 0..=rng.below(3) { machines.push(Station { name: "{stage.name}{n}", stage }) }
+test "a load with a pane done keeps its furnace online, in whatever order the reports come" {
+  var rig = Rig.loaded(Line { ..line_with_furnaces(4, 4), breakages_in_a_row: 1 })
+  good = each(0..3)
+  for turn in 0..3 {
+    left = rig.factory.jobs.filter(job => job.machine == "f1")
+    id = left[each(0..left.size)].pane
+    index = rig.factory.jobs.find_where(job => job.pane == id) else panic("it's running")
+    report = if turn == good { rig.factory.finish(index) } else { rig.factory.break_pane(id) }
+    expect rig.sequencer.receive(report) == :accepted
+    rig.advance()
   }
 
-  racks = Racks { cut: 1 + rng.below(3), tempered: 1 + rng.below(3), assembly: 2 + rng.below(6) }
+  expect rig.factory.offline.is_empty() and streak(rig, "f1") == 0
+}
+
+fn streak(rig: Rig, machine: Str) -> Int { rig.sequencer.breakages.get(machine) else 0 }
+
+test "a success only covers its own load, and only in this run" {
+  var rig = Rig.loaded(Line { ..line_with_furnaces(2, 4), breakages_in_a_row: 1 })
+  done = rig.factory.finish(0)
+  rig.tell(done)
+  if each(true, false) {
+    rig.tell(rig.factory.break_pane(pane("B", 0)))
+    expect rig.factory.offline.is_empty() and rig.loads()[2] == "f1 C/1#1"
+    rig.tell(done)
+    rig.tell(rig.factory.break_pane(pane("C", 0)))
+  } else {
+    rig.restart()
+    rig.tell(done)
+    rig.tell(rig.factory.break_pane(pane("B", 0)))
+  }
+
+  expect rig.factory.offline == ["f1"]
+}
+
+test "breakages add up across loads, and are only judged at a load's last pane" {
+  var line = line_with_furnaces(2, 4)
+  is_last_furnace = each(true, false)
+  if is_last_furnace {
+    line.machines = line.machines.filter(each => each.name != "f2")
+  }
+
+  var rig = Rig.loaded(line, [order("A", 3), order("B", 3)])
+  if not is_last_furnace { expect rig.loads()[1] == "f2 A/3#1 B/1#1 B/2#1 B/3#1" }
+  for count in 1..=4 {
+    if not rig.factory.jobs.any(job => job.machine == "f1") {
+      for machine in ["c0", "c1"] { _ = rig.sequencer.receive(rig.report_done(machine)) }
+      rig.advance()
+    }
+
+    job = copy (rig.factory.jobs.first_where(job => job.machine == "f1") else panic("it's loaded"))
+    all_four = Streak { machine: Machine { ..furnace, name: "f1" }, panes: 4 }
+    verdict: Receipt = if is_last_furnace {
+      :kept_online(all_four)
+    } else {
+      :taken_offline(all_four)
+    }
+
+    receipt = rig.sequencer.receive(rig.factory.break_pane(job.pane))
+    expect receipt == if count < 4 { :accepted } else { verdict }
+    rig.advance()
+  }
+}
+
+test "a pane that's scrapped with its order has left its load" {
+  line = Line { ..line_with_furnaces(2, 4), remakes: 0, breakages_in_a_row: 1 }
+  var rig = Rig.loaded(line)
+  rig.tell(rig.factory.break_pane(pane("A", 1)))
+  rig.tell(:done(Done { machine: "f1", pane: pane("A", 0) }))
+  rig.tell(rig.factory.break_pane(pane("B", 0)))
+  expect rig.factory.offline == ["f1"]
+}
+
+test "a load that ends with an abandoned order's unreported pane keeps its furnace online" {
+  line = Line { ..line_with_furnaces(2, 4), remakes: 0, breakages_in_a_row: 1 }
+  var rig = Rig.loaded(line, [order("A")])
+  rig.tell(rig.factory.break_pane(pane("A", 0)))
+  expect rig.factory.abandoned == ["A"] and rig.factory.offline.is_empty()
+  expect streak(rig, "f1") == 1 and rig.sequencer.next_deadline() is none
+}
+
+// Without loads, no two panes have the same glass. With them, there are up to three kinds.
+fn random_day(edit rng: random.Rng, has_loads: Bool) -> (Line, List<Order>) {
+  var machines = List<Station>(), orders = List<Order>()
+  for stage in Stage.all {
+    for n in 0..=rng.below(3) {
+      panes_per_load = if has_loads and stage is :tempering { 1 + rng.below(4) } else { 1 }
+      machines.push(Station { name: "{stage.name}{n}", stage, panes_per_load })
+    }
+  }
+
+  kinds = 1 + rng.below(3)
+  cut = 1 + rng.below(if has_loads { 6 } else { 3 })
+  racks = Racks { cut, tempered: 1 + rng.below(3), assembly: 2 + rng.below(6) }
   for n in 0..rng.below(9) {
     panes = min(2 + rng.below(2), racks.assembly)
-    glass: List<Name> = List.filled_by(panes, index => "glass {n}.{index}")
+    glass: List<Name> = List.filled_by(panes, index => {
+      if has_loads { "glass {rng.below(kinds)}" } else { "glass {n}.{index}" }
+    })
+
     orders.push(Order { id: "U{n}", width_mm: 100 + n, height_mm: 200 + n, glass })
   }
 
@@ -406,7 +498,7 @@ test "on any line, through breakages, silences, repeats, stops and restarts, eve
   seed: u64,
 ) {
   var rng = random.new(seed)
-  (line, orders) = random_day(edit rng)
+  (line, orders) = random_day(edit rng, has_loads: each(false, true))
   var rig = Rig(line, orders)
   while not rig.sequencer.is_over() { rig.random_event(edit rng) }
   rig.factory.expect_day_done()
@@ -417,9 +509,11 @@ test "at any stage, a machine that breaks every pane costs no order, and only a 
   stage: Stage,
 ) {
   var rng = random.new(seed)
-  (sound, orders) = random_day(edit rng)
+  has_loads = each(false, true)
+  (sound, orders) = random_day(edit rng, has_loads)
+  panes_per_load = if has_loads and stage is :tempering { 2 + rng.below(3) } else { 1 }
   var machines: List<Station> = copy sound.machines
-  machines.insert(rng.below(machines.size + 1), Station { name: "bad", stage })
+  machines.insert(rng.below(machines.size + 1), Station { name: "bad", stage, panes_per_load })
 
   // One pane may take every breakage, so it needs that many remakes.
   line = Line { ..sound, machines, remakes: sound.breakages_in_a_row }
@@ -434,5 +528,5 @@ test "at any stage, a machine that breaks every pane costs no order, and only a 
   }
 
   expect rig.factory.assembled.size == orders.size
-  expect rig.factory.losses.values().sum() <= line.breakages_in_a_row
+  expect rig.factory.losses.values().sum() <= line.breakages_in_a_row + panes_per_load - 1
 }
