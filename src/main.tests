@@ -6,9 +6,9 @@ import server/scenarios {
 import sim
 import tasks
 import ./factory { Factory }
-import ./floor { Closed, Pane, Unit }
+import ./floor { Closed, Pane, PaneId, Unit }
 import ./line { Machine, Rack, Racks }
-import ./messages { Broke, Command, Done, Job, Offline, Ready, Report, Scrap, Unload }
+import ./messages { Abandon, Broke, Command, Done, Job, Offline, Ready, Report, Scrap, Unload }
 import ./samples { order, pane, stations }
 
 const demo_line: Str = embed "../demo/line.json"
@@ -820,5 +820,116 @@ test "a machine is still offline after a run whose line file left it out" with s
     wait(100ms)
     commands = process.stdout().lines().map(line => json.decode<Command>(line))
     expect commands is [first, :start(job)] and first == offline(c2) and job.machine == "c1"
+  })
+}
+
+// The rest are about loads. f1 takes up to four panes, and f2 one.
+const f2 = Machine { name: "f2", stage: :tempering }
+
+const two_furnaces = Line {
+  machines: stations([c1, f1, f2, w1], [("f1", 4)]),
+  racks: Racks { cut: 4, tempered: 2, assembly: 8 },
+}
+
+const abc: List<Order> = [
+  Order { id: "A", width_mm: 600, height_mm: 900, glass: ["4 clear", "4 low-e"] },
+  Order { id: "B", width_mm: 450, height_mm: 1200, glass: ["4 clear", "4 low-e"] },
+  Order { id: "C", width_mm: 800, height_mm: 800, glass: ["4 clear", "4 low-e"] },
+]
+
+const clear_a = pane("A", 0)
+const clear_b = pane("B", 0)
+const clear_c = pane("C", 0)
+const clear_panes: List<PaneId> = [clear_a, clear_b, clear_c]
+
+// Each unit's clear pane is in f1, and its other one hasn't been cut.
+fn loaded_record() -> Record {
+  open = abc.map(ordered => Unit { order: ordered, panes: [inside(f1), Pane {}] })
+  Record { status: :stopped, open, closed: [], waiting: [], offline: [] }
+}
+
+fn retries_in_f1(load: [PaneId]) -> List<Command> {
+  load.map(id => {
+    ordered = abc.first_where(each => each.id == id.order) else panic("an unknown order")
+    Command.retry(Job {
+      machine: "f1",
+      stage: :tempering,
+      pane: id,
+      glass: "4 clear",
+      width_mm: ordered.width_mm,
+      height_mm: ordered.height_mm,
+    })
+  })
+}
+
+fn tempered(id: PaneId) -> Report { :done(Done { machine: "f1", pane: id }) }
+
+fn broken(id: PaneId) -> Report { :broke(Broke { pane: id }) }
+
+fn unloaded(id: PaneId) -> Command { :unload(Unload { machine: "f1", pane: id, rack: :tempered }) }
+
+fn scrapped(id: PaneId) -> Command { :scrap(Scrap { pane: id }) }
+
+test "a recorded load is retried oldest first, and is unloaded as the rack has room"
+    with scenarios {
+  with_record(loaded_record(), two_furnaces, abc, () => {
+    first = run_with([:stop, tempered(clear_c), tempered(clear_a), tempered(clear_b)])
+    expect first.commands
+      == retries_in_f1(clear_panes) + [unloaded(clear_a), unloaded(clear_b), :end]
+    expect first.exit_code == 0 and saved_record().open[2].panes[0] == inside(f1, is_done: true)
+
+    next = run_with([:stop, broken(clear_a)])
+    expect next.exit_code == 0 and next.commands == [scrapped(clear_a), unloaded(clear_c), :end]
+  })
+}
+
+test "a furnace that breaks a whole load goes offline at the last pane" with scenarios {
+  with_record(loaded_record(), Line { ..two_furnaces, breakages_in_a_row: 2 }, abc, () => {
+    run = run_with([:stop, broken(clear_a), broken(clear_a), broken(clear_b), broken(clear_c)])
+    expect run.commands
+      == retries_in_f1(clear_panes)
+        + [scrapped(clear_a), scrapped(clear_b), offline(f1), scrapped(clear_c), :end]
+    expect run.exit_code == 0
+    expect run.log.has(`"f1" has broken glass, 3 in a row, so it goes offline`)
+  })
+}
+
+test "an order that's abandoned in a load leaves the other panes to finish" with scenarios {
+  var record = loaded_record()
+  record.open[1] = Unit { order: abc[1], panes: [Pane { ..inside(f1), attempt: 4 }, on_rack(:cut)] }
+  last_try = pane("B", 0, attempt: 4)
+  with_record(record, Line { ..two_furnaces, breakages_in_a_row: 1 }, abc, () => {
+    run = run_with([:stop, broken(clear_a), broken(last_try), tempered(clear_c)])
+    scraps = [clear_a, last_try, pane("B", 1)].map(id => scrapped(id))
+    rest: List<Command> = [:abandon(Abandon { order: "B" }), unloaded(clear_c), :end]
+    expect run.exit_code == 1
+      and run.commands == retries_in_f1([clear_a, last_try, clear_c]) + scraps + rest
+  })
+}
+
+test "breakages don't count once a pane of their load is done" with scenarios {
+  with_record(loaded_record(), Line { ..two_furnaces, breakages_in_a_row: 1 }, abc, () => {
+    run = run_with([:stop, tempered(clear_a), broken(clear_b), broken(clear_c)])
+    expect run.commands
+      == retries_in_f1(clear_panes)
+        + [scrapped(clear_b), scrapped(clear_c), unloaded(clear_a), :end]
+    expect run.exit_code == 0
+  })
+}
+
+test "a record is refused and kept if a furnace holds too many panes, or mixed glass"
+    with scenarios {
+  var record = loaded_record(), line = copy two_furnaces
+  if each(true, false) {
+    line.machines = stations([c1, f1, f2, w1], [("f1", each(1, 2))])
+  } else {
+    record.open[0] = Unit { order: abc[0], panes: [inside(f1), inside(f1)] }
+    _ = record.open.pop()
+  }
+
+  with_record(record, line, abc, () => {
+    run = run_with([:stop])
+    expect run.exit_code == 2 and run.commands.is_empty()
+    expect read_file("state/record.json") == record.text()
   })
 }
