@@ -75,8 +75,12 @@ fn damaged_ids(sequencer: Sequencer) -> Set<Text> {
   }))
 }
 
-// Logs how the day's orders stand, and returns the exit code.
+// Logs what the furnaces were fired with and how the day's orders stand, and returns the exit code.
 fn sum_up(sequencer: Sequencer, order_ids: [Text], ending: Ending) -> u8 {
+  for furnace, tally in sequencer.fired {
+    Log.line("{furnace} was fired with {tally.loads} load(s) and {tally.panes} pane(s)")
+  }
+
   outcomes = order_ids.filter_map(id => sequencer.floor().closed.get(id)?.outcome)
   counts = Outcome.all.map(outcome => "{outcomes.count(each => each == outcome)} {outcome.name}")
   io.print_error("{counts.join(", ")}, {order_ids.size - outcomes.size} unfinished")

@@ -933,3 +933,24 @@ test "a record is refused and kept if a furnace holds too many panes, or mixed g
     expect read_file("state/record.json") == record.text()
   })
 }
+
+test "the log says what each furnace that takes loads was fired with in this run" with scenarios {
+  f3 = Machine { name: "f3", stage: :tempering }
+  line = Line { ..two_furnaces, machines: stations([c1, f1, f2, f3, w1], [("f1", 2), ("f3", 2)]) }
+  open = abc.map(ordered => Unit { order: ordered, panes: [on_rack(:cut), Pane {}] })
+  with_record(Record { ..loaded_record(), open }, line, abc, () => {
+    process = start_command(arguments)
+    wait(100ms)
+    process.close_input()
+    expect process.wait_for_exit(1s) == 3
+    expect process.stderr().lines()[..3] == [
+      `"f1" was fired with 1 load(s) and 2 pane(s)`,
+      `"f3" was fired with 0 load(s) and 0 pane(s)`,
+      "0 assembled, 0 abandoned, 0 damaged, 3 unfinished",
+    ]
+
+    // The load that this run takes over isn't fired again.
+    next = run_with([:stop, tempered(clear_a), tempered(clear_b)])
+    expect next.log[0] == `"f1" was fired with 0 load(s) and 0 pane(s)`
+  })
+}

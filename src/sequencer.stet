@@ -12,8 +12,9 @@ pub type Sequencer {
   // Machines that fell silent or kept breaking glass, and aren't ready again yet.
   pub readonly offline: Set<Text>,
   pub readonly is_stopping: Bool = false,
+  pub readonly fired: Map<Text, Tally> = Map(),  // For each furnace that takes more than one pane.
   running: Map<Text, Running> = Map(),  // For each machine that still has something to report.
-  breakages: Map<Text, Int> = Map(),    // Each machine's, since its last `done` or `ready`.
+  breakages: Map<Text, Int> = Map(),  // Each machine's, since its last `done` or `ready`.
   // Machines that have reported a pane of their latest load done, in this run.
   vindicated: Set<Text> = Set(),
 }
@@ -31,6 +32,9 @@ pub type Sequencer {
 // The panes that a machine hasn't reported on, in the order that it got them. They have no deadline
 // while their commands are unsent.
 data Running { panes: List<PaneId> = [], retries_left: Size, deadline: MonotonicTime? = none }
+
+// What a furnace has been fired with in this run.
+pub data Tally { loads: Int = 0, panes: Int = 0 }
 
 // What came of a report. One is ignored if it's repeated or late, or names something unknown.
 pub type Receipt =
@@ -68,6 +72,7 @@ pub fn Sequencer.new(line: Line, orders: [Order], floor: Floor, offline: [Text])
 
   for machine in line.machines {
     if offline.has(machine.name) { sequencer.dispatcher.announce_offline(machine.name) }
+    if machine.panes_per_load > 1 { sequencer.fired[machine.name] = Tally {} }
   }
 
   for (pane, machine) in panes_in_machines(floor, pane => not pane.is_done) {
@@ -319,6 +324,10 @@ fn Sequencer.start_jobs(edit self, stage: Stage) {
 
     @vindicated.swap_remove(machine.name)
     for pane in load { @await_report(pane, machine) }
+    if edit @fired.get(machine.name) is some(tally) {
+      tally.loads += 1
+      tally.panes += load.size
+    }
   }
 }
 
