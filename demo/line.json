@@ -2,12 +2,12 @@
   "machines": [
     {"name": "cutter-1", "stage": "cutting"},
     {"name": "cutter-2", "stage": "cutting"},
-    {"name": "furnace-1", "stage": "tempering"},
-    {"name": "furnace-2", "stage": "tempering"},
+    {"name": "furnace-1", "stage": "tempering", "panes_per_load": 4},
+    {"name": "furnace-2", "stage": "tempering", "panes_per_load": 2},
     {"name": "washer-1", "stage": "washing"},
     {"name": "washer-2", "stage": "washing"}
   ],
-  "racks": {"cut": 2, "tempered": 2, "assembly": 5},
+  "racks": {"cut": 6, "tempered": 4, "assembly": 8},
   "timeout_seconds": 0.5,
   "retries": 2,
   "remakes": 3,

@@ -5,6 +5,9 @@ import json, random, signal, subprocess, sys, threading
 # Ctrl-C reaches the sequencer too, and it needs the machines until it has stopped.
 signal.signal(signal.SIGINT, lambda *_: None)
 
+with open(sys.argv[sys.argv.index("--line") + 1]) as file:
+    machines = {machine["name"]: machine for machine in json.load(file)["machines"]}
+
 sequencer = subprocess.Popen(sys.argv[1:], stdin=subprocess.PIPE, stdout=subprocess.PIPE, bufsize=0)
 results = {}
 
@@ -25,16 +28,25 @@ def send(report, after):
     threading.Timer(after, write).start()
 
 
+# A machine does each job once, and gives the same answer if it's asked again.
+def work(machine, panes):
+    is_furnace = machines[machine]["stage"] == "tempering"
+    seconds = random.uniform(0.3, 0.4) if is_furnace else random.uniform(0.05, 0.1)
+    for pane in panes:
+        result = results.setdefault((machine, pane), random.choice(["broke"] + ["done"] * 9))
+        for _ in range(random.choice([0, 2] + [1] * 8)):
+            send({"type": result, "machine": machine, "pane": pane}, after=seconds)
+
+
 for line in sequencer.stdout:
     command = json.loads(line)
     show("->", command)
-    if command["type"] in ("start", "retry"):
-        # A machine does each job once, and gives the same answer if it's asked again.
-        job = {"machine": command["machine"], "pane": command["pane"]}
-        result = results.setdefault(tuple(job.values()), random.choice(["broke"] + ["done"] * 9))
-        for _ in range(random.choice([0, 2] + [1] * 8)):
-            send({"type": result, **job}, after=random.uniform(0.1, 0.4))
-    elif command["type"] == "offline":
-        send({"type": "ready", "machine": command["machine"]}, after=1)
+    kind, machine = command["type"], command.get("machine")
+    if kind == "fire":
+        work(machine, command["panes"])
+    elif kind == "retry" or (kind == "start" and machines[machine].get("panes_per_load", 1) == 1):
+        work(machine, [command["pane"]])
+    elif kind == "offline":
+        send({"type": "ready", "machine": machine}, after=1)
 
 sys.exit(sequencer.wait())

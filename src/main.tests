@@ -11,6 +11,7 @@ import ./line { Machine, Rack, Racks }
 import ./messages { Abandon, Broke, Command, Done, Job, Offline, Ready, Report, Scrap, Unload }
 import ./samples { order, pane, stations }
 
+const plain_line: Str = embed "plain_line.json"  // Each of its machines takes one pane.
 const demo_line: Str = embed "../demo/line.json"
 const demo_orders: Str = embed "../demo/orders.json"
 const arguments = "--line line.json --state state orders.json"
@@ -20,7 +21,7 @@ fn with_files(line: Str, orders: Str, scene: fn()) {
   scenarios.run(main, autostart: false, files: files, scene)
 }
 
-fn with_demo(scene: fn()) { with_files(demo_line, demo_orders, scene) }
+fn with_plain_line(scene: fn()) { with_files(plain_line, demo_orders, scene) }
 
 fn read_json<T: json.Json + Owned>(file: Str) -> T {
   json.decode<T>(read_file(file) else panic("there's no {file}"))
@@ -69,7 +70,7 @@ fn Shift.repair_all(edit self) {
   for machine in copy @factory.offline { @tell([@factory.repair(machine)]) }
 }
 
-// Breaks the order's first pane until the demo's three remakes are used up.
+// Breaks the order's first pane until the line's three remakes are used up.
 fn Shift.keep_breaking(edit self, order_id: Str) {
   for attempt in 1..=4 {
     @tell([@factory.break_pane(pane(order_id, 0, attempt))])
@@ -88,7 +89,7 @@ fn Shift.run_out(edit self) -> Int? {
 }
 
 test "a day with no trouble assembles every order" with scenarios {
-  with_demo(() => {
+  with_plain_line(() => {
     var shift = Shift()
     expect shift.run_out() == 0 and shift.factory.assembled == ["A", "B", "C", "D"]
     expect shift.process.stdout().ends_with(`{"type":"end"}` + "\n")
@@ -97,7 +98,7 @@ test "a day with no trouble assembles every order" with scenarios {
 }
 
 test "a pane that keeps breaking costs only its own order" with scenarios {
-  with_demo(() => {
+  with_plain_line(() => {
     var shift = Shift()
     for attempt in 1..=4 {
       report = shift.factory.break_pane(pane("A", 0, attempt))
@@ -113,7 +114,7 @@ test "a pane that keeps breaking costs only its own order" with scenarios {
 
 test "a cutter that breaks every pane costs three panes and no order" with scenarios {
   orders = List.filled_by(20, n => order("U{n}"))
-  with_files(demo_line, json.encode(Orders { orders }), () => {
+  with_files(plain_line, json.encode(Orders { orders }), () => {
     var shift = Shift()
     while not shift.factory.jobs.is_empty() {
       if shift.factory.jobs.first_where(job => job.machine == "cutter-1") is some(job) {
@@ -134,7 +135,7 @@ test "a cutter that breaks every pane costs three panes and no order" with scena
 }
 
 test "a breakage that's reported after assembly marks the order as damaged" with scenarios {
-  with_demo(() => {
+  with_plain_line(() => {
     var shift = Shift()
     for _ in 0..3 { shift.finish_jobs() }
     expect shift.factory.assembled == ["A"]
@@ -150,7 +151,7 @@ test "a breakage that's reported after assembly marks the order as damaged" with
 }
 
 test "when every cutter is silent, the line waits for one to be ready" with scenarios {
-  with_demo(() => {
+  with_plain_line(() => {
     var shift = Shift()
     shift.pass(1s)
     expect shift.factory.retried.size == 4 and shift.factory.offline.is_empty()
@@ -162,7 +163,7 @@ test "when every cutter is silent, the line waits for one to be ready" with scen
 }
 
 test "noise is skipped, and a report may arrive in pieces" with scenarios {
-  with_demo(() => {
+  with_plain_line(() => {
     var shift = Shift()
     shift.process.type_bytes([0xff, '\n', '\n', '{', '}', '\n'])
     shift.process.type_text(`{"type":"done","machine":"nobody","pane":"A/1#1"}` + "\n")
@@ -179,7 +180,7 @@ test "noise is skipped, and a report may arrive in pieces" with scenarios {
 }
 
 test "the program doesn't wait for machines that have hung up" with scenarios {
-  with_demo(() => {
+  with_plain_line(() => {
     var shift = Shift()
     still_reads = each(true, false)
     if still_reads { shift.process.close_input() } else { shift.process.close_output() }
@@ -190,7 +191,7 @@ test "the program doesn't wait for machines that have hung up" with scenarios {
 
 test "machines that hang up while no job runs leave the day unfinished, which isn't a success"
     with scenarios {
-  with_demo(() => {
+  with_plain_line(() => {
     var shift = Shift()
     shift.pass(1h)
     expect shift.factory.jobs.is_empty()
@@ -216,7 +217,7 @@ fn main_with_stalled_output() -> u8 {
 }
 
 test "commands count as lost when nobody has read them for a minute" with scenarios {
-  files: [(Str, [u8])] = [("line.json", demo_line), ("orders.json", demo_orders)]
+  files: [(Str, [u8])] = [("line.json", plain_line), ("orders.json", demo_orders)]
   scenarios.run(main_with_stalled_output, autostart: false, files: files, () => {
     process = start_command(arguments)
     expect process.wait_for_exit(59s) is none
@@ -245,7 +246,7 @@ fn main_with_slow_readers(output_delay: Duration) -> u8 {
 
 // Any job that's late here is given up on at once.
 fn with_slow_readers(output_delay: Duration, scene: fn()) {
-  line = demo_line.replace(`"retries": 2`, `"retries": 0`)
+  line = plain_line.replace(`"retries": 2`, `"retries": 0`)
   files: [(Str, [u8])] = [("line.json", line), ("orders.json", demo_orders)]
   scenarios.run(() => main_with_slow_readers(output_delay), autostart: false, files: files, scene)
 }
@@ -277,7 +278,7 @@ test "machines that answer in time lose nothing, however slow the readers are" w
 }
 
 test "told to stop, it finishes the running jobs and starts no more" with scenarios {
-  with_demo(() => {
+  with_plain_line(() => {
     var shift = Shift()
     match each(0..4) {
       0 => shift.process.signal(:term)
@@ -295,7 +296,7 @@ test "told to stop, it finishes the running jobs and starts no more" with scenar
 }
 
 test "a silent machine delays a stop only until it times out" with scenarios {
-  with_demo(() => {
+  with_plain_line(() => {
     var shift = Shift()
     shift.process.signal(:term)
     shift.pass(1.5s)
@@ -304,7 +305,7 @@ test "a silent machine delays a stop only until it times out" with scenarios {
 }
 
 test "a second signal doesn't wait for the running jobs" with scenarios {
-  with_demo(() => {
+  with_plain_line(() => {
     var shift = Shift()
     for _ in 0..2 {
       shift.process.signal(:int)
@@ -317,7 +318,7 @@ test "a second signal doesn't wait for the running jobs" with scenarios {
 
 test "after a stop at any point, the record says where everything is, and the next run goes on"
     with scenarios {
-  with_demo(() => {
+  with_plain_line(() => {
     var shift = Shift()
     for _ in 0..each(0..8) { shift.finish_jobs() }
     shift.tell([:stop])
@@ -338,7 +339,7 @@ test "after a stop at any point, the record says where everything is, and the ne
 
 test "the next run asks about jobs that were left running, and knows who is offline"
     with scenarios {
-  with_demo(() => {
+  with_plain_line(() => {
     var shift = Shift()
     shift.pass(2s)
     shift.tell([shift.factory.repair("cutter-2")])
@@ -365,7 +366,7 @@ table Change   | file: Str           | was: Str        | now: Str        | messa
 
 test "a record that doesn't fit today's files is refused, and kept" with scenarios {
   change = each(Change.all)
-  with_demo(() => {
+  with_plain_line(() => {
     var shift = Shift()
     shift.finish_jobs()
     for id in [pane("B", 0), pane("B", 1)] {
@@ -386,7 +387,7 @@ test "a record that doesn't fit today's files is refused, and kept" with scenari
 }
 
 test "a closed order isn't made again, and its id can't be used for another" with scenarios {
-  with_demo(() => {
+  with_plain_line(() => {
     var shift = Shift()
     is_abandoned = each(true, false)
     if is_abandoned { shift.keep_breaking("A") }
@@ -407,7 +408,7 @@ test "a closed order isn't made again, and its id can't be used for another" wit
 }
 
 test "a started order is finished and counted, even if it has left the orders file" with scenarios {
-  with_demo(() => {
+  with_plain_line(() => {
     var shift = Shift()
     shift.tell([:stop])
     expect shift.run_out() == 0
@@ -435,7 +436,7 @@ test "a started order is finished and counted, even if it has left the orders fi
 }
 
 test "an earlier day's unit counts as lost in the run that hears of its damage" with scenarios {
-  with_demo(() => {
+  with_plain_line(() => {
     var shift = Shift()
     expect shift.run_out() == 0
     write_file(
@@ -457,7 +458,7 @@ test "an earlier day's unit counts as lost in the run that hears of its damage" 
 
 test "a breakage that was kept for the next run is heard, even if nothing is left to make"
     with scenarios {
-  with_demo(() => {
+  with_plain_line(() => {
     var shift = Shift()
     expect shift.run_out() == 0
     kept = json.encode(Report.broke(Broke { pane: pane("D", 0) }))
@@ -468,7 +469,7 @@ test "a breakage that was kept for the next run is heard, even if nothing is lef
 }
 
 test "whatever fails, the next run is either right about the line or refuses" with scenarios {
-  with_demo(() => {
+  with_plain_line(() => {
     var shift = Shift()
     shift.tell([:stop])
     expect shift.run_out() == 0
@@ -493,7 +494,7 @@ test "whatever fails, the next run is either right about the line or refuses" wi
 }
 
 test "a record that can't be saved is printed" with scenarios {
-  with_demo(() => {
+  with_plain_line(() => {
     var shift = Shift()
     set_disk_fault(:full)
     shift.tell([:stop])
@@ -504,7 +505,7 @@ test "a record that can't be saved is printed" with scenarios {
 
 test "a printed record can be read back, whatever is in an order's id" with scenarios {
   id: Text = each("B\u{200f}", "B\u{7f}", "B\u{85}")
-  with_files(demo_line, demo_orders.replace(`"B"`, json.encode(id)), () => {
+  with_files(plain_line, demo_orders.replace(`"B"`, json.encode(id)), () => {
     process = start_command(arguments)
     wait(100ms)
     set_disk_fault(:full)
@@ -518,7 +519,7 @@ test "a printed record can be read back, whatever is in an order's id" with scen
 }
 
 test "two sequencers can't direct one line" with scenarios {
-  with_demo(() => {
+  with_plain_line(() => {
     var shift = Shift()
     second = run_command(arguments)
     expect second.exit_code == 2 and second.stdout == "" and second.stderr.contains("another")
@@ -527,10 +528,10 @@ test "two sequencers can't direct one line" with scenarios {
 }
 
 test "a day with no orders ends at once" with scenarios {
-  with_files(demo_line, `{"orders":[]}`, () => { expect run_command(arguments).exit_code == 0 })
+  with_files(plain_line, `{"orders":[]}`, () => { expect run_command(arguments).exit_code == 0 })
 }
 
-// Each is an edit to the demo's files, and what the supervisor is then told.
+// Each is an edit to the plain line or the demo's orders, and what the supervisor is then told.
 table Mistake | good: Str       | bad: Str                 | message: Str {
   no_washer   | `"washing"`     | `"cutting"`              | "must have a machine for each"
   same_name   | "cutter-2"      | "cutter-1"               | "must have different names"
@@ -549,7 +550,7 @@ table Mistake | good: Str       | bad: Str                 | message: Str {
 
 test "a mistake in a file is refused before any glass moves" with scenarios {
   mistake = each(Mistake.all)
-  line = demo_line.replace(mistake.good, mistake.bad)
+  line = plain_line.replace(mistake.good, mistake.bad)
   with_files(line, demo_orders.replace(mistake.good, mistake.bad), () => {
     result = run_command(arguments)
     expect result.exit_code == 2 and result.stdout == ""
@@ -562,7 +563,7 @@ test "panes_per_load is a whole number from 1 up, and only a furnace's can be ab
   stage = each("cutting", "tempering", "washing")
   value = each("1", "2", "9223372036854775807", "0", "-1", "1.5", `"two"`, "null")
   is_allowed = value == "1" or (stage == "tempering" and value is "2" | "9223372036854775807")
-  line = demo_line.replace("\"{stage}\"", "\"{stage}\", \"panes_per_load\": {value}")
+  line = plain_line.replace("\"{stage}\"", "\"{stage}\", \"panes_per_load\": {value}")
   with_files(line, `{"orders":[]}`, () => {
     result = run_command(arguments)
     if is_allowed {
@@ -686,7 +687,7 @@ test "a record that doesn't say where a pane is gets refused, and kept" with sce
 // The fields are found in what the program wrote, so any that's added later is tried too.
 test "a record opens as it was written, and is refused without any one of its fields"
     with scenarios {
-  with_demo(() => {
+  with_plain_line(() => {
     var shift = Shift()
     for _ in 0..3 { shift.finish_jobs() }
     shift.process.close_input()
@@ -952,5 +953,29 @@ test "the log says what each furnace that takes loads was fired with in this run
     // The load that this run takes over isn't fired again.
     next = run_with([:stop, tempered(clear_a), tempered(clear_b)])
     expect next.log[0] == `"f1" was fired with 0 load(s) and 0 pane(s)`
+  })
+}
+
+test "the demo's line tempers in loads, and goes on after a stop at any point" with scenarios {
+  with_files(demo_line, demo_orders, () => {
+    var shift = Shift()
+    for _ in 0..each(0..8) {
+      // The furnaces are slow, so the cut rack fills.
+      while shift.factory.jobs.find_where(job => job.stage is :cutting) is some(index) {
+        shift.tell([shift.factory.finish(index)])
+      }
+
+      shift.finish_jobs()
+    }
+
+    fired = shift.factory.fired.size
+    shift.tell([:stop])
+    expect shift.run_out() == 0 and shift.factory.fired.size == fired
+    shift.factory.expect_recorded(saved_record().open)
+    if fired > 2 { expect shift.factory.fired.any(fire => fire.panes.size > 1) }
+
+    shift.restart()
+    expect shift.run_out() == 0
+    shift.factory.expect_day_done()
   })
 }
