@@ -429,6 +429,25 @@ test "a load that ends with an abandoned order's unreported pane keeps its furna
   expect streak(rig, "f1") == 1 and rig.sequencer.next_deadline() is none
 }
 
+test "with loads of 12, one furnace on a 200-second cycle tempers 300 units in under six hours" {
+  orders = List.filled_by(300, n => {
+    Order { ..order("U{n}"), glass: copy three_kinds[..if n % 3 == 0 { 3 } else { 2 }] }
+  })
+
+  machines = stations([cutter, furnace, washer], [("furnace", 12)])
+  var rig = Rig(Line { machines, racks: Racks { cut: 24, tempered: 12, assembly: 40 } }, orders)
+  while not rig.sequencer.is_over() {
+    // The cutter and the washer are quick, so they catch up during each cycle.
+    index = rig.factory.jobs.find_where(job => job.stage is not :tempering) else 0
+    rig.tell(rig.factory.finish(index))
+  }
+
+  rig.factory.expect_day_done()
+  expect 200s * rig.factory.fired.size < 6h
+}
+
+const three_kinds: List<Name> = ["4 clear", "4 low-e", "6 clear"]
+
 // Without loads, no two panes have the same glass. With them, there are up to three kinds.
 fn random_day(edit rng: random.Rng, has_loads: Bool) -> (Line, List<Order>) {
   var machines = List<Station>(), orders = List<Order>()
