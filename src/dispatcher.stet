@@ -2,11 +2,15 @@
 // writes a command that moves glass, so the scheduler can't put the two out of step.
 part proofs/dispatcher
 
-import ./floor { Floor, Loss, PaneId, glass_at, keeps_other_orders }
-import ./line { Machine, load_limit }
+import ./floor {
+  Floor, Loss, PaneId, Place, glass_at, is_load_for, is_loaded, keeps_other_orders, nothing_at,
+}
+import ./line { Machine, limit_of, load_limit }
 import ./messages { Abandon, Assemble, Command, Fire, Job, Offline, Scrap, Unload }
 import ./orders { Order }
-import ./plant { Plant, part_is_within_capacity, plant_of }
+import ./plant {
+  Plant, has_no_more_at, machine_of, no_more_than_floor, part_is_within_capacity, plant_of,
+}
 
 pub type Dispatcher {
   pub readonly floor: Floor,
@@ -46,12 +50,25 @@ pub fn Dispatcher.start(edit self, load: [PaneId], machine: Machine) -> Bool {
   }
 
   if not @floor.start(load, machine) { return false }
-  for id in load {
-    @commands.push(:start(job(@floor.open[id.order].order, id, machine)))
+  proof nothing_at(old @floor, :machine(machine))
+  spec before = @plant.after_all(@commands)
+  for at, id in load {
+    invariant @plant.can_follow(@commands)
+    invariant has_started(before, @plant.after_all(@commands), load[..at], machine)
+    invariant @commands.size == first + at and every done in 0..at {
+      @commands[first + done] is :start(sent) and is_job_for(sent, load[done], machine, @floor)
+    }
+
+    next = job(@floor.open[id.order].order, id, machine)
+    proof add_start(@plant, @commands, before, old @floor, @floor, load, at, next)
+    @commands.push(:start(next))
   }
 
+  proof start_matches(before, @plant.after_all(@commands), old @floor, @floor, load, machine)
   if load_limit(@floor.stations, machine) > 1 {
-    @commands.push(:fire(Fire { machine: machine.name, panes: load }))
+    command: Command = :fire(Fire { machine: machine.name, panes: load })
+    proof add_command(@plant, @commands, command, @floor)
+    @commands.push(command)
   }
 
   true

@@ -1,6 +1,6 @@
 // Where every pane is, and the only moves that can change that. The floor refuses a move that
 // isn't safe, so the code that chooses the moves can't break its rules.
-import ./line { Machine, Name, Rack, Racks, Stage, Station, load_limit }
+import ./line { Machine, Name, Rack, Racks, Stage, Station, limit_of, load_limit }
 import ./orders { Order }
 
 // A queued pane hasn't been cut yet, so it takes up no room.
@@ -57,7 +57,7 @@ pub type Floor {
   claim occupancy(@open, :rack(:tempered)) <= @racks.tempered
   claim occupancy(@open, :rack(:assembly)) <= @racks.assembly
   claim every machine: Machine {
-    occupancy(@open, :machine(machine)) <= load_limit(@stations, machine)
+    occupancy(@open, :machine(machine)) <= limit_of(@stations, machine)
   }
 
   // What's in a machine is all of one glass.
@@ -196,6 +196,13 @@ spec fn most_unmatched(open: Map<Text, Unit>) -> Int {
   open.values().sum(unit => unit.panes.size - 1)
 }
 
+pub proof fn nothing_at(floor: Floor, place: Place) {
+  require occupancy(floor.open, place) == 0
+  claim every id: PaneId { floor.pane(id)?.place != place }
+
+  prove every _, unit in floor.open { panes_at(unit, place) == 0 }
+}
+
 // The assembly rack is only ever full if there's a complete set to take off it.
 pub proof fn never_clogs(floor: Floor) {
   claim occupancy(floor.open, :rack(:assembly)) < floor.racks.assembly
@@ -282,7 +289,7 @@ pub spec fn panes_at(unit: Unit, place: Place) -> Int {
 pub spec fn is_within(racks: Racks, stations: [Station], place: Place, panes: Int) -> Bool {
   match place {
     :queued => true
-    :machine(machine) => panes <= load_limit(stations, machine)
+    :machine(machine) => panes <= limit_of(stations, machine)
     :rack(:cut) => panes <= racks.cut
     :rack(:tempered) => panes <= racks.tempered
     :rack(:assembly) => panes <= racks.assembly
@@ -371,15 +378,22 @@ pub fn Floor.count_at(self, place: Place) -> Int {
   count
 }
 
-// The panes in this machine whose jobs it hasn't reported done.
-pub fn Floor.count_unreported(self, machine: Machine) -> Int {
-  place: Place = :machine(machine)
-  var count = 0
-  for _, unit in @open {
-    count += unit.panes.count(pane => pane.place == place and not pane.is_done)
+// Whether the machine has reported on every pane that it holds, apart from this one.
+pub fn Floor.is_last_unreported(self, id: PaneId, machine: Machine) -> Bool {
+  claim if result {
+    every other: PaneId {
+      if @pane(other) is some(pane) and pane.place == :machine(machine) {
+        pane.is_done or other == id
+      }
+    }
   }
 
-  count
+  @open.all((order, unit) => {
+    pane_ids(order, unit).all(other => {
+      pane = unit.panes[other.index]
+      pane.place != :machine(machine) or pane.is_done or other == id
+    })
+  })
 }
 
 fn Floor.has_room_for(self, panes: Size, place: Place) -> Bool {
@@ -430,11 +444,36 @@ pub fn Floor.start(edit self, load: [PaneId], machine: Machine) -> Bool {
   claim if result { is_loaded(old self, self, load, machine) } else { identical(self, old self) }
 
   if not @is_fit_load(load, machine) or @count_at(:machine(machine)) > 0 { return false }
-  for id in load {
-    put(edit @open, id, Pane { attempt: id.attempt, place: :machine(machine) })
+  proof nothing_at(self, :machine(machine))
+  for at, id in load {
+    invariant @racks == old @racks and @stations == old @stations
+    invariant occupancy(@open, :machine(machine)) == at
+    invariant is_loaded(old self, self, load[..at], machine)
+
+    @enter(id, machine)
   }
 
   true
+}
+
+fn Floor.enter(edit self, id: PaneId, machine: Machine) {
+  proved require @pane(id)?.place == place_before(machine.stage)
+  proved require occupancy(@open, :machine(machine)) < limit_of(@stations, machine)
+  proved require every other: PaneId {
+    if @pane(other)?.place == Place.machine(machine) { @glass_for(other) == @glass_for(id) }
+  }
+
+  claim is_only_change(old self, self, id, Pane { attempt: id.attempt, place: :machine(machine) })
+  claim occupancy(@open, :machine(machine)) == occupancy(old @open, :machine(machine)) + 1
+
+  prove every order, unit in @open {
+    every index, pane in unit.panes {
+      spec other = PaneId { order, index, attempt: pane.attempt }
+      @pane(other) == pane and @glass_for(other) == unit.order.glass[index]
+    }
+  }
+
+  put(edit @open, id, Pane { attempt: id.attempt, place: :machine(machine) })
 }
 
 fn Floor.is_fit_load(self, load: [PaneId], machine: Machine) -> Bool {
@@ -448,7 +487,7 @@ fn Floor.is_fit_load(self, load: [PaneId], machine: Machine) -> Bool {
 }
 
 pub spec fn is_load_for(floor: Floor, load: [PaneId], machine: Machine) -> Bool {
-  1 <= load.size <= load_limit(floor.stations, machine)
+  1 <= load.size <= limit_of(floor.stations, machine)
     and load.all_distinct(id => id)
     and every id in load {
       floor.pane(id)?.place == place_before(machine.stage)
@@ -458,18 +497,22 @@ pub spec fn is_load_for(floor: Floor, load: [PaneId], machine: Machine) -> Bool 
 
 // The only difference is that these panes are in the machine, with their jobs begun.
 pub spec fn is_loaded(before: Floor, after: Floor, load: [PaneId], machine: Machine) -> Bool {
-  every id: PaneId {
-    after.pane(id)
-      == if load.has(id) {
-        Pane { attempt: id.attempt, place: :machine(machine), is_done: false }
-      } else {
-        before.pane(id)
-      }
-  }
-    and every order: Text {
-      after.open.get(order)?.order == before.open.get(order)?.order
+  identical(after.closed, before.closed) and every order: Text {
+    if before.open.get(order) is some(was) {
+      after.open.get(order) is some(now)
+        and now.order == was.order
+        and every index, pane in was.panes {
+          now.panes.get(index)
+            == if load.has(PaneId { order, index, attempt: pane.attempt }) {
+              Pane { attempt: pane.attempt, place: :machine(machine), is_done: false }
+            } else {
+              pane
+            }
+        }
+    } else {
+      not after.open.has(order)
     }
-    and identical(after.closed, before.closed)
+  }
 }
 
 // Notes a machine's success. Returns false if that machine isn't working on that pane.

@@ -26,8 +26,18 @@ pub fn Station.machine(self) -> Machine { Machine { name: @name, stage: @stage }
 
 // How many panes the machine may hold.
 pub fn load_limit(stations: [Station], machine: Machine) -> LoadLimit {
+  claim result == limit_of(stations, machine)
+
   station = stations.first_where(each => each.name == machine.name and each.stage == machine.stage)
   station?.panes_per_load else 1
+}
+
+pub spec fn limit_of(stations: [Station], machine: Machine) -> Int {
+  claim result >= 1
+
+  at = stations.find_where(each => each.name == machine.name and each.stage == machine.stage)
+    else return 1
+  stations[at].panes_per_load
 }
 
 pub type Capacity = Size where it >= 1, "must be at least 1"

@@ -5,24 +5,30 @@ part proofs/plant
 import ./floor {
   Floor, Pane, PaneId, Place, Unit, glass_at, has_left, is_within, occupancy, panes_at,
 }
-import ./line { Machine, Racks, Station }
+import ./line { Machine, Racks, Station, limit_of }
 import ./messages { Command, Job }
 
 pub spec data Plant {
   racks: Racks,
   stations: List<Station>,
   glass: SpecMap<PaneId, Place>,  // Every piece that's in a machine or on a rack.
+  unfired: List<PaneId>,  // The load that's being put in a furnace, in the order of its commands.
   scrapped: SpecSet<PaneId>,
   closed: SpecSet<Text>,  // The orders that were assembled or abandoned.
 }
 
-pub spec fn place_of(job: Job) -> Place {
-  :machine(Machine { name: job.machine, stage: job.stage })
-}
+pub spec fn machine_of(job: Job) -> Machine { Machine { name: job.machine, stage: job.stage } }
+
+pub spec fn place_of(job: Job) -> Place { :machine(machine_of(job)) }
 
 pub spec fn Plant.after(self, command: Command) -> Plant {
   match command {
-    :start(job) => Plant { ..self, glass: @glass.with_entry(job.pane, place_of(job)) }
+    :start(job) => Plant {
+      ..self,
+      glass: @glass.with_entry(job.pane, place_of(job)),
+      unfired: if limit_of(@stations, machine_of(job)) > 1 { @unfired + [job.pane] } else { [] },
+    }
+    :fire(_) => Plant { ..self, unfired: [] }
     :unload(unload) => Plant { ..self, glass: @glass.with_entry(unload.pane, :rack(unload.rack)) }
     :scrap(scrap) => Plant {
       ..self,
@@ -35,7 +41,7 @@ pub spec fn Plant.after(self, command: Command) -> Plant {
       closed: @closed.with_key(assemble.order),
     }
     :abandon(abandon) => Plant { ..self, closed: @closed.with_key(abandon.order) }
-    :fire(_) | :retry(_) | :offline(_) | :end => self
+    :retry(_) | :offline(_) | :end => self
   }
 }
 
@@ -46,7 +52,7 @@ pub spec fn Plant.after_all(self, commands: [Command]) -> Plant {
 
 // The command finds its glass where it expects to, and doesn't make anything twice.
 pub spec fn Plant.allows(self, command: Command) -> Bool {
-  match command {
+  @keeps_loads_whole(command) and match command {
     :start(job) => match job.stage {
       :cutting => @can_cut(job.pane)
       :tempering => @glass.get(job.pane) == Place.rack(:cut)
@@ -75,6 +81,18 @@ pub spec fn Plant.allows(self, command: Command) -> Bool {
   }
 }
 
+// A load goes into an empty machine. A furnace's is fired once, straight after its last pane, and
+// nothing joins it then.
+pub spec fn Plant.keeps_loads_whole(self, command: Command) -> Bool {
+  match command {
+    :start(job) => every id: PaneId { (@glass.get(id) == place_of(job)) == @unfired.has(id) }
+    :fire(fire) => fire.panes == @unfired and not @unfired.is_empty() and every id in fire.panes {
+      @glass.get(id) is some(:machine(machine)) and machine.name == fire.machine
+    }
+    else => @unfired.is_empty()
+  }
+}
+
 // No label is cut twice, and a unit never has two pieces of glass for one position.
 pub spec fn Plant.can_cut(self, id: PaneId) -> Bool {
   not @scrapped.has(id) and not @closed.has(id.order) and every other: PaneId {
@@ -99,9 +117,11 @@ pub spec fn Plant.can_follow(self, commands: [Command]) -> Bool {
 }
 
 // The floor's account lists every piece of glass in the plant, at its true place, and no other.
+// No load is waiting to be fired.
 pub spec fn Plant.matches(self, floor: Floor) -> Bool {
   @racks == floor.racks
     and @stations == floor.stations
+    and @unfired.is_empty()
     and every id: PaneId { @glass.get(id) == glass_at(floor, id) }
     and every id: PaneId {
       if @scrapped.has(id) { has_left(floor, id) }
@@ -117,6 +137,7 @@ pub spec fn plant_of(floor: Floor) -> Plant {
     racks: floor.racks,
     stations: floor.stations,
     glass: glass_of(floor, ids_of(floor.open.values())),
+    unfired: [],
     scrapped: SpecSet(),
     closed: SpecSet.of(floor.closed.keys()),
   }

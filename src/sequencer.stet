@@ -26,6 +26,11 @@ pub type Sequencer {
     every name in old @offline { @offline.has(name) }
   }
 
+  // A success covers its load until `advance` gives that machine another.
+  claim every pub method except [advance] {
+    every name in old @vindicated { @vindicated.has(name) }
+  }
+
   // Only a report changes a count, so a pane that's lost to silence counts against no machine.
   claim every pub method except [receive] { identical(@breakages, old @breakages) }
 
@@ -143,13 +148,24 @@ pub fn Sequencer.receive(edit self, report: Report) -> Receipt {
     }
   }
 
-  // A report only takes a machine offline for a counted breakage, at or above the limit.
+  // A report only takes a machine offline for a counted breakage, at or above the limit, of its
+  // load's last unreported pane.
   claim every name in @offline {
     (old @offline).has(name)
       or (report is :broke(broke)
         and counts_against(old self, name, broke.pane)
+        and is_rest_of_load_done((old self).floor(), broke.pane)
         and streak_of(self, name) >= @line.breakages_in_a_row)
   }
+
+  // A success vindicates its machine, and a vindicated machine isn't taken offline.
+  claim every name: Text {
+    @vindicated.has(name)
+      == ((old @vindicated).has(name)
+        or (report is :done(done) and done.machine == name and result is :accepted))
+  }
+
+  claim every name in old @vindicated { (old @offline).has(name) or not @offline.has(name) }
 
   match report {
     :done(done) => {
@@ -163,7 +179,9 @@ pub fn Sequencer.receive(edit self, report: Report) -> Receipt {
     :broke(broke) => {
       machine = @machine_working_on(broke.pane) else return @lose(broke.pane)
       if @vindicated.has(machine.name) { return @lose(broke.pane) }
-      receipt = @count_breakage(machine)  // This comes first, so `offline` is sent before `scrap`.
+
+      // This comes first, so `offline` is sent before `scrap`.
+      receipt = @count_breakage(broke.pane, machine)
       _ = @lose(broke.pane)
       receipt
     }
@@ -191,6 +209,14 @@ spec fn counts_against(sequencer: Sequencer, name: Str, id: PaneId) -> Bool {
   is_working_on(sequencer, name, id) and not sequencer.vindicated.has(name)
 }
 
+spec fn is_rest_of_load_done(floor: Floor, id: PaneId) -> Bool {
+  every other: PaneId {
+    if floor.pane(other) is some(pane) and pane.place == floor.pane(id)?.place {
+      pane.is_done or other == id
+    }
+  }
+}
+
 spec fn is_working_on(sequencer: Sequencer, name: Str, id: PaneId) -> Bool {
   sequencer.floor().pane(id) is some(pane)
     and pane.place is :machine(machine)
@@ -205,6 +231,12 @@ pub fn Sequencer.advance(edit self, now: MonotonicTime) -> List<Command> {
   spec plant = old @dispatcher.plant
   claim plant.can_follow(result) and identical(@dispatcher.plant, plant.after_all(result))
   claim @dispatcher.plant.matches(@floor())
+
+  // A success stops covering a machine only when it gets a new load, for which it has to be empty.
+  claim every name in old @vindicated {
+    @vindicated.has(name)
+      or any Dispatcher.start(_, _, machine) returned true { machine.name == name }
+  }
 
   @chase_late_jobs(now)
   loop {
@@ -254,7 +286,7 @@ fn Sequencer.machine_working_on(self, id: PaneId) -> Machine? {
   if @line.has(machine) and not pane.is_done { machine } else { none }
 }
 
-fn Sequencer.count_breakage(edit self, machine: Machine) -> Receipt {
+fn Sequencer.count_breakage(edit self, broken: PaneId, machine: Machine) -> Receipt {
   proved require @line.has(machine)
   claim every stage: Stage {
     if has_online_machine(old self, stage) { has_online_machine(self, stage) }
@@ -264,8 +296,8 @@ fn Sequencer.count_breakage(edit self, machine: Machine) -> Receipt {
   streak = Streak { machine, panes: @breakages[machine.name] }
   if streak.panes < @line.breakages_in_a_row { return :accepted }
 
-  // The broken pane is still among these. Any other may yet be reported done.
-  if @floor().count_unreported(machine) > 1 { return :accepted }
+  // Another pane of the load may yet be reported done.
+  if not @floor().is_last_unreported(broken, machine) { return :accepted }
   if not @has_stand_in(machine) { return :kept_online(streak) }
   @take_offline(machine.name)
   :taken_offline(streak)

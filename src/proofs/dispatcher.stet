@@ -11,10 +11,85 @@ proof fn add_command(plant: Plant, commands: [Command], command: Command, floor:
   part_is_within_capacity(plant.after_all(commands).after(command), floor)
 }
 
+// Starting a load is one move on the floor, but a command for each pane.
+spec fn has_started(before: Plant, now: Plant, panes: [PaneId], machine: Machine) -> Bool {
+  now.racks == before.racks
+    and now.stations == before.stations
+    and identical(now.closed, before.closed)
+    and identical(now.scrapped, before.scrapped)
+    and now.unfired == (if limit_of(now.stations, machine) > 1 { panes } else { [] })
+    and every id: PaneId {
+      now.glass.get(id) == if panes.has(id) { Place.machine(machine) } else { before.glass.get(id) }
+    }
+}
+
+// The floor has gone from `was` by starting this load, and `before` is the plant as it was then.
+spec fn is_start(
+  before: Plant,
+  was: Floor,
+  floor: Floor,
+  load: [PaneId],
+  machine: Machine,
+) -> Bool {
+  before.matches(was)
+    and floor.racks == was.racks
+    and floor.stations == was.stations
+    and is_load_for(was, load, machine)
+    and is_loaded(was, floor, load, machine)
+    and every id: PaneId { glass_at(was, id) != Place.machine(machine) }
+}
+
+proof fn add_start(
+  plant: Plant,
+  commands: [Command],
+  before: Plant,
+  was: Floor,
+  floor: Floor,
+  load: [PaneId],
+  at: Int,
+  job: Job,
+) {
+  spec machine = machine_of(job)
+
+  require 0 <= at < load.size, job.pane == load[at]
+  require plant.can_follow(commands), is_start(before, was, floor, load, machine)
+  require has_started(before, plant.after_all(commands), load[..at], machine)
+
+  spec longer = commands + [:start(job)]
+  claim plant.can_follow(longer)
+  claim has_started(before, plant.after_all(longer), load[..at + 1], machine)
+
+  spec next = plant.after_all(commands).after(:start(job))
+  prove has_started(before, next, load[..at + 1], machine)
+  prove plant.after_all(commands).allows(:start(job))
+
+  // The machine has no more than it will end with, and every other place no more than it had.
+  prove every place: floor.Place {
+    has_no_more_at(next, if place == :machine(machine) { floor } else { was }, place)
+  } by {
+    no_more_than_floor(next, if place == :machine(machine) { floor } else { was }, place)
+  }
+
+  prove next.is_within_capacity()
+}
+
+proof fn start_matches(
+  before: Plant,
+  now: Plant,
+  was: Floor,
+  floor: Floor,
+  load: [PaneId],
+  machine: Machine,
+) {
+  require is_start(before, was, floor, load, machine), has_started(before, now, load, machine)
+  claim Plant { ..now, unfired: [] }.matches(floor)
+}
+
 // The rest is for abandoning an order, which is one move on the floor but several commands.
 spec fn has_scrapped(before: Plant, now: Plant, panes: [PaneId]) -> Bool {
   now.racks == before.racks
     and now.stations == before.stations
+    and now.unfired.is_empty()
     and identical(now.closed, before.closed)
     and every id: PaneId {
       now.glass.get(id) == if panes.has(id) { none } else { before.glass.get(id) }

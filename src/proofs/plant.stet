@@ -67,18 +67,30 @@ pub proof fn part_is_within_capacity(plant: Plant, floor: Floor) {
 
   claim plant.is_within_capacity()
 
-  prove every place: Place {
-    plant.glass.entry_list().count(entry => entry.value == place) <= occupancy(floor.open, place)
-  } by {
-    spec there = plant.glass.entry_list().filter(entry => entry.value == place)
-    spec ids = ids_at(floor.open.values(), place)
-    prove every entry in there { ids.has(entry.key) } by {
-      prove plant.glass.get(entry.key) == place
-      prove floor.open.get(entry.key.order) is some(unit)
-        and floor.open.values().has(unit)
-        and is_in(unit, entry.key)
-    }
-
-    pigeonhole(there, entry => entry.key, ids)
+  prove every place: Place { has_no_more_at(plant, floor, place) } by {
+    no_more_than_floor(plant, floor, place)
   }
+}
+
+pub spec fn has_no_more_at(plant: Plant, floor: Floor, place: Place) -> Bool {
+  plant.glass.entry_list().count(entry => entry.value == place) <= occupancy(floor.open, place)
+}
+
+pub proof fn no_more_than_floor(plant: Plant, floor: Floor, place: Place) {
+  require every id: PaneId {
+    if plant.glass.get(id) == place { glass_at(floor, id) == place }
+  }
+
+  claim has_no_more_at(plant, floor, place)
+
+  spec there = plant.glass.entry_list().filter(entry => entry.value == place)
+  spec ids = ids_at(floor.open.values(), place)
+  prove every entry in there { ids.has(entry.key) } by {
+    prove plant.glass.get(entry.key) == place
+    prove floor.open.get(entry.key.order) is some(unit)
+      and floor.open.values().has(unit)
+      and is_in(unit, entry.key)
+  }
+
+  pigeonhole(there, entry => entry.key, ids)
 }
