@@ -226,7 +226,6 @@ pub fn Floor.restore(racks: Racks, stations: [Station], open: [Unit], closed: [C
 
   var floor = Floor(racks, stations)
   for at, entry in closed {
-    invariant floor.racks == racks and floor.stations == stations and floor.open.is_empty()
     invariant floor.closed.values() == closed[..at]
 
     if floor.knows(entry.order.id) { return none }
@@ -234,9 +233,6 @@ pub fn Floor.restore(racks: Racks, stations: [Station], open: [Unit], closed: [C
   }
 
   for at, unit in open {
-    invariant floor.racks == racks
-      and floor.stations == stations
-      and floor.closed.values() == closed
     invariant floor.open.values() == open[..at]
 
     prove if fits(racks, stations, open, closed) { can_add(floor, unit) } by {
@@ -446,7 +442,6 @@ pub fn Floor.start(edit self, load: [PaneId], machine: Machine) -> Bool {
   if not @is_fit_load(load, machine) or @count_at(:machine(machine)) > 0 { return false }
   proof nothing_at(self, :machine(machine))
   for at, id in load {
-    invariant @racks == old @racks and @stations == old @stations
     invariant occupancy(@open, :machine(machine)) == at
     invariant is_loaded(old self, self, load[..at], machine)
 
