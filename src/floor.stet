@@ -251,7 +251,10 @@ fn Floor.restore_unit(edit self, unit: Unit) -> Bool {
   claim identical(@closed, old @closed)
 
   if @knows(unit.order.id) or @could_clog_with(unit.order) { return false }
-  if unit.mixes_with(unit) or @open.any((_, other) => unit.mixes_with(other)) { return false }
+  if unit.panes.any(pane => pane.place is :machine(_)) {
+    if unit.mixes_with(unit) or @open.any((_, other) => unit.mixes_with(other)) { return false }
+  }
+
   for pane in unit.panes {
     if not @has_room_for(unit.panes.count(each => each.place == pane.place), pane.place) {
       return false
