@@ -70,5 +70,9 @@ pub data Line {
 pub Line is Json
 
 pub fn Line.has(self, machine: Machine) -> Bool {
+  claim result == any station in @machines {
+    station.name == machine.name and station.stage == machine.stage
+  }
+
   @machines.any(station => station.machine() == machine)
 }
