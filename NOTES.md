@@ -8,7 +8,8 @@
 
 ## Rules that must always hold
 1. No rack ever holds more than its capacity. A furnace holds one load at a time: all of one glass,
-   within its limit, and nothing joins it once it's fired. Every other machine holds one pane at most.
+   within its limit, and nothing joins it once it's fired. Every other machine holds one pane at
+   most.
 2. Panes that wait for their partners never fill the assembly rack, whatever breaks.
 3. A breakage gets exactly one replacement, however often or late it's reported, unless it's the
    one at which the order is abandoned.
@@ -55,14 +56,14 @@
 - An offline machine that's taken out of the line file stays in the record as offline, so it's still
   offline if it's put back.
 - A `ready` for a machine that's online is ignored, so it doesn't clear that machine's breakages.
-- A `ready` doesn't say which `offline` it answers. Any that's read after the breakage or the timeout
-  brings the machine back, even if the `offline` command hasn't been written yet.
+- Any `ready` that's read after the breakage or the timeout brings the machine back, even if the
+  `offline` command hasn't been written yet.
 - A stage's last online machine goes on counting its breakages. Once another is ready, its next one
   takes it offline, unless a `done` comes first. In a load, that has to be the last unreported pane.
 - Only a `done` that's accepted stops a load's breakages from counting. A repeat of one from the last
   run doesn't, and nor does one for a pane that has been scrapped.
 - A pane that's scrapped with its order has left its load, so it's no longer an unreported pane.
-- A load's panes share one deadline, which a report on one of them doesn't move. They're retried, and
-  scrapped for silence, in the order that they were loaded.
+- A load's panes share one deadline, which a report on one of them doesn't move. They're retried,
+  and scrapped for silence, in the order that they were loaded.
 - A furnace with a limit above 1 is named in the log even if it was never fired. A load that was
   taken over from the last run isn't counted.

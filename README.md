@@ -1,8 +1,8 @@
 # Sealed unit line sequencer
 Directs glass panes through parallel cutting, tempering and washing machines, and has each sealed
-unit assembled when its two or three panes are ready. It retries silent machines, remakes broken
-panes, takes a machine that keeps breaking glass offline, and never lets incomplete sets clog the
-assembly rack.
+unit assembled when its two or three panes are ready. It tempers panes in loads, retries silent
+machines, remakes broken panes, takes a machine that keeps breaking glass offline, and never lets
+incomplete sets clog the assembly rack.
 
     cutters → cut rack → furnaces → tempered rack → washers → assembly rack → sealed unit
 
@@ -22,6 +22,17 @@ again. In a factory, the program that drives the machines takes the script's pla
   done. The count is zero at the start of a run, and after each `done` or `ready` that's accepted
   for the machine. A stage's last online machine is kept, with a warning in the log. Each breakage
   still uses up a remake, so with a limit above `remakes`, one bad machine can cost orders.
+- **A furnace with `panes_per_load`** above 1 is given loads. The default is 1, and a cutter or a
+  washer can't have more.
+  - When it's empty and online, it takes the cut rack's oldest pane, and then the others there with
+    exactly the same `glass`, by oldest unit and position, up to its limit. It doesn't wait for
+    more. Furnaces choose in the file's order. Each pane gets a `start`, and one `fire` follows.
+  - Its panes are reported one by one, and unloaded as the tempered rack has room.
+  - Its breakages don't count once a pane of that load has been reported done in this run. It only
+    goes offline for them, or is warned about, when the load's last unreported pane breaks.
+  - If it's silent, each unreported pane is retried. When the retries run out, it goes offline, and
+    those panes are scrapped and remade. Its finished panes are kept.
+  - Before the summary, the log says how many loads and panes it was fired with in this run.
 - **The orders** (demo/orders.json) are for one unit each. They're admitted in the file's order, and
   only if the assembly rack would have a free slot with every admitted unit one pane short. At each
   stage the oldest unit goes first. Before any glass moves, the log names each order that won't be
@@ -30,6 +41,7 @@ again. In a factory, the program that drives the machines takes the script's pla
 - **To stop it,** send SIGTERM, SIGINT, SIGHUP or a `stop` report. It starts no more jobs, waits for
   the running ones, and writes where everything is to record.json in the state folder. A signal
   while it's stopping skips the wait. The next run with that folder goes on from the record.
+  It refuses to start if a furnace holds mixed glass, or more than its `panes_per_load` now allows.
 
 | Exit code | Meaning |
 |-|-|
@@ -39,6 +51,11 @@ again. In a factory, the program that drives the machines takes the script's pla
 | 3 | It lost contact with the machines, or couldn't save the record |
 
 ## Limits
+- **Small racks make small loads.** A load only comes from what's on the cut rack, which all the
+  kinds of glass share, and the assembly rack limits how many units are on the line at once. A small
+  tempered rack keeps finished panes in the furnace, which delays its next load.
+- **A `ready` doesn't say which `offline` it answers.** A late repeat of an earlier one brings a
+  machine back, even if it has gone offline again since and hasn't been repaired.
 - **A stop only finishes the running jobs,** so it may leave panes on the racks and in the machines.
 - **A unit whose pane is reported broken after assembly isn't remade.** It's recorded as damaged.
 - **The handling equipment has to obey every command, in order.** Nothing checks that it did, so the
@@ -60,7 +77,8 @@ out in order.
 
 | Command | Fields | Meaning |
 |-|-|-|
-| `start` | machine, stage, pane, glass, width_mm, height_mm | Cut the pane, or take it from the rack before this stage, and work on it. Keep it when done |
+| `start` | machine, stage, pane, glass, width_mm, height_mm | Cut the pane, or take it from the rack before this stage, and work on it. A furnace that takes loads waits for `fire`. Keep it when done |
+| `fire` | machine, panes | The load is complete, so begin. It follows the load's `start` commands, only for a furnace with `panes_per_load` above 1, and is never repeated |
 | `retry` | the same | No report has come. Do the job if it never began, or repeat its report |
 | `unload` | machine, pane, rack | Move the finished pane to the rack |
 | `scrap` | pane | Discard the pane wherever it is, and end any job on it |
@@ -82,7 +100,11 @@ Reports come on standard input. Repeated, late and malformed ones are logged and
 **The commands,** whatever is reported and whatever the scheduler chooses. The proof follows them on
 a model of the real line (src/plant.stet). It assumes that the line starts as the record says, or
 empty if there's none, and that glass moves just as it's commanded to.
-- After each command, no rack is over its capacity, and no machine holds two panes.
+- After each command, no rack is over its capacity, and no machine holds more than its
+  `panes_per_load`.
+- A load only goes into an empty machine. On a furnace that takes more than one pane, its `start`
+  commands are followed at once by one `fire`, which names just those panes, in order. Nothing joins
+  the load after that, and no other machine is fired.
 - Each command finds its pane where it expects to. After each batch, all the glass is where the
   sequencer's account says.
 - Each job has the size and the glass that were ordered. A unit never has two pieces of glass for
@@ -95,24 +117,28 @@ empty if there's none, and that glass moves just as it's commanded to.
 
 **The sequencer's account** of the line (src/floor.stet):
 - The assembly rack is only ever full when there's a complete set on it, which can be assembled.
+- The panes in a machine were all ordered in the same glass, even those that came from a record.
 - A pane starts uncut, and goes through cutting, tempering and washing in that order, skipping none.
   It only goes on from a machine once its job is marked done, and a `done` report can only mark the
-  pane that it names, in the machine that it names. Moving one pane leaves the others alone.
+  pane that it names, in the machine that it names. A move leaves the other panes alone.
 - A pane that's reported broken leaves the line. Its first loss queues one replacement for cutting,
   or abandons the order if its remakes are used up. No later report of it queues another, and
   nothing but a loss does.
 - A closed order stays as it was recorded, except that it's marked damaged if one of the panes that
   went into it is lost.
 - The record is made from that account, and the next run starts from exactly the recorded units and
-  closed orders. On the same racks, the floor never refuses them. Each order in the file is then
-  either waiting, or the very one that's recorded.
+  closed orders. With the same racks and machines, the floor never refuses them. Each order in the
+  file is then either waiting, or the very one that's recorded.
 
 **Offline machines** (src/sequencer.stet):
 - No report takes a stage's last online machine offline.
-- A breakage adds one to the count of the machine that was working on the pane, and to no other. It
-  can't count twice. Nothing else changes a count during a run, except that an accepted `done` or
-  `ready` clears it.
-- A report only takes a machine offline for a breakage of its own, at or above the limit.
+- A breakage adds one to the count of the machine that was working on the pane, and to no other,
+  unless a `done` is covering that machine. It can't count twice. Nothing else changes a count
+  during a run, except that an accepted `done` or `ready` clears it.
+- An accepted `done` covers its machine for the rest of the run, or until it has been emptied and
+  loaded again. No report takes it offline meanwhile.
+- A report only takes a machine offline for a counted breakage of its own, at or above the limit,
+  and when every other pane in the machine has been reported done.
 - No `start` is chosen for an offline machine. It stays offline, in the record and in the next run,
   until it reports `ready`, which counts during a stop too.
 
@@ -127,7 +153,10 @@ does.
   `broke` report or a timeout, with the line's limit on remakes.
 - That a run does start when its files are sound.
 - That a machine does go offline for silence or at the limit, that `offline` comes before the
-  `scrap`, and that each count starts a run at zero.
+  `scrap`, that each count starts a run at zero, and that a `done` doesn't cover the next load or
+  the next run.
+- Which panes make up a load, and that a silent furnace goes offline once and loses only its
+  unreported panes.
 - The priorities, defaults, timeouts, opening pause, stopping, log, summary and exit codes.
 - Reading and writing JSON, refusing a record that lacks a field, and saving the record. The proofs
   stop at the values on either side, and don't say that the last record is made from the account as
