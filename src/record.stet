@@ -92,7 +92,14 @@ pub fn Record.resume(self, line: Line, orders: [Order]) -> Sequencer {
   }
 
   // An order that the record knows isn't made again, so a reused id would lose the new order.
-  for order in orders {
+  for at, order in orders {
+    // The proof is slow without this.
+    invariant every seen in orders[..at] {
+      not floor.knows(seen.id)
+        or floor.open.get(seen.id)?.order == seen
+        or floor.closed.get(seen.id)?.order == seen
+    }
+
     recorded = floor.open.get(order.id)?.order else floor.closed.get(order.id)?.order
     if recorded is some(earlier) and earlier != order {
       fail error.other("record.json has a different order with the id {order.id}")
