@@ -1,10 +1,11 @@
 # Notes
 
 ## Open questions
-- **Should a bad furnace go offline when its load ends by an abandoned order?** It only goes offline
-  at a breakage of the load's last unreported pane. If an abandoned order takes the last ones away
-  instead, even at that very breakage, it stays online with its count, and gets another load. With
-  `remakes` at 0 and two panes of one glass in each unit, that can go on all day.
+- **When should a furnace give up waiting for its `smallest_load`?** The ticket never has it give
+  up, but then the day's last panes, a rare glass or a small rack would halt the line for good,
+  against rule 5. So a short load is fired just when the line has stalled (rule 11). That's as late
+  as it can be: a rare glass may wait until the end of the day, and a furnace waits for the washers
+  even when there's nothing left to cut. Should it go sooner, or after a time limit?
 
 ## Rules that must always hold
 1. No rack ever holds more than its capacity. A furnace holds one load at a time: all of one glass,
@@ -21,6 +22,12 @@
 8. Each breakage counts at most once, and only against the machine that was working on the pane.
 9. A load with a pane reported done in this run never takes its furnace offline for breakages, in
    whatever order the reports come.
+10. Except during a stop, an empty, online furnace never waits while the cut rack holds its smallest
+    load of one glass.
+11. A load is only below its furnace's `smallest_load` if the line has stalled: no job is running,
+    no other move can be made, and each stage has an online machine.
+12. Where every `smallest_load` is 1, a load is the cut rack's oldest pane and then the others of
+    its glass, by oldest unit and position, up to the furnace's limit.
 
 ## Other rules
 - A stop finishes the running jobs only, and not their orders.
@@ -52,17 +59,22 @@
   an order twice, lacks a field or has an unknown one, or if another run is using the state folder.
   The record is left as it is. A furnace's finished panes count as part of its load.
 - A pane that's lost to a silent machine uses up one of its remakes, as a broken one does.
-- If every machine of a stage is offline, the line waits for a `ready` or a stop.
+- If every machine of a stage is offline, the line waits for a `ready` or a stop, and no short load
+  is fired meanwhile.
+- A stalled line gets one short load, unless it's stopping. The first online furnace in the file
+  makes it up as if its `smallest_load` were 1, and the others go on waiting for theirs.
 - An offline machine that's taken out of the line file stays in the record as offline, so it's still
   offline if it's put back.
 - A `ready` for a machine that's online is ignored, so it doesn't clear that machine's breakages.
 - Any `ready` that's read after the breakage or the timeout brings the machine back, even if the
   `offline` command hasn't been written yet.
 - A stage's last online machine goes on counting its breakages. Once another is ready, its next one
-  takes it offline, unless a `done` comes first. In a load, that has to be the last unreported pane.
+  takes it offline, unless a `done` comes first. In a load, it has to leave no pane unreported.
 - Only a `done` that's accepted stops a load's breakages from counting. A repeat of one from the last
   run doesn't, and nor does one for a pane that has been scrapped.
 - A pane that's scrapped with its order has left its load, so it's no longer an unreported pane.
+  If a counted breakage abandons its order and so leaves none, the furnace is judged then, and any
+  `offline` comes before the scraps. It isn't judged if the order is abandoned for any other loss.
 - A load's panes share one deadline, which a report on one of them doesn't move. They're retried,
   and scrapped for silence, in the order that they were loaded.
 - A furnace with a limit above 1 is named in the log even if it was never fired. A load that was
