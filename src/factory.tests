@@ -153,7 +153,9 @@ pub fn Factory.repair(edit self, machine: Str) -> Report {
 fn Factory.blame(edit self, job: Job) {
   if @good_loads.has(job.machine) { return }
   @streaks.increment(job.machine)
-  if @jobs.any(other => other.machine == job.machine and other != job) { return }
+  rest = @jobs.filter(other => other.machine == job.machine and other != job)
+  abandons = @cuts[(job.pane.order, job.pane.index)] > @line.remakes
+  if not rest.all(other => abandons and other.pane.order == job.pane.order) { return }
   online = @line.machines.count(machine => {
     machine.stage == job.stage and not (@offline + @due_offline).has(machine.name)
   })

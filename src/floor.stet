@@ -34,6 +34,9 @@ pub PaneId is Shown, FromText {
   }
 }
 
+// Whether losing this pane abandons its order.
+pub fn PaneId.is_last_attempt(self, remakes: Size) -> Bool { @attempt > remakes }
+
 pub data Unit { order: Order, panes: List<Pane> }
   where panes.size == order.glass.size, "must have a pane for each glass in the order"
 
@@ -377,17 +380,19 @@ pub fn Floor.count_at(self, place: Place) -> Int {
   count
 }
 
-// Whether the machine has reported on every pane that it holds, apart from this one.
-pub fn Floor.is_last_unreported(self, id: PaneId, machine: Machine) -> Bool {
+// Whether losing this pane would leave the machine with nothing to report on. If that abandons the
+// order, its other panes go too.
+pub fn Floor.would_end_load(self, id: PaneId, machine: Machine, remakes: Size) -> Bool {
   claim if result {
     every other: PaneId {
       if @pane(other) is some(pane) and pane.place == :machine(machine) {
-        pane.is_done or other == id
+        pane.is_done or other == id or (other.order == id.order and id.attempt > remakes)
       }
     }
   }
 
   @open.all((order, unit) => {
+    if id.is_last_attempt(remakes) and order == id.order { return true }
     pane_ids(order, unit).all(other => {
       pane = unit.panes[other.index]
       pane.place != :machine(machine) or pane.is_done or other == id
@@ -625,7 +630,7 @@ pub fn Floor.lose(edit self, id: PaneId, remakes: Size) -> Loss {
 
   pane = @pane(id) else return @mark_damaged(id)
   if pane.place is :queued { return :ignored }
-  if id.attempt > remakes { return :abandoned(@abandon(id.order)) }
+  if id.is_last_attempt(remakes) { return :abandoned(@abandon(id.order)) }
   put(edit @open, id, Pane { attempt: id.attempt + 1 })
   :remade
 }

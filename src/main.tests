@@ -908,6 +908,53 @@ test "an order that's abandoned in a load leaves the other panes to finish" with
   })
 }
 
+const all_clear: List<Order> = abc[..2].map(each => Order { ..each, glass: ["4 clear", "4 clear"] })
+
+// The last run stopped with these units open, and they're the only orders in the file.
+fn with_units(line: Line, open: [Unit], scene: fn()) {
+  record = Record { status: :stopped, open, closed: [], waiting: [], offline: [] }
+  with_record(record, line, open.map(unit => unit.order), scene)
+}
+
+fn abandoned(id: Str) -> List<Command> {
+  [scrapped(pane(id, 0)), scrapped(pane(id, 1)), :abandon(Abandon { order: id })]
+}
+
+test "a furnace is judged before the scraps, when its breakage abandons the rest of its load"
+    with scenarios {
+  is_last_furnace = each(true, false)
+  var line = Line { ..two_furnaces, remakes: 0, breakages_in_a_row: 2 }
+  if is_last_furnace { line.machines = stations([c1, f1, w1], [("f1", 4)]) }
+  open = all_clear.map(ordered => Unit { order: ordered, panes: [inside(f1), inside(f1)] })
+  with_units(line, open, () => {
+    run = run_with([:stop, broken(clear_a), broken(clear_b)])
+    retries = retries_in_f1([clear_a, pane("A", 1), clear_b, pane("B", 1)])
+    verdict: List<Command> = if is_last_furnace { [] } else { [offline(f1)] }
+    expect run.commands == retries + abandoned("A") + verdict + abandoned("B") + [:end]
+    expect run.exit_code == 1
+    expect run.log[0]
+      == if is_last_furnace {
+        `warning: "f1" has broken glass, 2 in a row, but it's the last one online for tempering`
+      } else {
+        `"f1" has broken glass, 2 in a row, so it goes offline`
+      }
+  })
+}
+
+test "a furnace isn't judged when a breakage on a rack abandons the rest of its load"
+    with scenarios {
+  open = [
+    Unit { order: all_clear[0], panes: [inside(f1), inside(f1)] },
+    Unit { order: abc[1], panes: [inside(f1), on_rack(:cut)] },
+  ]
+
+  with_units(Line { ..two_furnaces, remakes: 0, breakages_in_a_row: 1 }, open, () => {
+    run = run_with([:stop, broken(clear_a), broken(pane("B", 1))])
+    retries = retries_in_f1([clear_a, pane("A", 1), clear_b])
+    expect run.exit_code == 1 and run.commands == retries + abandoned("A") + abandoned("B") + [:end]
+  })
+}
+
 test "breakages don't count once a pane of their load is done" with scenarios {
   with_record(loaded_record(), Line { ..two_furnaces, breakages_in_a_row: 1 }, abc, () => {
     run = run_with([:stop, tempered(clear_a), broken(clear_b), broken(clear_c)])

@@ -1,6 +1,6 @@
 // Decides what the line does next. It takes reports and the time, and returns commands.
 import ./dispatcher { Dispatcher }
-import ./floor { Floor, Pane, PaneId, glass_at, place_before }
+import ./floor { Floor, Outcome, Pane, PaneId, glass_at, place_before }
 import ./line { Line, Machine, Stage, Station }
 import ./messages { Command, Report }
 import ./orders { Order }
@@ -148,13 +148,13 @@ pub fn Sequencer.receive(edit self, report: Report) -> Receipt {
     }
   }
 
-  // A report only takes a machine offline for a counted breakage, at or above the limit, of its
-  // load's last unreported pane.
+  // A report only takes a machine offline for a counted breakage, at or above the limit, that
+  // leaves its load with no unreported pane.
   claim every name in @offline {
     (old @offline).has(name)
       or (report is :broke(broke)
         and counts_against(old self, name, broke.pane)
-        and is_rest_of_load_done((old self).floor(), broke.pane)
+        and is_load_over((old self).floor(), @floor(), broke.pane)
         and streak_of(self, name) >= @line.breakages_in_a_row)
   }
 
@@ -209,10 +209,13 @@ spec fn counts_against(sequencer: Sequencer, name: Str, id: PaneId) -> Bool {
   is_working_on(sequencer, name, id) and not sequencer.vindicated.has(name)
 }
 
-spec fn is_rest_of_load_done(floor: Floor, id: PaneId) -> Bool {
+// Each other pane in this one's machine had been reported done, or has gone with this one's order.
+spec fn is_load_over(before: Floor, after: Floor, id: PaneId) -> Bool {
   every other: PaneId {
-    if floor.pane(other) is some(pane) and pane.place == floor.pane(id)?.place {
-      pane.is_done or other == id
+    if before.pane(other) is some(pane) and pane.place == before.pane(id)?.place {
+      pane.is_done
+        or other == id
+        or (other.order == id.order and after.closed.get(id.order)?.outcome == Outcome.abandoned)
     }
   }
 }
@@ -297,7 +300,7 @@ fn Sequencer.count_breakage(edit self, broken: PaneId, machine: Machine) -> Rece
   if streak.panes < @line.breakages_in_a_row { return :accepted }
 
   // Another pane of the load may yet be reported done.
-  if not @floor().is_last_unreported(broken, machine) { return :accepted }
+  if not @floor().would_end_load(broken, machine, @line.remakes) { return :accepted }
   if not @has_stand_in(machine) { return :kept_online(streak) }
   @take_offline(machine.name)
   :taken_offline(streak)

@@ -25,16 +25,20 @@ fn Rig.new(line: Line, orders: [Order]) -> Rig {
   rig
 }
 
-// A machine with a job has to go offline just when it has had all its time.
+// A machine with a job has to go offline just when it has had all its time, or has been judged at a
+// breakage that takes that job away.
 fn Rig.advance(edit self) {
-  verdicts = @factory.jobs.map(job => (copy job.machine, @has_had_its_time(job)))
+  verdicts = @factory.jobs.map(job => {
+    (copy job.machine, @has_had_its_time(job) or @factory.due_offline.has(job.machine))
+  })
+
   for command in @sequencer.advance(@now) {
     if command is :start(job) | :retry(job) { @sent.get_or_insert(job, []).push(@now) }
     @factory.obey(command)
   }
 
   @sequencer.start_timers(@now)
-  for (machine, is_silent) in verdicts { expect @factory.offline.has(machine) == is_silent }
+  for (machine, is_due) in verdicts { expect @factory.offline.has(machine) == is_due }
 }
 
 fn Rig.has_had_its_time(self, job: Job) -> Bool {
@@ -421,12 +425,35 @@ test "a pane that's scrapped with its order has left its load" {
   expect rig.factory.offline == ["f1"]
 }
 
-test "a load that ends with an abandoned order's unreported pane keeps its furnace online" {
-  line = Line { ..line_with_furnaces(2, 4), remakes: 0, breakages_in_a_row: 1 }
+test "a breakage that ends its load by abandoning its order has the furnace judged" {
+  line = Line { ..line_with_furnaces(2, 4), remakes: each(0, 1), breakages_in_a_row: each(1, 2) }
   var rig = Rig.loaded(line, [order("A")])
-  rig.tell(rig.factory.break_pane(pane("A", 0)))
-  expect rig.factory.abandoned == ["A"] and rig.factory.offline.is_empty()
-  expect streak(rig, "f1") == 1 and rig.sequencer.next_deadline() is none
+  rig.tell(rig.factory.break_pane(pane("A", each(0, 1))))
+  is_abandoned = line.remakes == 0
+  expect rig.factory.abandoned.has("A") == is_abandoned
+  expect rig.factory.offline.has("f1") == (is_abandoned and line.breakages_in_a_row == 1)
+  expect streak(rig, "f1") == 1 and (rig.sequencer.next_deadline() is none) == is_abandoned
+}
+
+test "a furnace isn't judged if its load ends with an order that's abandoned for a loss elsewhere" {
+  line = Line { ..line_with_furnaces(2, 4), remakes: 0, breakages_in_a_row: 1 }
+  var rig = Rig.loaded(line)
+  for id in [pane("A", 0), pane("B", 1)] { rig.tell(rig.factory.break_pane(id)) }
+  expect rig.factory.abandoned == ["A", "B"] and rig.factory.offline.is_empty()
+  expect streak(rig, "f1") == 1 and rig.running() == "f1 C/1#1, f2 C/2#1"
+}
+
+test "with no remakes, a furnace that breaks everything goes offline, and spares the other orders" {
+  line = Line { ..line_with_furnaces(6, 4), remakes: 0 }
+  var rig = Rig.loaded(line, List.filled_by(60, n => order("U{n}")))
+  while not rig.sequencer.is_over() {
+    job = copy rig.factory.jobs[0]
+    rig.tell(
+      if job.machine == "f1" { rig.factory.break_pane(job.pane) } else { rig.factory.finish(0) }
+    )
+  }
+
+  expect rig.factory.offline == ["f1"] and rig.factory.abandoned == ["U0", "U1", "U2"]
 }
 
 test "with loads of 12, one furnace on a 200-second cycle tempers 300 units in under six hours" {
