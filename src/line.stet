@@ -18,9 +18,15 @@ pub data Machine { name: Name, stage: Stage }
 pub type LoadLimit = Int where it >= 1, "must be at least 1"
 
 // A machine with today's settings. The record only names the Machine, so these can change.
-pub data Station { name: Name, stage: Stage, panes_per_load: LoadLimit = 1 }
-  where panes_per_load == 1 or stage is :tempering,
-    "panes_per_load can only be above 1 on a furnace"
+pub data Station {
+  name: Name,
+  stage: Stage,
+  panes_per_load: LoadLimit = 1,
+  smallest_load: LoadLimit = 1,  // How many panes of one glass it waits for.
+}
+  where smallest_load == 1 or stage is :tempering, "smallest_load can only be above 1 on a furnace",
+    panes_per_load == 1 or stage is :tempering, "panes_per_load can only be above 1 on a furnace",
+    smallest_load <= panes_per_load, "smallest_load can't be above panes_per_load"
 
 pub fn Station.machine(self) -> Machine { Machine { name: @name, stage: @stage } }
 

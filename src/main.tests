@@ -575,6 +575,23 @@ test "panes_per_load is a whole number from 1 up, and only a furnace's can be ab
   })
 }
 
+test "smallest_load is a whole number up to panes_per_load, and only a furnace's can be above 1"
+    with scenarios {
+  (stage, limit) = each(("cutting", 1), ("tempering", 1), ("tempering", 4), ("washing", 1))
+  value = each("1", "2", "4", "5", "0", "-1", "1.5", `"two"`, "null")
+  is_allowed = value == "1" or (limit == 4 and value is "2" | "4")
+  fields = "\"panes_per_load\": {limit}, \"smallest_load\": {value}"
+  with_files(plain_line.replace("\"{stage}\"", "\"{stage}\", {fields}"), `{"orders":[]}`, () => {
+    result = run_command(arguments)
+    if is_allowed {
+      expect result.exit_code == 0
+    } else {
+      expect result.exit_code == 2 and result.stdout == ""
+      expect result.stderr.contains("smallest_load")
+    }
+  })
+}
+
 // The tests from here on start from a record that's made for them, on this line.
 const c1 = Machine { name: "c1", stage: :cutting }
 const c2 = Machine { name: "c2", stage: :cutting }
