@@ -1,7 +1,7 @@
 // A fake factory. It follows the glass by the commands alone, and fails the test at any command
 // that would do harm in a real one. It calls none of the program's logic.
 import ./floor { PaneId, Unit }
-import ./line { Line }
+import ./line { Line, Stage, Station }
 import ./messages { Broke, Command, Done, Fire, Job, Ready, Report }
 import ./orders { Order }
 
@@ -91,7 +91,12 @@ fn Factory.start(edit self, job: Job) {
   expect @count_at(job.machine) == @unfired.size and not @abandoned.has(job.pane.order)
   expect not @offline.has(job.machine)
   is_load = station.panes_per_load > 1
-  if is_load and @unfired.is_empty() { @due_load = @load_for(station.panes_per_load) }
+  if is_load and @unfired.is_empty() {
+    goes_short = @is_stalled() and @free_machines(:tempering)[0] == station
+    smallest = if goes_short { 1 } else { station.smallest_load }
+    @due_load = @load_for(smallest, station.panes_per_load)
+  }
+
   if job.stage is :cutting {
     // The first cut is the order's, and each other one answers one loss.
     key = (job.pane.order, job.pane.index)
@@ -108,13 +113,53 @@ fn Factory.start(edit self, job: Job) {
 }
 
 // The cut rack's oldest pane, and its others of the same glass, by oldest unit and then position.
-fn Factory.load_for(self, limit: Int) -> List<PaneId> {
+// A glass that has fewer than `smallest` panes there is passed over.
+fn Factory.load_for(self, smallest: Int, limit: Int) -> List<PaneId> {
   rack = @glass.keys().filter(id => @glass[id].at == "cut rack").sorted_by(id => {
     (@orders.find_where(order => order.id == id.order) else panic("an unknown order"), id.index)
   })
 
-  alike = rack.filter(id => @glass[id].cut_as.glass == @glass[rack[0]].cut_as.glass)
-  copy alike.first_items(limit)
+  for oldest in rack {
+    alike = rack.filter(id => @glass[id].cut_as.glass == @glass[oldest].cut_as.glass)
+    if alike.size >= smallest { return copy alike.first_items(limit) }
+  }
+
+  []
+}
+
+fn Factory.online_machines(self, stage: Stage) -> List<Station> {
+  @line.machines.filter(each => each.stage == stage and not @offline.has(each.name))
+}
+
+fn Factory.free_machines(self, stage: Stage) -> List<Station> {
+  @online_machines(stage).filter(each => @count_at(each.name) == 0)
+}
+
+// Whether the cut rack holds the smallest load of a furnace that's empty and online.
+pub fn Factory.could_load_a_furnace(self) -> Bool {
+  @free_machines(:tempering).any(each => not @load_for(each.smallest_load, 1).is_empty())
+}
+
+// Each stage has an online machine, and yet nothing but a short load would ever move a pane.
+fn Factory.is_stalled(self) -> Bool {
+  is_rack_full = @count_at("cut rack") == @line.racks.cut
+  @jobs.is_empty()
+    and Stage.all.all(stage => not @online_machines(stage).is_empty())
+    and @glass.all((_, glass) => {
+      glass.at is "cut rack" | "assembly rack" or (glass.stages_done == 1 and is_rack_full)
+    })
+    and not @could_load_a_furnace()
+    and (@free_machines(:cutting).is_empty() or not @has_more_to_cut())
+}
+
+// Whether a started order lacks a pane, or the assembly rack has room for the next order.
+fn Factory.has_more_to_cut(self) -> Bool {
+  left = @orders.filter(order => not @assembled.has(order.id) and not @abandoned.has(order.id))
+  started = left.filter(order => @cuts.has((order.id, 0)))
+  panes = started.sum(order => order.glass.size)
+  @glass.size < panes
+    or (left.get(started.size) is some(next)
+      and panes - started.size + next.glass.size <= @line.racks.assembly)
 }
 
 fn Factory.assemble(edit self, order_id: Str, panes: [PaneId]) {

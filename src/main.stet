@@ -32,8 +32,8 @@ claim never uses Stdout except [worker.send, cli.read, cli.report]
 claim never uses worker.send except [worker.direct]
 claim never uses worker.direct except [worker.run]
 
-// Nor is there a way around the claim that an offline machine gets no job.
-claim never uses Dispatcher.start except [Sequencer.start_jobs]
+// Nor is there a way around the claims that an offline machine gets no job.
+claim never uses Dispatcher.start except [Sequencer.start_jobs, Sequencer.start_short_load]
 
 // No glass moves until the record says that a run is under way.
 claim before worker.run(_, _) {

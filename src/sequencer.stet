@@ -1,6 +1,6 @@
 // Decides what the line does next. It takes reports and the time, and returns commands.
 import ./dispatcher { Dispatcher }
-import ./floor { Floor, Outcome, Pane, PaneId, glass_at, place_before }
+import ./floor { Floor, Outcome, Pane, PaneId, Place, glass_at, place_before }
 import ./line { Line, Machine, Stage, Station }
 import ./messages { Command, Report }
 import ./orders { Order }
@@ -252,6 +252,7 @@ pub fn Sequencer.advance(edit self, now: MonotonicTime) -> List<Command> {
       if not @is_stopping { @start_jobs(stage) }
     }
 
+    if @dispatcher.commands.size == before and @has_nothing_to_wait_for() { @start_short_load() }
     if @dispatcher.commands.size == before { return @dispatcher.take_commands() }
   }
 }
@@ -351,18 +352,40 @@ fn Sequencer.start_jobs(edit self, stage: Stage) {
   claim identical(@offline, old @offline)
 
   for station in @idle_stations(stage) {
-    machine = station.machine()
-    load = @next_load(station) else return
-    if not @dispatcher.start(load, machine) {
-      panic("the machine is idle and the load waits for it")
+    if @next_load(station) is some(load) {
+      @start(load, station.machine())
+    } else if station.smallest_load == 1 {
+      return  // It would have taken any pane, so there's none for the others either.
     }
+  }
+}
 
-    @vindicated.swap_remove(machine.name)
-    for pane in load { @await_report(pane, machine) }
-    if edit @fired.get(machine.name) is some(tally) {
-      tally.loads += 1
-      tally.panes += load.size
-    }
+// No report is due that could get the line moving: no job is running, and no stage needs a `ready`.
+fn Sequencer.has_nothing_to_wait_for(self) -> Bool {
+  @running.is_empty() and Stage.all.all(stage => {
+    @line.machines.any(station => station.stage == stage and not @offline.has(station.name))
+  })
+}
+
+// The line has stalled, so a fuller load will never come. Every order has to end, so the first
+// furnace takes what there is.
+fn Sequencer.start_short_load(edit self) {
+  claim before Dispatcher.start(_, _, machine) { not (old @offline).has(machine.name) }
+  claim identical(@offline, old @offline)
+
+  if @is_stopping { return }
+  [furnace, ..] = @idle_stations(:tempering) else return
+  load = oldest_load(@floor(), Station { ..furnace, smallest_load: 1 }) else return
+  @start(load, furnace.machine())
+}
+
+fn Sequencer.start(edit self, load: [PaneId], machine: Machine) {
+  if not @dispatcher.start(load, machine) { panic("the machine is idle and the load waits for it") }
+  @vindicated.swap_remove(machine.name)
+  for pane in load { @await_report(pane, machine) }
+  if edit @fired.get(machine.name) is some(tally) {
+    tally.loads += 1
+    tally.panes += load.size
   }
 }
 
@@ -396,13 +419,15 @@ fn Sequencer.next_load(edit self, station: Station) -> List<PaneId>? {
   oldest_load(@floor(), station)
 }
 
-// The oldest pane that waits for this station, and then as many of the same glass as it takes.
+// The oldest pane that waits for this station, and then as many of the same glass as it takes. It
+// passes over each glass that can't make its smallest load.
 fn oldest_load(floor: Floor, station: Station) -> List<PaneId>? {
   place = place_before(station.stage)
+  scarce = scarce_glass(floor, place, station.smallest_load)
   var load = List<PaneId>()
   for order, unit in floor.open {
     for index, pane in unit.panes {
-      if pane.place != place { continue }
+      if pane.place != place or scarce.has(unit.order.glass[index]) { continue }
       if load.first() is some(first) and floor.glass_for(first) != unit.order.glass[index] {
         continue
       }
@@ -413,6 +438,19 @@ fn oldest_load(floor: Floor, station: Station) -> List<PaneId>? {
   }
 
   if load.is_empty() { none } else { load }
+}
+
+// The kinds of glass that have some panes at this place, but not enough.
+fn scarce_glass(floor: Floor, place: Place, enough: Int) -> Set<Text> {
+  if enough == 1 { return Set() }
+  var counts = Map<Text, Int>()
+  for _, unit in floor.open {
+    for index, pane in unit.panes {
+      if pane.place == place { counts.increment(unit.order.glass[index]) }
+    }
+  }
+
+  Set.of(counts.keys().filter(glass => counts[glass] < enough))
 }
 
 // Lists the oldest unit's panes first.

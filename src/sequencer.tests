@@ -39,6 +39,7 @@ fn Rig.advance(edit self) {
 
   @sequencer.start_timers(@now)
   for (machine, is_due) in verdicts { expect @factory.offline.has(machine) == is_due }
+  expect @sequencer.is_stopping or not @factory.could_load_a_furnace()
 }
 
 fn Rig.has_had_its_time(self, job: Job) -> Bool {
@@ -475,6 +476,79 @@ test "with loads of 12, one furnace on a 200-second cycle tempers 300 units in u
 
 const three_kinds: List<Name> = ["4 clear", "4 low-e", "6 clear"]
 
+// Each furnace takes four panes, and waits for this many.
+fn line_with_smallest_loads(smallest: [Int], cutters: Size = 6) -> Line {
+  var machines =
+    stations(List.filled_by(cutters, n => Machine { ..cutter, name: "c{n}" }) + [washer])
+  for n, smallest_load in smallest {
+    machines.push(Station { name: "f{n + 1}", stage: :tempering, panes_per_load: 4, smallest_load })
+  }
+
+  Line { machines, racks: Racks { cut: 6, tempered: 4, assembly: 8 } }
+}
+
+// A/1 is the only satin pane.
+fn orders_with_satin() -> List<Order> {
+  var orders = three_orders()
+  orders[0].glass = ["4 satin", "4 low-e"]
+  orders
+}
+
+test "a furnace passes over each glass that can't make its smallest load, and the next chooses" {
+  rig = Rig.loaded(line_with_smallest_loads([4, 3, 1]), orders_with_satin() + [order("D")])
+  expect rig.loads() == ["f2 A/2#1 B/2#1 C/2#1", "f3 A/1#1"]
+}
+
+test "a furnace is loaded as soon as its smallest load has been cut" {
+  var rig = Rig(line_with_smallest_loads([3]), [order("A"), order("B")])
+  for machine in ["c0", "c3"] { rig.finish(machine) }
+  expect rig.loads().is_empty()
+  rig.finish("c1")
+  expect rig.loads() == ["f1 A/1#1 A/2#1 B/2#1"]
+}
+
+test "a stalled line gets one short load at a time, the oldest first, in its first furnace" {
+  var rig = Rig.loaded(line_with_smallest_loads([4, 4]), orders_with_satin())
+  rig.finish("f1")
+  expect rig.loads() == ["f1 A/1#1"] and rig.running() == "washer A/1#1"
+  while not rig.sequencer.is_over() { rig.tell(rig.factory.finish(0)) }
+  expect rig.loads()[1..] == ["f1 A/2#1 B/2#1 C/2#1", "f1 B/1#1 C/1#1"]
+  expect rig.factory.assembled == ["A", "B", "C"]
+}
+
+test "every order is made, even if a rack is too small ever to gather a smallest load" {
+  racks = Racks { cut: each(1, 3, 6), tempered: 1, assembly: each(2, 8) }
+  var rig = Rig(Line { ..line_with_smallest_loads([4], each(1, 6)), racks }, orders_with_satin())
+  while not rig.sequencer.is_over() { rig.tell(rig.factory.finish(0)) }
+  expect rig.factory.assembled.sorted() == ["A", "B", "C"]
+}
+
+test "a short load doesn't wait for an offline furnace that would have taken it" {
+  var rig = Rig.loaded(Line { ..line_with_smallest_loads([1, 4]), retries: 0 }, [order("A")])
+  rig.wait(10m)
+  for machine in ["c0", "c1"] { rig.finish(machine) }
+  expect rig.factory.offline == ["f1"] and rig.loads() == ["f1 A/1#1 A/2#1", "f2 A/1#2 A/2#2"]
+}
+
+test "a furnace goes on waiting while the line waits for a cutter to be ready" {
+  var rig = Rig(Line { ..line_with_smallest_loads([2], cutters: 1), retries: 0 }, [order("A")])
+  rig.finish("c0")
+  rig.wait(10m)
+  expect rig.factory.offline == ["c0"] and rig.running() == ""
+  rig.tell(rig.factory.repair("c0"))
+  rig.finish("c0")
+  expect rig.loads() == ["f1 A/1#1 A/2#2"]
+}
+
+test "a stop starts no short load, and the next run does" {
+  var rig = Rig(line_with_smallest_loads([4]), [order("A")])
+  rig.tell(:stop)
+  for machine in ["c0", "c1"] { rig.finish(machine) }
+  expect rig.sequencer.is_over() and rig.loads().is_empty()
+  rig.restart()
+  expect rig.loads() == ["f1 A/1#1 A/2#1"]
+}
+
 // Without loads, no two panes have the same glass. With them, there are up to three kinds.
 fn random_day(edit rng: random.Rng, has_loads: Bool) -> (Line, List<Order>) {
   var machines = List<Station>(), orders = List<Order>()
@@ -506,6 +580,15 @@ fn random_day(edit rng: random.Rng, has_loads: Bool) -> (Line, List<Order>) {
   }
 
   (line, orders)
+}
+
+// Gives each furnace any smallest load that it may have, however small the racks are.
+fn with_waits(line: Line, edit rng: random.Rng) -> Line {
+  machines = line.machines.map(station => {
+    Station { ..station, smallest_load: 1 + rng.below(station.panes_per_load) }
+  })
+
+  Line { ..line, machines }
 }
 
 fn Rig.any_machine(self, edit rng: random.Rng) -> Text {
@@ -544,8 +627,9 @@ test "on any line, through breakages, silences, repeats, stops and restarts, eve
   seed: u64,
 ) {
   var rng = random.new(seed)
-  (line, orders) = random_day(edit rng, has_loads: each(false, true))
-  var rig = Rig(line, orders)
+  (has_loads, has_waits) = each((false, false), (true, false), (true, true))
+  (line, orders) = random_day(edit rng, has_loads)
+  var rig = Rig(if has_waits { with_waits(line, edit rng) } else { line }, orders)
   while not rig.sequencer.is_over() { rig.random_event(edit rng) }
   rig.factory.expect_day_done()
 }
@@ -555,7 +639,7 @@ test "at any stage, a machine that breaks every pane costs no order, and only a 
   stage: Stage,
 ) {
   var rng = random.new(seed)
-  has_loads = each(false, true)
+  (has_loads, has_waits) = each((false, false), (true, false), (true, true))
   (sound, orders) = random_day(edit rng, has_loads)
   panes_per_load = if has_loads and stage is :tempering { 2 + rng.below(3) } else { 1 }
   var machines: List<Station> = copy sound.machines
@@ -563,7 +647,7 @@ test "at any stage, a machine that breaks every pane costs no order, and only a 
 
   // One pane may take every breakage, so it needs that many remakes.
   line = Line { ..sound, machines, remakes: sound.breakages_in_a_row }
-  var rig = Rig(line, orders)
+  var rig = Rig(if has_waits { with_waits(line, edit rng) } else { line }, orders)
   while not rig.sequencer.is_over() {
     job = copy rig.factory.jobs[rng.below(rig.factory.jobs.size)]
     if job.machine == "bad" {
