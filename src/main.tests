@@ -7,7 +7,7 @@ import sim
 import tasks
 import ./factory { Factory }
 import ./floor { Closed, Pane, PaneId, Unit }
-import ./line { Machine, Rack, Racks }
+import ./line { Machine, Rack, Racks, Station }
 import ./messages { Abandon, Broke, Command, Done, Job, Offline, Ready, Report, Scrap, Unload }
 import ./samples { order, pane, stations }
 
@@ -996,6 +996,55 @@ test "a record is refused and kept if a furnace holds too many panes, or mixed g
     run = run_with([:stop])
     expect run.exit_code == 2 and run.commands.is_empty()
     expect read_file("state/record.json") == record.text()
+  })
+}
+
+fn line_with_smallest_load(smallest_load: Int) -> Line {
+  var machines = stations([c1, f1, w1], [("f1", 4)])
+  machines[1] = Station { ..machines[1], smallest_load }
+  Line { machines, racks: Racks { cut: 6, tempered: 2, assembly: 8 } }
+}
+
+test "a recorded load goes on, even if it's below its furnace's smallest load" with scenarios {
+  with_units(line_with_smallest_load(4), loaded_record().open[..2], () => {
+    run = run_with([:stop, tempered(clear_b), tempered(clear_a)])
+    expect run.commands
+      == retries_in_f1([clear_a, clear_b]) + [unloaded(clear_a), unloaded(clear_b), :end]
+    expect run.exit_code == 0
+  })
+}
+
+test "a stop starts no load, even when the smallest load has been cut" with scenarios {
+  open = [
+    Unit { order: all_clear[0], panes: [on_rack(:cut), on_rack(:cut)] },
+    Unit { order: all_clear[1], panes: [inside(c1), Pane {}] },
+  ]
+
+  job = Job {
+    machine: "c1",
+    stage: :cutting,
+    pane: clear_b,
+    glass: "4 clear",
+    width_mm: 450,
+    height_mm: 1200,
+  }
+
+  with_units(line_with_smallest_load(3), open, () => {
+    run = run_with([:stop, :done(Done { machine: "c1", pane: clear_b })])
+    expect run.commands
+      == [:retry(job), :unload(Unload { machine: "c1", pane: clear_b, rack: :cut }), :end]
+    expect run.exit_code == 0
+  })
+}
+
+test "a day whose panes never make a smallest load still ends" with scenarios {
+  with_files(json.encode(line_with_smallest_load(4)), json.encode(Orders { orders: abc }), () => {
+    var shift = Shift()
+    expect shift.run_out() == 0
+    expect shift.process.stderr().lines() == [
+      `"f1" was fired with 2 load(s) and 6 pane(s)`,
+      "3 assembled, 0 abandoned, 0 damaged, 0 unfinished",
+    ]
   })
 }
 
