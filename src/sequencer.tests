@@ -457,13 +457,13 @@ test "with no remakes, a furnace that breaks everything goes offline, and spares
   expect rig.factory.offline == ["f1"] and rig.factory.abandoned == ["U0", "U1", "U2"]
 }
 
-test "with loads of 12, one furnace on a 200-second cycle tempers 300 units in under six hours" {
+// Plays a day of 300 units, and returns the size of each load.
+fn loads_for_300_units(line: Line) -> List<Int> {
   orders = List.filled_by(300, n => {
     Order { ..order("U{n}"), glass: copy three_kinds[..if n % 3 == 0 { 3 } else { 2 }] }
   })
 
-  machines = stations([cutter, furnace, washer], [("furnace", 12)])
-  var rig = Rig(Line { machines, racks: Racks { cut: 24, tempered: 12, assembly: 40 } }, orders)
+  var rig = Rig(line, orders)
   while not rig.sequencer.is_over() {
     // The cutter and the washer are quick, so they catch up during each cycle.
     index = rig.factory.jobs.find_where(job => job.stage is not :tempering) else 0
@@ -471,7 +471,24 @@ test "with loads of 12, one furnace on a 200-second cycle tempers 300 units in u
   }
 
   rig.factory.expect_day_done()
-  expect 200s * rig.factory.fired.size < 6h
+  rig.factory.fired.map(fire => fire.panes.size)
+}
+
+const roomy_racks = Racks { cut: 24, tempered: 12, assembly: 40 }
+
+test "with loads of 12, one furnace on a 200-second cycle tempers 300 units in under six hours" {
+  machines = stations([cutter, furnace, washer], [("furnace", 12)])
+  expect 200s * loads_for_300_units(Line { machines, racks: roomy_racks }).size < 6h
+}
+
+test "two furnaces of 12 that wait for 8 only fire short loads for the day's last panes" {
+  furnaces = ["f1", "f2"].map(name => {
+    Station { name, stage: :tempering, panes_per_load: 12, smallest_load: 8 }
+  })
+
+  machines = stations([cutter, washer]) + furnaces
+  loads = loads_for_300_units(Line { machines, racks: roomy_racks })
+  expect loads.sum() == 700 and loads[..loads.size - three_kinds.size].all(size => size >= 8)
 }
 
 const three_kinds: List<Name> = ["4 clear", "4 low-e", "6 clear"]

@@ -1,7 +1,7 @@
 #!/usr/bin/env python3
 # Plays a large day through the built program's real pipes, with breakages, repeated reports and
 # lost jobs, and stops it with SIGTERM partway. A second run has to finish the day. Every other
-# furnace takes loads.
+# furnace takes loads, and half of those wait for a full one.
 import collections, json, os, random, signal, subprocess, sys
 
 ORDERS = int(sys.argv[1]) if len(sys.argv) > 1 else 20_000
@@ -14,7 +14,9 @@ rng = random.Random(1)
 glass = {f"U{n}": rng.choices(["4 clear", "4 low-e"], k=rng.choice([2, 3])) for n in range(ORDERS)}
 LIMITS = {f"tempering{n}": PANES_PER_LOAD
           for n in range(0, MACHINES_PER_STAGE, 2) if PANES_PER_LOAD > 1}
-machines = [{"name": f"{stage}{n}", "stage": stage, "panes_per_load": LIMITS.get(f"{stage}{n}", 1)}
+SMALLEST = {name: PANES_PER_LOAD for name in list(LIMITS)[::2]}
+machines = [{"name": f"{stage}{n}", "stage": stage, "panes_per_load": LIMITS.get(f"{stage}{n}", 1),
+             "smallest_load": SMALLEST.get(f"{stage}{n}", 1)}
             for stage in ["cutting", "tempering", "washing"] for n in range(MACHINES_PER_STAGE)]
 orders = [{"id": id, "width_mm": 600, "height_mm": 900, "glass": glass[id]} for id in glass]
 
@@ -86,6 +88,7 @@ def obey(command):
         jobs = unfired.copy()
         unfired.clear()
         assert command["panes"] == [job["pane"] for job in jobs]
+        assert len(jobs) >= SMALLEST.get(machine, 1) or not any(unreported.values())
         fired_loads[machine] += 1
         fired_panes[machine] += len(jobs)
         return work(machine, jobs)
@@ -153,3 +156,4 @@ assert assembled == set(glass) and not places and not record["open"]
 assert counts["cutting"] == sum(map(len, glass.values())) + counts["broke"]
 assert counts["retry"] > 0 and counts["offline"] > 0 and not left_offline
 assert not LIMITS or fired_panes.total() > fired_loads.total() > 0
+assert not SMALLEST or fired_loads["tempering0"] > 0
