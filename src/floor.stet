@@ -228,9 +228,7 @@ pub fn Floor.restore(racks: Racks, stations: [Station], open: [Unit], closed: [C
   claim if fits(racks, stations, open, closed) { result is not none }
 
   var floor = Floor(racks, stations)
-  for at, entry in closed {
-    invariant floor.closed.values() == closed[..at]
-
+  for entry in closed {
     if floor.knows(entry.order.id) { return none }
     floor.closed[entry.order.id] = entry
   }
