@@ -25,11 +25,19 @@ again. In a factory, the program that drives the machines takes the script's pla
 - **A furnace with `panes_per_load`** above 1 is given loads. The default is 1, and a cutter or a
   washer can't have more.
   - When it's empty and online, it takes the cut rack's oldest pane, and then the others there with
-    exactly the same `glass`, by oldest unit and position, up to its limit. It doesn't wait for
-    more. Furnaces choose in the file's order. Each pane gets a `start`, and one `fire` follows.
+    exactly the same `glass`, by oldest unit and position, up to its limit. Furnaces choose in the
+    file's order. Each pane gets a `start`, and one `fire` follows.
+  - With a `smallest_load` (from 1, the default, up to `panes_per_load`), it passes over each glass
+    that has fewer panes than that on the cut rack. If that leaves none, it waits, and the next
+    furnace chooses.
+  - So that every order ends, a stalled line gets one short load. That's when no job is running, no
+    other move can be made and each stage has an online machine. The first online furnace then
+    chooses as if its `smallest_load` were 1. A stop starts no load, and a recorded load goes on
+    whatever its `smallest_load` now is.
   - Its panes are reported one by one, and unloaded as the tempered rack has room.
   - Its breakages don't count once a pane of that load has been reported done in this run. It only
-    goes offline for them, or is warned about, when the load's last unreported pane breaks.
+    goes offline for them, or is warned about, when the load's last unreported pane breaks, or when
+    a counted breakage abandons its order and so leaves no pane unreported.
   - If it's silent, each unreported pane is retried. When the retries run out, it goes offline, and
     those panes are scrapped and remade. Its finished panes are kept.
   - Before the summary, the log says how many loads and panes it was fired with in this run.
@@ -54,6 +62,10 @@ again. In a factory, the program that drives the machines takes the script's pla
 - **Small racks make small loads.** A load only comes from what's on the cut rack, which all the
   kinds of glass share, and the assembly rack limits how many units are on the line at once. A small
   tempered rack keeps finished panes in the furnace, which delays its next load.
+- **Waiting has no time limit.** A rare glass stays on the cut rack until more of it is cut, a
+  furnace with a lower `smallest_load` takes it, or the line stalls, which may be at the day's end.
+  If the racks seldom gather a `smallest_load`, the line stalls before most loads, and so runs with
+  one furnace that takes turns with the washers.
 - **A `ready` doesn't say which `offline` it answers.** A late repeat of an earlier one brings a
   machine back, even if it has gone offline again since and hasn't been repaired.
 - **A stop only finishes the running jobs,** so it may leave panes on the racks and in the machines.
@@ -138,9 +150,17 @@ empty if there's none, and that glass moves just as it's commanded to.
 - An accepted `done` covers its machine for the rest of the run, or until it has been emptied and
   loaded again. No report takes it offline meanwhile.
 - A report only takes a machine offline for a counted breakage of its own, at or above the limit,
-  and when every other pane in the machine has been reported done.
+  and when every other pane in the machine has been reported done, or goes with the order that this
+  breakage abandons.
 - No `start` is chosen for an offline machine. It stays offline, in the record and in the next run,
   until it reports `ready`, which counts during a stop too.
+
+**Waiting for a load** (src/loads.stet and src/sequencer.stet):
+- When a furnace chooses, it finds a load if the cut rack holds its `smallest_load` of one glass,
+  and any load that it finds is at least that large.
+- The exception, a short load, is only started when the sequencer awaits no report and each stage
+  has an online machine.
+- Nothing is started during a stop.
 
 **Checked as it runs:** the rules for the three files, and that the floor accepts each start, retry
 and assembly that the scheduler chooses. A refusal there would be a bug, and ends the run as a crash
@@ -157,6 +177,8 @@ does.
   the next run.
 - Which panes make up a load, and that a silent furnace goes offline once and loses only its
   unreported panes.
+- That every empty, online furnace gets its turn to choose, that a short load waits until no other
+  move is left, and that the reports that are awaited are just those of the running jobs.
 - The priorities, defaults, timeouts, opening pause, stopping, log, summary and exit codes.
 - Reading and writing JSON, refusing a record that lacks a field, and saving the record. The proofs
   stop at the values on either side, and don't say that the last record is made from the account as
