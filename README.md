@@ -117,15 +117,15 @@ empty if there's none, and that glass moves just as it's commanded to.
 - A load only goes into an empty machine. On a furnace that takes more than one pane, its `start`
   commands are followed at once by one `fire`, which names just those panes, in order. Nothing joins
   the load after that, and no other machine is fired.
-- Each command finds its pane where it expects to. After each batch, all the glass is where the
-  sequencer's account says.
+- Each command finds its pane where it expects to. After each batch of commands, all the glass is
+  where the sequencer's own account of the line says.
 - Each job has the size and the glass that were ordered. A unit never has two pieces of glass for
   one position.
 - A unit is assembled at most once, from one pane for each of its own positions, all of which are on
   the assembly rack. An order is only abandoned once all its glass has been scrapped.
-- Each batch is handed over for writing once, whole and in order, and none follows a failed write.
-  None is written before the record has been saved as `running`, and the record is never saved as
-  `stopped` after a failed write.
+- Each batch is handed over for writing once, whole and in order, and only after the record has been
+  saved as `running`. Once a write is seen to fail, no batch follows, and the record isn't saved as
+  `stopped`. The writing itself, and noticing that it failed, are only tested.
 
 **The sequencer's account** of the line (src/floor.stet):
 - The assembly rack is only ever full when there's a complete set on it, which can be assembled.
@@ -139,16 +139,15 @@ empty if there's none, and that glass moves just as it's commanded to.
 - A closed order stays as it was recorded, except that it's marked damaged if one of the panes that
   went into it is lost.
 - The record is made from that account, and the next run starts from exactly the recorded units and
-  closed orders. With the same racks and machines, the floor never refuses them. Each order in the
-  file is then either waiting, or the very one that's recorded.
+  closed orders. With the same racks and machines, they always fit. Each order in the file starts
+  that run as waiting, unless the record has it with the same id, size and glass.
 
 **Offline machines** (src/sequencer.stet):
-- No report takes a stage's last online machine offline.
-- A breakage adds one to the count of the machine that was working on the pane, and to no other,
-  unless a `done` is covering that machine. It can't count twice. Nothing else changes a count
-  during a run, except that an accepted `done` or `ready` clears it.
-- An accepted `done` covers its machine for the rest of the run, or until it has been emptied and
-  loaded again. No report takes it offline meanwhile.
+- No report takes a stage's last online machine offline, though silence can.
+- Once a machine's `done` is accepted, no breakage counts against it and no report takes it offline,
+  until it's loaded again or the run ends.
+- Otherwise, a pane that breaks during a job counts once, and only against that job's machine.
+  Nothing else changes a count during a run, except that an accepted `done` or `ready` clears it.
 - A report only takes a machine offline for a counted breakage of its own, at or above the limit,
   and when every other pane in the machine has been reported done, or goes with the order that this
   breakage abandons.
@@ -156,15 +155,19 @@ empty if there's none, and that glass moves just as it's commanded to.
   until it reports `ready`, which counts during a stop too.
 
 **Waiting for a load** (src/loads.stet and src/sequencer.stet):
-- When a furnace chooses, it finds a load if the cut rack holds its `smallest_load` of one glass,
-  and any load that it finds is at least that large.
-- The exception, a short load, is only started when the sequencer awaits no report and each stage
-  has an online machine.
-- Nothing is started during a stop.
+- A load is only below its furnace's `smallest_load` if the sequencer awaits no report and each
+  stage has an online machine.
+- If the cut rack holds a furnace's `smallest_load` of one glass, the search for a load finds one.
+  That every empty, online furnace searches, and is given what it finds, is only tested.
 
-**Checked as it runs:** the rules for the three files, and that the floor accepts each start, retry
-and assembly that the scheduler chooses. A refusal there would be a bug, and ends the run as a crash
-does.
+**Stopping** (src/sequencer.stet):
+- No `start` is chosen while the run is marked as stopping, though a `retry` may be. That a signal
+  or a `stop` report marks it so, for the rest of the run, is only tested.
+
+**Checked as it runs:**
+- The line file, the orders and the record, when they're read.
+- That each start, retry and assembly keeps the account's rules. One that didn't would be a bug, and
+  would end the run as a crash does.
 
 **Only tested:**
 - That every order ends. The proofs say that no move does harm, and not that one is made.
@@ -173,13 +176,14 @@ does.
   `broke` report or a timeout, with the line's limit on remakes.
 - That a run does start when its files are sound.
 - That a machine does go offline for silence or at the limit, that `offline` comes before the
-  `scrap`, that each count starts a run at zero, and that a `done` doesn't cover the next load or
-  the next run.
+  `scrap`, that each count starts a run at zero, and that a `done` excuses no breakage in the next
+  load or the next run.
 - Which panes make up a load, and that a silent furnace goes offline once and loses only its
   unreported panes.
-- That every empty, online furnace gets its turn to choose, that a short load waits until no other
-  move is left, and that the reports that are awaited are just those of the running jobs.
-- The priorities, defaults, timeouts, opening pause, stopping, log, summary and exit codes.
+- That a short load waits until no other move is left, and that the sequencer awaits a report for
+  each running job, and no others.
+- The priorities, defaults, timeouts, pause before the first move, wait at a stop, log, summary and
+  exit codes.
 - Reading and writing JSON, refusing a record that lacks a field, and saving the record. The proofs
   stop at the values on either side, and don't say that the last record is made from the account as
   it stands at the end of the run.
