@@ -59,3 +59,55 @@ README.md or NOTES.md names each of these gaps. Each was tried, and could hurt a
 - Each stop signal during a job, and readers of the commands and of the log that paused for 20 s.
 - 100,000 orders with waiting furnaces took 63 s, driver included, and a restart on that record took
   1 s. With unlimited racks and 3,000 kinds of glass, 3,000 orders took 28 s.
+
+## 2027-01-07, at 5d3e433
+No new bug. This review looked where the last one didn't: at timeouts, at the disk, and at how the
+program is started and connected. The code hasn't changed since, so that one's bug and gaps stand.
+
+### For the owner to decide
+Each of these was seen, and could hurt a user. README.md or NOTES.md allows each, except that only
+a test allows the failed sync in 11. The numbers go on from the list above.
+
+10. **A furnace that breaks 11 panes of every 12 stays online,** since one `done` excuses its load.
+    With the default limits and a sound furnace beside it, 6 of 60 orders were abandoned and 132
+    panes scrapped. It got no warning in the log, and only went offline at its 13th load, which had
+    no good pane. Should the share that breaks count too?
+11. **A run that moves no glass can still spoil a good record.** After a clean stop, the next run's
+    output was piped to a misspelled driver, so not one byte was written. The run after that said
+    "clear the line and remove record.json". So it did after a start that exited with 2 because the
+    state folder's sync failed (an injected EIO). Should the record stay `stopped` in those cases?
+12. **A breakage that crosses with `end` leaves no trace.** A pane of the day's last unit was
+    reported broken 5 ms after the last `done`. The summary said "1 assembled, 0 abandoned, 0
+    damaged", with exit 0. The driver is meant to keep that report, but a next run on the same
+    orders had ended the same way before it was sent again, 100 ms in. Should the driver say when
+    it has sent all that it has, at the start and at the end?
+13. **A started order can't be canceled.** With one pane cut, order A was taken out of the file. The
+    next run made it, and the log didn't name it. Should the log say so, or the order be scrapped?
+14. **A `smallest_load` that the cut rack can't hold is accepted with no warning.** With two furnaces
+    of 12 and a cut rack of 10, a `smallest_load` of 12 left the second furnace unused. 60 orders
+    took 2.1 simulated hours, against 0.9 with 10, for the same 12 firings. Should it be refused?
+15. **A `ready` that's kept for the next run gives `offline` and then `start`** for that machine, with
+    no `ready` between them. The log's last word on it was "offline until it's ready". A driver that
+    locks a machine at `offline` would refuse the job. Should that `offline` be left out?
+16. **One stop that comes by two routes skips the wait.** A `stop` report and then a first SIGTERM,
+    10 ms apart, ended the run with the cutter still working. The log didn't say that the wait was
+    skipped, and the exit code was 0. Should it take two signals?
+17. **An unread log halts the line, and a `stop` report too.** With the log's pipe full, one repeated
+    report held up every command until the pipe was read, 15 s later. Should it drop lines instead,
+    and say how many?
+
+### What was tried
+- 2,000 random days (3,528 runs) through the built program in real time, with silent machines, lost
+  reports, reports on either side of the deadline, stops and kept reports. They had 21,309 retries
+  and 9,477 panes lost to silence. A driver followed the glass by the commands alone. Capacities,
+  retries, remakes, records and exit codes were right, and every order ended.
+- A stop by SIGTERM that waited 11 minutes for a silent machine, a signal every 2 ms while a record
+  of 200,000 orders was saved, and a run under `timeout`.
+- Reports through a FIFO, a Unix socket, TCP and a terminal. In 1,200 runs that were suspended past
+  a deadline, the report that was waiting always counted. Also closed streams, and a full device.
+- Up to 20,000 repeated reports a second, which held a move up by 3 s at worst, and floods of them
+  as the run ended. Three million stray reports left the memory at 4 MB.
+- A failure of each disk sync in turn, and a limit on file size. A record of 370 KB that couldn't be
+  saved was printed to its end, even after SIGTERM and with a reader that paused for 8 s.
+- 16 ways to name the state folder, files from pipes, the largest timeout, and 17 odd orders files.
+  One nuisance: "two orders have the same id" doesn't say which id.
