@@ -134,6 +134,35 @@ test "a cutter that breaks every pane costs three panes and no order" with scena
   })
 }
 
+test "a lone washer that breaks every pane costs six panes, and the line waits for its repair"
+    with scenarios {
+  line = Line { ..two_cutters, machines: stations([c1, f1, w1]) }
+  orders = List.filled_by(60, n => order("U{n}"))
+  with_files(json.encode(line), json.encode(Orders { orders }), () => {
+    var shift = Shift()
+    while not shift.factory.jobs.is_empty() {
+      if shift.factory.jobs.first_where(job => job.machine == "w1") is some(job) {
+        shift.tell([shift.factory.break_pane(copy job.pane)])
+      } else {
+        shift.finish_jobs()
+      }
+    }
+
+    shift.pass(24h)
+    expect shift.process.exit_code() is none and shift.process.stdout().count("scrap") == 6
+    expect shift.process.stderr().lines() == [
+      `warning: "w1" has broken glass, 3 in a row, but it's the last one online for washing`,
+      `warning: "w1" has broken glass, 4 in a row, but it's the last one online for washing`,
+      `warning: "w1" has broken glass, 5 in a row, but it's the last one online for washing`,
+      `"w1" has broken glass, 6 in a row, so it goes offline`,
+      `"w1" is offline until it's ready`,
+    ]
+
+    shift.repair_all()
+    expect shift.run_out() == 0 and shift.factory.assembled.size == 60
+  })
+}
+
 test "a breakage that's reported after assembly marks the order as damaged" with scenarios {
   with_plain_line(() => {
     var shift = Shift()
@@ -1003,6 +1032,84 @@ fn line_with_smallest_load(smallest_load: Int) -> Line {
   var machines = stations([c1, f1, w1], [("f1", 4)])
   machines[1] = Station { ..machines[1], smallest_load }
   Line { machines, racks: Racks { cut: 6, tempered: 2, assembly: 8 } }
+}
+
+fn lone_furnace(breakages_in_a_row: Int, panes_per_load: Int = 4) -> Line {
+  Line {
+    machines: stations([c1, f1, w1], [("f1", panes_per_load)]),
+    racks: Racks { cut: 6, tempered: 2, assembly: 8 },
+    breakages_in_a_row,
+  }
+}
+
+// Units of clear glass, for these panes. They're in f1, and the others haven't been cut.
+fn units_in_f1(load: [PaneId]) -> List<Unit> {
+  abc.filter(each => load.any(id => id.order == each.id)).map(each => Unit {
+    order: Order { ..each, glass: ["4 clear", "4 clear"] },
+    panes: List.filled_by(2, at => if load.has(pane(each.id, at)) { inside(f1) } else { Pane {} }),
+  })
+}
+
+test "a last furnace goes offline at twice the limit, even during a stop, and stays offline"
+    with scenarios {
+  all_six = clear_panes.flat_map(id => [id, pane(id.order, 1)])
+  (limit, load) = each((1, copy clear_panes[..2]), (1, copy clear_panes), (3, all_six))
+  with_units(lone_furnace(limit, max(load.size, 4)), units_in_f1(load), () => {
+    run = run_with([Report.stop] + load.map(id => broken(id)))
+    var scraps = load.map(id => scrapped(id))
+    scraps.insert(load.size - 1, offline(f1))
+    expect run.exit_code == 0 and run.commands == retries_in_f1(load) + scraps + [:end]
+    expect run.log[0] == "\"f1\" has broken glass, {load.size} in a row, so it goes offline"
+
+    next = run_with([:stop])
+    expect next.exit_code == 0 and next.commands == [offline(f1), :end]
+    expect next.log[0] == `"f1" is offline until it's ready`
+  })
+}
+
+test "a last furnace is kept below twice the limit, and a repeated report doesn't count"
+    with scenarios {
+  load = [clear_a, pane("A", 1), clear_b]
+  with_units(lone_furnace(2), units_in_f1(load), () => {
+    run = run_with([:stop, broken(clear_a)] + load.map(id => broken(id)))
+    expect run.commands == retries_in_f1(load) + load.map(id => scrapped(id)) + [:end]
+    expect run.exit_code == 0
+      and run.log.has(
+        `warning: "f1" has broken glass, 3 in a row, but it's the last one online for tempering`
+      )
+  })
+}
+
+test "a last furnace is kept at twice the limit, if the rest of its load is done" with scenarios {
+  load = [clear_a, pane("A", 1), clear_b]
+  with_units(lone_furnace(1), units_in_f1(load), () => {
+    run = run_with([:stop, broken(load[0]), broken(load[1]), tempered(clear_b)])
+    expect run.commands
+      == retries_in_f1(load) + [scrapped(load[0]), scrapped(load[1]), unloaded(clear_b), :end]
+    expect run.exit_code == 0
+  })
+}
+
+test "a last furnace goes offline before the scraps, when its breakage abandons the rest of its load"
+    with scenarios {
+  load = [clear_a, pane("A", 1), clear_b, pane("B", 1)]
+  with_units(Line { ..lone_furnace(1), remakes: 0 }, units_in_f1(load), () => {
+    run = run_with([:stop, broken(clear_a), broken(clear_b)])
+    expect run.commands
+      == retries_in_f1(load) + abandoned("A") + [offline(f1)] + abandoned("B") + [:end]
+    expect run.exit_code == 1
+  })
+}
+
+test "a furnace that has become the last one goes offline at twice the limit too" with scenarios {
+  load = [clear_a, pane("A", 1)]
+  open = units_in_f1(load) + [Unit { order: all_clear[1], panes: [inside(f2), Pane {}] }]
+  with_units(Line { ..two_furnaces, breakages_in_a_row: 1 }, open, () => {
+    run = run_with([:stop, broken(clear_b), broken(load[0]), broken(load[1])])
+    expect run.commands[3..]
+      == [offline(f2), scrapped(clear_b), scrapped(load[0]), offline(f1), scrapped(load[1]), :end]
+    expect run.exit_code == 0
+  })
 }
 
 test "a recorded load goes on, even if it's below its furnace's smallest load" with scenarios {
