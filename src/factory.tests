@@ -205,9 +205,8 @@ fn Factory.blame(edit self, job: Job) {
     machine.stage == job.stage and not (@offline + @due_offline).has(machine.name)
   })
 
-  if @streaks[job.machine] >= @line.breakages_in_a_row and online > 1 {
-    @due_offline.push(job.machine)
-  }
+  limit = @line.breakages_in_a_row * if online > 1 { 1 } else { 2 }
+  if @streaks[job.machine] >= limit { @due_offline.push(job.machine) }
 }
 
 fn Factory.ruin(edit self, pane: PaneId) {

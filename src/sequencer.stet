@@ -159,6 +159,16 @@ pub fn Sequencer.receive(edit self, report: Report) -> Receipt {
         and streak_of(self, name) >= @line.breakages_in_a_row)
   }
 
+  // No machine goes on breaking glass past twice the limit, whichever others are online.
+  claim every name: Text {
+    if report is :broke(broke)
+        and counts_against(old self, name, broke.pane)
+        and is_load_over((old self).floor(), @floor(), broke.pane)
+        and streak_of(self, name) >= 2 * @line.breakages_in_a_row {
+      @offline.has(name)
+    }
+  }
+
   // A success vindicates its machine, and a vindicated machine isn't taken offline.
   claim every name: Text {
     @vindicated.has(name)

@@ -677,3 +677,35 @@ test "at any stage, a machine that breaks every pane costs no order, and only a 
   expect rig.factory.assembled.size == orders.size
   expect rig.factory.losses.values().sum() <= line.breakages_in_a_row + panes_per_load - 1
 }
+
+test "however many machines break every pane, each only spoils a few, and repairs save every order" (
+  seed: u64,
+) {
+  var rng = random.new(seed)
+  (has_loads, has_waits) = each((false, false), (true, false), (true, true))
+  (drawn, orders) = random_day(edit rng, has_loads)
+  line = Line { ..drawn, remakes: 1000 }
+  var rig = Rig(if has_waits { with_waits(line, edit rng) } else { line }, orders)
+  var spoiled = Map<Text, Int>()
+  for station in line.machines {
+    if rng.below(3) > 0 { spoiled[station.name] = 0 }
+  }
+
+  while rng.choice(rig.factory.jobs) is some(chosen) {
+    job = copy chosen
+    if not spoiled.has(job.machine) {
+      rig.finish(job.machine)
+      continue
+    }
+
+    rig.tell(rig.factory.break_pane(job.pane))
+    spoiled.increment(job.machine)
+    expect line.machines.all(station => {
+      (spoiled.get(station.name) else 0) < 2 * line.breakages_in_a_row + station.panes_per_load
+    })
+  }
+
+  for machine in copy rig.factory.offline { rig.tell(rig.factory.repair(machine)) }
+  while not rig.sequencer.is_over() { rig.tell(rig.factory.finish(0)) }
+  expect rig.factory.assembled.size == orders.size
+}
