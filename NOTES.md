@@ -15,8 +15,9 @@
 3. A breakage gets exactly one replacement, however often or late it's reported, unless it's the
    one at which the order is abandoned.
 4. A unit is assembled once, from its own panes, each of them cut, tempered, washed and unbroken.
-5. Breakages never take a stage's last online machine offline, and every order ends while each stage
-   has an online machine that answers, whatever the mix of glass and however small the racks.
+5. Breakages take a stage's last online machine offline only at twice the limit or more, and every
+   order ends while each stage has an online machine that answers, whatever the mix of glass and
+   however small the racks.
 6. After a stop, the record says where every pane is, and the next run goes on from there.
 7. An offline machine gets no job until it reports `ready`, even in a later run.
 8. Each breakage counts at most once, and only against the machine that was working on the pane.
@@ -68,8 +69,9 @@
 - A `ready` for a machine that's online is ignored, so it doesn't clear that machine's breakages.
 - Any `ready` that's read after the breakage or the timeout brings the machine back, even if the
   `offline` command hasn't been written yet.
-- A stage's last online machine goes on counting its breakages. Once another is ready, its next one
-  takes it offline, unless a `done` comes first. In a load, it has to leave no pane unreported.
+- A stage's last online machine that's kept goes on counting its breakages. Once another is ready,
+  its next one takes it offline, even below twice the limit, unless a `done` comes first. In a load,
+  it has to leave no pane unreported.
 - Only a `done` that's accepted stops a load's breakages from counting. A repeat of one from the last
   run doesn't, and nor does one for a pane that has been scrapped.
 - A pane that's scrapped with its order has left its load, so it's no longer an unreported pane.

@@ -20,8 +20,9 @@ again. In a factory, the program that drives the machines takes the script's pla
 - **A machine that breaks `breakages_in_a_row` panes** (3) goes offline too, even during a stop, and
   the log says why. A breakage counts if the pane was in the machine, with its job not yet reported
   done. The count is zero at the start of a run, and after each `done` or `ready` that's accepted
-  for the machine. A stage's last online machine is kept, with a warning in the log. Each breakage
-  still uses up a remake, so with a limit above `remakes`, one bad machine can cost orders.
+  for the machine. A stage's last online machine is kept, with a warning in the log, until it
+  reaches twice the limit. Then it goes offline too, and the line waits for a `ready` or a stop. Each
+  breakage still uses up a remake, so a machine that's allowed more than `remakes` can cost orders.
 - **A furnace with `panes_per_load`** above 1 is given loads. The default is 1, and a cutter or a
   washer can't have more.
   - When it's empty and online, it takes the cut rack's oldest pane, and then the others there with
@@ -143,14 +144,15 @@ empty if there's none, and that glass moves just as it's commanded to.
   that run as waiting, unless the record has it with the same id, size and glass.
 
 **Offline machines** (src/sequencer.stet):
-- No report takes a stage's last online machine offline, though silence can.
+- A report only takes a stage's last online machine offline at twice the limit or more, though
+  silence can at any time.
 - Once a machine's `done` is accepted, no breakage counts against it and no report takes it offline,
   until it's loaded again or the run ends.
 - Otherwise, a pane that breaks during a job counts once, and only against that job's machine.
   Nothing else changes a count during a run, except that an accepted `done` or `ready` clears it.
 - A report only takes a machine offline for a counted breakage of its own, at or above the limit,
   and when every other pane in the machine has been reported done, or goes with the order that this
-  breakage abandons.
+  breakage abandons. At twice the limit or more, such a breakage always does.
 - No `start` is chosen for an offline machine. It stays offline, in the record and in the next run,
   until it reports `ready`, which counts during a stop too.
 
@@ -175,9 +177,9 @@ empty if there's none, and that glass moves just as it's commanded to.
 - That the scheduler marks a job done only for a `done` report, and counts a pane as lost only for a
   `broke` report or a timeout, with the line's limit on remakes.
 - That a run does start when its files are sound.
-- That a machine does go offline for silence or at the limit, that `offline` comes before the
-  `scrap`, that each count starts a run at zero, and that a `done` excuses no breakage in the next
-  load or the next run.
+- That a machine does go offline for silence, or at the limit if it isn't the last, that `offline`
+  comes before the `scrap`, that each count starts a run at zero, and that a `done` excuses no
+  breakage in the next load or the next run.
 - Which panes make up a load, and that a silent furnace goes offline once and loses only its
   unreported panes.
 - That a short load waits until no other move is left, and that the sequencer awaits a report for

@@ -70,7 +70,7 @@ pub data Line {
   timeout_seconds: time.Seconds = 10m,  // How long a machine has to report on a job.
   retries: Size = 2,  // How often a job is sent again before its machine is given up on.
   remakes: Size = 3,  // How often one pane is remade before its order is abandoned.
-  breakages_in_a_row: BreakageLimit = 3,  // How many take a machine offline.
+  breakages_in_a_row: BreakageLimit = 3,  // How many take a machine offline, unless it's the last.
 } where timeout_seconds > 0s, "timeout_seconds must be above 0"
 
 pub Line is Json

@@ -48,7 +48,7 @@ pub type Receipt =
   | ignored
   | damaged
   | taken_offline(Streak)
-  | kept_online(Streak)  // It's the last online machine of its stage.
+  | kept_online(Streak)  // It's its stage's last online machine, and is below twice the limit.
 
 // A machine has broken this many panes in a row, which is at or above the line's limit.
 pub data Streak { machine: Machine, panes: Int }
@@ -133,10 +133,8 @@ pub fn Sequencer.receive(edit self, report: Report) -> Receipt {
     @offline.has(name) or (report is :ready(ready) and ready.machine == name)
   }
 
-  // Whatever is reported, each stage that had an online machine still has one.
-  claim every stage: Stage {
-    if has_online_machine(old self, stage) { has_online_machine(self, stage) }
-  }
+  // A report only takes a stage's last online machine offline at twice the limit or more.
+  claim keeps_last_machines(old self, self)
 
   // A breakage counts against the machine that was working on the pane, and no other, unless its
   // load has had a success. The pane then leaves the line, so it can't count again.
@@ -211,6 +209,15 @@ pub fn Sequencer.receive(edit self, report: Report) -> Receipt {
 spec fn has_online_machine(sequencer: Sequencer, stage: Stage) -> Bool {
   any machine in sequencer.line.machines {
     machine.stage == stage and not sequencer.offline.has(machine.name)
+  }
+}
+
+// Each stage that had an online machine still has one, unless that has reached twice the limit.
+spec fn keeps_last_machines(before: Sequencer, after: Sequencer) -> Bool {
+  every station in before.line.machines {
+    before.offline.has(station.name)
+      or has_online_machine(after, station.stage)
+      or streak_of(after, station.name) >= 2 * before.line.breakages_in_a_row
   }
 }
 
@@ -306,9 +313,7 @@ fn Sequencer.machine_working_on(self, id: PaneId) -> Machine? {
 
 fn Sequencer.count_breakage(edit self, broken: PaneId, machine: Machine) -> Receipt {
   proved require @line.has(machine)
-  claim every stage: Stage {
-    if has_online_machine(old self, stage) { has_online_machine(self, stage) }
-  }
+  claim keeps_last_machines(old self, self)
 
   @breakages.get_or_insert(machine.name, 0) += 1
   streak = Streak { machine, panes: @breakages[machine.name] }
@@ -316,7 +321,10 @@ fn Sequencer.count_breakage(edit self, broken: PaneId, machine: Machine) -> Rece
 
   // Another pane of the load may yet be reported done.
   if not @floor().would_end_load(broken, machine, @line.remakes) { return :accepted }
-  if not @has_stand_in(machine) { return :kept_online(streak) }
+
+  // The count is halved, since doubling the limit could overflow.
+  is_below_twice = streak.panes / 2 < @line.breakages_in_a_row
+  if is_below_twice and not @has_stand_in(machine) { return :kept_online(streak) }
   @take_offline(machine.name)
   :taken_offline(streak)
 }
