@@ -1155,6 +1155,27 @@ test "a day whose panes never make a smallest load still ends" with scenarios {
   })
 }
 
+test "cut panes don't wait for an offline cutter that has nothing to cut" with scenarios {
+  line = Line { ..line_with_smallest_load(each(1, 4)), remakes: 0 }
+  with_files(json.encode(line), json.encode(Orders { orders: all_clear }), () => {
+    var shift = Shift()
+    while shift.factory.jobs.find_where(job => job.pane.order == "A") is some(index) {
+      shift.tell([shift.factory.finish(index)])
+    }
+
+    shift.pass(35m)
+    expect shift.factory.offline == ["c1"] and shift.factory.abandoned == ["B"]
+    expect shift.run_out() == 1 and shift.factory.assembled == ["A"]
+  })
+}
+
+test "a stop starts no short load, even if an offline cutter has nothing to cut" with scenarios {
+  with_open_order(line_with_smallest_load(4), [on_rack(:cut), on_rack(:cut)], ["c1"], () => {
+    run = run_with([:stop])
+    expect run.exit_code == 0 and run.commands == [offline(c1), :end]
+  })
+}
+
 test "the log says what each furnace that takes loads was fired with in this run" with scenarios {
   f3 = Machine { name: "f3", stage: :tempering }
   line = Line { ..two_furnaces, machines: stations([c1, f1, f2, f3, w1], [("f1", 2), ("f3", 2)]) }
