@@ -140,11 +140,23 @@ pub fn Factory.could_load_a_furnace(self) -> Bool {
   @free_machines(:tempering).any(each => not @load_for(each.smallest_load, 1).is_empty())
 }
 
-// Each stage has an online machine, and yet nothing but a short load would ever move a pane.
+// A stage that the line can't do without, but that has no online machine.
+pub fn Factory.missing_stage(self) -> Stage? {
+  is_all_cut = @glass.size == @unfinished_orders().sum(order => order.glass.size)
+  Stage.all.first_where(stage => {
+    @online_machines(stage).is_empty() and not (stage is :cutting and is_all_cut)
+  })
+}
+
+fn Factory.unfinished_orders(self) -> List<Order> {
+  @orders.filter(order => not @assembled.has(order.id) and not @abandoned.has(order.id))
+}
+
+// No stage is missing, and yet nothing but a short load would ever move a pane.
 fn Factory.is_stalled(self) -> Bool {
   is_rack_full = @count_at("cut rack") == @line.racks.cut
   @jobs.is_empty()
-    and Stage.all.all(stage => not @online_machines(stage).is_empty())
+    and @missing_stage() is none
     and @glass.all((_, glass) => {
       glass.at is "cut rack" | "assembly rack" or (glass.stages_done == 1 and is_rack_full)
     })
@@ -154,7 +166,7 @@ fn Factory.is_stalled(self) -> Bool {
 
 // Whether a started order lacks a pane, or the assembly rack has room for the next order.
 fn Factory.has_more_to_cut(self) -> Bool {
-  left = @orders.filter(order => not @assembled.has(order.id) and not @abandoned.has(order.id))
+  left = @unfinished_orders()
   started = left.filter(order => @cuts.has((order.id, 0)))
   panes = started.sum(order => order.glass.size)
   @glass.size < panes

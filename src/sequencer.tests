@@ -1,6 +1,7 @@
 import json
 import random
 import ./factory { Factory }
+import ./floor { Unit }
 import ./line { Name, Racks }
 import ./messages { Broke, Done, Job, Offline, Scrap }
 import ./record { Record }
@@ -557,6 +558,26 @@ test "a furnace goes on waiting while the line waits for a cutter to be ready" {
   expect rig.loads() == ["f1 A/1#1 A/2#2"]
 }
 
+test "a short load waits for a furnace and a washer, but for a cutter only if glass is uncut" {
+  line = line_with_smallest_loads([4], cutters: 1)
+  offline = ["c0", "f1", "washer"].filter(_ => each(true, false)).map(name => copy name)
+  is_queued = each(true, false)
+  is_waiting = each(true, false)
+
+  // The assembly rack has no room for B, so even an online cutter leaves it waiting.
+  racks = Racks { ..line.racks, assembly: 2 }
+  cut = Pane { place: :rack(:cut) }
+  unit = Unit { order: order("A"), panes: [cut, if is_queued { Pane {} } else { cut }] }
+  record = Record { status: :stopped, open: [unit], closed: [], waiting: [], offline }
+  var sequencer = record.resume(Line { ..line, racks }, if is_waiting { [order("B")] } else { [] })
+  is_fired = sequencer.advance(Clock.monotonic()).any(command => command is :fire(_))
+  expect is_fired == match offline {
+    [] => not is_queued
+    ["c0"] => not is_queued and not is_waiting
+    else => false
+  }
+}
+
 test "a stop starts no short load, and the next run does" {
   var rig = Rig(line_with_smallest_loads([4]), [order("A")])
   rig.tell(:stop)
@@ -615,12 +636,9 @@ fn Rig.any_machine(self, edit rng: random.Rng) -> Text {
 // One thing happens. A job that finishes may be any of those that are running.
 fn Rig.random_event(edit self, edit rng: random.Rng) {
   if @factory.jobs.is_empty() {
-    // The line may only stand still if a stage has no machine left.
-    machine = @factory.line.machines.first_where(down => {
-      @factory.line.machines.all(
-        other => other.stage != down.stage or @factory.offline.has(other.name)
-      )
-    }) else panic("the line has jammed")
+    // The line may only stand still if a stage that it needs has no machine left.
+    machine = @factory.line.machines.first_where(down => down.stage == @factory.missing_stage())
+      else panic("the line has jammed")
 
     return @tell(@factory.repair(copy machine.name))
   }
@@ -649,6 +667,28 @@ test "on any line, through breakages, silences, repeats, stops and restarts, eve
   var rig = Rig(if has_waits { with_waits(line, edit rng) } else { line }, orders)
   while not rig.sequencer.is_over() { rig.random_event(edit rng) }
   rig.factory.expect_day_done()
+}
+
+test "when a whole stage falls silent for good, the day only stays unfinished if it's needed" (
+  seed: u64,
+) {
+  var rng = random.new(seed)
+  stage = each(Stage.all)
+  (drawn, orders) = random_day(edit rng, has_loads: true)
+  var rig = Rig(with_waits(Line { ..drawn, retries: 0, remakes: 0 }, edit rng), orders)
+
+  // It's during the last few jobs that a stage may have nothing left to do.
+  var answers_left = orders.sum(each => each.glass.size) - rng.below(4)
+  while not rig.factory.jobs.is_empty() {
+    if rig.factory.jobs.find_where(job => job.stage != stage or answers_left > 0) is some(index) {
+      if rig.factory.jobs[index].stage == stage { answers_left -= 1 }
+      rig.tell(rig.factory.finish(index))
+    } else {
+      rig.wait(10m)
+    }
+  }
+
+  expect rig.sequencer.is_over() or rig.factory.missing_stage() == stage
 }
 
 test "at any stage, a machine that breaks every pane costs no order, and only a few panes" (
