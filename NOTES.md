@@ -1,11 +1,11 @@
 # Notes
 
 ## Open questions
-- **When should a furnace give up waiting for its `smallest_load`?** The ticket never has it give
-  up, but then the day's last panes, a rare glass or a small rack would halt the line for good,
-  against rule 5. So a short load is fired just when the line has stalled (rule 11). That's as late
-  as it can be: a rare glass may wait until the end of the day, and a furnace waits for the washers
-  even when there's nothing left to cut. Should it go sooner, or after a time limit?
+- **Should an order that's all cut wait for a cutter that only other orders need?** The ticket says
+  that having no online cutter holds back a short load while any order is waiting or any pane is
+  queued. It also says that an order ends while each stage that it needs has an online machine. They
+  clash for an order whose panes are all cut, but are too few for a load. I kept the first, which is
+  the more exact, so that order waits for a cutter's `ready` (rules 5 and 11).
 
 ## Rules that must always hold
 1. No rack ever holds more than its capacity. A furnace holds one load at a time: all of one glass,
@@ -16,8 +16,9 @@
    one at which the order is abandoned.
 4. A unit is assembled once, from its own panes, each of them cut, tempered, washed and unbroken.
 5. Breakages take a stage's last online machine offline only at twice the limit or more, and every
-   order ends while each stage has an online machine that answers, whatever the mix of glass and
-   however small the racks.
+   order ends while each stage that it needs has an online machine that answers, whatever the mix of
+   glass and however small the racks. One that waits for a fuller load needs a cutter for as long as
+   anything is left to cut.
 6. After a stop, the record says where every pane is, and the next run goes on from there.
 7. An offline machine gets no job until it reports `ready`, even in a later run.
 8. Each breakage counts at most once, and only against the machine that was working on the pane.
@@ -26,7 +27,8 @@
 10. Except during a stop, an empty, online furnace never waits while the cut rack holds its smallest
     load of one glass.
 11. A load is only below its furnace's `smallest_load` if the line has stalled: no job is running,
-    no other move can be made, and each stage has an online machine.
+    no other move can be made, and each stage has an online machine. Cutting only needs one while an
+    order is waiting or a pane is queued.
 12. Where every `smallest_load` is 1, a load is the cut rack's oldest pane and then the others of
     its glass, by oldest unit and position, up to the furnace's limit.
 
@@ -60,8 +62,8 @@
   an order twice, lacks a field or has an unknown one, or if another run is using the state folder.
   The record is left as it is. A furnace's finished panes count as part of its load.
 - A pane that's lost to a silent machine uses up one of its remakes, as a broken one does.
-- If every machine of a stage is offline, the line waits for a `ready` or a stop, and no short load
-  is fired meanwhile.
+- If every machine of a stage that's needed is offline, the line waits for a `ready` or a stop, and
+  no short load is fired meanwhile.
 - A stalled line gets one short load, unless it's stopping. The first online furnace in the file
   makes it up as if its `smallest_load` were 1, and the others go on waiting for theirs.
 - An offline machine that's taken out of the line file stays in the record as offline, so it's still

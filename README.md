@@ -32,9 +32,10 @@ again. In a factory, the program that drives the machines takes the script's pla
     that has fewer panes than that on the cut rack. If that leaves none, it waits, and the next
     furnace chooses.
   - So that every order ends, a stalled line gets one short load. That's when no job is running, no
-    other move can be made and each stage has an online machine. The first online furnace then
-    chooses as if its `smallest_load` were 1. A stop starts no load, and a recorded load goes on
-    whatever its `smallest_load` now is.
+    other move can be made and each stage has an online machine, though no cutter is needed if no
+    order is waiting and no pane is queued for cutting. The first online furnace then chooses as if
+    its `smallest_load` were 1. A stop starts no load, and a recorded load goes on whatever its
+    `smallest_load` now is.
   - Its panes are reported one by one, and unloaded as the tempered rack has room.
   - Its breakages don't count once a pane of that load has been reported done in this run. It only
     goes offline for them, or is warned about, when the load's last unreported pane breaks, or when
@@ -65,8 +66,9 @@ again. In a factory, the program that drives the machines takes the script's pla
   tempered rack keeps finished panes in the furnace, which delays its next load.
 - **Waiting has no time limit.** A rare glass stays on the cut rack until more of it is cut, a
   furnace with a lower `smallest_load` takes it, or the line stalls, which may be at the day's end.
-  If the racks seldom gather a `smallest_load`, the line stalls before most loads, and so runs with
-  one furnace that takes turns with the washers.
+  So if you have rare glass, leave one furnace at a `smallest_load` of 1. If the racks seldom gather
+  a `smallest_load`, the line stalls before most loads, and so runs with one furnace that takes turns
+  with the washers.
 - **A `ready` doesn't say which `offline` it answers.** A late repeat of an earlier one brings a
   machine back, even if it has gone offline again since and hasn't been repaired.
 - **A stop only finishes the running jobs,** so it may leave panes on the racks and in the machines.
@@ -157,8 +159,8 @@ empty if there's none, and that glass moves just as it's commanded to.
   until it reports `ready`, which counts during a stop too.
 
 **Waiting for a load** (src/loads.stet and src/sequencer.stet):
-- A load is only below its furnace's `smallest_load` if the sequencer awaits no report and each
-  stage has an online machine.
+- A load is only below its furnace's `smallest_load` if the sequencer awaits no report, a furnace
+  and a washer are online, and either a cutter is too, or no order is waiting and no pane is queued.
 - If the cut rack holds a furnace's `smallest_load` of one glass, the search for a load finds one.
   That every empty, online furnace searches, and is given what it finds, is only tested.
 

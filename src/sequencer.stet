@@ -1,6 +1,6 @@
 // Decides what the line does next. It takes reports and the time, and returns commands.
 import ./dispatcher { Dispatcher }
-import ./floor { Floor, Outcome, Pane, PaneId, glass_at }
+import ./floor { Floor, Outcome, Pane, PaneId, Place, glass_at }
 import ./line { Line, Machine, Stage, Station }
 import ./loads { oldest_load }
 import ./messages { Command, Report }
@@ -398,13 +398,25 @@ fn Sequencer.start_jobs(edit self, stage: Stage) {
 fn Sequencer.has_nothing_to_wait_for(self) -> Bool {
   @running.is_empty() and Stage.all.all(stage => {
     @line.machines.any(station => station.stage == stage and not @offline.has(station.name))
+      or (stage is :cutting and @is_all_cut())
   })
+}
+
+fn Sequencer.is_all_cut(self) -> Bool {
+  claim if result {
+    @waiting.is_empty() and every id: PaneId { @floor().pane(id)?.place != Place.queued }
+  }
+
+  @waiting.is_empty() and @floor().count_at(:queued) == 0
 }
 
 // The line has stalled, so a fuller load will never come. Every order has to end, so the first
 // furnace takes what there is.
 fn Sequencer.start_short_load(edit self) {
-  proved require @running.is_empty() and every stage: Stage { has_online_machine(self, stage) }
+  proved require @running.is_empty() and every stage: Stage {
+    has_online_machine(self, stage) or (stage is :cutting and @is_all_cut())
+  }
+
   claim Dispatcher.start.calls.size <= 1
   claim before Dispatcher.start(_, _, machine) { not (old @offline).has(machine.name) }
   claim identical(@offline, old @offline)
