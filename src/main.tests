@@ -342,6 +342,19 @@ test "a second signal doesn't wait for the running jobs" with scenarios {
     }
 
     expect shift.process.wait_for_exit(100ms) == 0 and shift.factory.jobs.size == 2
+    expect shift.process.stderr().lines()[1]
+      == "skipped the wait at a second signal, with jobs still running on cutter-1, cutter-2"
+  })
+}
+
+test "a first signal after a stop report still waits for the running jobs" with scenarios {
+  with_plain_line(() => {
+    var shift = Shift()
+    shift.tell([:stop])
+    shift.process.signal(:term)
+    shift.pass(100ms)
+    expect shift.process.exit_code() is none
+    expect shift.run_out() == 0 and shift.factory.count_at("cut rack") == 2
   })
 }
 
