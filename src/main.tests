@@ -358,6 +358,45 @@ test "a first signal after a stop report still waits for the running jobs" with 
   })
 }
 
+type StopStep = report | term | int | hup | job_done
+type StopSteps = List<StopStep> where it.size <= 6
+
+test "however a stop goes, only a second signal leaves jobs running, and the log names each machine" (
+  steps: StopSteps,
+) with scenarios {
+  with_files(json.encode(two_cutters), demo_orders, () => {
+    var shift = Shift()
+    shift.finish_jobs()
+    var signals = 0, is_stopping = false
+    for step in steps {
+      match step {
+        :report => shift.tell([:stop])
+        :term => shift.process.signal(:term)
+        :int => shift.process.signal(:int)
+        :hup => shift.process.signal(:hup)
+        :job_done => shift.tell([shift.factory.finish(0)])
+      }
+
+      if step is :term | :int | :hup { signals += 1 }
+      if step is not :job_done { is_stopping = true }
+      shift.pass(1s)
+      is_over = signals == 2 or (is_stopping and shift.factory.jobs.is_empty())
+      expect shift.process.exit_code() == if is_over { 0 } else { none }
+      if is_over { break }
+    }
+
+    log = shift.process.stderr()
+    skips = log.lines().filter(line => line.contains("skipped the wait"))
+    expect skips.size == if signals == 2 { 1 } else { 0 }
+    for line in skips {
+      for machine in two_cutters.machines {
+        expect line.contains(machine.name)
+          == shift.factory.jobs.any(job => job.machine == machine.name)
+      }
+    }
+  })
+}
+
 test "after a stop at any point, the record says where everything is, and the next run goes on"
     with scenarios {
   with_plain_line(() => {
