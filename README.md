@@ -49,9 +49,10 @@ again. In a factory, the program that drives the machines takes the script's pla
   made: one that was waiting and has left the file, or one in the file that's already closed, with
   its outcome.
 - **To stop it,** send SIGTERM, SIGINT, SIGHUP or a `stop` report. It starts no more jobs, waits for
-  the running ones, and writes where everything is to record.json in the state folder. A signal
-  while it's stopping skips the wait. The next run with that folder goes on from the record.
-  It refuses to start if a furnace holds mixed glass, or more than its `panes_per_load` now allows.
+  the running ones, and writes where everything is to record.json in the state folder. Only a run's
+  second signal skips the wait, however the stop began, and the log then names the machines that are
+  still working. The next run with that folder goes on from the record. It refuses to start if a
+  furnace holds mixed glass, or more than its `panes_per_load` now allows.
 
 | Exit code | Meaning |
 |-|-|

@@ -100,6 +100,15 @@ pub fn Sequencer.is_over(self) -> Bool {
   if @is_stopping { @running.is_empty() } else { @is_day_done() }
 }
 
+// Those that still have something to report, in the line's order.
+pub fn Sequencer.working_machines(self) -> List<Text> {
+  @line.machines.filter_map(station => if @running.has(station.name) {
+    copy station.name
+  } else {
+    none
+  })
+}
+
 // Call this once the commands from `advance` have been sent. A job's time runs from then.
 pub fn Sequencer.start_timers(edit self, now: MonotonicTime) {
   for _, edit running in @running {

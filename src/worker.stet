@@ -60,15 +60,16 @@ fn direct(
   claim (result is :output_lost) == (send failed _)
 
   _ = tasks.sleep(opening_pause)
-  var is_input_closed = false, skips_wait = false
+  var is_input_closed = false, is_signaled = false, skips_wait = false
   loop {
     // The time is read first, so a job is only late if its report hadn't come by then.
     now = Clock.monotonic()
     catch_up(inbox, event => match event {
       :line(line) => receive(edit sequencer, line)
       :input_closed => is_input_closed = true
-      :signal if sequencer.is_stopping => skips_wait = true
+      :signal if is_signaled => skips_wait = true
       :signal => {
+        is_signaled = true
         sequencer.stop()
         Log.line("stopping when the running jobs end, or at another signal")
       }
@@ -80,6 +81,7 @@ fn direct(
     is_finished = if is_stop_asked { sequencer.is_over() } else { sequencer.is_day_done() }
     ending = ending_for(is_finished, is_input_closed, skips_wait)
     if ending is not none { commands.push(:end) }
+    if skips_wait { log_skipped_wait(sequencer.working_machines()) }
     send(commands) catch e {
       Log.line("can't send commands: {e}")
       return :output_lost
@@ -91,6 +93,15 @@ fn direct(
     time_left = sequencer.next_deadline().map(deadline => deadline - Clock.monotonic()) else forever
     _ = tasks.limit_waits(time_left, () => queue.wait_for_item(inbox))
   }
+}
+
+fn log_skipped_wait(machines: [Text]) {
+  [first, ..] = machines else return
+
+  // The names are added one by one, since a log line cuts any long text short.
+  var line: LogLine = "skipped the wait at a second signal, with jobs still running on {first}"
+  for name in machines[1..] { line.add(", {name}") }
+  Log.line(line)
 }
 
 // The run goes on if this is none.

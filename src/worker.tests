@@ -2,7 +2,7 @@
 import system { FakeStdout }
 import ./floor { Floor, PaneId }
 import ./line { Line, Machine, Racks }
-import ./messages { Done }
+import ./messages { Broke, Done }
 import ./samples { cutter, furnace, order, pane, stations, washer }
 
 with Stdout, Console = FakeStdout.new()
@@ -61,11 +61,23 @@ test "the machines may hang up with their last report of the day" {
 
 test "the reports in a batch are handled in the order that they came" {
   var sequencer = sequencer_for_a()
-  started = Clock.monotonic()
+  reports = [said(done(cutter, pane("A", 0))), said(:broke(Broke { pane: pane("A", 0) }))]
+  is_done_first = each(true, false)
+  batch: List<Event> = if is_done_first { reports } else { reports.reversed() }
+  _ = direct_batch(edit sequencer, batch + [:input_closed])
 
-  // The stop comes first, so the signal is a second request, which doesn't wait for the job.
-  expect direct_batch(edit sequencer, [said(:stop), :signal]) == :orderly
-  expect Clock.monotonic() - started < 1s and not sequencer.is_over()
+  // A pane may break after its job is done, but a broken one can't be finished.
+  expect Log.line.calls.size == if is_done_first { 0 } else { 1 }
+}
+
+test "a stop report and one signal wait for the job, and two signals don't" {
+  var sequencer = sequencer_for_a()
+  started = Clock.monotonic()
+  var events = List.filled(each(1, 2), Event.signal)
+  skips_wait = events.size == 2
+  events.insert(each(0..=events.size), said(:stop))
+  expect direct_batch(edit sequencer, events) == :orderly
+  expect (Clock.monotonic() - started < 1s) == skips_wait and sequencer.is_over() != skips_wait
 }
 
 test "a signal after the machines have hung up doesn't hide the lost contact" {
