@@ -31,6 +31,7 @@
     order is waiting or a pane is queued.
 12. Where every `smallest_load` is 1, a load is the cut rack's oldest pane and then the others of
     its glass, by oldest unit and position, up to the furnace's limit.
+13. The log loses no line, however the run is told to stop.
 
 ## Other rules
 - A stop finishes the running jobs only, and not their orders.
@@ -38,7 +39,6 @@
 - The handling equipment obeys every command, in order, and a machine never puts a pane on a rack
   unasked. A command counts as carried out once it's in the pipe. A driver that quits before `end`
   costs the record, even if `end` is all that it missed.
-- The log loses no line, so it has to be read.
 - For now, progress isn't saved during a run.
 - After a kill, a power cut or commands that couldn't be written, nobody knows which moves were
   made, so the next run refuses to start. The supervisor clears the line, takes the orders that were

@@ -80,7 +80,7 @@ again. In a factory, the program that drives the machines takes the script's pla
 - **A new order needs a new id.** With the id, size and glass of a closed order, it's counted as that
   order and isn't made. With a recorded id and another size or glass, the run refuses to start.
 - **The log has to be read.** It loses no line, so a full pipe on standard error halts the line, and
-  even a stop.
+  even a stop, for as long as it's unread. The same signal sent twice meanwhile only counts once.
 - **Progress isn't saved during a run.** After a kill or a power cut, the record doesn't say which
   units were made in that run, and the next one refuses to start. Clear the line, take the orders
   that were made out of the orders file, and remove record.json. That forgets the earlier days too,
@@ -196,5 +196,5 @@ empty if there's none, and that glass moves just as it's commanded to.
   name and stage.
 
 Those tests use a fake factory that follows the glass by the commands alone, simulated crashes, disk
-faults, and slow or stalled readers. The built program is tried on a day of 20,000 orders, and held
-up while reports wait in its pipe.
+faults, and slow or stalled readers. The built program is tried on a day of 20,000 orders, held up
+while reports wait in its pipe, and stopped in each way while its log is full.

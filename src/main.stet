@@ -9,6 +9,7 @@ import sockets
 import ./dispatcher { Dispatcher }
 import ./floor { Floor, Outcome }
 import ./line { Line }
+import ./log { WholeLog }
 import ./orders { Order, Orders }
 import ./record { Record }
 import ./sequencer { Sequencer }
@@ -102,12 +103,14 @@ fn run(options: Options) -> u8 {
 
   last_record = Record.load(folder)
   var sequencer = last_record.resume(line, orders)
-  log_unmade_orders(sequencer.floor(), last_record.waiting, orders)
   var order_ids = Set.of(sequencer.floor().open.keys())
   for order in orders { order_ids.add(order.id) }
   damaged_before = damaged_ids(sequencer)
 
   sockets.receive_signals([:int, :term, :hup], signals => {
+    // This may wait for the log's reader, and a signal mustn't kill the program meanwhile.
+    log_unmade_orders(sequencer.floor(), last_record.waiting, orders)
+
     // This comes before any glass moves, so that a crash can't leave an old record looking current.
     Record.of(sequencer, :running).save(folder)
     ending = worker.run(edit sequencer, signals)
@@ -125,5 +128,7 @@ fn run(options: Options) -> u8 {
 
 fn main() -> u8 {
   options = cli.read<Options>("sequencer") catch e { return cli.report(e) }
-  run(options) catch e { io.report(2, "sequencer: {e}") }
+  with Log = WholeLog {} {
+    run(options) catch e { io.report(2, "sequencer: {e}") }
+  }
 }
