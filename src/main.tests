@@ -1,7 +1,7 @@
 // These tests run the real main on a simulated machine.
 import json
 import server/scenarios {
-  HostProcess, read_file, run_command, set_disk_fault, write_file, start_command, wait,
+  HostProcess, main_host, read_file, run_command, set_disk_fault, write_file, start_command, wait,
 }
 import sim
 import tasks
@@ -571,6 +571,35 @@ test "whatever fails, the next run is either right about the line or refuses" wi
     shift.restart()
     expect shift.run_out() == if is_trusted { 0 } else { 2 }
     if not is_trusted { expect shift.process.stdout() == "" }
+  })
+}
+
+test "a run whose driver never starts leaves the record as it was, for the next to go on from"
+    with scenarios {
+  with_plain_line(() => {
+    var shift = Shift()
+    shift.tell([:stop])
+    expect shift.run_out() == 0
+    before = read_file("state/record.json")
+
+    process = start_command(arguments)
+    process.close_output()
+    expect process.wait_for_exit(1s) == 3 and read_file("state/record.json") == before
+
+    shift.restart()
+    expect shift.run_out() == 0
+    shift.factory.expect_day_done()
+  })
+}
+
+test "a start that fails to sync the state folder leaves the record as it was" with scenarios {
+  with_open_order(two_cutters, [on_rack(:cut), Pane {}], [], () => {
+    before = read_file("state/record.json")
+
+    // That sync is the last step of the first save, and comes after the rename.
+    main_host().edit_disk(disk => { disk.failing_changes = [6] })
+    expect run_with([:stop]).exit_code == 2 and read_file("state/record.json") == before
+    expect run_with([:stop]).exit_code == 0
   })
 }
 
