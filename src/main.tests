@@ -1,7 +1,8 @@
 // These tests run the real main on a simulated machine.
 import json
 import server/scenarios {
-  HostProcess, main_host, read_file, run_command, set_disk_fault, write_file, start_command, wait,
+  HostProcess, main_host, read_file, remove_file, run_command, set_disk_fault, write_file,
+  start_command, wait,
 }
 import sim
 import tasks
@@ -600,6 +601,117 @@ test "a start that fails to sync the state folder leaves the record as it was" w
     main_host().edit_disk(disk => { disk.failing_changes = [6] })
     expect run_with([:stop]).exit_code == 2 and read_file("state/record.json") == before
     expect run_with([:stop]).exit_code == 0
+  })
+}
+
+// It isn't laid out as the program would write it, so only the very same bytes will match.
+fn found_record() -> Text {
+  unit = Unit { order: order("A"), panes: [inside(c1), on_rack(:cut)] }
+  made = Closed { order: order("M"), outcome: :assembled, panes: [pane("M", 0), pane("M", 1)] }
+  json.encode(Record {
+    status: :stopped,
+    open: [unit],
+    closed: [made],
+    waiting: ["W"],
+    offline: ["c2"],
+  })
+}
+
+fn set_record(record: Text?) {
+  if record is some(text) {
+    write_file("state/record.json", text)
+  } else if read_file("state/record.json") is not none {
+    remove_file("state/record.json")
+  }
+}
+
+test "whichever one call to the disk fails, a run that writes no command leaves the record alone"
+    with scenarios {
+  before: Text? = each(found_record(), none)
+  with_files(json.encode(two_cutters), `{"orders":[]}`, () => {
+    var calls_that_work = 0
+    while main_host().edit_disk(disk => disk.failing_calls.is_empty()) {
+      set_record(before)
+      main_host().edit_disk(disk => { disk.failing_calls = [calls_that_work] })
+      run = run_with([:stop, done(c1, 0)])
+      expect (run.exit_code == 2) == run.commands.is_empty()
+      if run.commands.is_empty() { expect read_file("state/record.json") == before }
+      calls_that_work += 1
+    }
+  })
+}
+
+// Standard output, when its reader quits after this many bytes. As with a real pipe, a write that
+// fails doesn't say how much of it was written.
+shared type ShortOutput { room: Int }
+
+ShortOutput is Stdout {
+  fn write_unbuffered(edit self, data: [u8], _more_ms: Int) -> Stdout.write_unbuffered {
+    @room -= data.size
+    if @room >= 0 { :done } else { :failed(:closed) }
+  }
+
+  forward write, flush
+}
+
+fn main_with_short_output(room: Int) -> u8 {
+  with Stdout = ShortOutput { room } { main() }
+}
+
+// Something that a run may hear before its first move, and whether `found_record` lets it count.
+table Heard     | is_accepted: Bool {
+  stop          | false
+  stray_done    | false
+  stray_broke   | false
+  stray_ready   | false
+  job_done      | true
+  job_broke     | true
+  rack_broke    | true
+  unit_damaged  | true
+  machine_ready | true
+}
+
+fn Heard.report(self) -> Report {
+  match self {
+    :stop => :stop
+    :stray_done => done(f1, 0)
+    :stray_broke => broken(pane("W", 0))
+    :stray_ready => :ready(Ready { machine: "c1" })
+    :job_done => done(c1, 0)
+    :job_broke => broke(0)
+    :rack_broke => broke(1)
+    :unit_damaged => broken(pane("M", 0))
+    :machine_ready => :ready(Ready { machine: "c2" })
+  }
+}
+
+type FewHeard = List<Heard> where it.size <= 3
+
+test "when commands are lost, the record is kept just if no byte went out and no report counted" (
+  heard: FewHeard,
+) with scenarios {
+  before: Text? = each(found_record(), none)
+  room = each(0, 1, 14)  // The shortest output is `end`, which has 15 bytes.
+  line = json.encode(Line { ..two_cutters, breakages_in_a_row: 1 })
+  files: [(Str, [u8])] = [("line.json", line), ("orders.json", `{"orders":[]}`)]
+  scenarios.run(() => main_with_short_output(room), autostart: false, files: files, () => {
+    set_record(before)
+    expect run_with(heard.map(each => each.report())).exit_code == 3
+    if room == 0 and (before is none or not heard.any(each => each.is_accepted)) {
+      expect read_file("state/record.json") == before
+    } else {
+      expect saved_record().status == :commands_lost and run_with([]).exit_code == 2
+    }
+  })
+}
+
+test "a run that loses only `end` is refused, as after a kill" with scenarios {
+  with_plain_line(() => {
+    var shift = Shift()
+    shift.process.close_output()
+    shift.process.close_input()
+    expect shift.process.wait_for_exit(1s) == 3 and saved_record().status == :commands_lost
+    expect run_with([]).exit_code == 2
   })
 }
 
