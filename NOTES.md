@@ -32,17 +32,23 @@
 12. Where every `smallest_load` is 1, a load is the cut rack's oldest pane and then the others of
     its glass, by oldest unit and position, up to the furnace's limit.
 13. The log loses no line, however the run is told to stop.
+14. A run only starts from a record that accounts for every command that may have been written.
+15. A run that ends having accepted no `done`, `broke` or `ready`, and having written no byte of any
+    command, leaves the record as it found it, if the disk allows.
 
 ## Other rules
 - A stop finishes the running jobs only, and not their orders.
 - A breakage that's reported after assembly marks the unit as damaged, and gets no remake.
 - The handling equipment obeys every command, in order, and a machine never puts a pane on a rack
   unasked. A command counts as carried out once it's in the pipe. A driver that quits before `end`
-  costs the record, even if `end` is all that it missed.
+  costs the record, even if `end` is all that it missed, unless rule 15 applies.
 - For now, progress isn't saved during a run.
 - After a kill, a power cut or commands that couldn't be written, nobody knows which moves were
-  made, so the next run refuses to start. The supervisor clears the line, takes the orders that were
-  made out of the orders file, and removes record.json.
+  made, so the next run refuses to start, unless rule 15 applies. The supervisor clears the line,
+  takes the orders that were made out of the orders file, and removes record.json.
+- A run that accepted a report costs the record if its commands are lost, even if it wrote no byte.
+  A breakage that marks a unit as damaged counts as accepted.
+- The summary of a run that had no effect is that of the record that it found.
 - Commands count as lost if a batch of them can't be written within a minute. A job's time runs
   from when its command has been written.
 - Reports that have already come are handled before any move is made or any job is timed out. Only
@@ -50,7 +56,7 @@
   for the reports that were kept for it.
 - If standard input closes, the run ends without waiting. The next run asks about the running jobs.
   That's lost contact (code 3), unless the day is done, or a stop was asked for and no job is left.
-- If a record can't be saved at the end, it's printed on standard error.
+- If a record can't be saved at the end, or put back, it's printed on standard error.
 - A new order needs a new id. One that the record lists as closed is never made again, even if it
   was abandoned, and its id can't be used for a different order.
 - An order that has been started is finished even if it's no longer in the orders file. One that

@@ -53,6 +53,9 @@ again. In a factory, the program that drives the machines takes the script's pla
   second signal skips the wait, however the stop began, and the log then names the machines that are
   still working. The next run with that folder goes on from the record. It refuses to start if a
   furnace holds mixed glass, or more than its `panes_per_load` now allows.
+- **A run that has no effect leaves the record as it found it,** or leaves none if there was none.
+  That's one that ends having accepted no `done`, `broke` or `ready` and written no byte of any
+  command, as when its driver didn't start. If the disk won't take the record back, it's printed.
 
 | Exit code | Meaning |
 |-|-|
@@ -76,7 +79,8 @@ again. In a factory, the program that drives the machines takes the script's pla
 - **A unit whose pane is reported broken after assembly isn't remade.** It's recorded as damaged.
 - **The handling equipment has to obey every command, in order.** Nothing checks that it did, so the
   record is wrong if a command is skipped or never read. The driver has to keep reading until `end`,
-  even after Ctrl-C. Quitting sooner costs the record, and the next run refuses to start.
+  even after Ctrl-C. Once a byte has been written, quitting sooner costs the record, and the next run
+  refuses to start.
 - **A new order needs a new id.** With the id, size and glass of a closed order, it's counted as that
   order and isn't made. With a recorded id and another size or glass, the run refuses to start.
 - **The log has to be read.** It loses no line, so a full pipe on standard error halts the line, and
@@ -89,7 +93,7 @@ again. In a factory, the program that drives the machines takes the script's pla
 ## Messages
 Each is a line of JSON, such as `{"type":"done","machine":"cutter-1","pane":"A/2#1"}`. That label
 means order A, second pane, first attempt. Commands go to standard output, and have to be carried
-out in order.
+out in order. A line may come in pieces, so the driver has to wait for its end.
 
 | Command | Fields | Meaning |
 |-|-|-|
@@ -128,8 +132,11 @@ empty if there's none, and that glass moves just as it's commanded to.
 - A unit is assembled at most once, from one pane for each of its own positions, all of which are on
   the assembly rack. An order is only abandoned once all its glass has been scrapped.
 - Each batch is handed over for writing once, whole and in order, and only after the record has been
-  saved as `running`. Once a write is seen to fail, no batch follows, and the record isn't saved as
+  saved as `running`. Once a write is seen to fail, no batch follows, and no new record is saved as
   `stopped`. The writing itself, and noticing that it failed, are only tested.
+- The record that a run found is only put back if no `done`, `broke` or `ready` was accepted, and no
+  write was tried but one of a single byte, which failed. That it's then put back, unchanged, is only
+  tested.
 
 **The sequencer's account** of the line (src/floor.stet):
 - The assembly rack is only ever full when there's a complete set on it, which can be assembled.

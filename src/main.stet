@@ -11,7 +11,7 @@ import ./floor { Floor, Outcome }
 import ./line { Line }
 import ./log { WholeLog }
 import ./orders { Order, Orders }
-import ./record { Record }
+import ./record { Found, Record }
 import ./sequencer { Sequencer }
 import ./worker { Ending }
 
@@ -38,13 +38,21 @@ claim never uses Dispatcher.start except [Sequencer.start_jobs, Sequencer.start_
 
 // No glass moves until the record says that a run is under way.
 claim before worker.run(_, _) {
-  any Record.save(saved, _) returned _ { saved.status is :running }
+  any Record.save(saved, _) returned _ { saved.status is :running } and Found.put_back never called
 }
 
 // The next run trusts a `stopped` record, so one is only saved once every command has been written.
 claim before Record.save(saved, _) {
-  saved.status is not :stopped or (last worker.run returned ending and ending is not :output_lost)
+  saved.status is not :stopped
+    or (last worker.run returned ending and ending is :orderly | :input_closed)
 }
+
+// It trusts the record that this run found too, so that's only put back if nothing has been done.
+claim before Found.put_back(_, _) {
+  worker.run never called or last worker.run returned :no_effect
+}
+
+claim never uses files except [files.read, io.make_folders, io.lock, Record.save, Found.put_back]
 
 fn read_orders(path: Path, line: Line) -> List<Order> {
   Orders { orders } = settings.json_file<Orders>(path)
@@ -89,7 +97,13 @@ fn sum_up(sequencer: Sequencer, order_ids: [Text], ending: Ending) -> u8 {
     :orderly => if outcomes.all(outcome => outcome is :assembled) { 0 } else { 1 }
     :input_closed => io.report(3, "sequencer: the machines' reports ended early")
     :output_lost => io.report(3, "sequencer: the machines may have missed commands")
+    :no_effect => io.report(3, "sequencer: no command could be written, so no glass was moved")
   }
+}
+
+fn print_unsaved(record: Record, reason: io.Error) {
+  _ = Stderr.write(record.text())  // This escapes nothing, so it's still JSON.
+  Log.line("sequencer: the record is printed above, since it can't be saved: {reason}")
 }
 
 fn run(options: Options) -> u8 {
@@ -101,23 +115,35 @@ fn run(options: Options) -> u8 {
     fail error.other("another sequencer is using {folder.display()}")
   }
 
-  last_record = Record.load(folder)
-  var sequencer = last_record.resume(line, orders)
+  found = Found.load(folder)
+  var sequencer = found.record.resume(line, orders)
   var order_ids = Set.of(sequencer.floor().open.keys())
   for order in orders { order_ids.add(order.id) }
   damaged_before = damaged_ids(sequencer)
 
   sockets.receive_signals([:int, :term, :hup], signals => {
     // This may wait for the log's reader, and a signal mustn't kill the program meanwhile.
-    log_unmade_orders(sequencer.floor(), last_record.waiting, orders)
+    log_unmade_orders(sequencer.floor(), found.record.waiting, orders)
 
     // This comes before any glass moves, so that a crash can't leave an old record looking current.
-    Record.of(sequencer, :running).save(folder)
+    Record.of(sequencer, :running).save(folder) catch e {
+      // A save that fails may still have replaced the file.
+      found.put_back(folder) catch reason { print_unsaved(found.record, reason) }
+      return io.report(2, "sequencer: {e}")
+    }
+
     ending = worker.run(edit sequencer, signals)
+    if ending is :no_effect {
+      found.put_back(folder) catch e { print_unsaved(found.record, e) }
+
+      // The summary leaves out the moves that were chosen, since none was made.
+      return sum_up(found.record.resume(line, orders), order_ids.keys(), ending)
+    }
+
     record = Record.of(sequencer, if ending is :output_lost { :commands_lost } else { :stopped })
     record.save(folder) catch e {
-      _ = Stderr.write(record.text())  // This escapes nothing, so it's still JSON.
-      return io.report(3, "sequencer: the record is printed above, since it can't be saved: {e}")
+      print_unsaved(record, e)
+      return 3
     }
 
     // A unit from an earlier day may have been reported as damaged during this run.

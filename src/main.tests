@@ -230,11 +230,12 @@ test "machines that hang up while no job runs leave the day unfinished, which is
   })
 }
 
-// Standard output, when its pipe is full and nobody reads it.
-type StalledOutput {}
+// Standard output, when nobody reads it, and its pipe is full or has room for one byte.
+type StalledOutput { takes_a_byte: Bool }
 
 StalledOutput is Stdout {
-  fn write_unbuffered(self, _data: [u8], _more_ms: Int) -> Stdout.write_unbuffered {
+  fn write_unbuffered(self, data: [u8], _more_ms: Int) -> Stdout.write_unbuffered {
+    if @takes_a_byte and data.size == 1 { return :done }
     _ = tasks.sleep(forever)
     :timed_out
   }
@@ -242,20 +243,30 @@ StalledOutput is Stdout {
   forward write, flush
 }
 
-fn main_with_stalled_output() -> u8 {
-  with Stdout = StalledOutput {} { main() }
+fn main_with_stalled_output(takes_a_byte: Bool) -> u8 {
+  with Stdout = StalledOutput { takes_a_byte } { main() }
 }
 
 test "commands count as lost when nobody has read them for a minute" with scenarios {
   files: [(Str, [u8])] = [("line.json", plain_line), ("orders.json", demo_orders)]
-  scenarios.run(main_with_stalled_output, autostart: false, files: files, () => {
-    process = start_command(arguments)
-    expect process.wait_for_exit(59s) is none
-    expect process.wait_for_exit(2s) == 3 and saved_record().status == :commands_lost
-
-    next = run_command(arguments)
-    expect next.exit_code == 2 and next.stderr.contains("didn't stop cleanly")
-  })
+  takes_a_byte = each(true, false)
+  scenarios.run(
+    () => main_with_stalled_output(takes_a_byte),
+    autostart: false,
+    files: files,
+    () => {
+      process = start_command(arguments)
+      expect process.wait_for_exit(59s) is none
+      expect process.wait_for_exit(2s) == 3
+      if takes_a_byte {
+        expect saved_record().status == :commands_lost
+        next = run_command(arguments)
+        expect next.exit_code == 2 and next.stderr.contains("didn't stop cleanly")
+      } else {
+        expect read_file("state/record.json") is none
+      }
+    },
+  )
 }
 
 // Standard output, when its pipe is full and each batch has to wait for the reader.
@@ -263,7 +274,7 @@ type SlowOutput { delay: Duration }
 
 SlowOutput is Stdout {
   fn write_unbuffered(self, data: [u8], more_ms: Int) -> Stdout.write_unbuffered {
-    _ = tasks.sleep(@delay)
+    if data.starts_with(`{`) { _ = tasks.sleep(@delay) }  // Not for the rest of a batch.
     Stdout.write_unbuffered(data, more_ms)
   }
 
@@ -565,9 +576,13 @@ test "whatever fails, the next run is either right about the line or refuses" wi
       process.stdout()
     })
 
-    for line in output.lines() { shift.factory.obey(json.decode<Command>(line)) }
-
     is_trusted = saved_record().status is :stopped
+    if output == `{` {
+      expect not is_trusted  // It was killed just after its first byte.
+    } else {
+      for line in output.lines() { shift.factory.obey(json.decode<Command>(line)) }
+    }
+
     if is_trusted { shift.factory.expect_recorded(saved_record().open) }
     shift.restart()
     expect shift.run_out() == if is_trusted { 0 } else { 2 }
@@ -702,6 +717,35 @@ test "when commands are lost, the record is kept just if no byte went out and no
     } else {
       expect saved_record().status == :commands_lost and run_with([]).exit_code == 2
     }
+  })
+}
+
+test "a run that writes nothing doesn't count a unit that it was about to assemble" with scenarios {
+  with_open_order(two_cutters, [on_rack(:assembly), inside(w1, is_done: true)], [], () => {
+    process = start_command(arguments)
+    process.close_output()
+    expect process.wait_for_exit(1s) == 3
+    expect process.stderr().lines()[1..] == [
+      "0 assembled, 0 abandoned, 0 damaged, 1 unfinished",
+      "sequencer: no command could be written, so no glass was moved",
+    ]
+  })
+}
+
+test "a record that can't be put back is printed" with scenarios {
+  with_open_order(two_cutters, [on_rack(:cut), Pane {}], [], () => {
+    before = read_file("state/record.json") else panic("there's a record")
+    process = start_command(arguments)
+    process.close_output()
+    if each(true, false) {
+      set_disk_fault(:error_after(2))  // The first save fails after its rename.
+      expect process.wait_for_exit(1s) == 2
+    } else {
+      set_disk_fault(:error_after(3))
+      expect process.wait_for_exit(1s) == 3
+    }
+
+    expect saved_record().status == :running and process.stderr().contains(before)
   })
 }
 

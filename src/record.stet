@@ -42,13 +42,28 @@ pub fn Record.of(sequencer: Sequencer, status: Status) -> Record {
   }
 }
 
+// What a run found in the state folder, so that it can be left just as it was.
+pub type Found { pub readonly record: Record, file: List<u8>? }
+
 // With no record yet, the line is empty.
-pub fn Record.load(folder: Path) -> Record {
-  saved = io.read("{folder}/record.json") catch io.Error { reason: :missing, .. } {
-    return Record { status: :stopped, open: [], closed: [], waiting: [], offline: [] }
+pub fn Found.load(folder: Path) -> Found {
+  saved = read_saved(folder) else {
+    empty = Record { status: :stopped, open: [], closed: [], waiting: [], offline: [] }
+    return Found { record: empty, file: none }
   }
 
-  decode(saved) catch e { fail error.other("record.json is damaged: {e}") }
+  record = decode(saved) catch e { fail error.other("record.json is damaged: {e}") }
+  Found { record, file: saved }
+}
+
+pub fn Found.put_back(self, folder: Path) {
+  if read_saved(folder) == @file { return }
+  path: Path = "{folder}/record.json"
+  if @file is some(saved) { io.save(path, saved) } else { io.remove(path) }
+}
+
+fn read_saved(folder: Path) -> List<u8>? {
+  io.read("{folder}/record.json") catch io.Error { reason: :missing, .. } { none }
 }
 
 fn decode(saved: [u8]) -> Record {

@@ -20,9 +20,15 @@ const turns_to_listen = 4
 
 type Event = line(List<u8>) | input_closed | signal
 
-pub type Ending = orderly | input_closed | output_lost
+pub type Ending =
+  | orderly
+  | input_closed
+  | output_lost
+  | no_effect  // The output was lost before its first byte, and no report had changed anything.
 
 pub fn run(edit sequencer: Sequencer, signals: sockets.SignalQueue) -> Ending {
+  claim last direct returned ending and ending == result
+
   queue.Queue<Event>.new(inbox_size).with_handle(inbox => {
     tasks.cancel_when(
       () => direct(edit sequencer, inbox),
@@ -49,7 +55,7 @@ fn direct(
   inbox: fn(take queue.Request<Event>) -> queue.Response<Event>,
 ) -> Ending {
   // Each batch of commands is sent once, whole and in its turn. Nothing follows a lost one.
-  claim before send(commands) {
+  claim before send(commands, _) {
     Sequencer.advance.calls.size == send.calls.size + 1
       and last Sequencer.advance returned due
       and (commands == due or commands == due + [:end])
@@ -57,15 +63,19 @@ fn direct(
 
   claim before Sequencer.advance(_, _) { send never failed }
   claim Sequencer.advance.calls.size == send.calls.size
-  claim (result is :output_lost) == (send failed _)
+  claim (result is :output_lost | :no_effect) == (send failed _)
+
+  // A run has only had no effect if the last record still accounts for everything.
+  claim if result is :no_effect { has_written_nothing() and has_accepted_nothing() }
 
   _ = tasks.sleep(opening_pause)
   var is_input_closed = false, is_signaled = false, skips_wait = false
+  var has_effect = false
   loop {
     // The time is read first, so a job is only late if its report hadn't come by then.
     now = Clock.monotonic()
     catch_up(inbox, event => match event {
-      :line(line) => receive(edit sequencer, line)
+      :line(line) => if receive(edit sequencer, line) { has_effect = true }
       :input_closed => is_input_closed = true
       :signal if is_signaled => skips_wait = true
       :signal => {
@@ -82,9 +92,9 @@ fn direct(
     ending = ending_for(is_finished, is_input_closed, skips_wait)
     if ending is not none { commands.push(:end) }
     if skips_wait { log_skipped_wait(sequencer.working_machines()) }
-    send(commands) catch e {
+    send(commands, edit has_effect) catch e {
       Log.line("can't send commands: {e}")
-      return :output_lost
+      return if has_effect { :output_lost } else { :no_effect }
     }
 
     if ending is some(reason) { return reason }
@@ -93,6 +103,15 @@ fn direct(
     time_left = sequencer.next_deadline().map(deadline => deadline - Clock.monotonic()) else forever
     _ = tasks.limit_waits(time_left, () => queue.wait_for_item(inbox))
   }
+}
+
+// A longer write may have been partly made, even though it failed.
+spec fn has_written_nothing() -> Bool {
+  io.write_stdout never returned _ and every io.write_stdout(data) failed { data.size == 1 }
+}
+
+spec fn has_accepted_nothing() -> Bool {
+  every Sequencer.receive(_, report) returned receipt { report is :stop or receipt is :ignored }
 }
 
 fn log_skipped_wait(machines: [Text]) {
@@ -126,13 +145,16 @@ fn catch_up(inbox: fn(take queue.Request<Event>) -> queue.Response<Event>, handl
   }
 }
 
-fn receive(edit sequencer: Sequencer, line: [u8]) {
-  if line.trim().is_empty() { return }
+// Returns whether the line was a `done`, a `broke` or a `ready` that was accepted.
+fn receive(edit sequencer: Sequencer, line: [u8]) -> Bool {
+  if line.trim().is_empty() { return false }
   report = json.decode<Report>(line) catch e {
-    return Log.line("skipped a report that can't be read: {e}")
+    Log.line("skipped a report that can't be read: {e}")
+    return false
   }
 
-  match sequencer.receive(report) {
+  receipt = sequencer.receive(report)
+  match receipt {
     :accepted => {}
     :ignored => Log.line("ignored a repeated, late or unknown report: {report}")
     :damaged => Log.line("{report}, but its unit is already assembled")
@@ -141,16 +163,27 @@ fn receive(edit sequencer: Sequencer, line: [u8]) {
       Log.line("warning: {streak}, but it's the last one online for {streak.machine.stage.name}")
     }
   }
+
+  report is not :stop and receipt is not :ignored
 }
 
-fn send(commands: [Command]) {
+fn send(commands: [Command], edit has_effect: Bool) {
   if commands.is_empty() { return }
   var lines = ""
   for command in commands { lines.add("{json.encode(command)}\n") }
-  tasks.limit_waits(write_time_limit, () => io.write_stdout(lines))
+  tasks.limit_waits(write_time_limit, () => write(lines, edit has_effect))
 
   for command in commands {
     if command is :abandon(abandon) { Log.line("abandoned order {abandon.order}") }
     if command is :offline(offline) { Log.line("{offline.machine} is offline until it's ready") }
   }
+}
+
+// A write that fails doesn't say how much of it was made. So while that could decide whether the
+// run has had any effect, the first byte goes by itself.
+fn write(data: [u8], edit has_effect: Bool) {
+  if has_effect { return io.write_stdout(data) }
+  io.write_stdout(data[..1])
+  has_effect = true
+  io.write_stdout(data[1..])
 }
