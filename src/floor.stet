@@ -381,11 +381,9 @@ pub fn Floor.count_at(self, place: Place) -> Int {
 // Whether losing this pane would leave the machine with nothing to report on. If that abandons the
 // order, its other panes go too.
 pub fn Floor.would_end_load(self, id: PaneId, machine: Machine, remakes: Size) -> Bool {
-  claim if result {
-    every other: PaneId {
-      if @pane(other) is some(pane) and pane.place == :machine(machine) {
-        pane.is_done or other == id or (other.order == id.order and id.attempt > remakes)
-      }
+  claim result == every other: PaneId {
+    if @pane(other) is some(pane) and pane.place == :machine(machine) {
+      pane.is_done or other == id or (other.order == id.order and id.attempt > remakes)
     }
   }
 

@@ -52,6 +52,7 @@ claim before Found.put_back(_, _) {
   worker.run never called or last worker.run returned :no_effect
 }
 
+claim never uses Sequencer.receive except [worker.direct]
 claim never uses files except [files.read, io.make_folders, io.lock, Record.save, Found.put_back]
 
 fn read_orders(path: Path, line: Line) -> List<Order> {

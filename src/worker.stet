@@ -20,6 +20,14 @@ const turns_to_listen = 4
 
 type Event = line(List<u8>) | input_closed | signal
 
+// What has happened in this run.
+data SoFar {
+  is_input_closed: Bool = false,
+  is_signaled: Bool = false,
+  skips_wait: Bool = false,
+  has_effect: Bool = false,  // A byte has been written, or a report has changed something.
+}
+
 pub type Ending =
   | orderly
   | input_closed
@@ -69,32 +77,24 @@ fn direct(
   claim if result is :no_effect { has_written_nothing() and has_accepted_nothing() }
 
   _ = tasks.sleep(opening_pause)
-  var is_input_closed = false, is_signaled = false, skips_wait = false
-  var has_effect = false
+  var so_far = SoFar {}
   loop {
+    invariant so_far.has_effect or (has_written_nothing() and has_accepted_nothing())
+
     // The time is read first, so a job is only late if its report hadn't come by then.
     now = Clock.monotonic()
-    catch_up(inbox, event => match event {
-      :line(line) => if receive(edit sequencer, line) { has_effect = true }
-      :input_closed => is_input_closed = true
-      :signal if is_signaled => skips_wait = true
-      :signal => {
-        is_signaled = true
-        sequencer.stop()
-        Log.line("stopping when the running jobs end, or at another signal")
-      }
-    })
+    catch_up(edit sequencer, edit so_far, inbox)
 
     is_stop_asked = sequencer.is_stopping
-    if is_input_closed { sequencer.stop() }
+    if so_far.is_input_closed { sequencer.stop() }
     var commands = sequencer.advance(now)
     is_finished = if is_stop_asked { sequencer.is_over() } else { sequencer.is_day_done() }
-    ending = ending_for(is_finished, is_input_closed, skips_wait)
+    ending = ending_for(is_finished, so_far.is_input_closed, so_far.skips_wait)
     if ending is not none { commands.push(:end) }
-    if skips_wait { log_skipped_wait(sequencer.working_machines()) }
-    send(commands, edit has_effect) catch e {
+    if so_far.skips_wait { log_skipped_wait(sequencer.working_machines()) }
+    send(commands, edit so_far.has_effect) catch e {
       Log.line("can't send commands: {e}")
-      return if has_effect { :output_lost } else { :no_effect }
+      return if so_far.has_effect { :output_lost } else { :no_effect }
     }
 
     if ending is some(reason) { return reason }
@@ -133,15 +133,34 @@ table ending_for(is_finished: Bool, is_input_closed: Bool, skips_wait: Bool) -> 
 
 // Handles everything that has come so far, including reports that are still in the pipe. It gives
 // up on a machine that never pauses, so that the line goes on.
-fn catch_up(inbox: fn(take queue.Request<Event>) -> queue.Response<Event>, handle: fn(Event)) {
+fn catch_up(
+  edit sequencer: Sequencer,
+  edit so_far: SoFar,
+  inbox: fn(take queue.Request<Event>) -> queue.Response<Event>,
+) {
+  claim so_far.has_effect or (not (old so_far).has_effect and has_accepted_nothing())
+
   var handled = 0, quiet_turns = 0
   while handled < max_backlog and quiet_turns < turns_to_listen {
     // The listeners only get new input during a real wait, which a sleep of 0s isn't.
     _ = tasks.sleep(1us)
     events = queue.drain(inbox)
     quiet_turns = if events.is_empty() { quiet_turns + 1 } else { 0 }
-    for event in events { handle(event) }
+    for event in events { handle(edit sequencer, edit so_far, event) }
     handled += events.size
+  }
+}
+
+fn handle(edit sequencer: Sequencer, edit so_far: SoFar, event: Event) {
+  match event {
+    :line(line) => if receive(edit sequencer, line) { so_far.has_effect = true }
+    :input_closed => so_far.is_input_closed = true
+    :signal if so_far.is_signaled => so_far.skips_wait = true
+    :signal => {
+      so_far.is_signaled = true
+      sequencer.stop()
+      Log.line("stopping when the running jobs end, or at another signal")
+    }
   }
 }
 
@@ -168,6 +187,8 @@ fn receive(edit sequencer: Sequencer, line: [u8]) -> Bool {
 }
 
 fn send(commands: [Command], edit has_effect: Bool) {
+  claim never uses Stdout except [io.write_stdout]
+
   if commands.is_empty() { return }
   var lines = ""
   for command in commands { lines.add("{json.encode(command)}\n") }
