@@ -21,8 +21,9 @@ again. In a factory, the program that drives the machines takes the script's pla
   the log says why. A breakage counts if the pane was in the machine, with its job not yet reported
   done. The count is zero at the start of a run, and after each `done` or `ready` that's accepted
   for the machine. A stage's last online machine is kept, with a warning in the log, until it
-  reaches twice the limit. Then it goes offline too, and the line waits for a `ready` or a stop. Each
-  breakage still uses up a remake, so a machine that's allowed more than `remakes` can cost orders.
+  reaches twice the limit. Then it goes offline too, and the line waits for a `ready` or a stop.
+  Each breakage still uses up a remake, so a machine that may break more than `remakes` panes can
+  cost orders.
 - **A furnace with `panes_per_load`** above 1 is given loads. The default is 1, and a cutter or a
   washer can't have more.
   - When it's empty and online, it takes the cut rack's oldest pane, and then the others there with
@@ -71,16 +72,16 @@ again. In a factory, the program that drives the machines takes the script's pla
 - **Waiting has no time limit.** A rare glass stays on the cut rack until more of it is cut, a
   furnace with a lower `smallest_load` takes it, or the line stalls, which may be at the day's end.
   So if you have rare glass, leave one furnace at a `smallest_load` of 1. If the racks seldom gather
-  a `smallest_load`, the line stalls before most loads, and so runs with one furnace that takes turns
-  with the washers.
+  a `smallest_load`, the line stalls before most loads, and so runs with one furnace that takes
+  turns with the washers.
 - **A `ready` doesn't say which `offline` it answers.** A late repeat of an earlier one brings a
   machine back, even if it has gone offline again since and hasn't been repaired.
 - **A stop only finishes the running jobs,** so it may leave panes on the racks and in the machines.
 - **A unit whose pane is reported broken after assembly isn't remade.** It's recorded as damaged.
 - **The handling equipment has to obey every command, in order.** Nothing checks that it did, so the
   record is wrong if a command is skipped or never read. The driver has to keep reading until `end`,
-  even after Ctrl-C. Once a byte has been written, quitting sooner costs the record, and the next run
-  refuses to start.
+  even after Ctrl-C. Once a byte has been written, quitting sooner costs the record, and the next
+  run refuses to start.
 - **A new order needs a new id.** With the id, size and glass of a closed order, it's counted as that
   order and isn't made. With a recorded id and another size or glass, the run refuses to start.
 - **The log has to be read.** It loses no line, so a full pipe on standard error halts the line, and
@@ -135,8 +136,8 @@ empty if there's none, and that glass moves just as it's commanded to.
   saved as `running`. Once a write is seen to fail, no batch follows, and no new record is saved as
   `stopped`. The writing itself, and noticing that it failed, are only tested.
 - The record that a run found is only put back if no `done`, `broke` or `ready` was accepted, and no
-  write was tried but one of a single byte, which failed. That it's then put back, unchanged, is only
-  tested.
+  write was tried but one of a single byte, which failed. That it's then put back, unchanged, is
+  only tested.
 
 **The sequencer's account** of the line (src/floor.stet):
 - The assembly rack is only ever full when there's a complete set on it, which can be assembled.

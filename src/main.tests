@@ -373,7 +373,7 @@ test "a first signal after a stop report still waits for the running jobs" with 
 type StopStep = report | term | int | hup | job_done
 type StopSteps = List<StopStep> where it.size <= 6
 
-test "however a stop goes, only a second signal leaves jobs running, and the log names each machine" (
+test "however a stop goes, only a second signal leaves jobs running, and the log names them" (
   steps: StopSteps,
 ) with scenarios {
   with_files(json.encode(two_cutters), demo_orders, () => {
@@ -1327,7 +1327,7 @@ test "a last furnace is kept at twice the limit, if the rest of its load is done
   })
 }
 
-test "a last furnace goes offline before the scraps, when its breakage abandons the rest of its load"
+test "a last furnace goes offline before the scraps, when its breakage abandons its whole load"
     with scenarios {
   load = [clear_a, pane("A", 1), clear_b, pane("B", 1)]
   with_units(Line { ..lone_furnace(1), remakes: 0 }, units_in_f1(load), () => {

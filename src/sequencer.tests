@@ -718,7 +718,7 @@ test "at any stage, a machine that breaks every pane costs no order, and only a 
   expect rig.factory.losses.values().sum() <= line.breakages_in_a_row + panes_per_load - 1
 }
 
-test "however many machines break every pane, each only spoils a few, and repairs save every order" (
+test "however many machines break every pane, each spoils only a few, and no order is lost" (
   seed: u64,
 ) {
   var rng = random.new(seed)
