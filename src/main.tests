@@ -10,7 +10,10 @@ import ./factory { Factory }
 import ./floor { Closed, Pane, PaneId, Unit }
 import ./line { Machine, Rack, Racks, Station }
 import ./messages { Abandon, Broke, Command, Done, Job, Offline, Ready, Report, Scrap, Unload }
-import ./samples { order, pane, stations }
+import ./samples {
+  abandon, abc, broke, c1, c2, clear_abc, done, f1, f2, offline, order, pane, pane_a1, pane_a2,
+  pane_a3, pane_b1, pane_b2, pane_c1, ready, retry, scrap, stations, unload, w1,
+}
 
 const plain_line: Str = embed "plain_line.json"  // Each of its machines takes one pane.
 const demo_line: Str = embed "../demo/line.json"
@@ -169,7 +172,7 @@ test "a breakage that's reported after assembly marks the order as damaged" with
     var shift = Shift()
     for _ in 0..3 { shift.finish_jobs() }
     expect shift.factory.assembled == ["A"]
-    late = Report.broke(Broke { pane: pane("A", 1) })
+    late = broke(pane_a2)
     shift.tell([late, late])
     expect shift.run_out() == 1 and saved_record().closed[0].outcome == :damaged
     expect shift.process.stderr().lines() == [
@@ -462,7 +465,7 @@ test "a record that doesn't fit today's files is refused, and kept" with scenari
   with_plain_line(() => {
     var shift = Shift()
     shift.finish_jobs()
-    for id in [pane("B", 0), pane("B", 1)] {
+    for id in [pane_b1, pane_b2] {
       index = shift.factory.jobs.find_where(job => job.pane == id) else panic("it's being cut")
       shift.tell([shift.factory.finish(index)])
     }
@@ -538,12 +541,12 @@ test "an earlier day's unit counts as lost in the run that hears of its damage" 
     )
 
     shift.restart()
-    shift.tell([:broke(Broke { pane: pane("A", 1) }), :stop])
+    shift.tell([broke(pane_a2), :stop])
     expect shift.run_out() == 1
     expect shift.summary() == "0 assembled, 0 abandoned, 1 damaged, 1 unfinished"
 
     shift.restart()
-    shift.tell([:broke(Broke { pane: pane("A", 1) }), :stop])
+    shift.tell([broke(pane_a2), :stop])
     expect shift.run_out() == 0
     expect shift.summary() == "0 assembled, 0 abandoned, 0 damaged, 1 unfinished"
   })
@@ -554,7 +557,7 @@ test "a breakage that was kept for the next run is heard, even if nothing is lef
   with_plain_line(() => {
     var shift = Shift()
     expect shift.run_out() == 0
-    kept = json.encode(Report.broke(Broke { pane: pane("D", 0) }))
+    kept = json.encode(broke(pane("D", 0)))
     next = run_command(arguments, input: "{kept}\n")
     expect next.exit_code == 1
     expect next.stderr.ends_with("3 assembled, 0 abandoned, 1 damaged, 0 unfinished\n")
@@ -648,7 +651,7 @@ test "whichever one call to the disk fails, a run that writes no command leaves 
     while main_host().edit_disk(disk => disk.failing_calls.is_empty()) {
       set_record(before)
       main_host().edit_disk(disk => { disk.failing_calls = [calls_that_work] })
-      run = run_with([:stop, done(c1, 0)])
+      run = run_with([:stop, done(c1, pane_a1)])
       expect (run.exit_code == 2) == run.commands.is_empty()
       if run.commands.is_empty() { expect read_file("state/record.json") == before }
       calls_that_work += 1
@@ -689,14 +692,14 @@ table Heard     | is_accepted: Bool {
 fn Heard.report(self) -> Report {
   match self {
     :stop => :stop
-    :stray_done => done(f1, 0)
-    :stray_broke => broken(pane("W", 0))
-    :stray_ready => :ready(Ready { machine: "c1" })
-    :job_done => done(c1, 0)
-    :job_broke => broke(0)
-    :rack_broke => broke(1)
-    :unit_damaged => broken(pane("M", 0))
-    :machine_ready => :ready(Ready { machine: "c2" })
+    :stray_done => done(f1, pane_a1)
+    :stray_broke => broke(pane("W", 0))
+    :stray_ready => ready(c1)
+    :job_done => done(c1, pane_a1)
+    :job_broke => broke(pane_a1)
+    :rack_broke => broke(pane_a2)
+    :unit_damaged => broke(pane("M", 0))
+    :machine_ready => ready(c2)
   }
 }
 
@@ -858,12 +861,6 @@ test "smallest_load is a whole number up to panes_per_load, and only a furnace's
   })
 }
 
-// The tests from here on start from a record that's made for them, on this line.
-const c1 = Machine { name: "c1", stage: :cutting }
-const c2 = Machine { name: "c2", stage: :cutting }
-const f1 = Machine { name: "f1", stage: :tempering }
-const w1 = Machine { name: "w1", stage: :washing }
-
 const two_cutters = Line {
   machines: stations([c1, c2, f1, w1]),
   racks: Racks { cut: 2, tempered: 2, assembly: 5 },
@@ -877,9 +874,9 @@ fn with_record(record: Record, line: Line, orders: [Order], scene: fn()) {
 }
 
 // The last run stopped with order A open, and that's the only one in the file.
-fn with_open_order(line: Line, panes: [Pane], offline: [Text], scene: fn()) {
+fn with_open_order(line: Line, panes: [Pane], down: [Text], scene: fn()) {
   unit = Unit { order: order("A", panes.size), panes }
-  record = Record { status: :stopped, open: [unit], closed: [], waiting: [], offline }
+  record = Record { status: :stopped, open: [unit], closed: [], waiting: [], offline: down }
   with_record(record, line, [unit.order], scene)
 }
 
@@ -888,31 +885,6 @@ fn inside(machine: Machine, is_done: Bool = false) -> Pane {
 }
 
 fn on_rack(rack: Rack) -> Pane { Pane { attempt: 1, place: :rack(rack), is_done: false } }
-
-fn broke(index: Size) -> Report { :broke(Broke { pane: pane("A", index) }) }
-
-fn done(machine: Machine, index: Size) -> Report {
-  :done(Done { machine: machine.name, pane: pane("A", index) })
-}
-
-fn retry(machine: Machine, index: Size) -> Command {
-  :retry(Job {
-    machine: machine.name,
-    stage: machine.stage,
-    pane: pane("A", index),
-    glass: "4 clear",
-    width_mm: 600,
-    height_mm: 900,
-  })
-}
-
-fn unload(machine: Machine, index: Size, rack: Rack) -> Command {
-  :unload(Unload { machine: machine.name, pane: pane("A", index), rack })
-}
-
-fn scrap(index: Size) -> Command { :scrap(Scrap { pane: pane("A", index) }) }
-
-fn offline(machine: Machine) -> Command { :offline(Offline { machine: machine.name }) }
 
 data Run { exit_code: Int, commands: List<Command>, log: List<Text> }
 
@@ -931,8 +903,9 @@ test "during a stop too, a breakage takes a machine offline, unless it's the sta
     with scenarios {
   line = Line { ..two_cutters, breakages_in_a_row: 1 }
   with_open_order(line, [inside(c1), inside(c2)], [], () => {
-    run = run_with([:stop, broke(0), broke(0), broke(1)])
-    expect run.commands == [retry(c1, 0), retry(c2, 1), offline(c1), scrap(0), scrap(1), :end]
+    run = run_with([:stop, broke(pane_a1), broke(pane_a1), broke(pane_a2)])
+    expect run.commands
+      == [retry(c1, pane_a1), retry(c2, pane_a2), offline(c1), scrap(pane_a1), scrap(pane_a2), :end]
     expect run.exit_code == 0 and saved_record().offline == ["c1"]
     expect run.log.has(
       `warning: "c2" has broken glass, 1 in a row, but it's the last one online for cutting`
@@ -943,8 +916,9 @@ test "during a stop too, a breakage takes a machine offline, unless it's the sta
 test "a breakage that's reported twice counts once" with scenarios {
   line = Line { ..two_cutters, breakages_in_a_row: 2 }
   with_open_order(line, [inside(c1), inside(c2)], [], () => {
-    run = run_with([:stop, broke(0), broke(0), done(c2, 1)])
-    expect run.commands == [retry(c1, 0), retry(c2, 1), scrap(0), unload(c2, 1, :cut), :end]
+    run = run_with([:stop, broke(pane_a1), broke(pane_a1), done(c2, pane_a2)])
+    expect run.commands
+      == [retry(c1, pane_a1), retry(c2, pane_a2), scrap(pane_a1), unload(c2, pane_a2, :cut), :end]
     expect run.exit_code == 0
   })
 }
@@ -953,8 +927,9 @@ test "a pane that breaks on a rack, or after its job is done, counts against no 
     with scenarios {
   line = Line { ..two_cutters, racks: Racks { ..two_cutters.racks, cut: 1 }, breakages_in_a_row: 1 }
   with_open_order(line, [inside(f1), on_rack(:cut), inside(c1, is_done: true)], [], () => {
-    run = run_with([:stop, broke(2), broke(1), done(f1, 0)])
-    expect run.commands == [retry(f1, 0), scrap(2), scrap(1), unload(f1, 0, :tempered), :end]
+    run = run_with([:stop, broke(pane_a3), broke(pane_a2), done(f1, pane_a1)])
+    expect run.commands
+      == [retry(f1, pane_a1), scrap(pane_a3), scrap(pane_a2), unload(f1, pane_a1, :tempered), :end]
     expect run.exit_code == 0
   })
 }
@@ -1075,11 +1050,12 @@ test "each order that's wanted is either made, or named in the log before any gl
 
 test "a machine that's ready during a stop isn't offline in the next run" with scenarios {
   with_open_order(two_cutters, [inside(c1), on_rack(:assembly)], ["c2"], () => {
-    stopped = run_with([:stop, :ready(Ready { machine: "c2" })])
-    expect stopped.exit_code == 3 and stopped.commands == [offline(c2), retry(c1, 0), :end]
+    stopped = run_with([:stop, ready(c2)])
+    expect stopped.exit_code == 3 and stopped.commands == [offline(c2), retry(c1, pane_a1), :end]
 
-    next = run_with([:stop, done(c1, 0)])
-    expect next.exit_code == 0 and next.commands == [retry(c1, 0), unload(c1, 0, :cut), :end]
+    next = run_with([:stop, done(c1, pane_a1)])
+    expect next.exit_code == 0
+      and next.commands == [retry(c1, pane_a1), unload(c1, pane_a1, :cut), :end]
   })
 }
 
@@ -1088,9 +1064,9 @@ test "a run listens for 20 ms before its first move" with scenarios {
   with_open_order(two_cutters, [on_rack(:cut), on_rack(:assembly)], [], () => {
     process = start_command(arguments)
     wait(each(12ms, 19ms))
-    process.type_text("{json.encode(broke(0))}\n")
+    process.type_text("{json.encode(broke(pane_a1))}\n")
     wait(100ms)
-    expect json.decode<Command>(process.stdout().lines()[0]) == scrap(0)
+    expect json.decode<Command>(process.stdout().lines()[0]) == scrap(pane_a1)
   })
 }
 
@@ -1107,24 +1083,12 @@ test "a machine is still offline after a run whose line file left it out" with s
   })
 }
 
-// The rest are about loads. f1 takes up to four panes, and f2 one.
-const f2 = Machine { name: "f2", stage: :tempering }
-
 const two_furnaces = Line {
   machines: stations([c1, f1, f2, w1], [("f1", 4)]),
   racks: Racks { cut: 4, tempered: 2, assembly: 8 },
 }
 
-const abc: List<Order> = [
-  Order { id: "A", width_mm: 600, height_mm: 900, glass: ["4 clear", "4 low-e"] },
-  Order { id: "B", width_mm: 450, height_mm: 1200, glass: ["4 clear", "4 low-e"] },
-  Order { id: "C", width_mm: 800, height_mm: 800, glass: ["4 clear", "4 low-e"] },
-]
-
-const clear_a = pane("A", 0)
-const clear_b = pane("B", 0)
-const clear_c = pane("C", 0)
-const clear_panes: List<PaneId> = [clear_a, clear_b, clear_c]
+const clear_panes: List<PaneId> = [pane_a1, pane_b1, pane_c1]
 
 // Each unit's clear pane is in f1, and its other one hasn't been cut.
 fn loaded_record() -> Record {
@@ -1132,47 +1096,27 @@ fn loaded_record() -> Record {
   Record { status: :stopped, open, closed: [], waiting: [], offline: [] }
 }
 
-fn retries_in_f1(load: [PaneId]) -> List<Command> {
-  load.map(id => {
-    ordered = abc.first_where(each => each.id == id.order) else panic("an unknown order")
-    Command.retry(Job {
-      machine: "f1",
-      stage: :tempering,
-      pane: id,
-      glass: "4 clear",
-      width_mm: ordered.width_mm,
-      height_mm: ordered.height_mm,
-    })
-  })
-}
-
-fn tempered(id: PaneId) -> Report { :done(Done { machine: "f1", pane: id }) }
-
-fn broken(id: PaneId) -> Report { :broke(Broke { pane: id }) }
-
-fn unloaded(id: PaneId) -> Command { :unload(Unload { machine: "f1", pane: id, rack: :tempered }) }
-
-fn scrapped(id: PaneId) -> Command { :scrap(Scrap { pane: id }) }
-
 test "a recorded load is retried oldest first, and is unloaded as the rack has room"
     with scenarios {
   with_record(loaded_record(), two_furnaces, abc, () => {
-    first = run_with([:stop, tempered(clear_c), tempered(clear_a), tempered(clear_b)])
+    first = run_with([:stop, done(f1, pane_c1), done(f1, pane_a1), done(f1, pane_b1)])
     expect first.commands
-      == retries_in_f1(clear_panes) + [unloaded(clear_a), unloaded(clear_b), :end]
+      == clear_panes.map(id => retry(f1, id))
+        + [unload(f1, pane_a1, :tempered), unload(f1, pane_b1, :tempered), :end]
     expect first.exit_code == 0 and saved_record().open[2].panes[0] == inside(f1, is_done: true)
 
-    next = run_with([:stop, broken(clear_a)])
-    expect next.exit_code == 0 and next.commands == [scrapped(clear_a), unloaded(clear_c), :end]
+    next = run_with([:stop, broke(pane_a1)])
+    expect next.exit_code == 0
+      and next.commands == [scrap(pane_a1), unload(f1, pane_c1, :tempered), :end]
   })
 }
 
 test "a furnace that breaks a whole load goes offline at the last pane" with scenarios {
   with_record(loaded_record(), Line { ..two_furnaces, breakages_in_a_row: 2 }, abc, () => {
-    run = run_with([:stop, broken(clear_a), broken(clear_a), broken(clear_b), broken(clear_c)])
+    run = run_with([:stop, broke(pane_a1), broke(pane_a1), broke(pane_b1), broke(pane_c1)])
     expect run.commands
-      == retries_in_f1(clear_panes)
-        + [scrapped(clear_a), scrapped(clear_b), offline(f1), scrapped(clear_c), :end]
+      == clear_panes.map(id => retry(f1, id))
+        + [scrap(pane_a1), scrap(pane_b1), offline(f1), scrap(pane_c1), :end]
     expect run.exit_code == 0
     expect run.log.has(`"f1" has broken glass, 3 in a row, so it goes offline`)
   })
@@ -1183,15 +1127,13 @@ test "an order that's abandoned in a load leaves the other panes to finish" with
   record.open[1] = Unit { order: abc[1], panes: [Pane { ..inside(f1), attempt: 4 }, on_rack(:cut)] }
   last_try = pane("B", 0, attempt: 4)
   with_record(record, Line { ..two_furnaces, breakages_in_a_row: 1 }, abc, () => {
-    run = run_with([:stop, broken(clear_a), broken(last_try), tempered(clear_c)])
-    scraps = [clear_a, last_try, pane("B", 1)].map(id => scrapped(id))
-    rest: List<Command> = [:abandon(Abandon { order: "B" }), unloaded(clear_c), :end]
+    run = run_with([:stop, broke(pane_a1), broke(last_try), done(f1, pane_c1)])
+    scraps = [pane_a1, last_try, pane_b2].map(id => scrap(id))
+    rest: List<Command> = [abandon("B"), unload(f1, pane_c1, :tempered), :end]
     expect run.exit_code == 1
-      and run.commands == retries_in_f1([clear_a, last_try, clear_c]) + scraps + rest
+      and run.commands == [pane_a1, last_try, pane_c1].map(id => retry(f1, id)) + scraps + rest
   })
 }
-
-const all_clear: List<Order> = abc[..2].map(each => Order { ..each, glass: ["4 clear", "4 clear"] })
 
 // The last run stopped with these units open, and they're the only orders in the file.
 fn with_units(line: Line, open: [Unit], scene: fn()) {
@@ -1199,8 +1141,9 @@ fn with_units(line: Line, open: [Unit], scene: fn()) {
   with_record(record, line, open.map(unit => unit.order), scene)
 }
 
-fn abandoned(id: Str) -> List<Command> {
-  [scrapped(pane(id, 0)), scrapped(pane(id, 1)), :abandon(Abandon { order: id })]
+// Both of the order's panes had been cut.
+fn scrap_and_abandon(id: Str) -> List<Command> {
+  [scrap(pane(id, 0)), scrap(pane(id, 1)), abandon(id)]
 }
 
 test "a furnace is judged before the scraps, when its breakage abandons the rest of its load"
@@ -1208,12 +1151,13 @@ test "a furnace is judged before the scraps, when its breakage abandons the rest
   is_last_furnace = each(true, false)
   var line = Line { ..two_furnaces, remakes: 0, breakages_in_a_row: 2 }
   if is_last_furnace { line.machines = stations([c1, f1, w1], [("f1", 4)]) }
-  open = all_clear.map(ordered => Unit { order: ordered, panes: [inside(f1), inside(f1)] })
+  open = clear_abc[..2].map(ordered => Unit { order: ordered, panes: [inside(f1), inside(f1)] })
   with_units(line, open, () => {
-    run = run_with([:stop, broken(clear_a), broken(clear_b)])
-    retries = retries_in_f1([clear_a, pane("A", 1), clear_b, pane("B", 1)])
+    run = run_with([:stop, broke(pane_a1), broke(pane_b1)])
+    retries = [pane_a1, pane_a2, pane_b1, pane_b2].map(id => retry(f1, id))
     verdict: List<Command> = if is_last_furnace { [] } else { [offline(f1)] }
-    expect run.commands == retries + abandoned("A") + verdict + abandoned("B") + [:end]
+    expect run.commands
+      == retries + scrap_and_abandon("A") + verdict + scrap_and_abandon("B") + [:end]
     expect run.exit_code == 1
     expect run.log[0]
       == if is_last_furnace {
@@ -1227,23 +1171,24 @@ test "a furnace is judged before the scraps, when its breakage abandons the rest
 test "a furnace isn't judged when a breakage on a rack abandons the rest of its load"
     with scenarios {
   open = [
-    Unit { order: all_clear[0], panes: [inside(f1), inside(f1)] },
+    Unit { order: clear_abc[0], panes: [inside(f1), inside(f1)] },
     Unit { order: abc[1], panes: [inside(f1), on_rack(:cut)] },
   ]
 
   with_units(Line { ..two_furnaces, remakes: 0, breakages_in_a_row: 1 }, open, () => {
-    run = run_with([:stop, broken(clear_a), broken(pane("B", 1))])
-    retries = retries_in_f1([clear_a, pane("A", 1), clear_b])
-    expect run.exit_code == 1 and run.commands == retries + abandoned("A") + abandoned("B") + [:end]
+    run = run_with([:stop, broke(pane_a1), broke(pane_b2)])
+    retries = [pane_a1, pane_a2, pane_b1].map(id => retry(f1, id))
+    expect run.exit_code == 1
+      and run.commands == retries + scrap_and_abandon("A") + scrap_and_abandon("B") + [:end]
   })
 }
 
 test "breakages don't count once a pane of their load is done" with scenarios {
   with_record(loaded_record(), Line { ..two_furnaces, breakages_in_a_row: 1 }, abc, () => {
-    run = run_with([:stop, tempered(clear_a), broken(clear_b), broken(clear_c)])
+    run = run_with([:stop, done(f1, pane_a1), broke(pane_b1), broke(pane_c1)])
     expect run.commands
-      == retries_in_f1(clear_panes)
-        + [scrapped(clear_b), scrapped(clear_c), unloaded(clear_a), :end]
+      == clear_panes.map(id => retry(f1, id))
+        + [scrap(pane_b1), scrap(pane_c1), unload(f1, pane_a1, :tempered), :end]
     expect run.exit_code == 0
   })
 }
@@ -1292,10 +1237,10 @@ test "a last furnace goes offline at twice the limit, even during a stop, and st
   all_six = clear_panes.flat_map(id => [id, pane(id.order, 1)])
   (limit, load) = each((1, copy clear_panes[..2]), (1, copy clear_panes), (3, all_six))
   with_units(lone_furnace(limit, max(load.size, 4)), units_in_f1(load), () => {
-    run = run_with([Report.stop] + load.map(id => broken(id)))
-    var scraps = load.map(id => scrapped(id))
+    run = run_with([Report.stop] + load.map(id => broke(id)))
+    var scraps = load.map(id => scrap(id))
     scraps.insert(load.size - 1, offline(f1))
-    expect run.exit_code == 0 and run.commands == retries_in_f1(load) + scraps + [:end]
+    expect run.exit_code == 0 and run.commands == load.map(id => retry(f1, id)) + scraps + [:end]
     expect run.log[0] == "\"f1\" has broken glass, {load.size} in a row, so it goes offline"
 
     next = run_with([:stop])
@@ -1306,10 +1251,10 @@ test "a last furnace goes offline at twice the limit, even during a stop, and st
 
 test "a last furnace is kept below twice the limit, and a repeated report doesn't count"
     with scenarios {
-  load = [clear_a, pane("A", 1), clear_b]
+  load = [pane_a1, pane_a2, pane_b1]
   with_units(lone_furnace(2), units_in_f1(load), () => {
-    run = run_with([:stop, broken(clear_a)] + load.map(id => broken(id)))
-    expect run.commands == retries_in_f1(load) + load.map(id => scrapped(id)) + [:end]
+    run = run_with([:stop, broke(pane_a1)] + load.map(id => broke(id)))
+    expect run.commands == load.map(id => retry(f1, id)) + load.map(id => scrap(id)) + [:end]
     expect run.exit_code == 0
       and run.log.has(
         `warning: "f1" has broken glass, 3 in a row, but it's the last one online for tempering`
@@ -1318,65 +1263,61 @@ test "a last furnace is kept below twice the limit, and a repeated report doesn'
 }
 
 test "a last furnace is kept at twice the limit, if the rest of its load is done" with scenarios {
-  load = [clear_a, pane("A", 1), clear_b]
+  load = [pane_a1, pane_a2, pane_b1]
   with_units(lone_furnace(1), units_in_f1(load), () => {
-    run = run_with([:stop, broken(load[0]), broken(load[1]), tempered(clear_b)])
+    run = run_with([:stop, broke(load[0]), broke(load[1]), done(f1, pane_b1)])
     expect run.commands
-      == retries_in_f1(load) + [scrapped(load[0]), scrapped(load[1]), unloaded(clear_b), :end]
+      == load.map(id => retry(f1, id))
+        + [scrap(load[0]), scrap(load[1]), unload(f1, pane_b1, :tempered), :end]
     expect run.exit_code == 0
   })
 }
 
 test "a last furnace goes offline before the scraps, when its breakage abandons its whole load"
     with scenarios {
-  load = [clear_a, pane("A", 1), clear_b, pane("B", 1)]
+  load = [pane_a1, pane_a2, pane_b1, pane_b2]
   with_units(Line { ..lone_furnace(1), remakes: 0 }, units_in_f1(load), () => {
-    run = run_with([:stop, broken(clear_a), broken(clear_b)])
+    run = run_with([:stop, broke(pane_a1), broke(pane_b1)])
     expect run.commands
-      == retries_in_f1(load) + abandoned("A") + [offline(f1)] + abandoned("B") + [:end]
+      == load.map(id => retry(f1, id))
+        + scrap_and_abandon("A")
+        + [offline(f1)]
+        + scrap_and_abandon("B")
+        + [:end]
     expect run.exit_code == 1
   })
 }
 
 test "a furnace that has become the last one goes offline at twice the limit too" with scenarios {
-  load = [clear_a, pane("A", 1)]
-  open = units_in_f1(load) + [Unit { order: all_clear[1], panes: [inside(f2), Pane {}] }]
+  load = [pane_a1, pane_a2]
+  open = units_in_f1(load) + [Unit { order: clear_abc[1], panes: [inside(f2), Pane {}] }]
   with_units(Line { ..two_furnaces, breakages_in_a_row: 1 }, open, () => {
-    run = run_with([:stop, broken(clear_b), broken(load[0]), broken(load[1])])
+    run = run_with([:stop, broke(pane_b1), broke(load[0]), broke(load[1])])
     expect run.commands[3..]
-      == [offline(f2), scrapped(clear_b), scrapped(load[0]), offline(f1), scrapped(load[1]), :end]
+      == [offline(f2), scrap(pane_b1), scrap(load[0]), offline(f1), scrap(load[1]), :end]
     expect run.exit_code == 0
   })
 }
 
 test "a recorded load goes on, even if it's below its furnace's smallest load" with scenarios {
   with_units(line_with_smallest_load(4), loaded_record().open[..2], () => {
-    run = run_with([:stop, tempered(clear_b), tempered(clear_a)])
+    run = run_with([:stop, done(f1, pane_b1), done(f1, pane_a1)])
     expect run.commands
-      == retries_in_f1([clear_a, clear_b]) + [unloaded(clear_a), unloaded(clear_b), :end]
+      == [pane_a1, pane_b1].map(id => retry(f1, id))
+        + [unload(f1, pane_a1, :tempered), unload(f1, pane_b1, :tempered), :end]
     expect run.exit_code == 0
   })
 }
 
 test "a stop starts no load, even when the smallest load has been cut" with scenarios {
   open = [
-    Unit { order: all_clear[0], panes: [on_rack(:cut), on_rack(:cut)] },
-    Unit { order: all_clear[1], panes: [inside(c1), Pane {}] },
+    Unit { order: clear_abc[0], panes: [on_rack(:cut), on_rack(:cut)] },
+    Unit { order: clear_abc[1], panes: [inside(c1), Pane {}] },
   ]
 
-  job = Job {
-    machine: "c1",
-    stage: :cutting,
-    pane: clear_b,
-    glass: "4 clear",
-    width_mm: 450,
-    height_mm: 1200,
-  }
-
   with_units(line_with_smallest_load(3), open, () => {
-    run = run_with([:stop, :done(Done { machine: "c1", pane: clear_b })])
-    expect run.commands
-      == [:retry(job), :unload(Unload { machine: "c1", pane: clear_b, rack: :cut }), :end]
+    run = run_with([:stop, done(c1, pane_b1)])
+    expect run.commands == [retry(c1, pane_b1), unload(c1, pane_b1, :cut), :end]
     expect run.exit_code == 0
   })
 }
@@ -1394,7 +1335,7 @@ test "a day whose panes never make a smallest load still ends" with scenarios {
 
 test "cut panes don't wait for an offline cutter that has nothing to cut" with scenarios {
   line = Line { ..line_with_smallest_load(each(1, 4)), remakes: 0 }
-  with_files(json.encode(line), json.encode(Orders { orders: all_clear }), () => {
+  with_files(json.encode(line), json.encode(Orders { orders: clear_abc[..2] }), () => {
     var shift = Shift()
     while shift.factory.jobs.find_where(job => job.pane.order == "A") is some(index) {
       shift.tell([shift.factory.finish(index)])
@@ -1429,7 +1370,7 @@ test "the log says what each furnace that takes loads was fired with in this run
     ]
 
     // The load that this run takes over isn't fired again.
-    next = run_with([:stop, tempered(clear_a), tempered(clear_b)])
+    next = run_with([:stop, done(f1, pane_a1), done(f1, pane_b1)])
     expect next.log[0] == `"f1" was fired with 0 load(s) and 0 pane(s)`
   })
 }

@@ -1,11 +1,19 @@
 // Values that several modules' tests share.
 import ./floor { PaneId }
-import ./line { LoadLimit, Machine, Station }
+import ./line { LoadLimit, Machine, Rack, Station }
+import ./messages { Abandon, Broke, Command, Done, Job, Offline, Ready, Report, Scrap, Unload }
 import ./orders { Order }
 
 pub const cutter = Machine { name: "cutter", stage: :cutting }
 pub const furnace = Machine { name: "furnace", stage: :tempering }
 pub const washer = Machine { name: "washer", stage: :washing }
+
+// These are for lines that may have several machines at a stage.
+pub const c1 = Machine { name: "c1", stage: :cutting }
+pub const c2 = Machine { name: "c2", stage: :cutting }
+pub const f1 = Machine { name: "f1", stage: :tempering }
+pub const f2 = Machine { name: "f2", stage: :tempering }
+pub const w1 = Machine { name: "w1", stage: :washing }
 
 // Each machine takes one pane at a time, unless it's named in `limits`.
 pub fn stations(machines: [Machine], limits: [(Str, LoadLimit)] = []) -> List<Station> {
@@ -20,6 +28,54 @@ pub fn order(id: Str, panes: Size = 2) -> Order {
   Order { id, width_mm: 600, height_mm: 900, glass: List.filled(panes, "4 clear") }
 }
 
+// A, B and C differ in size. Each has a clear pane and then a low-e one.
+pub const abc: List<Order> = [
+  Order { id: "A", width_mm: 600, height_mm: 900, glass: ["4 clear", "4 low-e"] },
+  Order { id: "B", width_mm: 450, height_mm: 1200, glass: ["4 clear", "4 low-e"] },
+  Order { id: "C", width_mm: 800, height_mm: 800, glass: ["4 clear", "4 low-e"] },
+]
+
+pub const clear_abc: List<Order> = abc.map(each => Order { ..each, glass: ["4 clear", "4 clear"] })
+
 pub fn pane(order_id: Str, index: Size, attempt: Int = 1) -> PaneId {
   PaneId { order: order_id, index, attempt }
 }
+
+// These are named for their labels, so pane_a2 is A/2#1.
+pub const pane_a1 = pane("A", 0)
+pub const pane_a2 = pane("A", 1)
+pub const pane_a3 = pane("A", 2)
+pub const pane_b1 = pane("B", 0)
+pub const pane_b2 = pane("B", 1)
+pub const pane_c1 = pane("C", 0)
+
+pub fn done(machine: Machine, id: PaneId) -> Report {
+  :done(Done { machine: machine.name, pane: id })
+}
+
+pub fn broke(id: PaneId) -> Report { :broke(Broke { pane: id }) }
+
+pub fn ready(machine: Machine) -> Report { :ready(Ready { machine: machine.name }) }
+
+// The job has the size and the glass that these orders give the pane.
+pub fn retry(machine: Machine, id: PaneId, orders: [Order] = clear_abc) -> Command {
+  ordered = orders.first_where(each => each.id == id.order) else panic("an unknown order")
+  :retry(Job {
+    machine: machine.name,
+    stage: machine.stage,
+    pane: id,
+    glass: ordered.glass[id.index],
+    width_mm: ordered.width_mm,
+    height_mm: ordered.height_mm,
+  })
+}
+
+pub fn unload(machine: Machine, id: PaneId, rack: Rack) -> Command {
+  :unload(Unload { machine: machine.name, pane: id, rack })
+}
+
+pub fn scrap(id: PaneId) -> Command { :scrap(Scrap { pane: id }) }
+
+pub fn abandon(order_id: Str) -> Command { :abandon(Abandon { order: order_id }) }
+
+pub fn offline(machine: Machine) -> Command { :offline(Offline { machine: machine.name }) }

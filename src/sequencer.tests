@@ -5,7 +5,9 @@ import ./floor { Unit }
 import ./line { Name, Racks }
 import ./messages { Broke, Done, Job, Offline, Scrap }
 import ./record { Record }
-import ./samples { cutter, furnace, order, pane, stations, washer }
+import ./samples {
+  abc, broke, cutter, done, f1, f2, furnace, offline, order, pane, scrap, stations, washer,
+}
 
 // A sequencer that's wired straight to the fake factory.
 type Rig {
@@ -165,8 +167,8 @@ test "a silent machine goes offline until it's ready, and its pane is remade els
   expect rig.factory.offline == ["cutter"] and rig.running() == "cutter2 A/1#2"
 
   // Whatever it says about the scrapped pane now, there's no second replacement.
-  expect rig.sequencer.receive(:done(Done { machine: "cutter", pane: pane("A", 0) })) == :ignored
-  expect rig.sequencer.receive(:broke(Broke { pane: pane("A", 0) })) == :ignored
+  expect rig.sequencer.receive(done(cutter, pane("A", 0))) == :ignored
+  expect rig.sequencer.receive(broke(pane("A", 0))) == :ignored
   for machine in ["cutter2", "furnace", "washer"] { rig.finish(machine) }
   expect rig.running() == "cutter2 B/1#1"
   rig.tell(rig.factory.repair("cutter"))
@@ -229,7 +231,7 @@ test "a breakage that abandons an order counts against its own machine alone" {
   line = Line { ..small_line, remakes: 0, breakages_in_a_row: 2 }
   var rig = Rig(line, [order("A"), order("B"), order("C")])
   rig.tell(rig.factory.break_pane(pane("A", 0)))
-  rig.tell(:broke(Broke { pane: pane("A", 1) }))
+  rig.tell(broke(pane("A", 1)))
   rig.tell(rig.factory.break_pane(pane("B", 1)))
   expect rig.factory.abandoned == ["A", "B"] and rig.factory.offline.is_empty()
   rig.tell(rig.factory.break_pane(pane("C", 0)))
@@ -269,22 +271,15 @@ test "a record is refused if a machine that holds a pane now does another stage"
 // Six cutters fill the cut rack at one stroke.
 fn line_with_furnaces(f1_takes: Int, f2_takes: Int) -> Line {
   cutters = List.filled_by(6, n => Machine { ..cutter, name: "c{n}" })
-  others = [Machine { ..furnace, name: "f1" }, Machine { ..furnace, name: "f2" }, washer]
+  others = [f1, f2, washer]
   Line {
     machines: stations(cutters + others, [("f1", f1_takes), ("f2", f2_takes)]),
     racks: Racks { cut: 6, tempered: 1, assembly: 8 },
   }
 }
 
-// A, B and C differ in size. Each has a clear pane and then a low-e one.
-fn three_orders() -> List<Order> {
-  List.filled_by(3, n => {
-    Order { ..order(["A", "B", "C"][n]), width_mm: 600 + n, glass: ["4 clear", "4 low-e"] }
-  })
-}
-
 // All the cutters have reported together, the newest pane first, and the furnaces have been loaded.
-fn Rig.loaded(line: Line, orders: [Order] = three_orders()) -> Rig {
+fn Rig.loaded(line: Line, orders: [Order] = abc) -> Rig {
   var rig = Rig(line, orders)
   for index in reverse 0..rig.factory.jobs.size {
     expect rig.sequencer.receive(rig.factory.finish(index)) == :accepted
@@ -341,8 +336,8 @@ test "a silent furnace goes offline once, and loses only its unreported panes" {
   expect rig.factory.retried.map(job => job.pane) == [pane("B", 0), pane("B", 1), pane("B", 2)]
 
   commands = rig.sequencer.advance(rig.now + 10m)
-  scraps = List.filled_by(3, index => Command.scrap(Scrap { pane: pane("B", index) }))
-  expect commands == [Command.offline(Offline { machine: "f1" })] + scraps
+  scraps = List.filled_by(3, index => scrap(pane("B", index)))
+  expect commands == [offline(f1)] + scraps
   expect rig.sequencer.floor().open["B"].panes.all(each => each == Pane { attempt: 2 })
   expect rig.sequencer.is_over()
 
@@ -373,16 +368,16 @@ fn streak(rig: Rig, machine: Str) -> Int { rig.sequencer.breakages.get(machine) 
 
 test "a success only covers its own load, and only in this run" {
   var rig = Rig.loaded(Line { ..line_with_furnaces(2, 4), breakages_in_a_row: 1 })
-  done = rig.factory.finish(0)
-  rig.tell(done)
+  success = rig.factory.finish(0)
+  rig.tell(success)
   if each(true, false) {
     rig.tell(rig.factory.break_pane(pane("B", 0)))
     expect rig.factory.offline.is_empty() and rig.loads()[2] == "f1 C/1#1"
-    rig.tell(done)
+    rig.tell(success)
     rig.tell(rig.factory.break_pane(pane("C", 0)))
   } else {
     rig.restart()
-    rig.tell(done)
+    rig.tell(success)
     rig.tell(rig.factory.break_pane(pane("B", 0)))
   }
 
@@ -405,7 +400,7 @@ test "breakages add up across loads, and are only judged at a load's last pane" 
     }
 
     job = copy (rig.factory.jobs.first_where(job => job.machine == "f1") else panic("it's loaded"))
-    all_four = Streak { machine: Machine { ..furnace, name: "f1" }, panes: 4 }
+    all_four = Streak { machine: f1, panes: 4 }
     verdict: Receipt = if is_last_furnace {
       :kept_online(all_four)
     } else {
@@ -422,7 +417,7 @@ test "a pane that's scrapped with its order has left its load" {
   line = Line { ..line_with_furnaces(2, 4), remakes: 0, breakages_in_a_row: 1 }
   var rig = Rig.loaded(line)
   rig.tell(rig.factory.break_pane(pane("A", 1)))
-  rig.tell(:done(Done { machine: "f1", pane: pane("A", 0) }))
+  rig.tell(done(f1, pane("A", 0)))
   rig.tell(rig.factory.break_pane(pane("B", 0)))
   expect rig.factory.offline == ["f1"]
 }
@@ -507,7 +502,7 @@ fn line_with_smallest_loads(smallest: [Int], cutters: Size = 6) -> Line {
 
 // A/1 is the only satin pane.
 fn orders_with_satin() -> List<Order> {
-  var orders = three_orders()
+  var orders = copy abc
   orders[0].glass = ["4 satin", "4 low-e"]
   orders
 }
@@ -560,7 +555,7 @@ test "a furnace goes on waiting while the line waits for a cutter to be ready" {
 
 test "a short load waits for a furnace and a washer, but for a cutter only if glass is uncut" {
   line = line_with_smallest_loads([4], cutters: 1)
-  offline = ["c0", "f1", "washer"].filter(_ => each(true, false)).map(name => copy name)
+  down = ["c0", "f1", "washer"].filter(_ => each(true, false)).map(name => copy name)
   is_queued = each(true, false)
   is_waiting = each(true, false)
 
@@ -568,10 +563,10 @@ test "a short load waits for a furnace and a washer, but for a cutter only if gl
   racks = Racks { ..line.racks, assembly: 2 }
   cut = Pane { place: :rack(:cut) }
   unit = Unit { order: order("A"), panes: [cut, if is_queued { Pane {} } else { cut }] }
-  record = Record { status: :stopped, open: [unit], closed: [], waiting: [], offline }
+  record = Record { status: :stopped, open: [unit], closed: [], waiting: [], offline: down }
   var sequencer = record.resume(Line { ..line, racks }, if is_waiting { [order("B")] } else { [] })
   is_fired = sequencer.advance(Clock.monotonic()).any(command => command is :fire(_))
-  expect is_fired == match offline {
+  expect is_fired == match down {
     [] => not is_queued
     ["c0"] => not is_queued and not is_waiting
     else => false

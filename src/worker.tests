@@ -2,8 +2,7 @@
 import system { FakeStdout }
 import ./floor { Floor, PaneId }
 import ./line { Line, Machine, Racks }
-import ./messages { Broke, Done }
-import ./samples { cutter, furnace, order, pane, stations, washer }
+import ./samples { broke, cutter, done, furnace, order, pane, stations, washer }
 
 with Stdout, Console = FakeStdout.new()
 
@@ -19,8 +18,6 @@ fn sequencer_for_a() -> Sequencer {
   _ = sequencer.advance(Clock.monotonic())
   sequencer
 }
-
-fn done(machine: Machine, id: PaneId) -> Report { :done(Done { machine: machine.name, pane: id }) }
 
 fn said(report: Report) -> Event { :line(json.encode(report).into_bytes()) }
 
@@ -61,7 +58,7 @@ test "the machines may hang up with their last report of the day" {
 
 test "the reports in a batch are handled in the order that they came" {
   var sequencer = sequencer_for_a()
-  reports = [said(done(cutter, pane("A", 0))), said(:broke(Broke { pane: pane("A", 0) }))]
+  reports = [said(done(cutter, pane("A", 0))), said(broke(pane("A", 0)))]
   is_done_first = each(true, false)
   batch: List<Event> = if is_done_first { reports } else { reports.reversed() }
   _ = direct_batch(edit sequencer, batch + [:input_closed])
