@@ -1,18 +1,19 @@
 // These tests run the real main on a simulated machine.
 import json
-import server/scenarios {
-  HostProcess, main_host, read_file, remove_file, run_command, set_disk_fault, write_file,
-  start_command, wait,
-}
 import sim
 import tasks
+import server/scenarios {
+  HostProcess, main_host, read_file, remove_file, run_command, set_disk_fault, start_command, wait,
+  write_file,
+}
 import ./factory { Factory }
 import ./floor { Closed, Pane, PaneId, Unit }
 import ./line { Machine, Rack, Racks, Station }
 import ./messages { Abandon, Broke, Command, Done, Job, Offline, Ready, Report, Scrap, Unload }
 import ./samples {
-  abandon, abc, broke, c1, c2, clear_abc, done, f1, f2, offline, order, pane, pane_a1, pane_a2,
-  pane_a3, pane_b1, pane_b2, pane_c1, ready, retry, scrap, stations, unload, w1,
+  abandon, abc, assembled, broke, c1, c2, clear_abc, done, empty_record, f1, f2, inside,
+  line_with_smallest_loads, offline, on_rack, order, pane, pane_a1, pane_a2, pane_a3, pane_b1,
+  pane_b2, pane_c1, ready, retry, scrap, stations, two_cutters, two_furnaces, unit, unload, w1,
 }
 
 const plain_line: Str = embed "plain_line.json"  // Each of its machines takes one pane.
@@ -424,7 +425,7 @@ test "after a stop at any point, the record says where everything is, and the ne
     expect record.status == :stopped
     shift.factory.expect_recorded(record.open)
     expect record.closed.map(closed => closed.order.id) == shift.factory.assembled
-    expect shift.factory.assembled + record.open.map(unit => unit.order.id) + record.waiting
+    expect shift.factory.assembled + record.open.map(each => each.order.id) + record.waiting
       == ["A", "B", "C", "D"]
 
     shift.restart()
@@ -612,7 +613,7 @@ test "a run whose driver never starts leaves the record as it was, for the next 
 }
 
 test "a start that fails to sync the state folder leaves the record as it was" with scenarios {
-  with_open_order(two_cutters, [on_rack(:cut), Pane {}], [], () => {
+  with_units(two_cutters, [unit("A", [on_rack(:cut), Pane {}])], () => {
     before = read_file("state/record.json")
 
     // That sync is the last step of the first save, and comes after the rename.
@@ -624,12 +625,10 @@ test "a start that fails to sync the state folder leaves the record as it was" w
 
 // It isn't laid out as the program would write it, so only the very same bytes will match.
 fn found_record() -> Text {
-  unit = Unit { order: order("A"), panes: [inside(c1), on_rack(:cut)] }
-  made = Closed { order: order("M"), outcome: :assembled, panes: [pane("M", 0), pane("M", 1)] }
   json.encode(Record {
     status: :stopped,
-    open: [unit],
-    closed: [made],
+    open: [unit("A", [inside(c1), on_rack(:cut)])],
+    closed: [assembled("M")],
     waiting: ["W"],
     offline: ["c2"],
   })
@@ -724,7 +723,7 @@ test "when commands are lost, the record is kept just if no byte went out and no
 }
 
 test "a run that writes nothing doesn't count a unit that it was about to assemble" with scenarios {
-  with_open_order(two_cutters, [on_rack(:assembly), inside(w1, is_done: true)], [], () => {
+  with_units(two_cutters, [unit("A", [on_rack(:assembly), inside(w1, is_done: true)])], () => {
     process = start_command(arguments)
     process.close_output()
     expect process.wait_for_exit(1s) == 3
@@ -736,7 +735,7 @@ test "a run that writes nothing doesn't count a unit that it was about to assemb
 }
 
 test "a record that can't be put back is printed" with scenarios {
-  with_open_order(two_cutters, [on_rack(:cut), Pane {}], [], () => {
+  with_units(two_cutters, [unit("A", [on_rack(:cut), Pane {}])], () => {
     before = read_file("state/record.json") else panic("there's a record")
     process = start_command(arguments)
     process.close_output()
@@ -861,11 +860,6 @@ test "smallest_load is a whole number up to panes_per_load, and only a furnace's
   })
 }
 
-const two_cutters = Line {
-  machines: stations([c1, c2, f1, w1]),
-  racks: Racks { cut: 2, tempered: 2, assembly: 5 },
-}
-
 fn with_record(record: Record, line: Line, orders: [Order], scene: fn()) {
   with_files(json.encode(line), json.encode(Orders { orders }), () => {
     write_file("state/record.json", record.text())
@@ -873,18 +867,11 @@ fn with_record(record: Record, line: Line, orders: [Order], scene: fn()) {
   })
 }
 
-// The last run stopped with order A open, and that's the only one in the file.
-fn with_open_order(line: Line, panes: [Pane], down: [Text], scene: fn()) {
-  unit = Unit { order: order("A", panes.size), panes }
-  record = Record { status: :stopped, open: [unit], closed: [], waiting: [], offline: down }
-  with_record(record, line, [unit.order], scene)
+// The last run stopped with these units open, and they're the only orders in the file.
+fn with_units(line: Line, open: [Unit], offline_names: [Text] = [], scene: fn()) {
+  record = Record { ..empty_record, open, offline: offline_names }
+  with_record(record, line, open.map(each => each.order), scene)
 }
-
-fn inside(machine: Machine, is_done: Bool = false) -> Pane {
-  Pane { attempt: 1, place: :machine(machine), is_done }
-}
-
-fn on_rack(rack: Rack) -> Pane { Pane { attempt: 1, place: :rack(rack), is_done: false } }
 
 data Run { exit_code: Int, commands: List<Command>, log: List<Text> }
 
@@ -902,7 +889,7 @@ fn run_with(reports: [Report]) -> Run {
 test "during a stop too, a breakage takes a machine offline, unless it's the stage's last"
     with scenarios {
   line = Line { ..two_cutters, breakages_in_a_row: 1 }
-  with_open_order(line, [inside(c1), inside(c2)], [], () => {
+  with_units(line, [unit("A", [inside(c1), inside(c2)])], () => {
     run = run_with([:stop, broke(pane_a1), broke(pane_a1), broke(pane_a2)])
     expect run.commands
       == [retry(c1, pane_a1), retry(c2, pane_a2), offline(c1), scrap(pane_a1), scrap(pane_a2), :end]
@@ -915,7 +902,7 @@ test "during a stop too, a breakage takes a machine offline, unless it's the sta
 
 test "a breakage that's reported twice counts once" with scenarios {
   line = Line { ..two_cutters, breakages_in_a_row: 2 }
-  with_open_order(line, [inside(c1), inside(c2)], [], () => {
+  with_units(line, [unit("A", [inside(c1), inside(c2)])], () => {
     run = run_with([:stop, broke(pane_a1), broke(pane_a1), done(c2, pane_a2)])
     expect run.commands
       == [retry(c1, pane_a1), retry(c2, pane_a2), scrap(pane_a1), unload(c2, pane_a2, :cut), :end]
@@ -926,7 +913,7 @@ test "a breakage that's reported twice counts once" with scenarios {
 test "a pane that breaks on a rack, or after its job is done, counts against no machine"
     with scenarios {
   line = Line { ..two_cutters, racks: Racks { ..two_cutters.racks, cut: 1 }, breakages_in_a_row: 1 }
-  with_open_order(line, [inside(f1), on_rack(:cut), inside(c1, is_done: true)], [], () => {
+  with_units(line, [unit("A", [inside(f1), on_rack(:cut), inside(c1, is_done: true)])], () => {
     run = run_with([:stop, broke(pane_a3), broke(pane_a2), done(f1, pane_a1)])
     expect run.commands
       == [retry(f1, pane_a1), scrap(pane_a3), scrap(pane_a2), unload(f1, pane_a1, :tempered), :end]
@@ -935,7 +922,7 @@ test "a pane that breaks on a rack, or after its job is done, counts against no 
 }
 
 test "a record that doesn't say where a pane is gets refused, and kept" with scenarios {
-  with_open_order(two_cutters, [inside(f1), inside(c1)], [], () => {
+  with_units(two_cutters, [unit("A", [inside(f1), inside(c1)])], () => {
     var tree = read_json<json.Tree>("state/record.json")
     expect tree.remove_at(["open", "0", "panes", "0", "place"]) is not none
     expect_refused_as_damaged(tree.json())
@@ -988,13 +975,8 @@ fn expect_refused_as_damaged(record: Str) {
 }
 
 test "the log names a waiting order that's dropped, and one that's already closed" with scenarios {
-  made = Closed {
-    order: order("OLD-3"),
-    outcome: :assembled,
-    panes: [pane("OLD-3", 0), pane("OLD-3", 1)],
-  }
-
-  record = Record { status: :stopped, open: [], closed: [made], waiting: ["LEFT-7"], offline: [] }
+  made = assembled("OLD-3")
+  record = Record { ..empty_record, closed: [made], waiting: ["LEFT-7"] }
   with_record(record, two_cutters, [made.order], () => {
     dropped: Text = "dropped waiting order LEFT-7, which isn't in the orders file"
     closed: Text = "order OLD-3 is already assembled, and won't be made"
@@ -1012,7 +994,7 @@ type Histories = List<History> where it.size <= 4  // The assembly rack allows f
 test "each order that's wanted is either made, or named in the log before any glass moves" (
   histories: Histories,
 ) with scenarios {
-  var record = Record { status: :stopped, open: [], closed: [], waiting: [], offline: [] }
+  var record = copy empty_record
   var in_file = List<Order>()
   for n, history in histories {
     ordered = order("U-{n}")
@@ -1026,7 +1008,7 @@ test "each order that's wanted is either made, or named in the log before any gl
   }
 
   with_record(record, two_cutters, in_file, () => {
-    factory = Factory { line: two_cutters, orders: in_file + record.open.map(unit => unit.order) }
+    factory = Factory { line: two_cutters, orders: in_file + record.open.map(each => each.order) }
     var shift = Shift { process: start_command(arguments), factory }
     var early_log = ""
     while shift.process.stdout() == "" {
@@ -1049,19 +1031,24 @@ test "each order that's wanted is either made, or named in the log before any gl
 }
 
 test "a machine that's ready during a stop isn't offline in the next run" with scenarios {
-  with_open_order(two_cutters, [inside(c1), on_rack(:assembly)], ["c2"], () => {
-    stopped = run_with([:stop, ready(c2)])
-    expect stopped.exit_code == 3 and stopped.commands == [offline(c2), retry(c1, pane_a1), :end]
+  with_units(
+    two_cutters,
+    [unit("A", [inside(c1), on_rack(:assembly)])],
+    offline_names: ["c2"],
+    () => {
+      stopped = run_with([:stop, ready(c2)])
+      expect stopped.exit_code == 3 and stopped.commands == [offline(c2), retry(c1, pane_a1), :end]
 
-    next = run_with([:stop, done(c1, pane_a1)])
-    expect next.exit_code == 0
-      and next.commands == [retry(c1, pane_a1), unload(c1, pane_a1, :cut), :end]
-  })
+      next = run_with([:stop, done(c1, pane_a1)])
+      expect next.exit_code == 0
+        and next.commands == [retry(c1, pane_a1), unload(c1, pane_a1, :cut), :end]
+    },
+  )
 }
 
 test "a run listens for 20 ms before its first move" with scenarios {
   sim.set_max_delay(0ms)  // The simulated disk's delays would add to the pause.
-  with_open_order(two_cutters, [on_rack(:cut), on_rack(:assembly)], [], () => {
+  with_units(two_cutters, [unit("A", [on_rack(:cut), on_rack(:assembly)])], () => {
     process = start_command(arguments)
     wait(each(12ms, 19ms))
     process.type_text("{json.encode(broke(pane_a1))}\n")
@@ -1071,7 +1058,7 @@ test "a run listens for 20 ms before its first move" with scenarios {
 }
 
 test "a machine is still offline after a run whose line file left it out" with scenarios {
-  with_open_order(two_cutters, [Pane {}, Pane {}], ["c2"], () => {
+  with_units(two_cutters, [unit("A", [Pane {}, Pane {}])], offline_names: ["c2"], () => {
     write_file("line.json", json.encode(Line { ..two_cutters, machines: stations([c1, f1, w1]) }))
     expect run_with([:stop]).commands == [:end]
 
@@ -1083,17 +1070,12 @@ test "a machine is still offline after a run whose line file left it out" with s
   })
 }
 
-const two_furnaces = Line {
-  machines: stations([c1, f1, f2, w1], [("f1", 4)]),
-  racks: Racks { cut: 4, tempered: 2, assembly: 8 },
-}
-
 const clear_panes: List<PaneId> = [pane_a1, pane_b1, pane_c1]
 
 // Each unit's clear pane is in f1, and its other one hasn't been cut.
 fn loaded_record() -> Record {
   open = abc.map(ordered => Unit { order: ordered, panes: [inside(f1), Pane {}] })
-  Record { status: :stopped, open, closed: [], waiting: [], offline: [] }
+  Record { ..empty_record, open }
 }
 
 test "a recorded load is retried oldest first, and is unloaded as the rack has room"
@@ -1133,12 +1115,6 @@ test "an order that's abandoned in a load leaves the other panes to finish" with
     expect run.exit_code == 1
       and run.commands == [pane_a1, last_try, pane_c1].map(id => retry(f1, id)) + scraps + rest
   })
-}
-
-// The last run stopped with these units open, and they're the only orders in the file.
-fn with_units(line: Line, open: [Unit], scene: fn()) {
-  record = Record { status: :stopped, open, closed: [], waiting: [], offline: [] }
-  with_record(record, line, open.map(unit => unit.order), scene)
 }
 
 // Both of the order's panes had been cut.
@@ -1210,18 +1186,8 @@ test "a record is refused and kept if a furnace holds too many panes, or mixed g
   })
 }
 
-fn line_with_smallest_load(smallest_load: Int) -> Line {
-  var machines = stations([c1, f1, w1], [("f1", 4)])
-  machines[1] = Station { ..machines[1], smallest_load }
-  Line { machines, racks: Racks { cut: 6, tempered: 2, assembly: 8 } }
-}
-
 fn lone_furnace(breakages_in_a_row: Int, panes_per_load: Int = 4) -> Line {
-  Line {
-    machines: stations([c1, f1, w1], [("f1", panes_per_load)]),
-    racks: Racks { cut: 6, tempered: 2, assembly: 8 },
-    breakages_in_a_row,
-  }
+  Line { ..line_with_smallest_loads([1], panes_per_load: panes_per_load), breakages_in_a_row }
 }
 
 // Units of clear glass, for these panes. They're in f1, and the others haven't been cut.
@@ -1300,7 +1266,7 @@ test "a furnace that has become the last one goes offline at twice the limit too
 }
 
 test "a recorded load goes on, even if it's below its furnace's smallest load" with scenarios {
-  with_units(line_with_smallest_load(4), loaded_record().open[..2], () => {
+  with_units(line_with_smallest_loads([4]), loaded_record().open[..2], () => {
     run = run_with([:stop, done(f1, pane_b1), done(f1, pane_a1)])
     expect run.commands
       == [pane_a1, pane_b1].map(id => retry(f1, id))
@@ -1315,7 +1281,7 @@ test "a stop starts no load, even when the smallest load has been cut" with scen
     Unit { order: clear_abc[1], panes: [inside(c1), Pane {}] },
   ]
 
-  with_units(line_with_smallest_load(3), open, () => {
+  with_units(line_with_smallest_loads([3]), open, () => {
     run = run_with([:stop, done(c1, pane_b1)])
     expect run.commands == [retry(c1, pane_b1), unload(c1, pane_b1, :cut), :end]
     expect run.exit_code == 0
@@ -1323,18 +1289,22 @@ test "a stop starts no load, even when the smallest load has been cut" with scen
 }
 
 test "a day whose panes never make a smallest load still ends" with scenarios {
-  with_files(json.encode(line_with_smallest_load(4)), json.encode(Orders { orders: abc }), () => {
-    var shift = Shift()
-    expect shift.run_out() == 0
-    expect shift.process.stderr().lines() == [
-      `"f1" was fired with 2 load(s) and 6 pane(s)`,
-      "3 assembled, 0 abandoned, 0 damaged, 0 unfinished",
-    ]
-  })
+  with_files(
+    json.encode(line_with_smallest_loads([4])),
+    json.encode(Orders { orders: abc }),
+    () => {
+      var shift = Shift()
+      expect shift.run_out() == 0
+      expect shift.process.stderr().lines() == [
+        `"f1" was fired with 2 load(s) and 6 pane(s)`,
+        "3 assembled, 0 abandoned, 0 damaged, 0 unfinished",
+      ]
+    },
+  )
 }
 
 test "cut panes don't wait for an offline cutter that has nothing to cut" with scenarios {
-  line = Line { ..line_with_smallest_load(each(1, 4)), remakes: 0 }
+  line = Line { ..line_with_smallest_loads([each(1, 4)]), remakes: 0 }
   with_files(json.encode(line), json.encode(Orders { orders: clear_abc[..2] }), () => {
     var shift = Shift()
     while shift.factory.jobs.find_where(job => job.pane.order == "A") is some(index) {
@@ -1348,17 +1318,22 @@ test "cut panes don't wait for an offline cutter that has nothing to cut" with s
 }
 
 test "a stop starts no short load, even if an offline cutter has nothing to cut" with scenarios {
-  with_open_order(line_with_smallest_load(4), [on_rack(:cut), on_rack(:cut)], ["c1"], () => {
-    run = run_with([:stop])
-    expect run.exit_code == 0 and run.commands == [offline(c1), :end]
-  })
+  with_units(
+    line_with_smallest_loads([4]),
+    [unit("A", [on_rack(:cut), on_rack(:cut)])],
+    offline_names: ["c1"],
+    () => {
+      run = run_with([:stop])
+      expect run.exit_code == 0 and run.commands == [offline(c1), :end]
+    },
+  )
 }
 
 test "the log says what each furnace that takes loads was fired with in this run" with scenarios {
   f3 = Machine { name: "f3", stage: :tempering }
   line = Line { ..two_furnaces, machines: stations([c1, f1, f2, f3, w1], [("f1", 2), ("f3", 2)]) }
   open = abc.map(ordered => Unit { order: ordered, panes: [on_rack(:cut), Pane {}] })
-  with_record(Record { ..loaded_record(), open }, line, abc, () => {
+  with_units(line, open, () => {
     process = start_command(arguments)
     wait(100ms)
     process.close_input()

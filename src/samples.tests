@@ -1,8 +1,9 @@
 // Values that several modules' tests share.
-import ./floor { PaneId }
-import ./line { LoadLimit, Machine, Rack, Station }
+import ./floor { Closed, Pane, PaneId, Unit }
+import ./line { Line, LoadLimit, Machine, Rack, Racks, Station }
 import ./messages { Abandon, Broke, Command, Done, Job, Offline, Ready, Report, Scrap, Unload }
 import ./orders { Order }
+import ./record { Record }
 
 pub const cutter = Machine { name: "cutter", stage: :cutting }
 pub const furnace = Machine { name: "furnace", stage: :tempering }
@@ -22,6 +23,31 @@ pub fn stations(machines: [Machine], limits: [(Str, LoadLimit)] = []) -> List<St
     stage: machine.stage,
     panes_per_load: limits.first_where(((name, _)) => name == machine.name)?.1 else 1,
   })
+}
+
+pub const two_cutters = Line {
+  machines: stations([c1, c2, f1, w1]),
+  racks: Racks { cut: 2, tempered: 2, assembly: 5 },
+}
+
+// f1 takes up to four panes, and f2 one.
+pub const two_furnaces = Line {
+  machines: stations([c1, f1, f2, w1], [("f1", 4)]),
+  racks: Racks { cut: 4, tempered: 2, assembly: 8 },
+}
+
+// Cutters from c1 up, a furnace from f1 up for each smallest load, and w1.
+pub fn line_with_smallest_loads(
+  smallest: [Int],
+  cutters: Size = 1,
+  panes_per_load: Int = 4,
+) -> Line {
+  var machines = stations(List.filled_by(cutters, n => Machine { ..c1, name: "c{n + 1}" }))
+  for n, smallest_load in smallest {
+    machines.push(Station { name: "f{n + 1}", stage: :tempering, panes_per_load, smallest_load })
+  }
+
+  Line { machines: machines + stations([w1]), racks: Racks { cut: 6, tempered: 2, assembly: 8 } }
 }
 
 pub fn order(id: Str, panes: Size = 2) -> Order {
@@ -48,6 +74,22 @@ pub const pane_a3 = pane("A", 2)
 pub const pane_b1 = pane("B", 0)
 pub const pane_b2 = pane("B", 1)
 pub const pane_c1 = pane("C", 0)
+
+pub fn inside(machine: Machine, is_done: Bool = false) -> Pane {
+  Pane { attempt: 1, place: :machine(machine), is_done }
+}
+
+pub fn on_rack(rack: Rack) -> Pane { Pane { attempt: 1, place: :rack(rack), is_done: false } }
+
+// An open order of clear glass.
+pub fn unit(id: Str, panes: [Pane]) -> Unit { Unit { order: order(id, panes.size), panes } }
+
+// A closed order of two clear panes, neither of which was remade.
+pub fn assembled(id: Str) -> Closed {
+  Closed { order: order(id), outcome: :assembled, panes: [pane(id, 0), pane(id, 1)] }
+}
+
+pub const empty_record = Record { status: :stopped, open: [], closed: [], waiting: [], offline: [] }
 
 pub fn done(machine: Machine, id: PaneId) -> Report {
   :done(Done { machine: machine.name, pane: id })

@@ -6,7 +6,8 @@ import ./line { Name, Racks }
 import ./messages { Broke, Done, Job, Offline, Scrap }
 import ./record { Record }
 import ./samples {
-  abc, broke, cutter, done, f1, f2, furnace, offline, order, pane, scrap, stations, washer,
+  abc, broke, cutter, done, empty_record, f1, f2, furnace, line_with_smallest_loads, offline,
+  on_rack, order, pane, scrap, stations, unit, washer,
 }
 
 // A sequencer that's wired straight to the fake factory.
@@ -489,17 +490,6 @@ test "two furnaces of 12 that wait for 8 only fire short loads for the day's las
 
 const three_kinds: List<Name> = ["4 clear", "4 low-e", "6 clear"]
 
-// Each furnace takes four panes, and waits for this many.
-fn line_with_smallest_loads(smallest: [Int], cutters: Size = 6) -> Line {
-  var machines =
-    stations(List.filled_by(cutters, n => Machine { ..cutter, name: "c{n}" }) + [washer])
-  for n, smallest_load in smallest {
-    machines.push(Station { name: "f{n + 1}", stage: :tempering, panes_per_load: 4, smallest_load })
-  }
-
-  Line { machines, racks: Racks { cut: 6, tempered: 4, assembly: 8 } }
-}
-
 // A/1 is the only satin pane.
 fn orders_with_satin() -> List<Order> {
   var orders = copy abc
@@ -508,22 +498,25 @@ fn orders_with_satin() -> List<Order> {
 }
 
 test "a furnace passes over each glass that can't make its smallest load, and the next chooses" {
-  rig = Rig.loaded(line_with_smallest_loads([4, 3, 1]), orders_with_satin() + [order("D")])
+  rig = Rig.loaded(
+    line_with_smallest_loads([4, 3, 1], cutters: 6),
+    orders_with_satin() + [order("D")],
+  )
   expect rig.loads() == ["f2 A/2#1 B/2#1 C/2#1", "f3 A/1#1"]
 }
 
 test "a furnace is loaded as soon as its smallest load has been cut" {
-  var rig = Rig(line_with_smallest_loads([3]), [order("A"), order("B")])
-  for machine in ["c0", "c3"] { rig.finish(machine) }
+  var rig = Rig(line_with_smallest_loads([3], cutters: 6), [order("A"), order("B")])
+  for machine in ["c1", "c4"] { rig.finish(machine) }
   expect rig.loads().is_empty()
-  rig.finish("c1")
+  rig.finish("c2")
   expect rig.loads() == ["f1 A/1#1 A/2#1 B/2#1"]
 }
 
 test "a stalled line gets one short load at a time, the oldest first, in its first furnace" {
-  var rig = Rig.loaded(line_with_smallest_loads([4, 4]), orders_with_satin())
+  var rig = Rig.loaded(line_with_smallest_loads([4, 4], cutters: 6), orders_with_satin())
   rig.finish("f1")
-  expect rig.loads() == ["f1 A/1#1"] and rig.running() == "washer A/1#1"
+  expect rig.loads() == ["f1 A/1#1"] and rig.running() == "w1 A/1#1"
   while not rig.sequencer.is_over() { rig.tell(rig.factory.finish(0)) }
   expect rig.loads()[1..] == ["f1 A/2#1 B/2#1 C/2#1", "f1 B/1#1 C/1#1"]
   expect rig.factory.assembled == ["A", "B", "C"]
@@ -531,52 +524,53 @@ test "a stalled line gets one short load at a time, the oldest first, in its fir
 
 test "every order is made, even if a rack is too small ever to gather a smallest load" {
   racks = Racks { cut: each(1, 3, 6), tempered: 1, assembly: each(2, 8) }
-  var rig = Rig(Line { ..line_with_smallest_loads([4], each(1, 6)), racks }, orders_with_satin())
+  var rig =
+    Rig(Line { ..line_with_smallest_loads([4], cutters: each(1, 6)), racks }, orders_with_satin())
   while not rig.sequencer.is_over() { rig.tell(rig.factory.finish(0)) }
   expect rig.factory.assembled.sorted() == ["A", "B", "C"]
 }
 
 test "a short load doesn't wait for an offline furnace that would have taken it" {
-  var rig = Rig.loaded(Line { ..line_with_smallest_loads([1, 4]), retries: 0 }, [order("A")])
+  var rig =
+    Rig.loaded(Line { ..line_with_smallest_loads([1, 4], cutters: 6), retries: 0 }, [order("A")])
   rig.wait(10m)
-  for machine in ["c0", "c1"] { rig.finish(machine) }
+  for machine in ["c1", "c2"] { rig.finish(machine) }
   expect rig.factory.offline == ["f1"] and rig.loads() == ["f1 A/1#1 A/2#1", "f2 A/1#2 A/2#2"]
 }
 
 test "a furnace goes on waiting while the line waits for a cutter to be ready" {
-  var rig = Rig(Line { ..line_with_smallest_loads([2], cutters: 1), retries: 0 }, [order("A")])
-  rig.finish("c0")
+  var rig = Rig(Line { ..line_with_smallest_loads([2]), retries: 0 }, [order("A")])
+  rig.finish("c1")
   rig.wait(10m)
-  expect rig.factory.offline == ["c0"] and rig.running() == ""
-  rig.tell(rig.factory.repair("c0"))
-  rig.finish("c0")
+  expect rig.factory.offline == ["c1"] and rig.running() == ""
+  rig.tell(rig.factory.repair("c1"))
+  rig.finish("c1")
   expect rig.loads() == ["f1 A/1#1 A/2#2"]
 }
 
 test "a short load waits for a furnace and a washer, but for a cutter only if glass is uncut" {
-  line = line_with_smallest_loads([4], cutters: 1)
-  down = ["c0", "f1", "washer"].filter(_ => each(true, false)).map(name => copy name)
+  line = line_with_smallest_loads([4])
+  down = ["c1", "f1", "w1"].filter(_ => each(true, false)).map(name => copy name)
   is_queued = each(true, false)
   is_waiting = each(true, false)
 
   // The assembly rack has no room for B, so even an online cutter leaves it waiting.
   racks = Racks { ..line.racks, assembly: 2 }
-  cut = Pane { place: :rack(:cut) }
-  unit = Unit { order: order("A"), panes: [cut, if is_queued { Pane {} } else { cut }] }
-  record = Record { status: :stopped, open: [unit], closed: [], waiting: [], offline: down }
+  open = [unit("A", [on_rack(:cut), if is_queued { Pane {} } else { on_rack(:cut) }])]
+  record = Record { ..empty_record, open, offline: down }
   var sequencer = record.resume(Line { ..line, racks }, if is_waiting { [order("B")] } else { [] })
   is_fired = sequencer.advance(Clock.monotonic()).any(command => command is :fire(_))
   expect is_fired == match down {
     [] => not is_queued
-    ["c0"] => not is_queued and not is_waiting
+    ["c1"] => not is_queued and not is_waiting
     else => false
   }
 }
 
 test "a stop starts no short load, and the next run does" {
-  var rig = Rig(line_with_smallest_loads([4]), [order("A")])
+  var rig = Rig(line_with_smallest_loads([4], cutters: 6), [order("A")])
   rig.tell(:stop)
-  for machine in ["c0", "c1"] { rig.finish(machine) }
+  for machine in ["c1", "c2"] { rig.finish(machine) }
   expect rig.sequencer.is_over() and rig.loads().is_empty()
   rig.restart()
   expect rig.loads() == ["f1 A/1#1 A/2#1"]
