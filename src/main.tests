@@ -19,11 +19,68 @@ import ./samples {
 const plain_line: Str = embed "plain_line.json"  // Each of its machines takes one pane.
 const demo_line: Str = embed "../demo/line.json"
 const demo_orders: Str = embed "../demo/orders.json"
+const no_orders = `{"orders":[]}`
 const arguments = "--line line.json --state state orders.json"
 
-fn with_files(line: Str, orders: Str, scene: fn()) {
+// How the driver reads the program's commands.
+type Driver = prompt | slow(delay: Duration) | stalled(takes_a_byte: Bool) | quits(after_bytes: Int)
+
+// Standard output, when nobody reads it, and its pipe is full or has room for one byte.
+type StalledOutput { takes_a_byte: Bool }
+
+StalledOutput is Stdout {
+  fn write_unbuffered(self, data: [u8], _more_ms: Int) -> Stdout.write_unbuffered {
+    if @takes_a_byte and data.size == 1 { return :done }
+    _ = tasks.sleep(forever)
+    :timed_out
+  }
+
+  forward write, flush
+}
+
+// Standard output, when its pipe is full and each batch has to wait for the reader.
+type SlowOutput { delay: Duration }
+
+SlowOutput is Stdout {
+  fn write_unbuffered(self, data: [u8], more_ms: Int) -> Stdout.write_unbuffered {
+    if data.starts_with(`{`) { _ = tasks.sleep(@delay) }  // Not for the rest of a batch.
+    Stdout.write_unbuffered(data, more_ms)
+  }
+
+  forward write, flush
+}
+
+// Standard output, when its reader quits after this many bytes. As with a real pipe, a write that
+// fails doesn't say how much of it was written.
+shared type ShortOutput { room: Int }
+
+ShortOutput is Stdout {
+  fn write_unbuffered(edit self, data: [u8], _more_ms: Int) -> Stdout.write_unbuffered {
+    @room -= data.size
+    if @room >= 0 { :done } else { :failed(:closed) }
+  }
+
+  forward write, flush
+}
+
+fn main_with(driver: Driver) -> u8 {
+  match driver {
+    :prompt => main()
+    :slow(delay) => with Stdout = SlowOutput { delay } { main() }
+    :stalled(takes_a_byte) => with Stdout = StalledOutput { takes_a_byte } { main() }
+    :quits(room) => with Stdout = ShortOutput { room } { main() }
+  }
+}
+
+fn with_files(line: Str, orders: Str, driver: Driver = :prompt, scene: fn()) {
   files: [(Str, [u8])] = [("line.json", line), ("orders.json", orders)]
-  scenarios.run(main, autostart: false, files: files, scene)
+
+  // Only `main` itself is given new default providers at each start.
+  if driver is :prompt {
+    return scenarios.run(main, autostart: false, files: files, scene)
+  }
+
+  scenarios.run(() => main_with(driver), autostart: false, files: files, scene)
 }
 
 fn with_plain_line(scene: fn()) { with_files(plain_line, demo_orders, scene) }
@@ -234,70 +291,27 @@ test "machines that hang up while no job runs leave the day unfinished, which is
   })
 }
 
-// Standard output, when nobody reads it, and its pipe is full or has room for one byte.
-type StalledOutput { takes_a_byte: Bool }
-
-StalledOutput is Stdout {
-  fn write_unbuffered(self, data: [u8], _more_ms: Int) -> Stdout.write_unbuffered {
-    if @takes_a_byte and data.size == 1 { return :done }
-    _ = tasks.sleep(forever)
-    :timed_out
-  }
-
-  forward write, flush
-}
-
-fn main_with_stalled_output(takes_a_byte: Bool) -> u8 {
-  with Stdout = StalledOutput { takes_a_byte } { main() }
-}
-
 test "commands count as lost when nobody has read them for a minute" with scenarios {
-  files: [(Str, [u8])] = [("line.json", plain_line), ("orders.json", demo_orders)]
   takes_a_byte = each(true, false)
-  scenarios.run(
-    () => main_with_stalled_output(takes_a_byte),
-    autostart: false,
-    files: files,
-    () => {
-      process = start_command(arguments)
-      expect process.wait_for_exit(59s) is none
-      expect process.wait_for_exit(2s) == 3
-      if takes_a_byte {
-        expect saved_record().status == :commands_lost
-        next = run_command(arguments)
-        expect next.exit_code == 2 and next.stderr.contains("didn't stop cleanly")
-      } else {
-        expect read_file("state/record.json") is none
-      }
-    },
-  )
-}
-
-// Standard output, when its pipe is full and each batch has to wait for the reader.
-type SlowOutput { delay: Duration }
-
-SlowOutput is Stdout {
-  fn write_unbuffered(self, data: [u8], more_ms: Int) -> Stdout.write_unbuffered {
-    if data.starts_with(`{`) { _ = tasks.sleep(@delay) }  // Not for the rest of a batch.
-    Stdout.write_unbuffered(data, more_ms)
-  }
-
-  forward write, flush
-}
-
-fn main_with_slow_readers(output_delay: Duration) -> u8 {
-  with Stdout = SlowOutput { delay: output_delay } { main() }
+  with_files(plain_line, demo_orders, driver: :stalled(takes_a_byte), () => {
+    process = start_command(arguments)
+    expect process.wait_for_exit(59s) is none
+    expect process.wait_for_exit(2s) == 3
+    if takes_a_byte {
+      expect saved_record().status == :commands_lost
+      next = run_command(arguments)
+      expect next.exit_code == 2 and next.stderr.contains("didn't stop cleanly")
+    } else {
+      expect read_file("state/record.json") is none
+    }
+  })
 }
 
 // Any job that's late here is given up on at once.
-fn with_slow_readers(output_delay: Duration, scene: fn()) {
-  line = plain_line.replace(`"retries": 2`, `"retries": 0`)
-  files: [(Str, [u8])] = [("line.json", line), ("orders.json", demo_orders)]
-  scenarios.run(() => main_with_slow_readers(output_delay), autostart: false, files: files, scene)
-}
+const impatient_line = plain_line.replace(`"retries": 2`, `"retries": 0`)
 
 test "a job's time doesn't run while its command waits to be written" with scenarios {
-  with_slow_readers(output_delay: 1s, () => {
+  with_files(impatient_line, demo_orders, driver: :slow(1s), () => {
     var shift = Shift()
     shift.pass(1.3s)
     expect shift.factory.jobs.size == 2
@@ -307,9 +321,9 @@ test "a job's time doesn't run while its command waits to be written" with scena
   })
 }
 
-test "machines that answer in time lose nothing, however slow the readers are" with scenarios {
+test "machines that answer in time lose nothing, however slowly the driver reads" with scenarios {
   answer_time = each(100ms, 400ms)
-  with_slow_readers(output_delay: each(0s, 200ms, 700ms, 59s), () => {
+  with_files(impatient_line, demo_orders, driver: :slow(each(0s, 200ms, 700ms, 59s)), () => {
     var shift = Shift()
     while shift.process.exit_code() is none {
       shift.pass(answer_time)
@@ -509,7 +523,7 @@ test "a started order is finished and counted, even if it has left the orders fi
     var shift = Shift()
     shift.tell([:stop])
     expect shift.run_out() == 0
-    write_file("orders.json", `{"orders":[]}`)
+    write_file("orders.json", no_orders)
     shift.restart()
 
     outcome: Outcome? = each(:assembled, :abandoned, none)
@@ -645,7 +659,7 @@ fn set_record(record: Text?) {
 test "whichever one call to the disk fails, a run that writes no command leaves the record alone"
     with scenarios {
   before: Text? = each(found_record(), none)
-  with_files(json.encode(two_cutters), `{"orders":[]}`, () => {
+  with_files(json.encode(two_cutters), no_orders, () => {
     var calls_that_work = 0
     while main_host().edit_disk(disk => disk.failing_calls.is_empty()) {
       set_record(before)
@@ -656,23 +670,6 @@ test "whichever one call to the disk fails, a run that writes no command leaves 
       calls_that_work += 1
     }
   })
-}
-
-// Standard output, when its reader quits after this many bytes. As with a real pipe, a write that
-// fails doesn't say how much of it was written.
-shared type ShortOutput { room: Int }
-
-ShortOutput is Stdout {
-  fn write_unbuffered(edit self, data: [u8], _more_ms: Int) -> Stdout.write_unbuffered {
-    @room -= data.size
-    if @room >= 0 { :done } else { :failed(:closed) }
-  }
-
-  forward write, flush
-}
-
-fn main_with_short_output(room: Int) -> u8 {
-  with Stdout = ShortOutput { room } { main() }
 }
 
 // Something that a run may hear before its first move, and whether `found_record` lets it count.
@@ -710,8 +707,7 @@ test "when commands are lost, the record is kept just if no byte went out and no
   before: Text? = each(found_record(), none)
   room = each(0, 1, 14)  // The shortest output is `end`, which has 15 bytes.
   line = json.encode(Line { ..two_cutters, breakages_in_a_row: 1 })
-  files: [(Str, [u8])] = [("line.json", line), ("orders.json", `{"orders":[]}`)]
-  scenarios.run(() => main_with_short_output(room), autostart: false, files: files, () => {
+  with_files(line, no_orders, driver: :quits(room), () => {
     set_record(before)
     expect run_with(heard.map(each => each.report())).exit_code == 3
     if room == 0 and (before is none or not heard.any(each => each.is_accepted)) {
@@ -796,7 +792,7 @@ test "two sequencers can't direct one line" with scenarios {
 }
 
 test "a day with no orders ends at once" with scenarios {
-  with_files(plain_line, `{"orders":[]}`, () => { expect run_command(arguments).exit_code == 0 })
+  with_files(plain_line, no_orders, () => { expect run_command(arguments).exit_code == 0 })
 }
 
 // Each is an edit to the plain line or the demo's orders, and what the supervisor is then told.
@@ -832,7 +828,7 @@ test "panes_per_load is a whole number from 1 up, and only a furnace's can be ab
   value = each("1", "2", "9223372036854775807", "0", "-1", "1.5", `"two"`, "null")
   is_allowed = value == "1" or (stage == "tempering" and value is "2" | "9223372036854775807")
   line = plain_line.replace("\"{stage}\"", "\"{stage}\", \"panes_per_load\": {value}")
-  with_files(line, `{"orders":[]}`, () => {
+  with_files(line, no_orders, () => {
     result = run_command(arguments)
     if is_allowed {
       expect result.exit_code == 0
@@ -849,7 +845,7 @@ test "smallest_load is a whole number up to panes_per_load, and only a furnace's
   value = each("1", "2", "4", "5", "0", "-1", "1.5", `"two"`, "null")
   is_allowed = value == "1" or (limit == 4 and value is "2" | "4")
   fields = "\"panes_per_load\": {limit}, \"smallest_load\": {value}"
-  with_files(plain_line.replace("\"{stage}\"", "\"{stage}\", {fields}"), `{"orders":[]}`, () => {
+  with_files(plain_line.replace("\"{stage}\"", "\"{stage}\", {fields}"), no_orders, () => {
     result = run_command(arguments)
     if is_allowed {
       expect result.exit_code == 0
