@@ -1,29 +1,34 @@
-// These tests run the real main on a simulated machine.
+// Runs the real main on a simulated machine, for the tests in end_to_end/, which has a file for
+// each subject.
 import json
 import sim
 import tasks
 import server/scenarios {
-  HostProcess, main_host, read_file, remove_file, run_command, set_disk_fault, start_command, wait,
-  write_file,
+  main_host, read_file, remove_file, run_command, set_disk_fault, start_command, wait, write_file,
 }
 import ./factory { Factory }
 import ./floor { Closed, Pane, PaneId, Unit }
-import ./line { Machine, Rack, Racks, Station }
-import ./messages { Abandon, Broke, Command, Done, Job, Offline, Ready, Report, Scrap, Unload }
+import ./line { Machine, Racks }
+import ./messages { Command, Report }
 import ./samples {
   abandon, abc, assembled, broke, c1, c2, clear_abc, done, empty_record, f1, f2, inside,
   line_with_smallest_loads, offline, on_rack, order, pane, pane_a1, pane_a2, pane_a3, pane_b1,
   pane_b2, pane_c1, ready, retry, scrap, stations, two_cutters, two_furnaces, unit, unload, w1,
 }
+import ./end_to_end/shift { Shift }
 
-const plain_line: Str = embed "plain_line.json"  // Each of its machines takes one pane.
-const demo_line: Str = embed "../demo/line.json"
-const demo_orders: Str = embed "../demo/orders.json"
-const no_orders = `{"orders":[]}`
-const arguments = "--line line.json --state state orders.json"
+pub const plain_line: Str = embed "plain_line.json"  // Each of its machines takes one pane.
+pub const demo_line: Str = embed "../demo/line.json"
+pub const demo_orders: Str = embed "../demo/orders.json"
+pub const no_orders = `{"orders":[]}`
+pub const arguments = "--line line.json --state state orders.json"
 
 // How the driver reads the program's commands.
-type Driver = prompt | slow(delay: Duration) | stalled(takes_a_byte: Bool) | quits(after_bytes: Int)
+pub type Driver =
+  | prompt
+  | slow(delay: Duration)
+  | stalled(takes_a_byte: Bool)
+  | quits(after_bytes: Int)
 
 // Standard output, when nobody reads it, and its pipe is full or has room for one byte.
 type StalledOutput { takes_a_byte: Bool }
@@ -72,7 +77,7 @@ fn main_with(driver: Driver) -> u8 {
   }
 }
 
-fn with_files(line: Str, orders: Str, driver: Driver = :prompt, scene: fn()) {
+pub fn with_files(line: Str, orders: Str, driver: Driver = :prompt, scene: fn()) {
   files: [(Str, [u8])] = [("line.json", line), ("orders.json", orders)]
 
   // Only `main` itself is given new default providers at each start.
@@ -83,72 +88,39 @@ fn with_files(line: Str, orders: Str, driver: Driver = :prompt, scene: fn()) {
   scenarios.run(() => main_with(driver), autostart: false, files: files, scene)
 }
 
-fn with_plain_line(scene: fn()) { with_files(plain_line, demo_orders, scene) }
+pub fn with_plain_line(scene: fn()) { with_files(plain_line, demo_orders, scene) }
 
-fn read_json<T: json.Json + Owned>(file: Str) -> T {
-  json.decode<T>(read_file(file) else panic("there's no {file}"))
+pub fn with_record(record: Record, line: Line, orders: [Order], scene: fn()) {
+  with_files(json.encode(line), json.encode(Orders { orders }), () => {
+    write_file("state/record.json", record.text())
+    scene()
+  })
 }
 
-fn saved_record() -> Record { read_json<Record>("state/record.json") }
-
-// A running program, with the fake factory at the other end of its pipes.
-type Shift { process: HostProcess, factory: Factory, lines_read: Int = 0 }
-
-fn Shift.new() -> Shift {
-  Orders { orders } = read_json<Orders>("orders.json")
-  factory = Factory { line: read_json<Line>("line.json"), orders }
-  var shift = Shift { process: start_command(arguments), factory }
-  shift.pass(100ms)
-  shift
+// The last run stopped with these units open, and they're the only orders in the file.
+pub fn with_units(line: Line, open: [Unit], offline_names: [Text] = [], scene: fn()) {
+  record = Record { ..empty_record, open, offline: offline_names }
+  with_record(record, line, open.map(each => each.order), scene)
 }
 
-fn Shift.restart(edit self) {
-  @process = start_command(arguments)
-  @lines_read = 0
-  @pass(100ms)
-}
+pub data Run { exit_code: Int, commands: List<Command>, log: List<Text> }
 
-fn Shift.pass(edit self, time: Duration) {
-  wait(time)
-  output = @process.stdout()
-  lines = output.lines()
-  for line in lines[@lines_read..] { @factory.obey(json.decode<Command>(line)) }
-  @lines_read = lines.size
-}
-
-// Sends the reports together, as if their machines had spoken at the same moment.
-fn Shift.tell(edit self, reports: [Report]) {
-  for report in reports { @process.type_text("{json.encode(report)}\n") }
-  @pass(10ms)
-}
-
-fn Shift.finish_jobs(edit self) {
-  var reports = List<Report>()
-  while not @factory.jobs.is_empty() { reports.push(@factory.finish(0)) }
-  @tell(reports)
-}
-
-fn Shift.repair_all(edit self) {
-  for machine in copy @factory.offline { @tell([@factory.repair(machine)]) }
-}
-
-// Breaks the order's first pane until the line's three remakes are used up.
-fn Shift.keep_breaking(edit self, order_id: Str) {
-  for attempt in 1..=4 {
-    @tell([@factory.break_pane(pane(order_id, 0, attempt))])
-    @repair_all()
+// Runs the program with these reports waiting for it, and no more to come.
+pub fn run_with(reports: [Report]) -> Run {
+  input = reports.map(report => "{json.encode(report)}\n").join("")
+  result = run_command(arguments, input: input)
+  Run {
+    exit_code: result.exit_code,
+    commands: result.stdout.lines().map(line => json.decode<Command>(line)),
+    log: result.stderr.lines().map(line => copy line),
   }
 }
 
-fn Shift.summary(self) -> Text {
-  @process.stderr().lines().last() else panic("nothing was logged")
+pub fn read_json<T: json.Json + Owned>(file: Str) -> T {
+  json.decode<T>(read_file(file) else panic("there's no {file}"))
 }
 
-// Lets every job succeed until the program ends, and returns its exit code.
-fn Shift.run_out(edit self) -> Int? {
-  while not @factory.jobs.is_empty() { @finish_jobs() }
-  @process.wait_for_exit(1s)
-}
+pub fn saved_record() -> Record { read_json<Record>("state/record.json") }
 
 test "a day with no trouble assembles every order" with scenarios {
   with_plain_line(() => {
@@ -854,32 +826,6 @@ test "smallest_load is a whole number up to panes_per_load, and only a furnace's
       expect result.stderr.contains("smallest_load")
     }
   })
-}
-
-fn with_record(record: Record, line: Line, orders: [Order], scene: fn()) {
-  with_files(json.encode(line), json.encode(Orders { orders }), () => {
-    write_file("state/record.json", record.text())
-    scene()
-  })
-}
-
-// The last run stopped with these units open, and they're the only orders in the file.
-fn with_units(line: Line, open: [Unit], offline_names: [Text] = [], scene: fn()) {
-  record = Record { ..empty_record, open, offline: offline_names }
-  with_record(record, line, open.map(each => each.order), scene)
-}
-
-data Run { exit_code: Int, commands: List<Command>, log: List<Text> }
-
-// Runs the program with these reports waiting for it, and no more to come.
-fn run_with(reports: [Report]) -> Run {
-  input = reports.map(report => "{json.encode(report)}\n").join("")
-  result = run_command(arguments, input: input)
-  Run {
-    exit_code: result.exit_code,
-    commands: result.stdout.lines().map(line => json.decode<Command>(line)),
-    log: result.stderr.lines().map(line => copy line),
-  }
 }
 
 test "during a stop too, a breakage takes a machine offline, unless it's the stage's last"
