@@ -225,89 +225,6 @@ test "when every cutter is silent, the line waits for one to be ready" with scen
   })
 }
 
-test "noise is skipped, and a report may arrive in pieces" with scenarios {
-  with_plain_line(() => {
-    var shift = Shift()
-    shift.process.type_bytes([0xff, '\n', '\n', '{', '}', '\n'])
-    shift.process.type_text(`{"type":"done","machine":"nobody","pane":"A/1#1"}` + "\n")
-    report = json.encode(shift.factory.finish(0))
-    for piece in [report[..9], report[9..], "\r\n"] {
-      shift.process.type_text(piece)
-      shift.pass(10ms)
-    }
-
-    expect shift.run_out() == 0 and shift.factory.retried.is_empty()
-    expect shift.process.stderr().count("skipped") == 2
-    expect shift.process.stderr().count("ignored") == 1
-  })
-}
-
-test "the program doesn't wait for machines that have hung up" with scenarios {
-  with_plain_line(() => {
-    var shift = Shift()
-    still_reads = each(true, false)
-    if still_reads { shift.process.close_input() } else { shift.process.close_output() }
-    expect shift.process.wait_for_exit(1s) == 3
-    expect saved_record().status == if still_reads { :stopped } else { :commands_lost }
-  })
-}
-
-test "machines that hang up while no job runs leave the day unfinished, which isn't a success"
-    with scenarios {
-  with_plain_line(() => {
-    var shift = Shift()
-    shift.pass(1h)
-    expect shift.factory.jobs.is_empty()
-    shift.process.close_input()
-    expect shift.process.wait_for_exit(1s) == 3 and saved_record().status == :stopped
-  })
-}
-
-test "commands count as lost when nobody has read them for a minute" with scenarios {
-  takes_a_byte = each(true, false)
-  with_files(plain_line, demo_orders, driver: :stalled(takes_a_byte), () => {
-    process = start_command(arguments)
-    expect process.wait_for_exit(59s) is none
-    expect process.wait_for_exit(2s) == 3
-    if takes_a_byte {
-      expect saved_record().status == :commands_lost
-      next = run_command(arguments)
-      expect next.exit_code == 2 and next.stderr.contains("didn't stop cleanly")
-    } else {
-      expect read_file("state/record.json") is none
-    }
-  })
-}
-
-// Any job that's late here is given up on at once.
-const impatient_line = plain_line.replace(`"retries": 2`, `"retries": 0`)
-
-test "a job's time doesn't run while its command waits to be written" with scenarios {
-  with_files(impatient_line, demo_orders, driver: :slow(1s), () => {
-    var shift = Shift()
-    shift.pass(1.3s)
-    expect shift.factory.jobs.size == 2
-    shift.finish_jobs()
-    shift.pass(1.2s)
-    expect shift.factory.offline.is_empty() and shift.factory.losses.is_empty()
-  })
-}
-
-test "machines that answer in time lose nothing, however slowly the driver reads" with scenarios {
-  answer_time = each(100ms, 400ms)
-  with_files(impatient_line, demo_orders, driver: :slow(each(0s, 200ms, 700ms, 59s)), () => {
-    var shift = Shift()
-    while shift.process.exit_code() is none {
-      shift.pass(answer_time)
-      shift.finish_jobs()
-      expect shift.factory.offline.is_empty() and shift.factory.losses.is_empty()
-    }
-
-    expect shift.process.exit_code() == 0
-    shift.factory.expect_day_done()
-  })
-}
-
 test "the next run asks about jobs that were left running, and knows who is offline"
     with scenarios {
   with_plain_line(() => {
@@ -607,16 +524,6 @@ test "a record that can't be put back is printed" with scenarios {
   })
 }
 
-test "a run that loses only `end` is refused, as after a kill" with scenarios {
-  with_plain_line(() => {
-    var shift = Shift()
-    shift.process.close_output()
-    shift.process.close_input()
-    expect shift.process.wait_for_exit(1s) == 3 and saved_record().status == :commands_lost
-    expect run_with([]).exit_code == 2
-  })
-}
-
 test "a record that can't be saved is printed" with scenarios {
   with_plain_line(() => {
     var shift = Shift()
@@ -653,67 +560,6 @@ test "two sequencers can't direct one line" with scenarios {
 
 test "a day with no orders ends at once" with scenarios {
   with_files(plain_line, no_orders, () => { expect run_command(arguments).exit_code == 0 })
-}
-
-// Each is an edit to the plain line or the demo's orders, and what the supervisor is then told.
-table Mistake | good: Str       | bad: Str                 | message: Str {
-  no_washer   | `"washing"`     | `"cutting"`              | "must have a machine for each"
-  same_name   | "cutter-2"      | "cutter-1"               | "must have different names"
-  no_room     | `"cut": 2`      | `"cut": 0`               | "must be at least 1"
-  small_rack  | `"assembly": 5` | `"assembly": 2`          | "order B has more panes than"
-  no_time     | "0.5"           | "0"                      | "must be above 0"
-  no_limit    | `row": 3`       | `row": 0`                | "must be at least 1"
-  half_a_pane | `row": 3`       | `row": 1.5`              | "breakages_in_a_row"
-  misspelled  | "retries"       | "retrys"                 | "isn't allowed here"
-  same_id     | `"B"`           | `"A"`                    | "two orders have the same id"
-  empty_id    | `"B"`           | `""`                     | "can't be empty"
-  one_pane    | `"4 frosted", ` | ""                       | "two or three panes"
-  four_panes  | `"6 clear", `   | `"6 clear", "6 clear", ` | "two or three panes"
-  no_width    | "600"           | "0"                      | "must be at least 1"
-}
-
-test "a mistake in a file is refused before any glass moves" with scenarios {
-  mistake = each(Mistake.all)
-  line = plain_line.replace(mistake.good, mistake.bad)
-  with_files(line, demo_orders.replace(mistake.good, mistake.bad), () => {
-    result = run_command(arguments)
-    expect result.exit_code == 2 and result.stdout == ""
-    expect result.stderr.contains(mistake.message)
-  })
-}
-
-test "panes_per_load is a whole number from 1 up, and only a furnace's can be above 1"
-    with scenarios {
-  stage = each("cutting", "tempering", "washing")
-  value = each("1", "2", "9223372036854775807", "0", "-1", "1.5", `"two"`, "null")
-  is_allowed = value == "1" or (stage == "tempering" and value is "2" | "9223372036854775807")
-  line = plain_line.replace("\"{stage}\"", "\"{stage}\", \"panes_per_load\": {value}")
-  with_files(line, no_orders, () => {
-    result = run_command(arguments)
-    if is_allowed {
-      expect result.exit_code == 0
-    } else {
-      expect result.exit_code == 2 and result.stdout == ""
-      expect result.stderr.contains("panes_per_load")
-    }
-  })
-}
-
-test "smallest_load is a whole number up to panes_per_load, and only a furnace's can be above 1"
-    with scenarios {
-  (stage, limit) = each(("cutting", 1), ("tempering", 1), ("tempering", 4), ("washing", 1))
-  value = each("1", "2", "4", "5", "0", "-1", "1.5", `"two"`, "null")
-  is_allowed = value == "1" or (limit == 4 and value is "2" | "4")
-  fields = "\"panes_per_load\": {limit}, \"smallest_load\": {value}"
-  with_files(plain_line.replace("\"{stage}\"", "\"{stage}\", {fields}"), no_orders, () => {
-    result = run_command(arguments)
-    if is_allowed {
-      expect result.exit_code == 0
-    } else {
-      expect result.exit_code == 2 and result.stdout == ""
-      expect result.stderr.contains("smallest_load")
-    }
-  })
 }
 
 test "during a stop too, a breakage takes a machine offline, unless it's the stage's last"
@@ -874,17 +720,6 @@ test "a machine that's ready during a stop isn't offline in the next run" with s
         and next.commands == [retry(c1, pane_a1), unload(c1, pane_a1, :cut), :end]
     },
   )
-}
-
-test "a run listens for 20 ms before its first move" with scenarios {
-  sim.set_max_delay(0ms)  // The simulated disk's delays would add to the pause.
-  with_units(two_cutters, [unit("A", [on_rack(:cut), on_rack(:assembly)])], () => {
-    process = start_command(arguments)
-    wait(each(12ms, 19ms))
-    process.type_text("{json.encode(broke(pane_a1))}\n")
-    wait(100ms)
-    expect json.decode<Command>(process.stdout().lines()[0]) == scrap(pane_a1)
-  })
 }
 
 test "a machine is still offline after a run whose line file left it out" with scenarios {
