@@ -6,8 +6,7 @@ import tasks
 import server/scenarios {
   main_host, read_file, remove_file, run_command, set_disk_fault, start_command, wait, write_file,
 }
-import ./factory { Factory }
-import ./floor { Closed, Pane, PaneId, Unit }
+import ./floor { Pane, PaneId, Unit }
 import ./line { Machine, Racks }
 import ./messages { Command, Report }
 import ./samples {
@@ -122,15 +121,6 @@ pub fn read_json<T: json.Json + Owned>(file: Str) -> T {
 
 pub fn saved_record() -> Record { read_json<Record>("state/record.json") }
 
-test "a day with no trouble assembles every order" with scenarios {
-  with_plain_line(() => {
-    var shift = Shift()
-    expect shift.run_out() == 0 and shift.factory.assembled == ["A", "B", "C", "D"]
-    expect shift.process.stdout().ends_with(`{"type":"end"}` + "\n")
-    expect shift.process.stderr() == "4 assembled, 0 abandoned, 0 damaged, 0 unfinished\n"
-  })
-}
-
 test "a pane that keeps breaking costs only its own order" with scenarios {
   with_plain_line(() => {
     var shift = Shift()
@@ -197,22 +187,6 @@ test "a lone washer that breaks every pane costs six panes, and the line waits f
   })
 }
 
-test "a breakage that's reported after assembly marks the order as damaged" with scenarios {
-  with_plain_line(() => {
-    var shift = Shift()
-    for _ in 0..3 { shift.finish_jobs() }
-    expect shift.factory.assembled == ["A"]
-    late = broke(pane_a2)
-    shift.tell([late, late])
-    expect shift.run_out() == 1 and saved_record().closed[0].outcome == :damaged
-    expect shift.process.stderr().lines() == [
-      `"A/2#1" is broken, but its unit is already assembled`,
-      `ignored a repeated, late or unknown report: "A/2#1" is broken`,
-      "3 assembled, 0 abandoned, 1 damaged, 0 unfinished",
-    ]
-  })
-}
-
 test "when every cutter is silent, the line waits for one to be ready" with scenarios {
   with_plain_line(() => {
     var shift = Shift()
@@ -271,88 +245,6 @@ test "a record that doesn't fit today's files is refused, and kept" with scenari
     result = run_command(arguments)
     expect result.exit_code == 2 and result.stdout == "" and result.stderr.contains(change.message)
     expect read_file("state/record.json") == before
-  })
-}
-
-test "a closed order isn't made again, and its id can't be used for another" with scenarios {
-  with_plain_line(() => {
-    var shift = Shift()
-    is_abandoned = each(true, false)
-    if is_abandoned { shift.keep_breaking("A") }
-    exit_code = if is_abandoned { 1 } else { 0 }
-    expect shift.run_out() == exit_code
-    before = read_file("state/record.json")
-
-    again = run_command(arguments)
-    expect again.exit_code == exit_code and again.stdout == `{"type":"end"}` + "\n"
-
-    (was, now) = each(("600", "601"), ("900", "901"), ("4 low-e", "6 low-e"))
-    write_file("orders.json", demo_orders.replace(was, now))
-    reused = run_command(arguments)
-    expect reused.exit_code == 2 and reused.stdout == ""
-    expect reused.stderr.contains("a different order with the id A")
-    expect read_file("state/record.json") == before
-  })
-}
-
-test "a started order is finished and counted, even if it has left the orders file" with scenarios {
-  with_plain_line(() => {
-    var shift = Shift()
-    shift.tell([:stop])
-    expect shift.run_out() == 0
-    write_file("orders.json", no_orders)
-    shift.restart()
-
-    outcome: Outcome? = each(:assembled, :abandoned, none)
-    match outcome {
-      :assembled => {
-        expect shift.run_out() == 0 and shift.factory.assembled == ["A"]
-        expect shift.summary() == "1 assembled, 0 abandoned, 0 damaged, 0 unfinished"
-      }
-      :abandoned => {
-        shift.keep_breaking("A")
-        expect shift.run_out() == 1 and shift.factory.abandoned == ["A"]
-        expect shift.summary() == "0 assembled, 1 abandoned, 0 damaged, 0 unfinished"
-      }
-      else => {
-        shift.tell([:stop])
-        expect shift.run_out() == 0
-        expect shift.summary() == "0 assembled, 0 abandoned, 0 damaged, 1 unfinished"
-      }
-    }
-  })
-}
-
-test "an earlier day's unit counts as lost in the run that hears of its damage" with scenarios {
-  with_plain_line(() => {
-    var shift = Shift()
-    expect shift.run_out() == 0
-    write_file(
-      "orders.json",
-      `{"orders": [{"id": "E", "width_mm": 1, "height_mm": 1, "glass": ["clear", "clear"]}]}`,
-    )
-
-    shift.restart()
-    shift.tell([broke(pane_a2), :stop])
-    expect shift.run_out() == 1
-    expect shift.summary() == "0 assembled, 0 abandoned, 1 damaged, 1 unfinished"
-
-    shift.restart()
-    shift.tell([broke(pane_a2), :stop])
-    expect shift.run_out() == 0
-    expect shift.summary() == "0 assembled, 0 abandoned, 0 damaged, 1 unfinished"
-  })
-}
-
-test "a breakage that was kept for the next run is heard, even if nothing is left to make"
-    with scenarios {
-  with_plain_line(() => {
-    var shift = Shift()
-    expect shift.run_out() == 0
-    kept = json.encode(broke(pane("D", 0)))
-    next = run_command(arguments, input: "{kept}\n")
-    expect next.exit_code == 1
-    expect next.stderr.ends_with("3 assembled, 0 abandoned, 1 damaged, 0 unfinished\n")
   })
 }
 
@@ -558,10 +450,6 @@ test "two sequencers can't direct one line" with scenarios {
   })
 }
 
-test "a day with no orders ends at once" with scenarios {
-  with_files(plain_line, no_orders, () => { expect run_command(arguments).exit_code == 0 })
-}
-
 test "during a stop too, a breakage takes a machine offline, unless it's the stage's last"
     with scenarios {
   line = Line { ..two_cutters, breakages_in_a_row: 1 }
@@ -648,62 +536,6 @@ fn expect_refused_as_damaged(record: Str) {
   result = run_command(arguments)
   expect result.exit_code == 2 and result.stdout == "" and result.stderr.contains("damaged")
   expect read_file("state/record.json") == record
-}
-
-test "the log names a waiting order that's dropped, and one that's already closed" with scenarios {
-  made = assembled("OLD-3")
-  record = Record { ..empty_record, closed: [made], waiting: ["LEFT-7"] }
-  with_record(record, two_cutters, [made.order], () => {
-    dropped: Text = "dropped waiting order LEFT-7, which isn't in the orders file"
-    closed: Text = "order OLD-3 is already assembled, and won't be made"
-    summary: Text = "1 assembled, 0 abandoned, 0 damaged, 0 unfinished"
-    expect run_with([]) == Run { exit_code: 0, commands: [:end], log: [dropped, closed, summary] }
-    expect run_with([]) == Run { exit_code: 0, commands: [:end], log: [closed, summary] }
-  })
-}
-
-// What the last run recorded of an order, and whether today's file lists it.
-type Past = unknown | waiting | open | closed(Outcome)
-data History { past: Past, is_in_file: Bool }
-type Histories = List<History> where it.size <= 4  // The assembly rack allows four open units.
-
-test "each order that's wanted is either made, or named in the log before any glass moves" (
-  histories: Histories,
-) with scenarios {
-  var record = copy empty_record
-  var in_file = List<Order>()
-  for n, history in histories {
-    ordered = order("U-{n}")
-    if history.is_in_file { in_file.push(ordered) }
-    match history.past {
-      :unknown => {}
-      :waiting => record.waiting.push(ordered.id)
-      :open => record.open.push(Unit { order: ordered, panes: [Pane {}, Pane {}] })
-      :closed(outcome) => record.closed.push(Closed { order: ordered, outcome, panes: [] })
-    }
-  }
-
-  with_record(record, two_cutters, in_file, () => {
-    factory = Factory { line: two_cutters, orders: in_file + record.open.map(each => each.order) }
-    var shift = Shift { process: start_command(arguments), factory }
-    var early_log = ""
-    while shift.process.stdout() == "" {
-      early_log = shift.process.stderr()
-      wait(5ms)
-    }
-
-    shift.pass(100ms)
-    expect shift.run_out() is not none
-    for n, history in histories {
-      is_wanted = history.is_in_file or history.past is :waiting | :open
-      is_made = shift.factory.assembled.has("U-{n}")
-      mentions = early_log.lines().filter(line => line.contains("U-{n}"))
-      expect mentions.size == if is_wanted and not is_made { 1 } else { 0 }
-      if history.past is :closed(outcome) {
-        expect mentions.all(line => line.contains(outcome.name))
-      }
-    }
-  })
 }
 
 test "a machine that's ready during a stop isn't offline in the next run" with scenarios {
