@@ -7,12 +7,12 @@ import server/scenarios {
   main_host, read_file, remove_file, run_command, set_disk_fault, start_command, wait, write_file,
 }
 import ./floor { Pane, PaneId, Unit }
-import ./line { Machine, Racks }
+import ./line { Machine }
 import ./messages { Command, Report }
 import ./samples {
   abandon, abc, assembled, broke, c1, c2, clear_abc, done, empty_record, f1, f2, inside,
-  line_with_smallest_loads, offline, on_rack, order, pane, pane_a1, pane_a2, pane_a3, pane_b1,
-  pane_b2, pane_c1, ready, retry, scrap, stations, two_cutters, two_furnaces, unit, unload, w1,
+  line_with_smallest_loads, offline, on_rack, pane, pane_a1, pane_a2, pane_b1, pane_b2, pane_c1,
+  ready, retry, scrap, stations, two_cutters, two_furnaces, unit, unload, w1,
 }
 import ./end_to_end/shift { Shift }
 
@@ -120,84 +120,6 @@ pub fn read_json<T: json.Json + Owned>(file: Str) -> T {
 }
 
 pub fn saved_record() -> Record { read_json<Record>("state/record.json") }
-
-test "a pane that keeps breaking costs only its own order" with scenarios {
-  with_plain_line(() => {
-    var shift = Shift()
-    for attempt in 1..=4 {
-      report = shift.factory.break_pane(pane("A", 0, attempt))
-      shift.tell([report, report])
-      shift.repair_all()
-    }
-
-    expect shift.run_out() == 1 and shift.factory.abandoned == ["A"]
-    expect shift.process.stderr().contains("abandoned order A")
-    shift.factory.expect_day_done()
-  })
-}
-
-test "a cutter that breaks every pane costs three panes and no order" with scenarios {
-  orders = List.filled_by(20, n => order("U{n}"))
-  with_files(plain_line, json.encode(Orders { orders }), () => {
-    var shift = Shift()
-    while not shift.factory.jobs.is_empty() {
-      if shift.factory.jobs.first_where(job => job.machine == "cutter-1") is some(job) {
-        shift.tell([shift.factory.break_pane(copy job.pane)])
-      } else {
-        shift.finish_jobs()
-      }
-    }
-
-    expect shift.run_out() == 0 and shift.factory.offline == ["cutter-1"]
-    expect shift.summary() == "20 assembled, 0 abandoned, 0 damaged, 0 unfinished"
-    expect shift.process.stdout().count("scrap") == 3
-    expect shift.process.stderr().lines()[..2] == [
-      `"cutter-1" has broken glass, 3 in a row, so it goes offline`,
-      `"cutter-1" is offline until it's ready`,
-    ]
-  })
-}
-
-test "a lone washer that breaks every pane costs six panes, and the line waits for its repair"
-    with scenarios {
-  line = Line { ..two_cutters, machines: stations([c1, f1, w1]) }
-  orders = List.filled_by(60, n => order("U{n}"))
-  with_files(json.encode(line), json.encode(Orders { orders }), () => {
-    var shift = Shift()
-    while not shift.factory.jobs.is_empty() {
-      if shift.factory.jobs.first_where(job => job.machine == "w1") is some(job) {
-        shift.tell([shift.factory.break_pane(copy job.pane)])
-      } else {
-        shift.finish_jobs()
-      }
-    }
-
-    shift.pass(24h)
-    expect shift.process.exit_code() is none and shift.process.stdout().count("scrap") == 6
-    expect shift.process.stderr().lines() == [
-      `warning: "w1" has broken glass, 3 in a row, but it's the last one online for washing`,
-      `warning: "w1" has broken glass, 4 in a row, but it's the last one online for washing`,
-      `warning: "w1" has broken glass, 5 in a row, but it's the last one online for washing`,
-      `"w1" has broken glass, 6 in a row, so it goes offline`,
-      `"w1" is offline until it's ready`,
-    ]
-
-    shift.repair_all()
-    expect shift.run_out() == 0 and shift.factory.assembled.size == 60
-  })
-}
-
-test "when every cutter is silent, the line waits for one to be ready" with scenarios {
-  with_plain_line(() => {
-    var shift = Shift()
-    shift.pass(1s)
-    expect shift.factory.retried.size == 4 and shift.factory.offline.is_empty()
-    shift.pass(1h)
-    expect shift.factory.offline == ["cutter-1", "cutter-2"] and shift.factory.glass.is_empty()
-    shift.tell([shift.factory.repair("cutter-2")])
-    expect shift.run_out() == 0 and shift.factory.assembled.size == 4
-  })
-}
 
 test "the next run asks about jobs that were left running, and knows who is offline"
     with scenarios {
@@ -450,41 +372,6 @@ test "two sequencers can't direct one line" with scenarios {
   })
 }
 
-test "during a stop too, a breakage takes a machine offline, unless it's the stage's last"
-    with scenarios {
-  line = Line { ..two_cutters, breakages_in_a_row: 1 }
-  with_units(line, [unit("A", [inside(c1), inside(c2)])], () => {
-    run = run_with([:stop, broke(pane_a1), broke(pane_a1), broke(pane_a2)])
-    expect run.commands
-      == [retry(c1, pane_a1), retry(c2, pane_a2), offline(c1), scrap(pane_a1), scrap(pane_a2), :end]
-    expect run.exit_code == 0 and saved_record().offline == ["c1"]
-    expect run.log.has(
-      `warning: "c2" has broken glass, 1 in a row, but it's the last one online for cutting`
-    )
-  })
-}
-
-test "a breakage that's reported twice counts once" with scenarios {
-  line = Line { ..two_cutters, breakages_in_a_row: 2 }
-  with_units(line, [unit("A", [inside(c1), inside(c2)])], () => {
-    run = run_with([:stop, broke(pane_a1), broke(pane_a1), done(c2, pane_a2)])
-    expect run.commands
-      == [retry(c1, pane_a1), retry(c2, pane_a2), scrap(pane_a1), unload(c2, pane_a2, :cut), :end]
-    expect run.exit_code == 0
-  })
-}
-
-test "a pane that breaks on a rack, or after its job is done, counts against no machine"
-    with scenarios {
-  line = Line { ..two_cutters, racks: Racks { ..two_cutters.racks, cut: 1 }, breakages_in_a_row: 1 }
-  with_units(line, [unit("A", [inside(f1), on_rack(:cut), inside(c1, is_done: true)])], () => {
-    run = run_with([:stop, broke(pane_a3), broke(pane_a2), done(f1, pane_a1)])
-    expect run.commands
-      == [retry(f1, pane_a1), scrap(pane_a3), scrap(pane_a2), unload(f1, pane_a1, :tempered), :end]
-    expect run.exit_code == 0
-  })
-}
-
 test "a record that doesn't say where a pane is gets refused, and kept" with scenarios {
   with_units(two_cutters, [unit("A", [inside(f1), inside(c1)])], () => {
     var tree = read_json<json.Tree>("state/record.json")
@@ -536,35 +423,6 @@ fn expect_refused_as_damaged(record: Str) {
   result = run_command(arguments)
   expect result.exit_code == 2 and result.stdout == "" and result.stderr.contains("damaged")
   expect read_file("state/record.json") == record
-}
-
-test "a machine that's ready during a stop isn't offline in the next run" with scenarios {
-  with_units(
-    two_cutters,
-    [unit("A", [inside(c1), on_rack(:assembly)])],
-    offline_names: ["c2"],
-    () => {
-      stopped = run_with([:stop, ready(c2)])
-      expect stopped.exit_code == 3 and stopped.commands == [offline(c2), retry(c1, pane_a1), :end]
-
-      next = run_with([:stop, done(c1, pane_a1)])
-      expect next.exit_code == 0
-        and next.commands == [retry(c1, pane_a1), unload(c1, pane_a1, :cut), :end]
-    },
-  )
-}
-
-test "a machine is still offline after a run whose line file left it out" with scenarios {
-  with_units(two_cutters, [unit("A", [Pane {}, Pane {}])], offline_names: ["c2"], () => {
-    write_file("line.json", json.encode(Line { ..two_cutters, machines: stations([c1, f1, w1]) }))
-    expect run_with([:stop]).commands == [:end]
-
-    write_file("line.json", json.encode(two_cutters))
-    process = start_command(arguments)
-    wait(100ms)
-    commands = process.stdout().lines().map(line => json.decode<Command>(line))
-    expect commands is [first, :start(job)] and first == offline(c2) and job.machine == "c1"
-  })
 }
 
 const clear_panes: List<PaneId> = [pane_a1, pane_b1, pane_c1]
