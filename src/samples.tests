@@ -91,6 +91,14 @@ pub fn assembled(id: Str) -> Closed {
 
 pub const empty_record = Record { status: :stopped, open: [], closed: [], waiting: [], offline: [] }
 
+pub const clear_panes: List<PaneId> = [pane_a1, pane_b1, pane_c1]
+
+// Each unit's clear pane is in f1, and its other one hasn't been cut.
+pub fn loaded_record() -> Record {
+  open = abc.map(ordered => Unit { order: ordered, panes: [inside(f1), Pane {}] })
+  Record { ..empty_record, open }
+}
+
 pub fn done(machine: Machine, id: PaneId) -> Report {
   :done(Done { machine: machine.name, pane: id })
 }
