@@ -1,7 +1,6 @@
 // Runs the real main on a simulated machine, for the tests in end_to_end/, which has a file for
 // each subject.
 import json
-import sim
 import tasks
 import server/scenarios {
   main_host, read_file, remove_file, run_command, set_disk_fault, start_command, wait, write_file,
@@ -9,8 +8,8 @@ import server/scenarios {
 import ./floor { Pane, Unit }
 import ./messages { Command, Report }
 import ./samples {
-  abc, assembled, broke, c1, c2, done, empty_record, f1, f2, inside, loaded_record, on_rack, pane,
-  pane_a1, pane_a2, pane_b1, pane_b2, ready, stations, two_cutters, two_furnaces, unit, w1,
+  assembled, broke, c1, c2, done, empty_record, f1, inside, on_rack, pane, pane_a1, pane_a2, ready,
+  two_cutters, unit, w1,
 }
 import ./end_to_end/shift { Shift }
 
@@ -118,84 +117,6 @@ pub fn read_json<T: json.Json + Owned>(file: Str) -> T {
 }
 
 pub fn saved_record() -> Record { read_json<Record>("state/record.json") }
-
-test "the next run asks about jobs that were left running, and knows who is offline"
-    with scenarios {
-  with_plain_line(() => {
-    var shift = Shift()
-    shift.pass(2s)
-    shift.tell([shift.factory.repair("cutter-2")])
-    shift.process.close_input()
-    expect shift.process.wait_for_exit(1s) == 3
-
-    shift.factory.retried.clear()
-    shift.restart()
-    expect shift.factory.retried == shift.factory.jobs and shift.factory.jobs.size == 1
-    expect shift.run_out() == 0
-    shift.factory.expect_day_done()
-  })
-}
-
-// Each is an edit to one file between two runs, with panes in the machines and two on the cut rack.
-table Change   | file: Str           | was: Str        | now: Str        | message: Str {
-  smaller_rack | "line.json"         | `"cut": 2`      | `"cut": 1`      | "don't fit"
-  would_clog   | "line.json"         | `"assembly": 5` | `"assembly": 3` | "don't fit"
-  machine_gone | "line.json"         | "cutter-1"      | "cutter-3"      | "holds a pane"
-  reused_id    | "orders.json"       | "600"           | "601"           | "a different order"
-  damaged      | "state/record.json" | "open"          | "opem"          | "damaged"
-  lost_places  | "state/record.json" | "place"         | "plaec"         | "damaged"
-}
-
-test "a record that doesn't fit today's files is refused, and kept" with scenarios {
-  change = each(Change.all)
-  with_plain_line(() => {
-    var shift = Shift()
-    shift.finish_jobs()
-    for id in [pane_b1, pane_b2] {
-      index = shift.factory.jobs.find_where(job => job.pane == id) else panic("it's being cut")
-      shift.tell([shift.factory.finish(index)])
-    }
-
-    expect shift.factory.count_at("cut rack") == 2 and shift.factory.count_at("cutter-1") == 1
-    shift.process.close_input()
-    expect shift.process.wait_for_exit(1s) == 3
-
-    write_file(change.file, (read_file(change.file) else "").replace(change.was, change.now))
-    before = read_file("state/record.json")
-    result = run_command(arguments)
-    expect result.exit_code == 2 and result.stdout == "" and result.stderr.contains(change.message)
-    expect read_file("state/record.json") == before
-  })
-}
-
-test "whatever fails, the next run is either right about the line or refuses" with scenarios {
-  with_plain_line(() => {
-    var shift = Shift()
-    shift.tell([:stop])
-    expect shift.run_out() == 0
-
-    // Its input stays open for long enough that it starts some jobs.
-    output = simulate(() => {
-      process = start_command(arguments)
-      wait(200ms)
-      process.close_input()
-      expect process.wait_for_exit(1h) is not none
-      process.stdout()
-    })
-
-    is_trusted = saved_record().status is :stopped
-    if output == `{` {
-      expect not is_trusted  // It was killed just after its first byte.
-    } else {
-      for line in output.lines() { shift.factory.obey(json.decode<Command>(line)) }
-    }
-
-    if is_trusted { shift.factory.expect_recorded(saved_record().open) }
-    shift.restart()
-    expect shift.run_out() == if is_trusted { 0 } else { 2 }
-    if not is_trusted { expect shift.process.stdout() == "" }
-  })
-}
 
 test "a run whose driver never starts leaves the record as it was, for the next to go on from"
     with scenarios {
@@ -358,84 +279,5 @@ test "a printed record can be read back, whatever is in an order's id" with scen
     log = process.stderr()
     (printed, _) = log.cut_text("sequencer: the record is printed above")
     expect json.try_decode<Record>(printed) is some(record) and record.waiting == [id, "C", "D"]
-  })
-}
-
-test "two sequencers can't direct one line" with scenarios {
-  with_plain_line(() => {
-    var shift = Shift()
-    second = run_command(arguments)
-    expect second.exit_code == 2 and second.stdout == "" and second.stderr.contains("another")
-    expect shift.run_out() == 0
-  })
-}
-
-test "a record that doesn't say where a pane is gets refused, and kept" with scenarios {
-  with_units(two_cutters, [unit("A", [inside(f1), inside(c1)])], () => {
-    var tree = read_json<json.Tree>("state/record.json")
-    expect tree.remove_at(["open", "0", "panes", "0", "place"]) is not none
-    expect_refused_as_damaged(tree.json())
-  })
-}
-
-// The fields are found in what the program wrote, so any that's added later is tried too.
-test "a record opens as it was written, and is refused without any one of its fields"
-    with scenarios {
-  with_plain_line(() => {
-    var shift = Shift()
-    for _ in 0..3 { shift.finish_jobs() }
-    shift.process.close_input()
-    expect shift.process.wait_for_exit(1s) == 3
-    expect not saved_record().closed.is_empty() and not shift.factory.jobs.is_empty()
-
-    whole = read_json<json.Tree>("state/record.json")
-    for path in field_paths(whole) {
-      var tree = copy whole
-      expect tree.remove_at(path.map(name => name[..])) is not none
-      expect_refused_as_damaged(tree.json())
-    }
-
-    write_file("state/record.json", whole.json())
-    shift.restart()
-    expect shift.run_out() == 0
-  })
-}
-
-// The path to each member of each object, at any depth.
-fn field_paths(tree: json.Tree, path: [Text] = []) -> List<List<Text>> {
-  var paths = List<List<Text>>()
-  match tree {
-    :object(fields) => for at, name in fields.names {
-      paths.push(path + [name])
-      paths.append(field_paths(fields.values[at], path + [name]))
-    }
-    :list(items) => for at, item in items { paths.append(field_paths(item, path + ["{at}"])) }
-    else => {}
-  }
-
-  paths
-}
-
-fn expect_refused_as_damaged(record: Str) {
-  write_file("state/record.json", record)
-  result = run_command(arguments)
-  expect result.exit_code == 2 and result.stdout == "" and result.stderr.contains("damaged")
-  expect read_file("state/record.json") == record
-}
-
-test "a record is refused and kept if a furnace holds too many panes, or mixed glass"
-    with scenarios {
-  var record = loaded_record(), line = copy two_furnaces
-  if each(true, false) {
-    line.machines = stations([c1, f1, f2, w1], [("f1", each(1, 2))])
-  } else {
-    record.open[0] = Unit { order: abc[0], panes: [inside(f1), inside(f1)] }
-    _ = record.open.pop()
-  }
-
-  with_record(record, line, abc, () => {
-    run = run_with([:stop])
-    expect run.exit_code == 2 and run.commands.is_empty()
-    expect read_file("state/record.json") == record.text()
   })
 }
