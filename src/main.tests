@@ -96,14 +96,27 @@ pub fn with_units(line: Line, open: [Unit], offline_names: [Text] = [], scene: f
 pub data Run { exit_code: Int, commands: List<Command>, log: List<Text> }
 
 // Runs the program with these reports waiting for it, and no more to come.
-pub fn run_with(reports: [Report]) -> Run {
-  input = reports.map(report => "{json.encode(report)}\n").join("")
+pub fn run_with(reports: [Report]) -> Run { run_with_input(as_lines(reports)) }
+
+pub fn as_lines(reports: [Report]) -> Text {
+  reports.map(report => "{json.encode(report)}\n").join("")
+}
+
+pub fn run_with_input(input: Str) -> Run {
   result = run_command(arguments, input: input)
   Run {
     exit_code: result.exit_code,
     commands: result.stdout.lines().map(line => json.decode<Command>(line)),
     log: result.stderr.lines().map(line => copy line),
   }
+}
+
+// A run doesn't start, says why, and leaves the record as it is.
+pub fn expect_refused(reason: Str) {
+  before = read_file("state/record.json")
+  result = run_command(arguments)
+  expect result.exit_code == 2 and result.stdout == "" and result.stderr.contains(reason)
+  expect read_file("state/record.json") == before
 }
 
 pub fn read_json<T: json.Json + Owned>(file: Str) -> T {

@@ -25,10 +25,12 @@ pub fn stations(machines: [Machine], limits: [(Str, LoadLimit)] = []) -> List<St
   })
 }
 
-pub const two_cutters = Line {
-  machines: stations([c1, c2, f1, w1]),
+pub const one_of_each = Line {
+  machines: stations([c1, f1, w1]),
   racks: Racks { cut: 2, tempered: 2, assembly: 5 },
 }
+
+pub const two_cutters = Line { ..one_of_each, machines: stations([c1, c2, f1, w1]) }
 
 // f1 takes up to four panes, and f2 one.
 pub const two_furnaces = Line {

@@ -6,15 +6,15 @@ import ./samples { broke, cutter, done, furnace, order, pane, stations, washer }
 
 with Stdout, Console = FakeStdout.new()
 
-const one_of_each = Line {
+const small_line = Line {
   machines: stations([cutter, furnace, washer]),
   racks: Racks { cut: 2, tempered: 2, assembly: 2 },
 }
 
 // The first pane is being cut.
 fn sequencer_for_a() -> Sequencer {
-  floor = Floor(one_of_each.racks, one_of_each.machines)
-  var sequencer = Sequencer(one_of_each, [order("A")], floor, [])
+  floor = Floor(small_line.racks, small_line.machines)
+  var sequencer = Sequencer(small_line, [order("A")], floor, [])
   _ = sequencer.advance(Clock.monotonic())
   sequencer
 }

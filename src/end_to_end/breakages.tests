@@ -2,16 +2,16 @@
 // loads are in load_breakages.tests.
 import json
 import server/scenarios { start_command, wait, write_file }
-import ../floor { Pane }
+import ../floor { Pane, Unit }
 import ../line { Line, Racks }
 import ../main {
   arguments, plain_line, run_with, saved_record, with_files, with_plain_line, with_units,
 }
 import ../messages { Command }
-import ../orders { Orders }
+import ../orders { Order, Orders }
 import ../samples {
-  broke, c1, c2, done, f1, inside, offline, on_rack, order, pane, pane_a1, pane_a2, pane_a3, ready,
-  retry, scrap, stations, two_cutters, unit, unload, w1,
+  broke, c1, c2, done, f1, inside, offline, on_rack, one_of_each, order, pane, pane_a1, pane_a2,
+  pane_a3, ready, retry, scrap, two_cutters, unit, unload, w1,
 }
 import ./shift { Shift }
 
@@ -54,9 +54,8 @@ test "a cutter that breaks every pane costs three panes and no order" with scena
 
 test "a lone washer that breaks every pane costs six panes, and the line waits for its repair"
     with scenarios {
-  line = Line { ..two_cutters, machines: stations([c1, f1, w1]) }
   orders = List.filled_by(60, n => order("U{n}"))
-  with_files(json.encode(line), json.encode(Orders { orders }), () => {
+  with_files(json.encode(one_of_each), json.encode(Orders { orders }), () => {
     var shift = Shift()
     while not shift.factory.jobs.is_empty() {
       if shift.factory.jobs.first_where(job => job.machine == "w1") is some(job) {
@@ -116,6 +115,24 @@ test "a pane that breaks on a rack, or after its job is done, counts against no 
   })
 }
 
+test "a pane that breaks on the assembly rack keeps its set from being assembled" with scenarios {
+  triple = Order {
+    id: "T",
+    width_mm: 1200,
+    height_mm: 1400,
+    glass: ["6 low-e", "4 clear", "6 clear"],
+  }
+
+  panes = [Pane { ..on_rack(:assembly), attempt: 2 }, on_rack(:assembly), inside(w1)]
+  (replaced, second, third) = (pane("T", 0), pane("T", 1), pane("T", 2))
+  with_units(one_of_each, [Unit { order: triple, panes }], () => {
+    run = run_with([:stop, broke(replaced), broke(second), broke(second), done(w1, third)])
+    expect run.commands
+      == [retry(w1, third, [triple]), scrap(second), unload(w1, third, :assembly), :end]
+    expect run.exit_code == 0
+  })
+}
+
 test "when every cutter is silent, the line waits for one to be ready" with scenarios {
   with_plain_line(() => {
     var shift = Shift()
@@ -146,7 +163,7 @@ test "a machine that's ready during a stop isn't offline in the next run" with s
 
 test "a machine is still offline after a run whose line file left it out" with scenarios {
   with_units(two_cutters, [unit("A", [Pane {}, Pane {}])], offline_names: ["c2"], () => {
-    write_file("line.json", json.encode(Line { ..two_cutters, machines: stations([c1, f1, w1]) }))
+    write_file("line.json", json.encode(one_of_each))
     expect run_with([:stop]).commands == [:end]
 
     write_file("line.json", json.encode(two_cutters))

@@ -1,6 +1,6 @@
 // What the line file and the orders file may hold.
 import server/scenarios { run_command }
-import ../main { arguments, demo_orders, no_orders, plain_line, with_files }
+import ../main { arguments, demo_orders, expect_refused, no_orders, plain_line, with_files }
 
 // Each is an edit to the plain line or the demo's orders, and what the supervisor is then told.
 table Mistake | good: Str       | bad: Str                 | message: Str {
@@ -23,9 +23,7 @@ test "a mistake in a file is refused before any glass moves" with scenarios {
   mistake = each(Mistake.all)
   line = plain_line.replace(mistake.good, mistake.bad)
   with_files(line, demo_orders.replace(mistake.good, mistake.bad), () => {
-    result = run_command(arguments)
-    expect result.exit_code == 2 and result.stdout == ""
-    expect result.stderr.contains(mistake.message)
+    expect_refused(mistake.message)
   })
 }
 
@@ -36,12 +34,10 @@ test "panes_per_load is a whole number from 1 up, and only a furnace's can be ab
   is_allowed = value == "1" or (stage == "tempering" and value is "2" | "9223372036854775807")
   line = plain_line.replace("\"{stage}\"", "\"{stage}\", \"panes_per_load\": {value}")
   with_files(line, no_orders, () => {
-    result = run_command(arguments)
     if is_allowed {
-      expect result.exit_code == 0
+      expect run_command(arguments).exit_code == 0
     } else {
-      expect result.exit_code == 2 and result.stdout == ""
-      expect result.stderr.contains("panes_per_load")
+      expect_refused("panes_per_load")
     }
   })
 }
@@ -53,12 +49,10 @@ test "smallest_load is a whole number up to panes_per_load, and only a furnace's
   is_allowed = value == "1" or (limit == 4 and value is "2" | "4")
   fields = "\"panes_per_load\": {limit}, \"smallest_load\": {value}"
   with_files(plain_line.replace("\"{stage}\"", "\"{stage}\", {fields}"), no_orders, () => {
-    result = run_command(arguments)
     if is_allowed {
-      expect result.exit_code == 0
+      expect run_command(arguments).exit_code == 0
     } else {
-      expect result.exit_code == 2 and result.stdout == ""
-      expect result.stderr.contains("smallest_load")
+      expect_refused("smallest_load")
     }
   })
 }

@@ -4,12 +4,16 @@ import server/scenarios { read_file, run_command, start_command, wait, write_fil
 import ../factory { Factory }
 import ../floor { Closed, Outcome, Pane, Unit }
 import ../main {
-  Run, arguments, demo_orders, no_orders, plain_line, run_with, saved_record, with_files,
-  with_plain_line, with_record,
+  Run, arguments, demo_orders, expect_refused, no_orders, plain_line, run_with, saved_record,
+  with_files, with_plain_line, with_record,
 }
-import ../orders { Order }
+import ../messages { Assemble }
+import ../orders { Order, Orders }
 import ../record { Record }
-import ../samples { assembled, broke, empty_record, order, pane, pane_a2, two_cutters }
+import ../samples {
+  abc, assembled, broke, done, empty_record, inside, on_rack, one_of_each, order, pane, pane_a2,
+  retry, two_cutters, unload, w1,
+}
 import ./shift { Shift }
 
 test "a day with no trouble assembles every order" with scenarios {
@@ -166,6 +170,33 @@ test "an earlier day's unit counts as lost in the run that hears of its damage" 
     shift.tell([broke(pane_a2), :stop])
     expect shift.run_out() == 0
     expect shift.summary() == "0 assembled, 0 abandoned, 0 damaged, 1 unfinished"
+  })
+}
+
+test "a unit that's finished during a stop is remembered, with the remake that went into it"
+    with scenarios {
+  remake = pane("A", 0, attempt: 2)
+  open = [Unit { order: abc[0], panes: [Pane { ..on_rack(:assembly), attempt: 2 }, inside(w1)] }]
+  with_record(Record { ..empty_record, open }, one_of_each, [], () => {
+    first = run_with([:stop, done(w1, pane_a2)])
+    expect first.exit_code == 0
+      and first.commands == [
+        retry(w1, pane_a2, abc),
+        unload(w1, pane_a2, :assembly),
+        :assemble(Assemble { order: "A", panes: [remake, pane_a2] }),
+        :end,
+      ]
+
+    damaged = run_with([broke(remake)])
+    expect damaged.exit_code == 1 and damaged.commands == [:end]
+    expect damaged.log[0] == `"A/1#2" is broken, but its unit is already assembled`
+
+    repeated = run_with([broke(remake)])
+    expect repeated.exit_code == 0 and repeated.commands == [:end]
+    expect repeated.log[0] == `ignored a repeated, late or unknown report: "A/1#2" is broken`
+
+    write_file("orders.json", json.encode(Orders { orders: [Order { ..abc[0], width_mm: 601 }] }))
+    expect_refused("a different order with the id A")
   })
 }
 

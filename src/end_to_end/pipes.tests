@@ -2,12 +2,16 @@
 import json
 import sim
 import server/scenarios { read_file, run_command, start_command, wait }
+import ../floor { Pane, Unit }
 import ../main {
-  arguments, demo_orders, plain_line, run_with, saved_record, with_files, with_plain_line,
-  with_units,
+  arguments, as_lines, demo_orders, plain_line, run_with, run_with_input, saved_record, with_files,
+  with_plain_line, with_units,
 }
 import ../messages { Command }
-import ../samples { broke, on_rack, pane_a1, scrap, two_cutters, unit }
+import ../samples {
+  abc, broke, c1, done, f1, inside, on_rack, one_of_each, pane_a1, pane_a2, retry, scrap,
+  two_cutters, unit, unload,
+}
 import ./shift { Shift }
 
 test "a run listens for 20 ms before its first move" with scenarios {
@@ -35,6 +39,22 @@ test "noise is skipped, and a report may arrive in pieces" with scenarios {
     expect shift.run_out() == 0 and shift.factory.retried.is_empty()
     expect shift.process.stderr().count("skipped") == 2
     expect shift.process.stderr().count("ignored") == 1
+  })
+}
+
+test "reports that are malformed, or that don't match the line, move nothing" with scenarios {
+  with_units(one_of_each, [Unit { order: abc[0], panes: [inside(c1), Pane {}] }], () => {
+    malformed = [
+      "not json",
+      "",
+      `{"type":"done","machine":"c1"}`,
+      `{"type":"broke","pane":"A/0#1"}`,
+    ]
+    reports = [done(f1, pane_a1), broke(pane_a2), done(c1, pane_a1)]
+    run = run_with_input(as_lines([:stop]) + malformed.join("\n") + "\n" + as_lines(reports))
+    expect run.commands == [retry(c1, pane_a1), unload(c1, pane_a1, :cut), :end]
+    expect run.exit_code == 0 and run.log.count(line => line.starts_with("skipped")) == 3
+    expect run.log.count(line => line.starts_with("ignored")) == 2
   })
 }
 

@@ -2,14 +2,17 @@
 import json
 import sim
 import server/scenarios { read_file, run_command, start_command, wait, write_file }
-import ../floor { Unit }
+import ../floor { Pane, Unit }
+import ../line { Line, Machine }
 import ../main {
-  arguments, read_json, run_with, saved_record, with_plain_line, with_record, with_units,
+  arguments, expect_refused, read_json, run_with, saved_record, with_plain_line, with_record,
+  with_units,
 }
 import ../messages { Command }
+import ../record { Record }
 import ../samples {
-  abc, c1, f1, f2, inside, loaded_record, pane_b1, pane_b2, stations, two_cutters, two_furnaces,
-  unit, w1,
+  abc, c1, c2, empty_record, f1, f2, inside, loaded_record, one_of_each, pane_b1, pane_b2, stations,
+  two_cutters, two_furnaces, unit, w1,
 }
 import ./shift { Shift }
 
@@ -93,11 +96,21 @@ test "a record that doesn't fit today's files is refused, and kept" with scenari
     expect shift.process.wait_for_exit(1s) == 3
 
     write_file(change.file, (read_file(change.file) else "").replace(change.was, change.now))
-    before = read_file("state/record.json")
-    result = run_command(arguments)
-    expect result.exit_code == 2 and result.stdout == "" and result.stderr.contains(change.message)
-    expect read_file("state/record.json") == before
+    expect_refused(change.message)
   })
+}
+
+test "a record is refused and kept if its run lost commands, or never ended" with scenarios {
+  open = [Unit { order: abc[0], panes: [inside(c1), Pane {}] }]
+  record = Record { ..empty_record, status: each(:commands_lost, :running), open }
+  with_record(record, one_of_each, abc[..1], () => expect_refused("didn't stop cleanly"))
+}
+
+test "a record is refused and kept if a machine that holds a pane now does another stage"
+    with scenarios {
+  line = Line { ..two_cutters, machines: stations([Machine { ..c1, stage: :washing }, c2, f1, w1]) }
+  open = [Unit { order: abc[0], panes: [inside(c1), Pane {}] }]
+  with_units(line, open, () => expect_refused(`"c1" holds a pane`))
 }
 
 test "a record is refused and kept if a furnace holds too many panes, or mixed glass"
@@ -119,9 +132,7 @@ test "a record is refused and kept if a furnace holds too many panes, or mixed g
 
 fn expect_refused_as_damaged(record: Str) {
   write_file("state/record.json", record)
-  result = run_command(arguments)
-  expect result.exit_code == 2 and result.stdout == "" and result.stderr.contains("damaged")
-  expect read_file("state/record.json") == record
+  expect_refused("damaged")
 }
 
 test "a record that doesn't say where a pane is gets refused, and kept" with scenarios {
