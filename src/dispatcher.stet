@@ -5,11 +5,11 @@ part proofs/dispatcher
 import ./floor {
   Floor, Loss, PaneId, Place, glass_at, is_load_for, is_loaded, keeps_other_orders, nothing_at,
 }
-import ./line { Machine, limit_of, load_limit }
+import ./line { MachineId, limit_of, load_limit }
 import ./messages { Abandon, Assemble, Command, Fire, Job, Offline, Scrap, Unload }
 import ./orders { Order }
 import ./plant {
-  Plant, has_no_more_at, machine_of, no_more_than_floor, part_is_within_capacity, plant_of,
+  Plant, has_no_more_at, machine_id_of, no_more_than_floor, part_is_within_capacity, plant_of,
 }
 
 pub type Dispatcher {
@@ -41,32 +41,32 @@ pub fn Dispatcher.take_commands(edit self) -> List<Command> {
 pub fn Dispatcher.admit(edit self, order: Order) -> Bool { @floor.admit(order) }
 
 // Starts each pane of the load. A furnace that takes more than one pane is then fired.
-pub fn Dispatcher.start(edit self, load: [PaneId], machine: Machine) -> Bool {
+pub fn Dispatcher.start(edit self, load: [PaneId], machine_id: MachineId) -> Bool {
   spec first = (old @commands).size
   claim if result {
     every at, id in load {
-      @commands.get(first + at) is some(:start(sent)) and is_job_for(sent, id, machine, @floor)
+      @commands.get(first + at) is some(:start(sent)) and is_job_for(sent, id, machine_id, @floor)
     }
   }
 
-  if not @floor.start(load, machine) { return false }
-  proof nothing_at(old @floor, :machine(machine))
+  if not @floor.start(load, machine_id) { return false }
+  proof nothing_at(old @floor, :machine(machine_id))
   spec before = @plant.after_all(@commands)
   for at, id in load {
     invariant @plant.can_follow(@commands)
-    invariant has_started(before, @plant.after_all(@commands), load[..at], machine)
+    invariant has_started(before, @plant.after_all(@commands), load[..at], machine_id)
     invariant @commands.size == first + at and every done in 0..at {
-      @commands[first + done] is :start(sent) and is_job_for(sent, load[done], machine, @floor)
+      @commands[first + done] is :start(sent) and is_job_for(sent, load[done], machine_id, @floor)
     }
 
-    next = job(@floor.open[id.order].order, id, machine)
+    next = job(@floor.open[id.order].order, id, machine_id)
     proof add_start(@plant, @commands, before, old @floor, @floor, load, at, next)
     @commands.push(:start(next))
   }
 
-  proof start_matches(before, @plant.after_all(@commands), old @floor, @floor, load, machine)
-  if load_limit(@floor.stations, machine) > 1 {
-    command: Command = :fire(Fire { machine: machine.name, panes: load })
+  proof start_matches(before, @plant.after_all(@commands), old @floor, @floor, load, machine_id)
+  if load_limit(@floor.machines, machine_id) > 1 {
+    command: Command = :fire(Fire { machine: machine_id.name, panes: load })
     proof add_command(@plant, @commands, command, @floor)
     @commands.push(command)
   }
@@ -77,28 +77,28 @@ pub fn Dispatcher.start(edit self, load: [PaneId], machine: Machine) -> Bool {
 // Sends the pane's job again. Returns false if no machine is working on it.
 pub fn Dispatcher.retry(edit self, id: PaneId) -> Bool {
   claim if result {
-    @floor.pane(id)?.place is some(:machine(machine))
+    @floor.pane(id)?.place is some(:machine(machine_id))
       and @commands.last() is some(:retry(sent))
-      and is_job_for(sent, id, machine, @floor)
+      and is_job_for(sent, id, machine_id, @floor)
   }
 
   pane = @floor.pane(id) else return false
-  :machine(machine) = pane.place else return false
+  :machine(machine_id) = pane.place else return false
   if pane.is_done { return false }
-  command: Command = :retry(job(@floor.open[id.order].order, id, machine))
+  command: Command = :retry(job(@floor.open[id.order].order, id, machine_id))
   proof add_command(@plant, @commands, command, @floor)
   @commands.push(command)
   true
 }
 
-pub fn Dispatcher.finish(edit self, id: PaneId, machine: Machine) -> Bool {
-  @floor.finish(id, machine)
+pub fn Dispatcher.finish(edit self, id: PaneId, machine_id: MachineId) -> Bool {
+  @floor.finish(id, machine_id)
 }
 
 pub fn Dispatcher.unload(edit self, id: PaneId) -> Bool {
-  some(:machine(machine)) = @floor.pane(id)?.place else return false
+  some(:machine(machine_id)) = @floor.pane(id)?.place else return false
   rack = @floor.unload(id) else return false
-  command: Command = :unload(Unload { machine: machine.name, pane: id, rack })
+  command: Command = :unload(Unload { machine: machine_id.name, pane: id, rack })
   proof add_command(@plant, @commands, command, @floor)
   @commands.push(command)
   true
@@ -152,16 +152,16 @@ pub fn Dispatcher.lose(edit self, id: PaneId, remakes: Size) -> Loss {
   loss
 }
 
-pub fn Dispatcher.announce_offline(edit self, machine: Str) {
-  command: Command = :offline(Offline { machine })
+pub fn Dispatcher.announce_offline(edit self, name: Str) {
+  command: Command = :offline(Offline { machine: name })
   proof add_command(@plant, @commands, command, @floor)
   @commands.push(command)
 }
 
-fn job(order: Order, pane: PaneId, machine: Machine) -> Job {
+fn job(order: Order, pane: PaneId, machine_id: MachineId) -> Job {
   Job {
-    machine: machine.name,
-    stage: machine.stage,
+    machine: machine_id.name,
+    stage: machine_id.stage,
     pane,
     glass: order.glass[pane.index],
     width_mm: order.width_mm,
@@ -170,8 +170,8 @@ fn job(order: Order, pane: PaneId, machine: Machine) -> Job {
 }
 
 // The job has the size and the kind of glass that were ordered for this pane.
-spec fn is_job_for(job: Job, id: PaneId, machine: Machine, floor: Floor) -> Bool {
-  (job.pane, job.machine, job.stage) == (id, machine.name, machine.stage)
+spec fn is_job_for(job: Job, id: PaneId, machine_id: MachineId, floor: Floor) -> Bool {
+  (job.pane, job.machine, job.stage) == (id, machine_id.name, machine_id.stage)
     and floor.open.get(id.order) is some(unit)
     and (job.width_mm, job.height_mm) == (unit.order.width_mm, unit.order.height_mm)
     and unit.order.glass.get(id.index) == job.glass

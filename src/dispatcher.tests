@@ -1,9 +1,9 @@
 import ./line { Racks }
-import ./samples { cutter, furnace, order, pane, stations }
+import ./samples { configured, cutter, furnace, order, pane }
 
 test "a move that the floor refuses writes no command" {
   racks = Racks { cut: 1, tempered: 1, assembly: 2 }
-  var dispatcher = Dispatcher(Floor(racks, stations([cutter, furnace])))
+  var dispatcher = Dispatcher(Floor(racks, configured([cutter, furnace])))
   (first, second) = (pane("A", 0), pane("A", 1))
   expect not dispatcher.start([first], cutter) and not dispatcher.retry(first)
   expect dispatcher.admit(order("A")) and dispatcher.start([first], cutter)

@@ -1,7 +1,7 @@
 // A fake factory. It follows the glass by the commands alone, and fails the test at any command
 // that would do harm in a real one. It calls none of the program's logic.
 import ./floor { PaneId, Unit }
-import ./line { Line, Stage, Station }
+import ./line { Line, Machine, Stage }
 import ./messages { Broke, Command, Done, Fire, Job, Ready, Report }
 import ./orders { Order }
 
@@ -85,16 +85,16 @@ pub fn Factory.obey(edit self, command: Command) {
 }
 
 fn Factory.start(edit self, job: Job) {
-  station =
+  machine =
     @line.machines.first_where(each => each.name == job.machine) else panic("no such machine")
-  expect station.stage == job.stage and @unfired.all(earlier => earlier.machine == job.machine)
+  expect machine.stage == job.stage and @unfired.all(earlier => earlier.machine == job.machine)
   expect @count_at(job.machine) == @unfired.size and not @abandoned.has(job.pane.order)
   expect not @offline.has(job.machine)
-  is_load = station.panes_per_load > 1
+  is_load = machine.panes_per_load > 1
   if is_load and @unfired.is_empty() {
-    goes_short = @is_stalled() and @free_machines(:tempering)[0] == station
-    smallest = if goes_short { 1 } else { station.smallest_load }
-    @due_load = @load_for(smallest, station.panes_per_load)
+    goes_short = @is_stalled() and @free_machines(:tempering)[0] == machine
+    smallest = if goes_short { 1 } else { machine.smallest_load }
+    @due_load = @load_for(smallest, machine.panes_per_load)
   }
 
   if job.stage is :cutting {
@@ -127,11 +127,11 @@ fn Factory.load_for(self, smallest: Int, limit: Int) -> List<PaneId> {
   []
 }
 
-fn Factory.online_machines(self, stage: Stage) -> List<Station> {
+fn Factory.online_machines(self, stage: Stage) -> List<Machine> {
   @line.machines.filter(each => each.stage == stage and not @offline.has(each.name))
 }
 
-fn Factory.free_machines(self, stage: Stage) -> List<Station> {
+fn Factory.free_machines(self, stage: Stage) -> List<Machine> {
   @online_machines(stage).filter(each => @count_at(each.name) == 0)
 }
 

@@ -1,10 +1,10 @@
 // Where every pane is, and the only moves that can change that. The floor refuses a move that
 // isn't safe, so the code that chooses the moves can't break its rules.
-import ./line { Machine, Name, Rack, Racks, Stage, Station, limit_of, load_limit }
+import ./line { Machine, MachineId, Name, Rack, Racks, Stage, limit_of, load_limit }
 import ./orders { Order }
 
 // A queued pane hasn't been cut yet, so it takes up no room.
-pub type Place = queued | machine(Machine) | rack(Rack)
+pub type Place = queued | machine(MachineId) | rack(Rack)
 
 pub type Attempt = Int where it >= 1
 
@@ -51,7 +51,7 @@ pub type Loss = remade | abandoned(scrapped: List<PaneId>) | damaged | ignored
 
 pub type Floor {
   pub readonly racks: Racks,
-  pub readonly stations: List<Station>,
+  pub readonly machines: List<Machine>,
   pub readonly open: Map<Text, Unit> = Map(),  // In the order that they were admitted.
   pub readonly closed: Map<Text, Closed> = Map(),
 }
@@ -59,8 +59,8 @@ pub type Floor {
   claim occupancy(@open, :rack(:cut)) <= @racks.cut
   claim occupancy(@open, :rack(:tempered)) <= @racks.tempered
   claim occupancy(@open, :rack(:assembly)) <= @racks.assembly
-  claim every machine: Machine {
-    occupancy(@open, :machine(machine)) <= limit_of(@stations, machine)
+  claim every machine_id: MachineId {
+    occupancy(@open, :machine(machine_id)) <= limit_of(@machines, machine_id)
   }
 
   // What's in a machine is all of one glass.
@@ -71,9 +71,9 @@ pub type Floor {
   // Nothing joins a load: a pane only goes into a machine that was empty.
   claim every pub method {
     every id: PaneId {
-      if glass_at(self, id) is some(:machine(machine)) {
-        glass_at(old self, id) == Place.machine(machine)
-          or occupancy(old @open, :machine(machine)) == 0
+      if glass_at(self, id) is some(:machine(machine_id)) {
+        glass_at(old self, id) == Place.machine(machine_id)
+          or occupancy(old @open, :machine(machine_id)) == 0
       }
     }
   }
@@ -133,18 +133,18 @@ pub type Floor {
     }
   }
 
-  claim every method { @racks == old @racks and @stations == old @stations }
+  claim every method { @racks == old @racks and @machines == old @machines }
 
 // The route as the spec gives it. This doesn't use Stage's columns, so that it checks them.
 spec fn steps_taken(pane: Pane) -> Int {
   reported = if pane.is_done { 1 } else { 0 }
   match pane.place {
     :queued => 0
-    :machine(Machine { stage: :cutting, .. }) => 1 + reported
+    :machine(MachineId { stage: :cutting, .. }) => 1 + reported
     :rack(:cut) => 3
-    :machine(Machine { stage: :tempering, .. }) => 4 + reported
+    :machine(MachineId { stage: :tempering, .. }) => 4 + reported
     :rack(:tempered) => 6
-    :machine(Machine { stage: :washing, .. }) => 7 + reported
+    :machine(MachineId { stage: :washing, .. }) => 7 + reported
     :rack(:assembly) => 9
   }
 }
@@ -212,22 +212,22 @@ pub proof fn never_clogs(floor: Floor) {
     or any _, unit in floor.open { unit.is_complete() }
 }
 
-pub fn Floor.new(racks: Racks, stations: [Station]) -> Floor { Floor { racks, stations } }
+pub fn Floor.new(racks: Racks, machines: [Machine]) -> Floor { Floor { racks, machines: machines } }
 
 // Returns none if an order is listed twice, or if these units would break one of the floor's rules,
 // as on racks that have shrunk.
-pub fn Floor.restore(racks: Racks, stations: [Station], open: [Unit], closed: [Closed]) -> Floor? {
+pub fn Floor.restore(racks: Racks, machines: [Machine], open: [Unit], closed: [Closed]) -> Floor? {
   // The floor is the recorded one, and its units are in the same order of age.
   claim if result is some(floor) {
     floor.racks == racks
-      and floor.stations == stations
+      and floor.machines == machines
       and floor.open.values() == open
       and floor.closed.values() == closed
   }
 
-  claim if fits(racks, stations, open, closed) { result is not none }
+  claim if fits(racks, machines, open, closed) { result is not none }
 
-  var floor = Floor(racks, stations)
+  var floor = Floor(racks, machines)
   for entry in closed {
     if floor.knows(entry.order.id) { return none }
     floor.closed[entry.order.id] = entry
@@ -236,7 +236,7 @@ pub fn Floor.restore(racks: Racks, stations: [Station], open: [Unit], closed: [C
   for at, unit in open {
     invariant floor.open.values() == open[..at]
 
-    prove if fits(racks, stations, open, closed) { can_add(floor, unit) } by {
+    prove if fits(racks, machines, open, closed) { can_add(floor, unit) } by {
       next_unit_fits(floor, open, closed, at)
     }
 
@@ -267,7 +267,7 @@ fn Floor.restore_unit(edit self, unit: Unit) -> Bool {
 }
 
 // A record lists each order once, and its panes keep the floor's rules on this line.
-pub spec fn fits(racks: Racks, stations: [Station], open: [Unit], closed: [Closed]) -> Bool {
+pub spec fn fits(racks: Racks, machines: [Machine], open: [Unit], closed: [Closed]) -> Bool {
   open.all_distinct(unit => unit.order.id)
     and closed.all_distinct(entry => entry.order.id)
     and every unit in open {
@@ -278,7 +278,7 @@ pub spec fn fits(racks: Racks, stations: [Station], open: [Unit], closed: [Close
     }
     and open.sum(unit => unit.panes.size - 1) < racks.assembly
     and every place: Place {
-      is_within(racks, stations, place, open.sum(unit => panes_at(unit, place)))
+      is_within(racks, machines, place, open.sum(unit => panes_at(unit, place)))
     }
 }
 
@@ -286,10 +286,10 @@ pub spec fn panes_at(unit: Unit, place: Place) -> Int {
   unit.panes.count(pane => pane.place == place)
 }
 
-pub spec fn is_within(racks: Racks, stations: [Station], place: Place, panes: Int) -> Bool {
+pub spec fn is_within(racks: Racks, machines: [Machine], place: Place, panes: Int) -> Bool {
   match place {
     :queued => true
-    :machine(machine) => panes <= limit_of(stations, machine)
+    :machine(machine_id) => panes <= limit_of(machines, machine_id)
     :rack(:cut) => panes <= racks.cut
     :rack(:tempered) => panes <= racks.tempered
     :rack(:assembly) => panes <= racks.assembly
@@ -304,7 +304,7 @@ spec fn can_add(floor: Floor, unit: Unit) -> Bool {
     and every place: Place {
       is_within(
         floor.racks,
-        floor.stations,
+        floor.machines,
         place,
         occupancy(floor.open, place) + panes_at(unit, place),
       )
@@ -312,7 +312,7 @@ spec fn can_add(floor: Floor, unit: Unit) -> Bool {
 }
 
 proof fn next_unit_fits(floor: Floor, open: [Unit], closed: [Closed], at: Int) {
-  require 0 <= at < open.size, fits(floor.racks, floor.stations, open, closed)
+  require 0 <= at < open.size, fits(floor.racks, floor.machines, open, closed)
   require floor.open.values() == open[..at], floor.closed.values() == closed
   claim can_add(floor, open[at])
 
@@ -327,7 +327,7 @@ proof fn next_unit_fits(floor: Floor, open: [Unit], closed: [Closed], at: Int) {
 
 // No floor's own record is ever refused, on the same line.
 pub proof fn own_record_fits(floor: Floor) {
-  claim fits(floor.racks, floor.stations, floor.open.values(), floor.closed.values())
+  claim fits(floor.racks, floor.machines, floor.open.values(), floor.closed.values())
 }
 
 pub fn Unit.is_complete(self) -> Bool {
@@ -380,9 +380,9 @@ pub fn Floor.count_at(self, place: Place) -> Int {
 
 // Whether losing this pane would leave the machine with nothing to report on. If that abandons the
 // order, its other panes go too.
-pub fn Floor.would_end_load(self, id: PaneId, machine: Machine, remakes: Size) -> Bool {
+pub fn Floor.would_end_load(self, id: PaneId, machine_id: MachineId, remakes: Size) -> Bool {
   claim result == every other: PaneId {
-    if @pane(other) is some(pane) and pane.place == :machine(machine) {
+    if @pane(other) is some(pane) and pane.place == :machine(machine_id) {
       pane.is_done or other == id or (other.order == id.order and id.attempt > remakes)
     }
   }
@@ -391,7 +391,7 @@ pub fn Floor.would_end_load(self, id: PaneId, machine: Machine, remakes: Size) -
     if id.is_last_attempt(remakes) and order == id.order { return true }
     pane_ids(order, unit).all(other => {
       pane = unit.panes[other.index]
-      pane.place != :machine(machine) or pane.is_done or other == id
+      pane.place != :machine(machine_id) or pane.is_done or other == id
     })
   })
 }
@@ -399,7 +399,7 @@ pub fn Floor.would_end_load(self, id: PaneId, machine: Machine, remakes: Size) -
 fn Floor.has_room_for(self, panes: Size, place: Place) -> Bool {
   match place {
     :queued => true
-    :machine(machine) => @count_at(place) + panes <= load_limit(@stations, machine)
+    :machine(machine_id) => @count_at(place) + panes <= load_limit(@machines, machine_id)
     :rack(rack) => @count_at(place) + panes <= @racks.capacity(rack)
   }
 }
@@ -438,32 +438,36 @@ pub fn Floor.admit(edit self, order: Order) -> Bool {
 
 // Puts a whole load in the machine, if that's empty and does the panes' next stage. They have to be
 // of one glass, and within the machine's limit.
-pub fn Floor.start(edit self, load: [PaneId], machine: Machine) -> Bool {
+pub fn Floor.start(edit self, load: [PaneId], machine_id: MachineId) -> Bool {
   claim result
-    == (is_load_for(old self, load, machine) and occupancy(old @open, :machine(machine)) == 0)
-  claim if result { is_loaded(old self, self, load, machine) } else { identical(self, old self) }
+    == (is_load_for(old self, load, machine_id) and occupancy(old @open, :machine(machine_id)) == 0)
+  claim if result { is_loaded(old self, self, load, machine_id) } else { identical(self, old self) }
 
-  if not @is_fit_load(load, machine) or @count_at(:machine(machine)) > 0 { return false }
-  proof nothing_at(self, :machine(machine))
+  if not @is_fit_load(load, machine_id) or @count_at(:machine(machine_id)) > 0 { return false }
+  proof nothing_at(self, :machine(machine_id))
   for at, id in load {
-    invariant occupancy(@open, :machine(machine)) == at
-    invariant is_loaded(old self, self, load[..at], machine)
+    invariant occupancy(@open, :machine(machine_id)) == at
+    invariant is_loaded(old self, self, load[..at], machine_id)
 
-    @enter(id, machine)
+    @enter(id, machine_id)
   }
 
   true
 }
 
-fn Floor.enter(edit self, id: PaneId, machine: Machine) {
-  proved require @pane(id)?.place == place_before(machine.stage)
-  proved require occupancy(@open, :machine(machine)) < limit_of(@stations, machine)
+fn Floor.enter(edit self, id: PaneId, machine_id: MachineId) {
+  proved require @pane(id)?.place == place_before(machine_id.stage)
+  proved require occupancy(@open, :machine(machine_id)) < limit_of(@machines, machine_id)
   proved require every other: PaneId {
-    if @pane(other)?.place == Place.machine(machine) { @glass_for(other) == @glass_for(id) }
+    if @pane(other)?.place == Place.machine(machine_id) { @glass_for(other) == @glass_for(id) }
   }
 
-  claim is_only_change(old self, self, id, Pane { attempt: id.attempt, place: :machine(machine) })
-  claim occupancy(@open, :machine(machine)) == occupancy(old @open, :machine(machine)) + 1
+  claim is_only_change(old self, self, id, Pane {
+    attempt: id.attempt,
+    place: :machine(machine_id),
+  })
+
+  claim occupancy(@open, :machine(machine_id)) == occupancy(old @open, :machine(machine_id)) + 1
 
   prove every order, unit in @open {
     every index, pane in unit.panes {
@@ -472,30 +476,30 @@ fn Floor.enter(edit self, id: PaneId, machine: Machine) {
     }
   }
 
-  put(edit @open, id, Pane { attempt: id.attempt, place: :machine(machine) })
+  put(edit @open, id, Pane { attempt: id.attempt, place: :machine(machine_id) })
 }
 
-fn Floor.is_fit_load(self, load: [PaneId], machine: Machine) -> Bool {
-  claim result == is_load_for(self, load, machine)
+fn Floor.is_fit_load(self, load: [PaneId], machine_id: MachineId) -> Bool {
+  claim result == is_load_for(self, load, machine_id)
 
-  1 <= load.size <= load_limit(@stations, machine)
+  1 <= load.size <= load_limit(@machines, machine_id)
     and Set.of(load).size == load.size
     and load.all(id => {
-      @pane(id)?.place == place_before(machine.stage) and @glass_for(id) == @glass_for(load[0])
+      @pane(id)?.place == place_before(machine_id.stage) and @glass_for(id) == @glass_for(load[0])
     })
 }
 
-pub spec fn is_load_for(floor: Floor, load: [PaneId], machine: Machine) -> Bool {
-  1 <= load.size <= limit_of(floor.stations, machine)
+pub spec fn is_load_for(floor: Floor, load: [PaneId], machine_id: MachineId) -> Bool {
+  1 <= load.size <= limit_of(floor.machines, machine_id)
     and load.all_distinct(id => id)
     and every id in load {
-      floor.pane(id)?.place == place_before(machine.stage)
+      floor.pane(id)?.place == place_before(machine_id.stage)
         and floor.glass_for(id) == floor.glass_for(load[0])
     }
 }
 
 // The only difference is that these panes are in the machine, with their jobs begun.
-pub spec fn is_loaded(before: Floor, after: Floor, load: [PaneId], machine: Machine) -> Bool {
+pub spec fn is_loaded(before: Floor, after: Floor, load: [PaneId], machine_id: MachineId) -> Bool {
   identical(after.closed, before.closed) and every order: Text {
     if before.open.get(order) is some(was) {
       after.open.get(order) is some(now)
@@ -503,7 +507,7 @@ pub spec fn is_loaded(before: Floor, after: Floor, load: [PaneId], machine: Mach
         and every index, pane in was.panes {
           now.panes.get(index)
             == if load.has(PaneId { order, index, attempt: pane.attempt }) {
-              Pane { attempt: pane.attempt, place: :machine(machine), is_done: false }
+              Pane { attempt: pane.attempt, place: :machine(machine_id), is_done: false }
             } else {
               pane
             }
@@ -515,15 +519,15 @@ pub spec fn is_loaded(before: Floor, after: Floor, load: [PaneId], machine: Mach
 }
 
 // Notes a machine's success. Returns false if that machine isn't working on that pane.
-pub fn Floor.finish(edit self, id: PaneId, machine: Machine) -> Bool {
-  spec started = Pane { attempt: id.attempt, place: :machine(machine), is_done: false }
+pub fn Floor.finish(edit self, id: PaneId, machine_id: MachineId) -> Bool {
+  spec started = Pane { attempt: id.attempt, place: :machine(machine_id), is_done: false }
   claim result == ((old self).pane(id) == started)
 
   spec done = Pane { ..started, is_done: true }
   claim if result { is_only_change(old self, self, id, done) } else { identical(self, old self) }
 
   pane = @pane(id) else return false
-  if pane.place != :machine(machine) or pane.is_done { return false }
+  if pane.place != :machine(machine_id) or pane.is_done { return false }
   put(edit @open, id, Pane { ..pane, is_done: true })
   true
 }
@@ -533,23 +537,23 @@ pub fn Floor.unload(edit self, id: PaneId) -> Rack? {
   claim if result is some(rack) {
     (old self).pane(id) is some(was)
       and was.is_done
-      and was.place is :machine(machine)
-      and machine.stage.rack_after == rack
+      and was.place is :machine(machine_id)
+      and machine_id.stage.rack_after == rack
       and is_only_change(old self, self, id, Pane { attempt: id.attempt, place: :rack(rack) })
   } else {
     identical(self, old self)
   }
 
   // A finished pane is only kept in its machine by a full rack.
-  claim if (old self).pane(id) is some(was) and was.is_done and was.place is :machine(machine) {
+  claim if (old self).pane(id) is some(was) and was.is_done and was.place is :machine(machine_id) {
     (result is not none)
-      == (occupancy(old @open, :rack(machine.stage.rack_after))
-        < @racks.capacity(machine.stage.rack_after))
+      == (occupancy(old @open, :rack(machine_id.stage.rack_after))
+        < @racks.capacity(machine_id.stage.rack_after))
   }
 
   pane = try @pane(id)
-  :machine(machine) = pane.place else return none
-  rack = machine.stage.rack_after
+  :machine(machine_id) = pane.place else return none
+  rack = machine_id.stage.rack_after
   if not pane.is_done or not @has_room_for(1, :rack(rack)) { return none }
   put(edit @open, id, Pane { attempt: id.attempt, place: :rack(rack) })
   rack

@@ -1,6 +1,6 @@
-import ./samples { cutter, furnace, order, pane, stations, washer }
+import ./samples { configured, cutter, furnace, order, pane, washer }
 
-const singles = stations([cutter, furnace, washer])
+const singles = configured([cutter, furnace, washer])
 
 fn floor_with(orders: [Order], assembly: Int = 4) -> Floor {
   var floor = Floor(Racks { cut: 1, tempered: 1, assembly }, singles)
@@ -8,9 +8,9 @@ fn floor_with(orders: [Order], assembly: Int = 4) -> Floor {
   floor
 }
 
-fn Floor.run_through(edit self, id: PaneId, machines: [Machine] = [cutter, furnace, washer]) {
-  for machine in machines {
-    expect @start([id], machine) and @finish(id, machine) and @unload(id) is not none
+fn Floor.run_through(edit self, id: PaneId, route: [MachineId] = [cutter, furnace, washer]) {
+  for machine_id in route {
+    expect @start([id], machine_id) and @finish(id, machine_id) and @unload(id) is not none
   }
 }
 
@@ -116,7 +116,7 @@ test "a record that lists an order twice, or has two panes in one machine, is re
   expect Floor.restore(racks, singles, [Unit { ..a, panes: [in_cutter, in_cutter] }], []) is none
 }
 
-const furnace_of_two = stations([cutter, furnace, washer], [("furnace", 2)])
+const furnace_of_two = configured([cutter, furnace, washer], [("furnace", 2)])
 const roomy = Racks { cut: 6, tempered: 1, assembly: 6 }
 const mixed_order = Order { ..order("B"), glass: ["4 clear", "4 low-e"] }
 

@@ -13,12 +13,13 @@ pub table Stage | rack_before: Rack? | rack_after: Rack {
   washing       | :tempered          | :assembly
 }
 
-pub data Machine { name: Name, stage: Stage }
+// Names a machine. The record keeps no more than this, so a machine's settings can change.
+pub data MachineId { name: Name, stage: Stage }
 
 pub type LoadLimit = Int where it >= 1, "must be at least 1"
 
-// A machine with today's settings. The record only names the Machine, so these can change.
-pub data Station {
+// A machine with today's settings.
+pub data Machine {
   name: Name,
   stage: Stage,
   panes_per_load: LoadLimit = 1,
@@ -28,22 +29,23 @@ pub data Station {
     panes_per_load == 1 or stage is :tempering, "panes_per_load can only be above 1 on a furnace",
     smallest_load <= panes_per_load, "smallest_load can't be above panes_per_load"
 
-pub fn Station.machine(self) -> Machine { Machine { name: @name, stage: @stage } }
+pub fn Machine.id(self) -> MachineId { MachineId { name: @name, stage: @stage } }
 
 // How many panes the machine may hold.
-pub fn load_limit(stations: [Station], machine: Machine) -> LoadLimit {
-  claim result == limit_of(stations, machine)
+pub fn load_limit(machines: [Machine], machine_id: MachineId) -> LoadLimit {
+  claim result == limit_of(machines, machine_id)
 
-  station = stations.first_where(each => each.name == machine.name and each.stage == machine.stage)
-  station?.panes_per_load else 1
+  machine =
+    machines.first_where(each => each.name == machine_id.name and each.stage == machine_id.stage)
+  machine?.panes_per_load else 1
 }
 
-pub spec fn limit_of(stations: [Station], machine: Machine) -> Int {
+pub spec fn limit_of(machines: [Machine], machine_id: MachineId) -> Int {
   claim result >= 1
 
-  at = stations.find_where(each => each.name == machine.name and each.stage == machine.stage)
+  at = machines.find_where(each => each.name == machine_id.name and each.stage == machine_id.stage)
     else return 1
-  stations[at].panes_per_load
+  machines[at].panes_per_load
 }
 
 pub type Capacity = Size where it >= 1, "must be at least 1"
@@ -57,7 +59,7 @@ pub fn Racks.capacity(self, rack: Rack) -> Capacity {
   }
 }
 
-pub type Machines = List<Station>
+pub type Machines = List<Machine>
   where Stage.all.all(stage => it.any(machine => machine.stage == stage)),
     "must have a machine for each of cutting, tempering and washing",
     Set.of(it.map(machine => machine.name)).size == it.size, "must have different names"
@@ -75,10 +77,10 @@ pub data Line {
 
 pub Line is Json
 
-pub fn Line.has(self, machine: Machine) -> Bool {
-  claim result == any station in @machines {
-    station.name == machine.name and station.stage == machine.stage
+pub fn Line.has(self, machine_id: MachineId) -> Bool {
+  claim result == any machine in @machines {
+    machine.name == machine_id.name and machine.stage == machine_id.stage
   }
 
-  @machines.any(station => station.machine() == machine)
+  @machines.any(machine => machine.id() == machine_id)
 }

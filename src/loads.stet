@@ -1,21 +1,21 @@
 // Chooses the panes that a machine gets next.
 import ./floor { Floor, PaneId, Place, Unit, place_before }
-import ./line { Station }
+import ./line { Machine }
 
-// The oldest pane that waits for this station, and then as many of the same glass as it takes. It
+// The oldest pane that waits for this machine, and then as many of the same glass as it takes. It
 // passes over each glass that can't make its smallest load.
-pub fn oldest_load(floor: Floor, station: Station) -> List<PaneId>? {
+pub fn oldest_load(floor: Floor, machine: Machine) -> List<PaneId>? {
   // There's no load only if no glass has enough panes waiting.
   claim if result is none {
     every glass: Text {
-      stock(floor, place_before(station.stage), glass) < station.smallest_load
+      stock(floor, place_before(machine.stage), glass) < machine.smallest_load
     }
   }
 
-  claim if result is some(load) { load.size >= station.smallest_load }
+  claim if result is some(load) { load.size >= machine.smallest_load }
 
-  place = place_before(station.stage)
-  scarce = scarce_glass(floor, place, station.smallest_load)
+  place = place_before(machine.stage)
+  scarce = scarce_glass(floor, place, machine.smallest_load)
   var load = List<PaneId>()
   for order, unit in floor.open {
     invariant load.is_empty() or (floor.glass_for(load[0]) is some(glass) and not scarce.has(glass))
@@ -42,7 +42,7 @@ pub fn oldest_load(floor: Floor, station: Station) -> List<PaneId>? {
       }
 
       load.push(PaneId { order, index, attempt: pane.attempt })
-      if load.size == station.panes_per_load { return load }
+      if load.size == machine.panes_per_load { return load }
     }
   }
 

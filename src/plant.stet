@@ -5,28 +5,30 @@ part proofs/plant
 import ./floor {
   Floor, Pane, PaneId, Place, Unit, glass_at, has_left, is_within, occupancy, panes_at,
 }
-import ./line { Machine, Racks, Station, limit_of }
+import ./line { Machine, MachineId, Racks, limit_of }
 import ./messages { Command, Job }
 
 pub spec data Plant {
   racks: Racks,
-  stations: List<Station>,
+  machines: List<Machine>,
   glass: SpecMap<PaneId, Place>,  // Every piece that's in a machine or on a rack.
   unfired: List<PaneId>,  // The load that's being put in a furnace, in the order of its commands.
   scrapped: SpecSet<PaneId>,
   closed: SpecSet<Text>,  // The orders that were assembled or abandoned.
 }
 
-pub spec fn machine_of(job: Job) -> Machine { Machine { name: job.machine, stage: job.stage } }
+pub spec fn machine_id_of(job: Job) -> MachineId {
+  MachineId { name: job.machine, stage: job.stage }
+}
 
-pub spec fn place_of(job: Job) -> Place { :machine(machine_of(job)) }
+pub spec fn place_of(job: Job) -> Place { :machine(machine_id_of(job)) }
 
 pub spec fn Plant.after(self, command: Command) -> Plant {
   match command {
     :start(job) => Plant {
       ..self,
       glass: @glass.with_entry(job.pane, place_of(job)),
-      unfired: if limit_of(@stations, machine_of(job)) > 1 { @unfired + [job.pane] } else { [] },
+      unfired: if limit_of(@machines, machine_id_of(job)) > 1 { @unfired + [job.pane] } else { [] },
     }
     :fire(_) => Plant { ..self, unfired: [] }
     :unload(unload) => Plant { ..self, glass: @glass.with_entry(unload.pane, :rack(unload.rack)) }
@@ -59,12 +61,12 @@ pub spec fn Plant.allows(self, command: Command) -> Bool {
       :washing => @glass.get(job.pane) == Place.rack(:tempered)
     }
     :retry(job) => @glass.get(job.pane) == place_of(job)
-    :unload(unload) => @glass.get(unload.pane) is some(:machine(machine))
-      and machine.name == unload.machine
+    :unload(unload) => @glass.get(unload.pane) is some(:machine(machine_id))
+      and machine_id.name == unload.machine
       and match unload.rack {
-        :cut => machine.stage is :cutting
-        :tempered => machine.stage is :tempering
-        :assembly => machine.stage is :washing
+        :cut => machine_id.stage is :cutting
+        :tempered => machine_id.stage is :tempering
+        :assembly => machine_id.stage is :washing
       }
     :scrap(scrap) => @glass.has(scrap.pane)
     :assemble(assemble) => not @closed.has(assemble.order)
@@ -87,7 +89,7 @@ pub spec fn Plant.keeps_loads_whole(self, command: Command) -> Bool {
   match command {
     :start(job) => every id: PaneId { (@glass.get(id) == place_of(job)) == @unfired.has(id) }
     :fire(fire) => fire.panes == @unfired and not @unfired.is_empty() and every id in fire.panes {
-      @glass.get(id) is some(:machine(machine)) and machine.name == fire.machine
+      @glass.get(id) is some(:machine(machine_id)) and machine_id.name == fire.machine
     }
     else => @unfired.is_empty()
   }
@@ -103,7 +105,7 @@ pub spec fn Plant.can_cut(self, id: PaneId) -> Bool {
 // No rack is over its capacity, and no machine is over its limit.
 pub spec fn Plant.is_within_capacity(self) -> Bool {
   every place: Place {
-    is_within(@racks, @stations, place, @glass.entry_list().count(entry => entry.value == place))
+    is_within(@racks, @machines, place, @glass.entry_list().count(entry => entry.value == place))
   }
 }
 
@@ -120,7 +122,7 @@ pub spec fn Plant.can_follow(self, commands: [Command]) -> Bool {
 // No load is waiting to be fired.
 pub spec fn Plant.matches(self, floor: Floor) -> Bool {
   @racks == floor.racks
-    and @stations == floor.stations
+    and @machines == floor.machines
     and @unfired.is_empty()
     and every id: PaneId { @glass.get(id) == glass_at(floor, id) }
     and every id: PaneId {
@@ -135,7 +137,7 @@ pub spec fn plant_of(floor: Floor) -> Plant {
 
   Plant {
     racks: floor.racks,
-    stations: floor.stations,
+    machines: floor.machines,
     glass: glass_of(floor, ids_of(floor.open.values())),
     unfired: [],
     scrapped: SpecSet(),

@@ -77,7 +77,7 @@ pub fn Record.resume(self, line: Line, orders: [Order]) -> Sequencer {
   claim if succeeds {
     @status is :stopped
       and result.floor().racks == line.racks
-      and result.floor().stations == line.machines
+      and result.floor().machines == line.machines
       and result.floor().open.values() == @open
       and result.floor().closed.values() == @closed
       and every name in @offline { result.offline.has(name) }
@@ -100,8 +100,8 @@ pub fn Record.resume(self, line: Line, orders: [Order]) -> Sequencer {
     else fail error.other("the panes in record.json don't fit on this line, or mix glass in a load")
   for unit in @open {
     for pane in unit.panes {
-      if pane.place is :machine(machine) and not line.has(machine) {
-        fail error.other("{machine.name} holds a pane, but isn't on this line")
+      if pane.place is :machine(machine_id) and not line.has(machine_id) {
+        fail error.other("{machine_id.name} holds a pane, but isn't on this line")
       }
     }
   }

@@ -1,40 +1,40 @@
 // Values that several modules' tests share.
 import ./floor { Closed, Pane, PaneId, Unit }
-import ./line { Line, LoadLimit, Machine, Rack, Racks, Station }
+import ./line { Line, LoadLimit, Machine, MachineId, Rack, Racks }
 import ./messages { Abandon, Broke, Command, Done, Job, Offline, Ready, Report, Scrap, Unload }
 import ./orders { Order }
 import ./record { Record }
 
-pub const cutter = Machine { name: "cutter", stage: :cutting }
-pub const furnace = Machine { name: "furnace", stage: :tempering }
-pub const washer = Machine { name: "washer", stage: :washing }
+pub const cutter = MachineId { name: "cutter", stage: :cutting }
+pub const furnace = MachineId { name: "furnace", stage: :tempering }
+pub const washer = MachineId { name: "washer", stage: :washing }
 
 // These are for lines that may have several machines at a stage.
-pub const c1 = Machine { name: "c1", stage: :cutting }
-pub const c2 = Machine { name: "c2", stage: :cutting }
-pub const f1 = Machine { name: "f1", stage: :tempering }
-pub const f2 = Machine { name: "f2", stage: :tempering }
-pub const w1 = Machine { name: "w1", stage: :washing }
+pub const c1 = MachineId { name: "c1", stage: :cutting }
+pub const c2 = MachineId { name: "c2", stage: :cutting }
+pub const f1 = MachineId { name: "f1", stage: :tempering }
+pub const f2 = MachineId { name: "f2", stage: :tempering }
+pub const w1 = MachineId { name: "w1", stage: :washing }
 
 // Each machine takes one pane at a time, unless it's named in `limits`.
-pub fn stations(machines: [Machine], limits: [(Str, LoadLimit)] = []) -> List<Station> {
-  machines.map(machine => Station {
-    name: machine.name,
-    stage: machine.stage,
-    panes_per_load: limits.first_where(((name, _)) => name == machine.name)?.1 else 1,
+pub fn configured(machine_ids: [MachineId], limits: [(Str, LoadLimit)] = []) -> List<Machine> {
+  machine_ids.map(machine_id => Machine {
+    name: machine_id.name,
+    stage: machine_id.stage,
+    panes_per_load: limits.first_where(((name, _)) => name == machine_id.name)?.1 else 1,
   })
 }
 
 pub const one_of_each = Line {
-  machines: stations([c1, f1, w1]),
+  machines: configured([c1, f1, w1]),
   racks: Racks { cut: 2, tempered: 2, assembly: 5 },
 }
 
-pub const two_cutters = Line { ..one_of_each, machines: stations([c1, c2, f1, w1]) }
+pub const two_cutters = Line { ..one_of_each, machines: configured([c1, c2, f1, w1]) }
 
 // f1 takes up to four panes, and f2 one.
 pub const two_furnaces = Line {
-  machines: stations([c1, f1, f2, w1], [("f1", 4)]),
+  machines: configured([c1, f1, f2, w1], [("f1", 4)]),
   racks: Racks { cut: 4, tempered: 2, assembly: 8 },
 }
 
@@ -44,12 +44,12 @@ pub fn line_with_smallest_loads(
   cutters: Size = 1,
   panes_per_load: Int = 4,
 ) -> Line {
-  var machines = stations(List.filled_by(cutters, n => Machine { ..c1, name: "c{n + 1}" }))
+  var machines = configured(List.filled_by(cutters, n => MachineId { ..c1, name: "c{n + 1}" }))
   for n, smallest_load in smallest {
-    machines.push(Station { name: "f{n + 1}", stage: :tempering, panes_per_load, smallest_load })
+    machines.push(Machine { name: "f{n + 1}", stage: :tempering, panes_per_load, smallest_load })
   }
 
-  Line { machines: machines + stations([w1]), racks: Racks { cut: 6, tempered: 2, assembly: 8 } }
+  Line { machines: machines + configured([w1]), racks: Racks { cut: 6, tempered: 2, assembly: 8 } }
 }
 
 pub fn order(id: Str, panes: Size = 2) -> Order {
@@ -77,8 +77,8 @@ pub const pane_b1 = pane("B", 0)
 pub const pane_b2 = pane("B", 1)
 pub const pane_c1 = pane("C", 0)
 
-pub fn inside(machine: Machine, is_done: Bool = false) -> Pane {
-  Pane { attempt: 1, place: :machine(machine), is_done }
+pub fn inside(machine_id: MachineId, is_done: Bool = false) -> Pane {
+  Pane { attempt: 1, place: :machine(machine_id), is_done }
 }
 
 pub fn on_rack(rack: Rack) -> Pane { Pane { attempt: 1, place: :rack(rack), is_done: false } }
@@ -101,20 +101,20 @@ pub fn loaded_record() -> Record {
   Record { ..empty_record, open }
 }
 
-pub fn done(machine: Machine, id: PaneId) -> Report {
-  :done(Done { machine: machine.name, pane: id })
+pub fn done(machine_id: MachineId, id: PaneId) -> Report {
+  :done(Done { machine: machine_id.name, pane: id })
 }
 
 pub fn broke(id: PaneId) -> Report { :broke(Broke { pane: id }) }
 
-pub fn ready(machine: Machine) -> Report { :ready(Ready { machine: machine.name }) }
+pub fn ready(machine_id: MachineId) -> Report { :ready(Ready { machine: machine_id.name }) }
 
 // The job has the size and the glass that these orders give the pane.
-pub fn retry(machine: Machine, id: PaneId, orders: [Order] = clear_abc) -> Command {
+pub fn retry(machine_id: MachineId, id: PaneId, orders: [Order] = clear_abc) -> Command {
   ordered = orders.first_where(each => each.id == id.order) else panic("an unknown order")
   :retry(Job {
-    machine: machine.name,
-    stage: machine.stage,
+    machine: machine_id.name,
+    stage: machine_id.stage,
     pane: id,
     glass: ordered.glass[id.index],
     width_mm: ordered.width_mm,
@@ -122,12 +122,12 @@ pub fn retry(machine: Machine, id: PaneId, orders: [Order] = clear_abc) -> Comma
   })
 }
 
-pub fn unload(machine: Machine, id: PaneId, rack: Rack) -> Command {
-  :unload(Unload { machine: machine.name, pane: id, rack })
+pub fn unload(machine_id: MachineId, id: PaneId, rack: Rack) -> Command {
+  :unload(Unload { machine: machine_id.name, pane: id, rack })
 }
 
 pub fn scrap(id: PaneId) -> Command { :scrap(Scrap { pane: id }) }
 
 pub fn abandon(order_id: Str) -> Command { :abandon(Abandon { order: order_id }) }
 
-pub fn offline(machine: Machine) -> Command { :offline(Offline { machine: machine.name }) }
+pub fn offline(machine_id: MachineId) -> Command { :offline(Offline { machine: machine_id.name }) }

@@ -1,7 +1,7 @@
 // Decides what the line does next. It takes reports and the time, and returns commands.
 import ./dispatcher { Dispatcher }
 import ./floor { Floor, Outcome, Pane, PaneId, Place, glass_at }
-import ./line { Line, Machine, Stage, Station }
+import ./line { Line, Machine, MachineId, Stage }
 import ./loads { oldest_load }
 import ./messages { Command, Report }
 import ./orders { Order }
@@ -51,10 +51,10 @@ pub type Receipt =
   | kept_online(Streak)  // It's its stage's last online machine, and is below twice the limit.
 
 // A machine has broken this many panes in a row, which is at or above the line's limit.
-pub data Streak { machine: Machine, panes: Int }
+pub data Streak { machine_id: MachineId, panes: Int }
 
 pub Streak is Shown {
-  fn text(self) -> LogLine { "{@machine.name} has broken glass, {@panes} in a row" }
+  fn text(self) -> LogLine { "{@machine_id.name} has broken glass, {@panes} in a row" }
 }
 
 // Takes over the floor as an earlier run left it. The machines are told again which of them are
@@ -81,8 +81,8 @@ pub fn Sequencer.new(line: Line, orders: [Order], floor: Floor, offline: [Text])
     if machine.panes_per_load > 1 { sequencer.fired[machine.name] = Tally {} }
   }
 
-  for (pane, machine) in panes_in_machines(floor, pane => not pane.is_done) {
-    sequencer.await_report(pane, machine)
+  for (pane, machine_id) in panes_in_machines(floor, pane => not pane.is_done) {
+    sequencer.await_report(pane, machine_id)
     sequencer.retry(pane)
   }
 
@@ -102,8 +102,8 @@ pub fn Sequencer.is_over(self) -> Bool {
 
 // Those that still have something to report, in the line's order.
 pub fn Sequencer.working_machines(self) -> List<Text> {
-  @line.machines.filter_map(station => if @running.has(station.name) {
-    copy station.name
+  @line.machines.filter_map(machine => if @running.has(machine.name) {
+    copy machine.name
   } else {
     none
   })
@@ -131,8 +131,8 @@ pub fn Sequencer.receive(edit self, report: Report) -> Receipt {
     every id: PaneId {
       @floor().pane(id) == (old self).floor().pane(id)
         or (id == done.pane
-          and glass_at(@floor(), id) is some(:machine(machine))
-          and machine.name == done.machine)
+          and glass_at(@floor(), id) is some(:machine(machine_id))
+          and machine_id.name == done.machine)
     }
   }
 
@@ -187,19 +187,19 @@ pub fn Sequencer.receive(edit self, report: Report) -> Receipt {
 
   match report {
     :done(done) => {
-      station = @line.machines.first_where(known => known.name == done.machine) else return :ignored
-      if not @dispatcher.finish(done.pane, station.machine()) { return :ignored }
+      machine = @line.machines.first_where(known => known.name == done.machine) else return :ignored
+      if not @dispatcher.finish(done.pane, machine.id()) { return :ignored }
       @end_job(done.pane)
       @breakages.swap_remove(done.machine)
       @vindicated.add(done.machine)
       :accepted
     }
     :broke(broke) => {
-      machine = @machine_working_on(broke.pane) else return @lose(broke.pane)
-      if @vindicated.has(machine.name) { return @lose(broke.pane) }
+      machine_id = @machine_working_on(broke.pane) else return @lose(broke.pane)
+      if @vindicated.has(machine_id.name) { return @lose(broke.pane) }
 
       // This comes first, so `offline` is sent before `scrap`.
-      receipt = @count_breakage(broke.pane, machine)
+      receipt = @count_breakage(broke.pane, machine_id)
       _ = @lose(broke.pane)
       receipt
     }
@@ -223,10 +223,10 @@ spec fn has_online_machine(sequencer: Sequencer, stage: Stage) -> Bool {
 
 // Each stage that had an online machine still has one, unless that has reached twice the limit.
 spec fn keeps_last_machines(before: Sequencer, after: Sequencer) -> Bool {
-  every station in before.line.machines {
-    before.offline.has(station.name)
-      or has_online_machine(after, station.stage)
-      or streak_of(after, station.name) >= 2 * before.line.breakages_in_a_row
+  every machine in before.line.machines {
+    before.offline.has(machine.name)
+      or has_online_machine(after, machine.stage)
+      or streak_of(after, machine.name) >= 2 * before.line.breakages_in_a_row
   }
 }
 
@@ -249,9 +249,9 @@ spec fn is_load_over(before: Floor, after: Floor, id: PaneId) -> Bool {
 
 spec fn is_working_on(sequencer: Sequencer, name: Str, id: PaneId) -> Bool {
   sequencer.floor().pane(id) is some(pane)
-    and pane.place is :machine(machine)
-    and sequencer.line.has(machine)
-    and machine.name == name
+    and pane.place is :machine(machine_id)
+    and sequencer.line.has(machine_id)
+    and machine_id.name == name
     and not pane.is_done
 }
 
@@ -265,7 +265,7 @@ pub fn Sequencer.advance(edit self, now: MonotonicTime) -> List<Command> {
   // A success stops covering a machine only when it gets a new load, for which it has to be empty.
   claim every name in old @vindicated {
     @vindicated.has(name)
-      or any Dispatcher.start(_, _, machine) returned true { machine.name == name }
+      or any Dispatcher.start(_, _, machine_id) returned true { machine_id.name == name }
   }
 
   // A stop starts nothing, not even a short load.
@@ -291,8 +291,8 @@ pub fn Sequencer.advance(edit self, now: MonotonicTime) -> List<Command> {
 // unreported panes are in, so they're treated as broken, and it gets no more work.
 fn Sequencer.chase_late_jobs(edit self, now: MonotonicTime) {
   var lost = List<PaneId>()
-  for machine in @running.keys() {
-    edit running = @running[machine]
+  for name in @running.keys() {
+    edit running = @running[name]
     deadline = running.deadline else continue
     if now < deadline { continue }
     if running.retries_left > 0 {
@@ -301,7 +301,7 @@ fn Sequencer.chase_late_jobs(edit self, now: MonotonicTime) {
       for pane in copy running.panes { @retry(pane) }
     } else {
       lost.extend(running.panes)
-      @take_offline(machine)
+      @take_offline(name)
     }
   }
 
@@ -314,40 +314,42 @@ fn Sequencer.retry(edit self, pane: PaneId) {
 }
 
 // Returns none unless the pane is in a machine that hasn't reported its job as done.
-fn Sequencer.machine_working_on(self, id: PaneId) -> Machine? {
+fn Sequencer.machine_working_on(self, id: PaneId) -> MachineId? {
   pane = try @floor().pane(id)
-  :machine(machine) = pane.place else return none
-  if @line.has(machine) and not pane.is_done { machine } else { none }
+  :machine(machine_id) = pane.place else return none
+  if @line.has(machine_id) and not pane.is_done { machine_id } else { none }
 }
 
-fn Sequencer.count_breakage(edit self, broken: PaneId, machine: Machine) -> Receipt {
-  proved require @line.has(machine)
+fn Sequencer.count_breakage(edit self, broken: PaneId, machine_id: MachineId) -> Receipt {
+  proved require @line.has(machine_id)
   claim keeps_last_machines(old self, self)
 
-  @breakages.get_or_insert(machine.name, 0) += 1
-  streak = Streak { machine, panes: @breakages[machine.name] }
+  @breakages.get_or_insert(machine_id.name, 0) += 1
+  streak = Streak { machine_id, panes: @breakages[machine_id.name] }
   if streak.panes < @line.breakages_in_a_row { return :accepted }
 
   // Another pane of the load may yet be reported done.
-  if not @floor().would_end_load(broken, machine, @line.remakes) { return :accepted }
+  if not @floor().would_end_load(broken, machine_id, @line.remakes) { return :accepted }
 
   // The count is halved, since doubling the limit could overflow.
   is_below_twice = streak.panes / 2 < @line.breakages_in_a_row
-  if is_below_twice and not @has_stand_in(machine) { return :kept_online(streak) }
-  @take_offline(machine.name)
+  if is_below_twice and not @has_stand_in(machine_id) { return :kept_online(streak) }
+  @take_offline(machine_id.name)
   :taken_offline(streak)
 }
 
 // Whether another online machine does the same stage.
-fn Sequencer.has_stand_in(self, machine: Machine) -> Bool {
+fn Sequencer.has_stand_in(self, machine_id: MachineId) -> Bool {
   @line.machines.any(other => {
-    other.stage == machine.stage and other.name != machine.name and not @offline.has(other.name)
+    other.stage == machine_id.stage
+      and other.name != machine_id.name
+      and not @offline.has(other.name)
   })
 }
 
-fn Sequencer.take_offline(edit self, machine: Str) {
-  @offline.add(machine)
-  @dispatcher.announce_offline(machine)
+fn Sequencer.take_offline(edit self, name: Str) {
+  @offline.add(name)
+  @dispatcher.announce_offline(name)
 }
 
 fn Sequencer.lose(edit self, id: PaneId) -> Receipt {
@@ -372,32 +374,32 @@ fn Sequencer.assemble_sets(edit self) {
 }
 
 fn Sequencer.unload_machines(edit self, stage: Stage) {
-  for (pane, machine) in panes_in_machines(@floor(), pane => pane.is_done) {
-    if machine.stage == stage and not @dispatcher.unload(pane) { return }
+  for (pane, machine_id) in panes_in_machines(@floor(), pane => pane.is_done) {
+    if machine_id.stage == stage and not @dispatcher.unload(pane) { return }
   }
 }
 
 fn Sequencer.start_jobs(edit self, stage: Stage) {
   // No job is started on a machine that's offline.
-  claim before Dispatcher.start(_, _, machine) { not (old @offline).has(machine.name) }
+  claim before Dispatcher.start(_, _, machine_id) { not (old @offline).has(machine_id.name) }
   claim identical(@offline, old @offline)
 
   // No load here is below its machine's smallest.
-  claim before Dispatcher.start(_, load, machine) {
-    any station in (old @line).machines {
-      station.machine() == machine and load.size >= station.smallest_load
+  claim before Dispatcher.start(_, load, machine_id) {
+    any machine in (old @line).machines {
+      machine.id() == machine_id and load.size >= machine.smallest_load
     }
   }
 
   claim every name in old @vindicated {
     @vindicated.has(name)
-      or any Dispatcher.start(_, _, machine) returned true { machine.name == name }
+      or any Dispatcher.start(_, _, machine_id) returned true { machine_id.name == name }
   }
 
-  for station in @idle_stations(stage) {
-    if @next_load(station) is some(load) {
-      @start(load, station.machine())
-    } else if station.smallest_load == 1 {
+  for machine in @idle_machines(stage) {
+    if @next_load(machine) is some(load) {
+      @start(load, machine.id())
+    } else if machine.smallest_load == 1 {
       return  // It would have taken any pane, so there's none for the others either.
     }
   }
@@ -406,7 +408,7 @@ fn Sequencer.start_jobs(edit self, stage: Stage) {
 // No report is due that could get the line moving: no job is running, and no stage needs a `ready`.
 fn Sequencer.has_nothing_to_wait_for(self) -> Bool {
   @running.is_empty() and Stage.all.all(stage => {
-    @line.machines.any(station => station.stage == stage and not @offline.has(station.name))
+    @line.machines.any(machine => machine.stage == stage and not @offline.has(machine.name))
       or (stage is :cutting and @is_all_cut())
   })
 }
@@ -427,62 +429,65 @@ fn Sequencer.start_short_load(edit self) {
   }
 
   claim Dispatcher.start.calls.size <= 1
-  claim before Dispatcher.start(_, _, machine) { not (old @offline).has(machine.name) }
+  claim before Dispatcher.start(_, _, machine_id) { not (old @offline).has(machine_id.name) }
   claim identical(@offline, old @offline)
 
   if @is_stopping { return }
-  [furnace, ..] = @idle_stations(:tempering) else return
-  load = oldest_load(@floor(), Station { ..furnace, smallest_load: 1 }) else return
-  @start(load, furnace.machine())
+  [furnace, ..] = @idle_machines(:tempering) else return
+  load = oldest_load(@floor(), Machine { ..furnace, smallest_load: 1 }) else return
+  @start(load, furnace.id())
 }
 
-fn Sequencer.start(edit self, load: [PaneId], machine: Machine) {
-  if not @dispatcher.start(load, machine) { panic("the machine is idle and the load waits for it") }
-  @vindicated.swap_remove(machine.name)
-  for pane in load { @await_report(pane, machine) }
-  if edit @fired.get(machine.name) is some(tally) {
+fn Sequencer.start(edit self, load: [PaneId], machine_id: MachineId) {
+  if not @dispatcher.start(load, machine_id) {
+    panic("the machine is idle and the load waits for it")
+  }
+
+  @vindicated.swap_remove(machine_id.name)
+  for pane in load { @await_report(pane, machine_id) }
+  if edit @fired.get(machine_id.name) is some(tally) {
     tally.loads += 1
     tally.panes += load.size
   }
 }
 
-fn Sequencer.await_report(edit self, pane: PaneId, machine: Machine) {
-  @running.get_or_insert(machine.name, Running { retries_left: @line.retries }).panes.push(pane)
+fn Sequencer.await_report(edit self, pane: PaneId, machine_id: MachineId) {
+  @running.get_or_insert(machine_id.name, Running { retries_left: @line.retries }).panes.push(pane)
 }
 
 // Stops waiting for a report on this pane, if one was due.
 fn Sequencer.end_job(edit self, pane: PaneId) {
-  for machine, edit running in @running {
+  for name, edit running in @running {
     at = running.panes.find(pane) else continue
     _ = running.panes.remove(at)
-    if running.panes.is_empty() { @running.swap_remove(copy machine) }
+    if running.panes.is_empty() { @running.swap_remove(copy name) }
     return
   }
 }
 
-fn Sequencer.idle_stations(self, stage: Stage) -> List<Station> {
-  busy = Set.of(panes_in_machines(@floor(), _ => true).map(((_, machine)) => machine.name))
-  @line.machines.filter(station => {
-    station.stage == stage and not busy.has(station.name) and not @offline.has(station.name)
+fn Sequencer.idle_machines(self, stage: Stage) -> List<Machine> {
+  busy = Set.of(panes_in_machines(@floor(), _ => true).map(((_, machine_id)) => machine_id.name))
+  @line.machines.filter(machine => {
+    machine.stage == stage and not busy.has(machine.name) and not @offline.has(machine.name)
   })
 }
 
 // The oldest unit goes first at every stage, so a remake overtakes the panes of newer orders. An
 // order is only admitted when a cutter has nothing else to do.
-fn Sequencer.next_load(edit self, station: Station) -> List<PaneId>? {
-  if oldest_load(@floor(), station) is some(load) { return load }
-  if station.stage is not :cutting or not @dispatcher.admit(try @waiting.first()) { return none }
+fn Sequencer.next_load(edit self, machine: Machine) -> List<PaneId>? {
+  if oldest_load(@floor(), machine) is some(load) { return load }
+  if machine.stage is not :cutting or not @dispatcher.admit(try @waiting.first()) { return none }
   _ = @waiting.pop_front()
-  oldest_load(@floor(), station)
+  oldest_load(@floor(), machine)
 }
 
 // Lists the oldest unit's panes first.
-fn panes_in_machines(floor: Floor, is_wanted: fn(Pane) -> Bool) -> List<(PaneId, Machine)> {
-  var found = List<(PaneId, Machine)>()
+fn panes_in_machines(floor: Floor, is_wanted: fn(Pane) -> Bool) -> List<(PaneId, MachineId)> {
+  var found = List<(PaneId, MachineId)>()
   for order, unit in floor.open {
     for index, pane in unit.panes {
-      if pane.place is :machine(machine) and is_wanted(pane) {
-        found.push((PaneId { order, index, attempt: pane.attempt }, machine))
+      if pane.place is :machine(machine_id) and is_wanted(pane) {
+        found.push((PaneId { order, index, attempt: pane.attempt }, machine_id))
       }
     }
   }

@@ -6,8 +6,8 @@ import ./line { Name, Racks }
 import ./messages { Broke, Done, Job, Offline, Scrap }
 import ./record { Record }
 import ./samples {
-  abc, broke, cutter, done, empty_record, f1, f2, furnace, line_with_smallest_loads, offline,
-  on_rack, order, pane, scrap, stations, unit, washer,
+  abc, broke, configured, cutter, done, empty_record, f1, f2, furnace, line_with_smallest_loads,
+  offline, on_rack, order, pane, scrap, unit, washer,
 }
 
 // A sequencer that's wired straight to the fake factory.
@@ -107,7 +107,7 @@ fn Rig.running(self) -> Text {
 }
 
 const small_line = Line {
-  machines: stations([cutter, Machine { ..cutter, name: "cutter2" }, furnace, washer]),
+  machines: configured([cutter, MachineId { ..cutter, name: "cutter2" }, furnace, washer]),
   racks: Racks { cut: 4, tempered: 4, assembly: 3 },
 }
 
@@ -263,7 +263,7 @@ test "a record is refused if a machine that holds a pane now does another stage"
   rig = Rig(small_line, [order("A")])
   line = Line {
     ..small_line,
-    machines: stations([cutter, Machine { name: "cutter2", stage: :washing }, furnace, washer]),
+    machines: configured([cutter, MachineId { name: "cutter2", stage: :washing }, furnace, washer]),
   }
 
   expect Record.of(rig.sequencer, :stopped).resume(line, []) fails
@@ -271,10 +271,10 @@ test "a record is refused if a machine that holds a pane now does another stage"
 
 // Six cutters fill the cut rack at one stroke.
 fn line_with_furnaces(f1_takes: Int, f2_takes: Int) -> Line {
-  cutters = List.filled_by(6, n => Machine { ..cutter, name: "c{n}" })
+  cutters = List.filled_by(6, n => MachineId { ..cutter, name: "c{n}" })
   others = [f1, f2, washer]
   Line {
-    machines: stations(cutters + others, [("f1", f1_takes), ("f2", f2_takes)]),
+    machines: configured(cutters + others, [("f1", f1_takes), ("f2", f2_takes)]),
     racks: Racks { cut: 6, tempered: 1, assembly: 8 },
   }
 }
@@ -401,7 +401,7 @@ test "breakages add up across loads, and are only judged at a load's last pane" 
     }
 
     job = copy (rig.factory.jobs.first_where(job => job.machine == "f1") else panic("it's loaded"))
-    all_four = Streak { machine: f1, panes: 4 }
+    all_four = Streak { machine_id: f1, panes: 4 }
     verdict: Receipt = if is_last_furnace {
       :kept_online(all_four)
     } else {
@@ -474,16 +474,16 @@ fn loads_for_300_units(line: Line) -> List<Int> {
 const roomy_racks = Racks { cut: 24, tempered: 12, assembly: 40 }
 
 test "with loads of 12, one furnace on a 200-second cycle tempers 300 units in under six hours" {
-  machines = stations([cutter, furnace, washer], [("furnace", 12)])
+  machines = configured([cutter, furnace, washer], [("furnace", 12)])
   expect 200s * loads_for_300_units(Line { machines, racks: roomy_racks }).size < 6h
 }
 
 test "two furnaces of 12 that wait for 8 only fire short loads for the day's last panes" {
   furnaces = ["f1", "f2"].map(name => {
-    Station { name, stage: :tempering, panes_per_load: 12, smallest_load: 8 }
+    Machine { name, stage: :tempering, panes_per_load: 12, smallest_load: 8 }
   })
 
-  machines = stations([cutter, washer]) + furnaces
+  machines = configured([cutter, washer]) + furnaces
   loads = loads_for_300_units(Line { machines, racks: roomy_racks })
   expect loads.sum() == 700 and loads[..loads.size - three_kinds.size].all(size => size >= 8)
 }
@@ -578,11 +578,11 @@ test "a stop starts no short load, and the next run does" {
 
 // Without loads, no two panes have the same glass. With them, there are up to three kinds.
 fn random_day(edit rng: random.Rng, has_loads: Bool) -> (Line, List<Order>) {
-  var machines = List<Station>(), orders = List<Order>()
+  var machines = List<Machine>(), orders = List<Order>()
   for stage in Stage.all {
     for n in 0..=rng.below(3) {
       panes_per_load = if has_loads and stage is :tempering { 1 + rng.below(4) } else { 1 }
-      machines.push(Station { name: "{stage.name}{n}", stage, panes_per_load })
+      machines.push(Machine { name: "{stage.name}{n}", stage, panes_per_load })
     }
   }
 
@@ -611,8 +611,8 @@ fn random_day(edit rng: random.Rng, has_loads: Bool) -> (Line, List<Order>) {
 
 // Gives each furnace any smallest load that it may have, however small the racks are.
 fn with_waits(line: Line, edit rng: random.Rng) -> Line {
-  machines = line.machines.map(station => {
-    Station { ..station, smallest_load: 1 + rng.below(station.panes_per_load) }
+  machines = line.machines.map(machine => {
+    Machine { ..machine, smallest_load: 1 + rng.below(machine.panes_per_load) }
   })
 
   Line { ..line, machines }
@@ -688,8 +688,8 @@ test "at any stage, a machine that breaks every pane costs no order, and only a 
   (has_loads, has_waits) = each((false, false), (true, false), (true, true))
   (sound, orders) = random_day(edit rng, has_loads)
   panes_per_load = if has_loads and stage is :tempering { 2 + rng.below(3) } else { 1 }
-  var machines: List<Station> = copy sound.machines
-  machines.insert(rng.below(machines.size + 1), Station { name: "bad", stage, panes_per_load })
+  var machines: List<Machine> = copy sound.machines
+  machines.insert(rng.below(machines.size + 1), Machine { name: "bad", stage, panes_per_load })
 
   // One pane may take every breakage, so it needs that many remakes.
   line = Line { ..sound, machines, remakes: sound.breakages_in_a_row }
@@ -716,8 +716,8 @@ test "however many machines break every pane, each spoils only a few, and no ord
   line = Line { ..drawn, remakes: 1000 }
   var rig = Rig(if has_waits { with_waits(line, edit rng) } else { line }, orders)
   var spoiled = Map<Text, Int>()
-  for station in line.machines {
-    if rng.below(3) > 0 { spoiled[station.name] = 0 }
+  for machine in line.machines {
+    if rng.below(3) > 0 { spoiled[machine.name] = 0 }
   }
 
   while rng.choice(rig.factory.jobs) is some(chosen) {
@@ -729,8 +729,8 @@ test "however many machines break every pane, each spoils only a few, and no ord
 
     rig.tell(rig.factory.break_pane(job.pane))
     spoiled.increment(job.machine)
-    expect line.machines.all(station => {
-      (spoiled.get(station.name) else 0) < 2 * line.breakages_in_a_row + station.panes_per_load
+    expect line.machines.all(machine => {
+      (spoiled.get(machine.name) else 0) < 2 * line.breakages_in_a_row + machine.panes_per_load
     })
   }
 

@@ -114,12 +114,12 @@ spec fn has_accepted_nothing() -> Bool {
   every Sequencer.receive(_, report) returned receipt { report is :stop or receipt is :ignored }
 }
 
-fn log_skipped_wait(machines: [Text]) {
-  [first, ..] = machines else return
+fn log_skipped_wait(names: [Text]) {
+  [first, ..] = names else return
 
   // The names are added one by one, since a log line cuts any long text short.
   var line: LogLine = "skipped the wait at a second signal, with jobs still running on {first}"
-  for name in machines[1..] { line.add(", {name}") }
+  for name in names[1..] { line.add(", {name}") }
   Log.line(line)
 }
 
@@ -179,7 +179,7 @@ fn receive(edit sequencer: Sequencer, line: [u8]) -> Bool {
     :damaged => Log.line("{report}, but its unit is already assembled")
     :taken_offline(streak) => Log.line("{streak}, so it goes offline")
     :kept_online(streak) => {
-      Log.line("warning: {streak}, but it's the last one online for {streak.machine.stage.name}")
+      Log.line("warning: {streak}, but it's the last one online for {streak.machine_id.stage.name}")
     }
   }
 

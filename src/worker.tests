@@ -1,13 +1,13 @@
 // These tests fill the inbox first, so that several events are sure to be handled as one batch.
 import system { FakeStdout }
 import ./floor { Floor, PaneId }
-import ./line { Line, Machine, Racks }
-import ./samples { broke, cutter, done, furnace, order, pane, stations, washer }
+import ./line { Line, MachineId, Racks }
+import ./samples { broke, configured, cutter, done, furnace, order, pane, washer }
 
 with Stdout, Console = FakeStdout.new()
 
 const small_line = Line {
-  machines: stations([cutter, furnace, washer]),
+  machines: configured([cutter, furnace, washer]),
   racks: Racks { cut: 2, tempered: 2, assembly: 2 },
 }
 
@@ -45,10 +45,10 @@ test "the machines may hang up with their last report of a stop" {
 test "the machines may hang up with their last report of the day" {
   var sequencer = sequencer_for_a()
   for index in 0..2 {
-    for machine in [cutter, furnace, washer] {
+    for machine_id in [cutter, furnace, washer] {
       _ = sequencer.advance(Clock.monotonic())
-      if index == 1 and machine == washer { break }
-      expect sequencer.receive(done(machine, pane("A", index))) == :accepted
+      if index == 1 and machine_id == washer { break }
+      expect sequencer.receive(done(machine_id, pane("A", index))) == :accepted
     }
   }
 

@@ -6,9 +6,9 @@ import ../main { run_with, with_record, with_units }
 import ../messages { Command, Report }
 import ../orders { Order }
 import ../samples {
-  abandon, abc, broke, c1, clear_abc, clear_panes, done, f1, f2, inside, line_with_smallest_loads,
-  loaded_record, offline, on_rack, pane, pane_a1, pane_a2, pane_b1, pane_b2, pane_c1, ready, retry,
-  scrap, stations, two_furnaces, unload, w1,
+  abandon, abc, broke, c1, clear_abc, clear_panes, configured, done, f1, f2, inside,
+  line_with_smallest_loads, loaded_record, offline, on_rack, pane, pane_a1, pane_a2, pane_b1,
+  pane_b2, pane_c1, ready, retry, scrap, two_furnaces, unload, w1,
 }
 
 // Both of the order's panes had been cut.
@@ -54,7 +54,7 @@ test "a furnace is judged before the scraps, when its breakage abandons the rest
     with scenarios {
   is_last_furnace = each(true, false)
   var line = Line { ..two_furnaces, remakes: 0, breakages_in_a_row: 2 }
-  if is_last_furnace { line.machines = stations([c1, f1, w1], [("f1", 4)]) }
+  if is_last_furnace { line.machines = configured([c1, f1, w1], [("f1", 4)]) }
   open = clear_abc[..2].map(ordered => Unit { order: ordered, panes: [inside(f1), inside(f1)] })
   with_units(line, open, () => {
     run = run_with([:stop, broke(pane_a1), broke(pane_b1)])

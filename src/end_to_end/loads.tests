@@ -2,13 +2,13 @@
 import json
 import server/scenarios { start_command, wait }
 import ../floor { Pane, Unit }
-import ../line { Line, Machine }
+import ../line { Line, MachineId }
 import ../main { arguments, run_with, saved_record, with_files, with_record, with_units }
 import ../orders { Orders }
 import ../samples {
-  abc, broke, c1, clear_abc, clear_panes, done, f1, f2, inside, line_with_smallest_loads,
-  loaded_record, on_rack, pane_a1, pane_b1, pane_c1, retry, scrap, stations, two_furnaces, unload,
-  w1,
+  abc, broke, c1, clear_abc, clear_panes, configured, done, f1, f2, inside,
+  line_with_smallest_loads, loaded_record, on_rack, pane_a1, pane_b1, pane_c1, retry, scrap,
+  two_furnaces, unload, w1,
 }
 import ./shift { Shift }
 
@@ -67,8 +67,8 @@ test "cut panes don't wait for an offline cutter that has nothing to cut" with s
 }
 
 test "the log says what each furnace that takes loads was fired with in this run" with scenarios {
-  f3 = Machine { name: "f3", stage: :tempering }
-  line = Line { ..two_furnaces, machines: stations([c1, f1, f2, f3, w1], [("f1", 2), ("f3", 2)]) }
+  f3 = MachineId { name: "f3", stage: :tempering }
+  line = Line { ..two_furnaces, machines: configured([c1, f1, f2, f3, w1], [("f1", 2), ("f3", 2)]) }
   open = abc.map(ordered => Unit { order: ordered, panes: [on_rack(:cut), Pane {}] })
   with_units(line, open, () => {
     process = start_command(arguments)

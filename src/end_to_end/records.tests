@@ -3,7 +3,7 @@ import json
 import sim
 import server/scenarios { read_file, run_command, start_command, wait, write_file }
 import ../floor { Pane, Unit }
-import ../line { Line, Machine }
+import ../line { Line, MachineId }
 import ../main {
   arguments, expect_refused, read_json, run_with, saved_record, with_plain_line, with_record,
   with_units,
@@ -11,8 +11,8 @@ import ../main {
 import ../messages { Command }
 import ../record { Record }
 import ../samples {
-  abc, c1, c2, empty_record, f1, f2, inside, loaded_record, one_of_each, pane_b1, pane_b2, stations,
-  two_cutters, two_furnaces, unit, w1,
+  abc, c1, c2, configured, empty_record, f1, f2, inside, loaded_record, one_of_each, pane_b1,
+  pane_b2, two_cutters, two_furnaces, unit, w1,
 }
 import ./shift { Shift }
 
@@ -108,7 +108,11 @@ test "a record is refused and kept if its run lost commands, or never ended" wit
 
 test "a record is refused and kept if a machine that holds a pane now does another stage"
     with scenarios {
-  line = Line { ..two_cutters, machines: stations([Machine { ..c1, stage: :washing }, c2, f1, w1]) }
+  line = Line {
+    ..two_cutters,
+    machines: configured([MachineId { ..c1, stage: :washing }, c2, f1, w1]),
+  }
+
   open = [Unit { order: abc[0], panes: [inside(c1), Pane {}] }]
   with_units(line, open, () => expect_refused(`"c1" holds a pane`))
 }
@@ -117,7 +121,7 @@ test "a record is refused and kept if a furnace holds too many panes, or mixed g
     with scenarios {
   var record = loaded_record(), line = copy two_furnaces
   if each(true, false) {
-    line.machines = stations([c1, f1, f2, w1], [("f1", each(1, 2))])
+    line.machines = configured([c1, f1, f2, w1], [("f1", each(1, 2))])
   } else {
     record.open[0] = Unit { order: abc[0], panes: [inside(f1), inside(f1)] }
     _ = record.open.pop()

@@ -12,14 +12,15 @@ proof fn add_command(plant: Plant, commands: [Command], command: Command, floor:
 }
 
 // Starting a load is one move on the floor, but a command for each pane.
-spec fn has_started(before: Plant, now: Plant, panes: [PaneId], machine: Machine) -> Bool {
+spec fn has_started(before: Plant, now: Plant, panes: [PaneId], machine_id: MachineId) -> Bool {
   now.racks == before.racks
-    and now.stations == before.stations
+    and now.machines == before.machines
     and identical(now.closed, before.closed)
     and identical(now.scrapped, before.scrapped)
-    and now.unfired == (if limit_of(now.stations, machine) > 1 { panes } else { [] })
+    and now.unfired == (if limit_of(now.machines, machine_id) > 1 { panes } else { [] })
     and every id: PaneId {
-      now.glass.get(id) == if panes.has(id) { Place.machine(machine) } else { before.glass.get(id) }
+      now.glass.get(id)
+        == if panes.has(id) { Place.machine(machine_id) } else { before.glass.get(id) }
     }
 }
 
@@ -29,14 +30,14 @@ spec fn is_start(
   was: Floor,
   floor: Floor,
   load: [PaneId],
-  machine: Machine,
+  machine_id: MachineId,
 ) -> Bool {
   before.matches(was)
     and floor.racks == was.racks
-    and floor.stations == was.stations
-    and is_load_for(was, load, machine)
-    and is_loaded(was, floor, load, machine)
-    and every id: PaneId { glass_at(was, id) != Place.machine(machine) }
+    and floor.machines == was.machines
+    and is_load_for(was, load, machine_id)
+    and is_loaded(was, floor, load, machine_id)
+    and every id: PaneId { glass_at(was, id) != Place.machine(machine_id) }
 }
 
 proof fn add_start(
@@ -49,25 +50,25 @@ proof fn add_start(
   at: Int,
   job: Job,
 ) {
-  spec machine = machine_of(job)
+  spec machine_id = machine_id_of(job)
 
   require 0 <= at < load.size, job.pane == load[at]
-  require plant.can_follow(commands), is_start(before, was, floor, load, machine)
-  require has_started(before, plant.after_all(commands), load[..at], machine)
+  require plant.can_follow(commands), is_start(before, was, floor, load, machine_id)
+  require has_started(before, plant.after_all(commands), load[..at], machine_id)
 
   spec longer = commands + [:start(job)]
   claim plant.can_follow(longer)
-  claim has_started(before, plant.after_all(longer), load[..at + 1], machine)
+  claim has_started(before, plant.after_all(longer), load[..at + 1], machine_id)
 
   spec next = plant.after_all(commands).after(:start(job))
-  prove has_started(before, next, load[..at + 1], machine)
+  prove has_started(before, next, load[..at + 1], machine_id)
   prove plant.after_all(commands).allows(:start(job))
 
   // The machine has no more than it will end with, and every other place no more than it had.
   prove every place: floor.Place {
-    has_no_more_at(next, if place == :machine(machine) { floor } else { was }, place)
+    has_no_more_at(next, if place == :machine(machine_id) { floor } else { was }, place)
   } by {
-    no_more_than_floor(next, if place == :machine(machine) { floor } else { was }, place)
+    no_more_than_floor(next, if place == :machine(machine_id) { floor } else { was }, place)
   }
 
   prove next.is_within_capacity()
@@ -79,16 +80,16 @@ proof fn start_matches(
   was: Floor,
   floor: Floor,
   load: [PaneId],
-  machine: Machine,
+  machine_id: MachineId,
 ) {
-  require is_start(before, was, floor, load, machine), has_started(before, now, load, machine)
+  require is_start(before, was, floor, load, machine_id), has_started(before, now, load, machine_id)
   claim Plant { ..now, unfired: [] }.matches(floor)
 }
 
 // The rest is for abandoning an order, which is one move on the floor but several commands.
 spec fn has_scrapped(before: Plant, now: Plant, panes: [PaneId]) -> Bool {
   now.racks == before.racks
-    and now.stations == before.stations
+    and now.machines == before.machines
     and now.unfired.is_empty()
     and identical(now.closed, before.closed)
     and every id: PaneId {
@@ -127,7 +128,7 @@ proof fn abandon_matches(
 ) {
   require before.matches(was), has_scrapped(before, now, scrapped)
   require was.open.has(order), floor.closed.has(order)
-  require floor.racks == was.racks, floor.stations == was.stations
+  require floor.racks == was.racks, floor.machines == was.machines
   require keeps_other_orders(was, floor, order)
   require every id: PaneId {
     scrapped.has(id) == (id.order == order and glass_at(was, id) is not none)

@@ -60,7 +60,7 @@ spec fn unit_ids_at(unit: Unit, place: Place, count: Int) -> [PaneId] {
 
 // A plant that has no more than a floor's glass is within its capacity, since the floor is.
 pub proof fn part_is_within_capacity(plant: Plant, floor: Floor) {
-  require plant.racks == floor.racks, plant.stations == floor.stations
+  require plant.racks == floor.racks, plant.machines == floor.machines
   require every id: PaneId {
     if plant.glass.has(id) { plant.glass.get(id) == glass_at(floor, id) }
   }
