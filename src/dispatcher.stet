@@ -3,11 +3,12 @@
 part proofs/dispatcher
 
 import ./floor {
-  Floor, Loss, PaneId, Place, glass_at, is_load_for, is_loaded, keeps_other_orders, nothing_at,
+  Floor, Loss, Place, glass_at, is_load_for, is_loaded, keeps_other_orders, nothing_at,
 }
 import ./line { MachineId, limit_of, load_limit }
 import ./messages { Abandon, Assemble, Command, Fire, Job, Offline, Scrap, Unload }
 import ./orders { Order }
+import ./pane_id { PaneId }
 import ./plant {
   Plant, has_no_more_at, machine_id_of, no_more_than_floor, part_is_within_capacity, plant_of,
 }

@@ -1,9 +1,10 @@
 // A fake factory. It follows the glass by the commands alone, and fails the test at any command
 // that would do harm in a real one. It calls none of the program's logic.
-import ./floor { PaneId, Unit }
+import ./floor { Unit }
 import ./line { Line, Machine, Stage }
 import ./messages { Broke, Command, Done, Fire, Job, Ready, Report }
 import ./orders { Order }
+import ./pane_id { PaneId }
 
 pub data Glass {
   cut_as: Job,

@@ -1,6 +1,7 @@
 // Chooses the panes that a machine gets next.
-import ./floor { Floor, PaneId, Place, Unit, place_before }
+import ./floor { Floor, Place, Unit, place_before }
 import ./line { Machine }
+import ./pane_id { PaneId }
 
 // The oldest pane that waits for this machine, and then as many of the same glass as it takes. It
 // passes over each glass that can't make its smallest load.

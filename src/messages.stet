@@ -1,7 +1,7 @@
 // What the sequencer and the machines say to each other. Each message is one line of JSON.
 import json { Json }
-import ./floor { PaneId }
 import ./line { Name, Rack, Stage }
+import ./pane_id { PaneId }
 
 pub type Command =
   | start(Job)

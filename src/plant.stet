@@ -2,11 +2,10 @@
 // which commands would do harm there.
 part proofs/plant
 
-import ./floor {
-  Floor, Pane, PaneId, Place, Unit, glass_at, has_left, is_within, occupancy, panes_at,
-}
+import ./floor { Floor, Pane, Place, Unit, glass_at, has_left, is_within, occupancy, panes_at }
 import ./line { Machine, MachineId, Racks, limit_of }
 import ./messages { Command, Job }
+import ./pane_id { PaneId }
 
 pub spec data Plant {
   racks: Racks,

@@ -2,9 +2,10 @@
 import error
 import io
 import json { Json }
-import ./floor { Attempt, Closed, Floor, Place, Unit }
+import ./floor { Closed, Floor, Place, Unit }
 import ./line { Line }
 import ./orders { Order }
+import ./pane_id { Attempt }
 import ./sequencer { Sequencer }
 
 // Only a `stopped` record is sure to match the line. One that's `running` is from the start of a

@@ -1,8 +1,9 @@
 // Values that several modules' tests share.
-import ./floor { Closed, Pane, PaneId, Unit }
+import ./floor { Closed, Pane, Unit }
 import ./line { Line, LoadLimit, Machine, MachineId, Rack, Racks }
 import ./messages { Abandon, Broke, Command, Done, Job, Offline, Ready, Report, Scrap, Unload }
 import ./orders { Order }
+import ./pane_id { PaneId }
 import ./record { Record }
 
 pub const cutter = MachineId { name: "cutter", stage: :cutting }

@@ -1,10 +1,11 @@
 // Decides what the line does next. It takes reports and the time, and returns commands.
 import ./dispatcher { Dispatcher }
-import ./floor { Floor, Outcome, Pane, PaneId, Place, glass_at }
+import ./floor { Floor, Outcome, Pane, Place, glass_at }
 import ./line { Line, Machine, MachineId, Stage }
 import ./loads { oldest_load }
 import ./messages { Command, Report }
 import ./orders { Order }
+import ./pane_id { PaneId }
 
 pub type Sequencer {
   line: Line,

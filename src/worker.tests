@@ -1,6 +1,6 @@
 // These tests fill the inbox first, so that several events are sure to be handled as one batch.
 import system { FakeStdout }
-import ./floor { Floor, PaneId }
+import ./floor { Floor }
 import ./line { Line, MachineId, Racks }
 import ./samples { broke, configured, cutter, done, furnace, order, pane, washer }
 

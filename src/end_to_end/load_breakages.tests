@@ -1,10 +1,11 @@
 // Panes that break in a load, and when their furnace goes offline.
 import server/scenarios
-import ../floor { Pane, PaneId, Unit }
+import ../floor { Pane, Unit }
 import ../line { Line }
 import ../main { run_with, with_record, with_units }
 import ../messages { Command, Report }
 import ../orders { Order }
+import ../pane_id { PaneId }
 import ../samples {
   abandon, abc, broke, c1, clear_abc, clear_panes, configured, done, f1, f2, inside,
   line_with_smallest_loads, loaded_record, offline, on_rack, pane, pane_a1, pane_a2, pane_b1,
