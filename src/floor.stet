@@ -1,5 +1,7 @@
 // Where every pane is, and the only moves that can change that. The floor refuses a move that
 // isn't safe, so the code that chooses the moves can't break its rules.
+part proofs/floor, restoring
+
 import ./line { Machine, MachineId, Name, Rack, Racks, Stage, limit_of, load_limit }
 import ./orders { Order }
 import ./pane_id { Attempt, PaneId }
@@ -175,72 +177,7 @@ spec fn most_unmatched(open: Map<Text, Unit>) -> Int {
   open.values().sum(unit => unit.panes.size - 1)
 }
 
-pub proof fn nothing_at(floor: Floor, place: Place) {
-  require occupancy(floor.open, place) == 0
-  claim every id: PaneId { floor.pane(id)?.place != place }
-
-  prove every _, unit in floor.open { panes_at(unit, place) == 0 }
-}
-
-// The assembly rack is only ever full if there's a complete set to take off it.
-pub proof fn never_clogs(floor: Floor) {
-  claim occupancy(floor.open, :rack(:assembly)) < floor.racks.assembly
-    or any _, unit in floor.open { unit.is_complete() }
-}
-
 pub fn Floor.new(racks: Racks, machines: [Machine]) -> Floor { Floor { racks, machines: machines } }
-
-// Returns none if an order is listed twice, or if these units would break one of the floor's rules,
-// as on racks that have shrunk.
-pub fn Floor.restore(racks: Racks, machines: [Machine], open: [Unit], closed: [Closed]) -> Floor? {
-  // The floor is the recorded one, and its units are in the same order of age.
-  claim if result is some(floor) {
-    floor.racks == racks
-      and floor.machines == machines
-      and floor.open.values() == open
-      and floor.closed.values() == closed
-  }
-
-  claim if fits(racks, machines, open, closed) { result is not none }
-
-  var floor = Floor(racks, machines)
-  for entry in closed {
-    if floor.knows(entry.order.id) { return none }
-    floor.closed[entry.order.id] = entry
-  }
-
-  for at, unit in open {
-    invariant floor.open.values() == open[..at]
-
-    prove if fits(racks, machines, open, closed) { can_add(floor, unit) } by {
-      next_unit_fits(floor, open, closed, at)
-    }
-
-    if not floor.restore_unit(unit) { return none }
-  }
-
-  floor
-}
-
-fn Floor.restore_unit(edit self, unit: Unit) -> Bool {
-  claim if can_add(old self, unit) { result }
-  claim if result { @open.values() == (old @open).values() + [unit] }
-  claim identical(@closed, old @closed)
-
-  if @knows(unit.order.id) or @could_clog_with(unit.order) { return false }
-  if unit.panes.any(pane => pane.place is :machine(_)) {
-    if unit.mixes_with(unit) or @open.any((_, other) => unit.mixes_with(other)) { return false }
-  }
-
-  for pane in unit.panes {
-    if not @has_room_for(unit.panes.count(each => each.place == pane.place), pane.place) {
-      return false
-    }
-  }
-
-  @open[unit.order.id] = unit
-  true
-}
 
 // A record lists each order once, and its panes keep the floor's rules on this line.
 pub spec fn fits(racks: Racks, machines: [Machine], open: [Unit], closed: [Closed]) -> Bool {
@@ -272,58 +209,10 @@ pub spec fn is_within(racks: Racks, machines: [Machine], place: Place, panes: In
   }
 }
 
-spec fn can_add(floor: Floor, unit: Unit) -> Bool {
-  not floor.knows(unit.order.id)
-    and are_unmixed(unit, unit)
-    and every _, other in floor.open { are_unmixed(unit, other) }
-    and most_unmatched(floor.open) + unit.panes.size - 1 < floor.racks.assembly
-    and every place: Place {
-      is_within(
-        floor.racks,
-        floor.machines,
-        place,
-        occupancy(floor.open, place) + panes_at(unit, place),
-      )
-    }
-}
-
-proof fn next_unit_fits(floor: Floor, open: [Unit], closed: [Closed], at: Int) {
-  require 0 <= at < open.size, fits(floor.racks, floor.machines, open, closed)
-  require floor.open.values() == open[..at], floor.closed.values() == closed
-  claim can_add(floor, open[at])
-
-  prove not floor.knows(open[at].order.id)
-  prove most_unmatched(floor.open) + open[at].panes.size - 1
-    <= open.sum(unit => unit.panes.size - 1)
-  prove every place: Place {
-    occupancy(floor.open, place) + panes_at(open[at], place)
-      <= open.sum(unit => panes_at(unit, place))
-  }
-}
-
-// No floor's own record is ever refused, on the same line.
-pub proof fn own_record_fits(floor: Floor) {
-  claim fits(floor.racks, floor.machines, floor.open.values(), floor.closed.values())
-}
-
 pub fn Unit.is_complete(self) -> Bool {
   claim result == every pane in @panes { steps_taken(pane) == 9 }
 
   @panes.all(pane => pane.place == :rack(:assembly))
-}
-
-// Whether a machine holds panes of both units that differ in their glass.
-fn Unit.mixes_with(self, other: Unit) -> Bool {
-  claim result == not are_unmixed(self, other)
-
-  for i, pane in @panes {
-    if pane.place is not :machine(_) { continue }
-    for j, neighbor in other.panes {
-      if neighbor.place == pane.place and other.order.glass[j] != @order.glass[i] { return true }
-    }
-  }
-
-  false
 }
 
 // Where a pane waits for this stage.
