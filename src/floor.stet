@@ -1,6 +1,8 @@
 // Where every pane is, and the only moves that can change that. The floor refuses a move that
 // isn't safe, so the code that chooses the moves can't break its rules.
-part proofs/floor, restoring
+//
+// The rules come first, and then the moves: admit, start, finish, unload, assemble and lose.
+part proofs/floor, restoring, specs/floor
 
 import ./line { Machine, MachineId, Name, Rack, Racks, Stage, limit_of, load_limit }
 import ./orders { Order }
@@ -113,172 +115,7 @@ pub type Floor {
 
   claim every method { @racks == old @racks and @machines == old @machines }
 
-// The route as the spec gives it. This doesn't use Stage's columns, so that it checks them.
-spec fn steps_taken(pane: Pane) -> Int {
-  reported = if pane.is_done { 1 } else { 0 }
-  match pane.place {
-    :queued => 0
-    :machine(MachineId { stage: :cutting, .. }) => 1 + reported
-    :rack(:cut) => 3
-    :machine(MachineId { stage: :tempering, .. }) => 4 + reported
-    :rack(:tempered) => 6
-    :machine(MachineId { stage: :washing, .. }) => 7 + reported
-    :rack(:assembly) => 9
-  }
-}
-
-// Where panes of these units share a machine, they were ordered in the same glass.
-spec fn are_unmixed(unit: Unit, other: Unit) -> Bool {
-  every i, pane in unit.panes {
-    every j, neighbor in other.panes {
-      if pane.place is :machine(_) and pane.place == neighbor.place {
-        unit.order.glass[i] == other.order.glass[j]
-      }
-    }
-  }
-}
-
-// The only difference is that `pane` is at this id's position in its unit.
-spec fn is_only_change(before: Floor, after: Floor, id: PaneId, pane: Pane) -> Bool {
-  before.open.get(id.order) is some(was)
-    and after.open.get(id.order) is some(now)
-    and now.order == was.order
-    and id.index < was.panes.size
-    and now.panes == was.panes.with_item_at(id.index, pane)
-    and keeps_other_orders(before, after, id.order)
-    and identical(after.closed, before.closed)
-}
-
-pub spec fn keeps_other_orders(before: Floor, after: Floor, order_id: Str) -> Bool {
-  every other: Text {
-    other == order_id
-      or (after.open.get(other) == before.open.get(other)
-        and after.closed.get(other) == before.closed.get(other))
-  }
-}
-
-// Where the floor says that this piece of glass is. A queued pane hasn't been cut.
-pub spec fn glass_at(floor: Floor, id: PaneId) -> Place? {
-  if floor.pane(id) is some(pane) and pane.place is not :queued { pane.place } else { none }
-}
-
-pub spec fn has_left(floor: Floor, id: PaneId) -> Bool {
-  floor.closed.has(id.order)
-    or (floor.open.get(id.order) is some(unit)
-      and id.index < unit.panes.size
-      and unit.panes[id.index].attempt > id.attempt)
-}
-
-pub spec fn occupancy(open: Map<Text, Unit>, place: Place) -> Int {
-  open.values().sum(unit => panes_at(unit, place))
-}
-
-spec fn most_unmatched(open: Map<Text, Unit>) -> Int {
-  open.values().sum(unit => unit.panes.size - 1)
-}
-
 pub fn Floor.new(racks: Racks, machines: [Machine]) -> Floor { Floor { racks, machines: machines } }
-
-// A record lists each order once, and its panes keep the floor's rules on this line.
-pub spec fn fits(racks: Racks, machines: [Machine], open: [Unit], closed: [Closed]) -> Bool {
-  open.all_distinct(unit => unit.order.id)
-    and closed.all_distinct(entry => entry.order.id)
-    and every unit in open {
-      every entry in closed { unit.order.id != entry.order.id }
-    }
-    and every unit in open {
-      every other in open { are_unmixed(unit, other) }
-    }
-    and open.sum(unit => unit.panes.size - 1) < racks.assembly
-    and every place: Place {
-      is_within(racks, machines, place, open.sum(unit => panes_at(unit, place)))
-    }
-}
-
-pub spec fn panes_at(unit: Unit, place: Place) -> Int {
-  unit.panes.count(pane => pane.place == place)
-}
-
-pub spec fn is_within(racks: Racks, machines: [Machine], place: Place, panes: Int) -> Bool {
-  match place {
-    :queued => true
-    :machine(machine_id) => panes <= limit_of(machines, machine_id)
-    :rack(:cut) => panes <= racks.cut
-    :rack(:tempered) => panes <= racks.tempered
-    :rack(:assembly) => panes <= racks.assembly
-  }
-}
-
-pub fn Unit.is_complete(self) -> Bool {
-  claim result == every pane in @panes { steps_taken(pane) == 9 }
-
-  @panes.all(pane => pane.place == :rack(:assembly))
-}
-
-// Where a pane waits for this stage.
-pub fn place_before(stage: Stage) -> Place {
-  if stage.rack_before is some(rack) { :rack(rack) } else { :queued }
-}
-
-// Returns none for a pane that isn't on the line, as after it was replaced or assembled.
-pub fn Floor.pane(self, id: PaneId) -> read Pane? {
-  claim (result is not none) == (@open.get(id.order)?.panes.get(id.index)?.attempt == id.attempt)
-  claim if result is some(pane) { pane == @open[id.order].panes[id.index] }
-
-  unit = try @open.get(id.order)
-  pane = try unit.panes.get(id.index)
-  if pane.attempt == id.attempt { pane } else { none }
-}
-
-// The kind of glass that was ordered for this pane, if its order is open.
-pub fn Floor.glass_for(self, id: PaneId) -> read Name? {
-  @open.get(id.order)?.order.glass.get(id.index)
-}
-
-pub fn Floor.count_at(self, place: Place) -> Int {
-  claim result == occupancy(@open, place)
-
-  var count = 0
-  for _, unit in @open { count += unit.panes.count(pane => pane.place == place) }
-  count
-}
-
-// Whether losing this pane would leave the machine with nothing to report on. If that abandons the
-// order, its other panes go too.
-pub fn Floor.would_end_load(self, id: PaneId, machine_id: MachineId, remakes: Size) -> Bool {
-  claim result == every other: PaneId {
-    if @pane(other) is some(pane) and pane.place == :machine(machine_id) {
-      pane.is_done or other == id or (other.order == id.order and id.attempt > remakes)
-    }
-  }
-
-  @open.all((order, unit) => {
-    if id.is_last_attempt(remakes) and order == id.order { return true }
-    pane_ids(order, unit).all(other => {
-      pane = unit.panes[other.index]
-      pane.place != :machine(machine_id) or pane.is_done or other == id
-    })
-  })
-}
-
-fn Floor.has_room_for(self, panes: Size, place: Place) -> Bool {
-  match place {
-    :queued => true
-    :machine(machine_id) => @count_at(place) + panes <= load_limit(@machines, machine_id)
-    :rack(rack) => @count_at(place) + panes <= @racks.capacity(rack)
-  }
-}
-
-// A unit's last pane completes it and frees its slots, so only the others can be left waiting.
-fn Floor.could_clog_with(self, order: Order) -> Bool {
-  claim result == (most_unmatched(@open) + order.glass.size - 1 >= @racks.assembly)
-
-  var unmatched = order.glass.size - 1
-  for _, unit in @open { unmatched += unit.panes.size - 1 }
-  unmatched >= @racks.assembly
-}
-
-pub fn Floor.knows(self, order_id: Str) -> Bool { @open.has(order_id) or @closed.has(order_id) }
 
 // Queues the order's panes for cutting, unless they could clog the assembly rack. The unit keeps
 // its share of that rack until it's closed, so a remake never needs to be admitted.
@@ -318,69 +155,6 @@ pub fn Floor.start(edit self, load: [PaneId], machine_id: MachineId) -> Bool {
   }
 
   true
-}
-
-fn Floor.enter(edit self, id: PaneId, machine_id: MachineId) {
-  proved require @pane(id)?.place == place_before(machine_id.stage)
-  proved require occupancy(@open, :machine(machine_id)) < limit_of(@machines, machine_id)
-  proved require every other: PaneId {
-    if @pane(other)?.place == Place.machine(machine_id) { @glass_for(other) == @glass_for(id) }
-  }
-
-  claim is_only_change(old self, self, id, Pane {
-    attempt: id.attempt,
-    place: :machine(machine_id),
-  })
-
-  claim occupancy(@open, :machine(machine_id)) == occupancy(old @open, :machine(machine_id)) + 1
-
-  prove every order, unit in @open {
-    every index, pane in unit.panes {
-      spec other = PaneId { order, index, attempt: pane.attempt }
-      @pane(other) == pane and @glass_for(other) == unit.order.glass[index]
-    }
-  }
-
-  put(edit @open, id, Pane { attempt: id.attempt, place: :machine(machine_id) })
-}
-
-fn Floor.is_fit_load(self, load: [PaneId], machine_id: MachineId) -> Bool {
-  claim result == is_load_for(self, load, machine_id)
-
-  1 <= load.size <= load_limit(@machines, machine_id)
-    and Set.of(load).size == load.size
-    and load.all(id => {
-      @pane(id)?.place == place_before(machine_id.stage) and @glass_for(id) == @glass_for(load[0])
-    })
-}
-
-pub spec fn is_load_for(floor: Floor, load: [PaneId], machine_id: MachineId) -> Bool {
-  1 <= load.size <= limit_of(floor.machines, machine_id)
-    and load.all_distinct(id => id)
-    and every id in load {
-      floor.pane(id)?.place == place_before(machine_id.stage)
-        and floor.glass_for(id) == floor.glass_for(load[0])
-    }
-}
-
-// The only difference is that these panes are in the machine, with their jobs begun.
-pub spec fn is_loaded(before: Floor, after: Floor, load: [PaneId], machine_id: MachineId) -> Bool {
-  identical(after.closed, before.closed) and every order: Text {
-    if before.open.get(order) is some(was) {
-      after.open.get(order) is some(now)
-        and now.order == was.order
-        and every index, pane in was.panes {
-          now.panes.get(index)
-            == if load.has(PaneId { order, index, attempt: pane.attempt }) {
-              Pane { attempt: pane.attempt, place: :machine(machine_id), is_done: false }
-            } else {
-              pane
-            }
-        }
-    } else {
-      not after.open.has(order)
-    }
-  }
 }
 
 // Notes a machine's success. Returns false if that machine isn't working on that pane.
@@ -498,6 +272,111 @@ pub fn Floor.lose(edit self, id: PaneId, remakes: Size) -> Loss {
   if id.is_last_attempt(remakes) { return :abandoned(@abandon(id.order)) }
   put(edit @open, id, Pane { attempt: id.attempt + 1 })
   :remade
+}
+
+// Returns none for a pane that isn't on the line, as after it was replaced or assembled.
+pub fn Floor.pane(self, id: PaneId) -> read Pane? {
+  claim (result is not none) == (@open.get(id.order)?.panes.get(id.index)?.attempt == id.attempt)
+  claim if result is some(pane) { pane == @open[id.order].panes[id.index] }
+
+  unit = try @open.get(id.order)
+  pane = try unit.panes.get(id.index)
+  if pane.attempt == id.attempt { pane } else { none }
+}
+
+// The kind of glass that was ordered for this pane, if its order is open.
+pub fn Floor.glass_for(self, id: PaneId) -> read Name? {
+  @open.get(id.order)?.order.glass.get(id.index)
+}
+
+pub fn Floor.knows(self, order_id: Str) -> Bool { @open.has(order_id) or @closed.has(order_id) }
+
+pub fn Floor.count_at(self, place: Place) -> Int {
+  claim result == occupancy(@open, place)
+
+  var count = 0
+  for _, unit in @open { count += unit.panes.count(pane => pane.place == place) }
+  count
+}
+
+// Whether losing this pane would leave the machine with nothing to report on. If that abandons the
+// order, its other panes go too.
+pub fn Floor.would_end_load(self, id: PaneId, machine_id: MachineId, remakes: Size) -> Bool {
+  claim result == every other: PaneId {
+    if @pane(other) is some(pane) and pane.place == :machine(machine_id) {
+      pane.is_done or other == id or (other.order == id.order and id.attempt > remakes)
+    }
+  }
+
+  @open.all((order, unit) => {
+    if id.is_last_attempt(remakes) and order == id.order { return true }
+    pane_ids(order, unit).all(other => {
+      pane = unit.panes[other.index]
+      pane.place != :machine(machine_id) or pane.is_done or other == id
+    })
+  })
+}
+
+pub fn Unit.is_complete(self) -> Bool {
+  claim result == every pane in @panes { steps_taken(pane) == 9 }
+
+  @panes.all(pane => pane.place == :rack(:assembly))
+}
+
+// Where a pane waits for this stage.
+pub fn place_before(stage: Stage) -> Place {
+  if stage.rack_before is some(rack) { :rack(rack) } else { :queued }
+}
+
+// A unit's last pane completes it and frees its slots, so only the others can be left waiting.
+fn Floor.could_clog_with(self, order: Order) -> Bool {
+  claim result == (most_unmatched(@open) + order.glass.size - 1 >= @racks.assembly)
+
+  var unmatched = order.glass.size - 1
+  for _, unit in @open { unmatched += unit.panes.size - 1 }
+  unmatched >= @racks.assembly
+}
+
+fn Floor.has_room_for(self, panes: Size, place: Place) -> Bool {
+  match place {
+    :queued => true
+    :machine(machine_id) => @count_at(place) + panes <= load_limit(@machines, machine_id)
+    :rack(rack) => @count_at(place) + panes <= @racks.capacity(rack)
+  }
+}
+
+fn Floor.is_fit_load(self, load: [PaneId], machine_id: MachineId) -> Bool {
+  claim result == is_load_for(self, load, machine_id)
+
+  1 <= load.size <= load_limit(@machines, machine_id)
+    and Set.of(load).size == load.size
+    and load.all(id => {
+      @pane(id)?.place == place_before(machine_id.stage) and @glass_for(id) == @glass_for(load[0])
+    })
+}
+
+fn Floor.enter(edit self, id: PaneId, machine_id: MachineId) {
+  proved require @pane(id)?.place == place_before(machine_id.stage)
+  proved require occupancy(@open, :machine(machine_id)) < limit_of(@machines, machine_id)
+  proved require every other: PaneId {
+    if @pane(other)?.place == Place.machine(machine_id) { @glass_for(other) == @glass_for(id) }
+  }
+
+  claim is_only_change(old self, self, id, Pane {
+    attempt: id.attempt,
+    place: :machine(machine_id),
+  })
+
+  claim occupancy(@open, :machine(machine_id)) == occupancy(old @open, :machine(machine_id)) + 1
+
+  prove every order, unit in @open {
+    every index, pane in unit.panes {
+      spec other = PaneId { order, index, attempt: pane.attempt }
+      @pane(other) == pane and @glass_for(other) == unit.order.glass[index]
+    }
+  }
+
+  put(edit @open, id, Pane { attempt: id.attempt, place: :machine(machine_id) })
 }
 
 // Closes the order, and returns those of its panes that had been cut.

@@ -21,6 +21,8 @@ spec fn id_at(unit: Unit, index: Size) -> PaneId {
   PaneId { order: unit.order.id, index, attempt: unit.panes.get(index)?.attempt else 1 }
 }
 
+// A unit has three panes at most (orders.Glazing), so positions 0, 1 and 2 cover them all. For a
+// unit of two, the last id names no pane, and `glass_of` passes over it.
 spec fn ids_of(units: [Unit]) -> [PaneId] {
   claim every unit in units {
     every id: PaneId {
