@@ -87,7 +87,7 @@ fn damaged_ids(sequencer: Sequencer) -> Set<Text> {
 
 // Logs what the furnaces were fired with and how the day's orders stand, and returns the exit code.
 fn sum_up(sequencer: Sequencer, order_ids: [Text], ending: Ending) -> u8 {
-  for furnace, tally in sequencer.fired {
+  for furnace, tally in sequencer.tallies.by_furnace {
     Log.line("{furnace} was fired with {tally.loads} load(s) and {tally.panes} pane(s)")
   }
 

@@ -1,11 +1,13 @@
 // Decides what the line does next. It takes reports and the time, and returns commands.
 import ./dispatcher { Dispatcher }
 import ./floor { Floor, Outcome, Pane, Place, glass_at }
+import ./jobs { Jobs }
 import ./line { Line, Machine, MachineId, Stage }
 import ./loads { oldest_load }
 import ./messages { Command, Report }
 import ./orders { Order }
 import ./pane_id { PaneId }
+import ./tallies { Tallies }
 
 pub type Sequencer {
   line: Line,
@@ -14,8 +16,8 @@ pub type Sequencer {
   // Machines that fell silent or kept breaking glass, and aren't ready again yet.
   pub readonly offline: Set<Text>,
   pub readonly is_stopping: Bool = false,
-  pub readonly fired: Map<Text, Tally> = Map(),  // For each furnace that takes more than one pane.
-  running: Map<Text, Running> = Map(),  // For each machine that still has something to report.
+  pub readonly tallies: Tallies,
+  jobs: Jobs = Jobs(),
   breakages: Map<Text, Int> = Map(),  // Each machine's, since its last `done` or `ready`.
   // Machines that have reported a pane of their latest load done, in this run.
   vindicated: Set<Text> = Set(),
@@ -35,13 +37,6 @@ pub type Sequencer {
 
   // Only a report changes a count, so a pane that's lost to silence counts against no machine.
   claim every pub method except [receive] { identical(@breakages, old @breakages) }
-
-// The panes that a machine hasn't reported on, in the order that it got them. They have no deadline
-// while their commands are unsent.
-data Running { panes: List<PaneId> = [], retries_left: Size, deadline: MonotonicTime? = none }
-
-// What a furnace has been fired with in this run.
-pub data Tally { loads: Int = 0, panes: Int = 0 }
 
 // What came of a report. One is ignored if it's repeated or late, or names something unknown.
 pub type Receipt =
@@ -71,6 +66,7 @@ pub fn Sequencer.new(line: Line, orders: [Order], floor: Floor, offline: [Text])
     dispatcher: Dispatcher(floor),
     waiting: Deque(),
     offline: Set.of(offline),
+    tallies: Tallies(line.machines),
   }
 
   for order in orders {
@@ -79,11 +75,10 @@ pub fn Sequencer.new(line: Line, orders: [Order], floor: Floor, offline: [Text])
 
   for machine in line.machines {
     if offline.has(machine.name) { sequencer.dispatcher.announce_offline(machine.name) }
-    if machine.panes_per_load > 1 { sequencer.fired[machine.name] = Tally {} }
   }
 
   for (pane, machine_id) in panes_in_machines(floor, pane => not pane.is_done) {
-    sequencer.await_report(pane, machine_id)
+    sequencer.jobs.add(pane, machine_id.name, line.retries)
     sequencer.retry(pane)
   }
 
@@ -98,29 +93,21 @@ pub fn Sequencer.stop(edit self) { @is_stopping = true }
 pub fn Sequencer.is_day_done(self) -> Bool { @waiting.is_empty() and @floor().open.is_empty() }
 
 pub fn Sequencer.is_over(self) -> Bool {
-  if @is_stopping { @running.is_empty() } else { @is_day_done() }
+  if @is_stopping { @jobs.is_empty() } else { @is_day_done() }
 }
 
-// Those that still have something to report, in the line's order.
+// The names of those that still have something to report, in the line's order.
 pub fn Sequencer.working_machines(self) -> List<Text> {
-  @line.machines.filter_map(machine => if @running.has(machine.name) {
-    copy machine.name
-  } else {
-    none
-  })
+  @line.machines.filter(machine => @jobs.has_any_on(machine.name)).map(machine => machine.name)
 }
 
 // Call this once the commands from `advance` have been sent. A job's time runs from then.
 pub fn Sequencer.start_timers(edit self, now: MonotonicTime) {
-  for _, edit running in @running {
-    if running.deadline is none { running.deadline = now + @line.timeout_seconds }
-  }
+  @jobs.start_timers(now + @line.timeout_seconds)
 }
 
 // When `advance` has to be called again, even if no report has come.
-pub fn Sequencer.next_deadline(self) -> MonotonicTime? {
-  @running.filter_map((_, running) => running.deadline).min()
-}
+pub fn Sequencer.next_deadline(self) -> MonotonicTime? { @jobs.next_deadline() }
 
 // Call `advance` afterward, for the commands that follow from the report.
 pub fn Sequencer.receive(edit self, report: Report) -> Receipt {
@@ -190,7 +177,7 @@ pub fn Sequencer.receive(edit self, report: Report) -> Receipt {
     :done(done) => {
       machine = @line.machines.first_where(known => known.name == done.machine) else return :ignored
       if not @dispatcher.finish(done.pane, machine.id()) { return :ignored }
-      @end_job(done.pane)
+      @jobs.end(done.pane)
       @breakages.swap_remove(done.machine)
       @vindicated.add(done.machine)
       :accepted
@@ -292,17 +279,13 @@ pub fn Sequencer.advance(edit self, now: MonotonicTime) -> List<Command> {
 // unreported panes are in, so they're treated as broken, and it gets no more work.
 fn Sequencer.chase_late_jobs(edit self, now: MonotonicTime) {
   var lost = List<PaneId>()
-  for name in @running.keys() {
-    edit running = @running[name]
-    deadline = running.deadline else continue
-    if now < deadline { continue }
-    if running.retries_left > 0 {
-      running.retries_left -= 1
-      running.deadline = none
-      for pane in copy running.panes { @retry(pane) }
-    } else {
-      lost.extend(running.panes)
-      @take_offline(name)
+  for late in @jobs.time_out(now) {
+    match late {
+      :retry(panes) => for pane in panes { @retry(pane) }
+      :give_up(name, panes) => {
+        lost.extend(panes)
+        @take_offline(name)
+      }
     }
   }
 
@@ -355,13 +338,13 @@ fn Sequencer.take_offline(edit self, name: Str) {
 
 fn Sequencer.lose(edit self, id: PaneId) -> Receipt {
   claim glass_at(@floor(), id) is none
-  claim identical(self, Sequencer { ..old self, dispatcher: @dispatcher, running: @running })
+  claim identical(self, Sequencer { ..old self, dispatcher: @dispatcher, jobs: @jobs })
 
   match @dispatcher.lose(id, @line.remakes) {
     :ignored => return :ignored
     :damaged => return :damaged
-    :remade => @end_job(id)
-    :abandoned(scrapped) => for pane in scrapped { @end_job(pane) }
+    :remade => @jobs.end(id)
+    :abandoned(scrapped) => for pane in scrapped { @jobs.end(pane) }
   }
 
   :accepted
@@ -408,7 +391,7 @@ fn Sequencer.start_jobs(edit self, stage: Stage) {
 
 // No report is due that could get the line moving: no job is running, and no stage needs a `ready`.
 fn Sequencer.has_nothing_to_wait_for(self) -> Bool {
-  @running.is_empty() and Stage.all.all(stage => {
+  @jobs.is_empty() and Stage.all.all(stage => {
     @line.machines.any(machine => machine.stage == stage and not @offline.has(machine.name))
       or (stage is :cutting and @is_all_cut())
   })
@@ -425,7 +408,7 @@ fn Sequencer.is_all_cut(self) -> Bool {
 // The line has stalled, so a fuller load will never come. Every order has to end, so the first
 // furnace takes what there is.
 fn Sequencer.start_short_load(edit self) {
-  proved require @running.is_empty() and every stage: Stage {
+  proved require @jobs.is_empty() and every stage: Stage {
     has_online_machine(self, stage) or (stage is :cutting and @is_all_cut())
   }
 
@@ -445,25 +428,8 @@ fn Sequencer.start(edit self, load: [PaneId], machine_id: MachineId) {
   }
 
   @vindicated.swap_remove(machine_id.name)
-  for pane in load { @await_report(pane, machine_id) }
-  if edit @fired.get(machine_id.name) is some(tally) {
-    tally.loads += 1
-    tally.panes += load.size
-  }
-}
-
-fn Sequencer.await_report(edit self, pane: PaneId, machine_id: MachineId) {
-  @running.get_or_insert(machine_id.name, Running { retries_left: @line.retries }).panes.push(pane)
-}
-
-// Stops waiting for a report on this pane, if one was due.
-fn Sequencer.end_job(edit self, pane: PaneId) {
-  for name, edit running in @running {
-    at = running.panes.find(pane) else continue
-    _ = running.panes.remove(at)
-    if running.panes.is_empty() { @running.swap_remove(copy name) }
-    return
-  }
+  for pane in load { @jobs.add(pane, machine_id.name, @line.retries) }
+  @tallies.add_load(machine_id.name, load.size)
 }
 
 fn Sequencer.idle_machines(self, stage: Stage) -> List<Machine> {
