@@ -299,28 +299,16 @@ pub fn Floor.count_at(self, place: Place) -> Int {
   count
 }
 
-// Whether losing this pane would leave the machine with nothing to report on. If that abandons the
-// order, its other panes go too.
-pub fn Floor.would_end_load(self, id: PaneId, machine_id: MachineId, remakes: Size) -> Bool {
-  claim result == every other: PaneId {
-    if @pane(other) is some(pane) and pane.place == :machine(machine_id) {
-      pane.is_done or other == id or (other.order == id.order and id.attempt > remakes)
-    }
-  }
-
-  @open.all((order, unit) => {
-    if id.is_last_attempt(remakes) and order == id.order { return true }
-    pane_ids(order, unit).all(other => {
-      pane = unit.panes[other.index]
-      pane.place != :machine(machine_id) or pane.is_done or other == id
-    })
-  })
-}
-
 pub fn Unit.is_complete(self) -> Bool {
   claim result == every pane in @panes { steps_taken(pane) == 9 }
 
   @panes.all(pane => pane.place == :rack(:assembly))
+}
+
+pub fn pane_ids(order_id: Str, unit: Unit) -> List<PaneId> {
+  List.filled_by(unit.panes.size, index => {
+    PaneId { order: order_id, index, attempt: unit.panes[index].attempt }
+  })
 }
 
 // Where a pane waits for this stage.
@@ -399,12 +387,6 @@ fn Floor.close(edit self, order_id: Str, take closed: Closed) {
 
   @open.retain((id, _) => id != order_id)
   @closed[order_id] = closed
-}
-
-fn pane_ids(order_id: Str, unit: Unit) -> List<PaneId> {
-  List.filled_by(unit.panes.size, index => {
-    PaneId { order: order_id, index, attempt: unit.panes[index].attempt }
-  })
 }
 
 fn put(edit open: Map<Text, Unit>, id: PaneId, take pane: Pane) {

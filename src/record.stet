@@ -32,14 +32,14 @@ pub fn Record.of(sequencer: Sequencer, status: Status) -> Record {
   claim result.status == status
   claim result.open == sequencer.floor().open.values()
   claim result.closed == sequencer.floor().closed.values()
-  claim result.offline == sequencer.offline.keys()
+  claim result.offline == sequencer.health.offline.keys()
 
   Record {
     status,
     open: sequencer.floor().open.values(),
     closed: sequencer.floor().closed.values(),
     waiting: sequencer.waiting.map(order => order.id),
-    offline: sequencer.offline.keys(),
+    offline: sequencer.health.offline.keys(),
   }
 }
 
@@ -81,7 +81,7 @@ pub fn Record.resume(self, line: Line, orders: [Order]) -> Sequencer {
       and result.floor().machines == line.machines
       and result.floor().open.values() == @open
       and result.floor().closed.values() == @closed
-      and every name in @offline { result.offline.has(name) }
+      and every name in @offline { result.health.offline.has(name) }
   }
 
   // None of today's orders is dropped. Each is waiting, or is the very one that the record has.

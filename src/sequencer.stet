@@ -1,6 +1,12 @@
 // Decides what the line does next. It takes reports and the time, and returns commands.
+//
+// This module chooses the moves. The dispatcher makes them, `Jobs` times them, `Tallies` counts the
+// loads, and `Health` says which machines are online.
+part specs/sequencer
+
 import ./dispatcher { Dispatcher }
 import ./floor { Floor, Outcome, Pane, Place, glass_at }
+import ./health { Health, Verdict, has_online_machine, keeps_last_machines, streak_of }
 import ./jobs { Jobs }
 import ./line { Line, Machine, MachineId, Stage }
 import ./loads { oldest_load }
@@ -13,59 +19,42 @@ pub type Sequencer {
   line: Line,
   pub readonly dispatcher: Dispatcher,
   pub readonly waiting: Deque<Order>,  // The orders that haven't been admitted yet.
-  // Machines that fell silent or kept breaking glass, and aren't ready again yet.
-  pub readonly offline: Set<Text>,
-  pub readonly is_stopping: Bool = false,
+  pub readonly health: Health,
   pub readonly tallies: Tallies,
+  pub readonly is_stopping: Bool = false,
   jobs: Jobs = Jobs(),
-  breakages: Map<Text, Int> = Map(),  // Each machine's, since its last `done` or `ready`.
-  // Machines that have reported a pane of their latest load done, in this run.
-  vindicated: Set<Text> = Set(),
 }
   // Only `advance` takes commands from the dispatcher, so none is dropped on the way.
   claim every method except [advance] { identical(@dispatcher.plant, old @dispatcher.plant) }
 
   // Only a report brings a machine back.
   claim every method except [receive] {
-    every name in old @offline { @offline.has(name) }
+    every name in old @health.offline { @health.offline.has(name) }
   }
 
   // A success covers its load until `advance` gives that machine another.
   claim every pub method except [advance] {
-    every name in old @vindicated { @vindicated.has(name) }
+    every name in old @health.vindicated { @health.vindicated.has(name) }
   }
 
   // Only a report changes a count, so a pane that's lost to silence counts against no machine.
-  claim every pub method except [receive] { identical(@breakages, old @breakages) }
+  claim every pub method except [receive] { identical(@health.breakages, old @health.breakages) }
 
 // What came of a report. One is ignored if it's repeated or late, or names something unknown.
-pub type Receipt =
-  | accepted
-  | ignored
-  | damaged
-  | taken_offline(Streak)
-  | kept_online(Streak)  // It's its stage's last online machine, and is below twice the limit.
-
-// A machine has broken this many panes in a row, which is at or above the line's limit.
-pub data Streak { machine_id: MachineId, panes: Int }
-
-pub Streak is Shown {
-  fn text(self) -> LogLine { "{@machine_id.name} has broken glass, {@panes} in a row" }
-}
+pub type Receipt = accepted | ignored | damaged | judged(Verdict)
 
 // Takes over the floor as an earlier run left it. The machines are told again which of them are
 // offline, and are asked about the jobs that were still running.
 pub fn Sequencer.new(line: Line, orders: [Order], floor: Floor, offline: [Text]) -> Sequencer {
   claim identical(result.floor(), floor) and result.dispatcher.plant.matches(floor)
   claim every order in orders { floor.knows(order.id) or result.waiting.items().has(order) }
-  claim every name in offline { result.offline.has(name) }
+  claim every name in offline { result.health.offline.has(name) }
 
-  // A machine that isn't on today's line stays offline too, since it may be put back.
   var sequencer = Sequencer {
     line,
     dispatcher: Dispatcher(floor),
     waiting: Deque(),
-    offline: Set.of(offline),
+    health: Health(offline),
     tallies: Tallies(line.machines),
   }
 
@@ -125,33 +114,34 @@ pub fn Sequencer.receive(edit self, report: Report) -> Receipt {
   }
 
   // A machine comes back just when it reports `ready`, even during a stop.
-  claim if report is :ready(ready) { not @offline.has(ready.machine) }
-  claim every name in old @offline {
-    @offline.has(name) or (report is :ready(ready) and ready.machine == name)
+  claim if report is :ready(ready) { not @health.offline.has(ready.machine) }
+  claim every name in old @health.offline {
+    @health.offline.has(name) or (report is :ready(ready) and ready.machine == name)
   }
 
   // A report only takes a stage's last online machine offline at twice the limit or more.
-  claim keeps_last_machines(old self, self)
+  claim keeps_last_machines(old @health, @health, @line)
 
   // A breakage counts against the machine that was working on the pane, and no other, unless its
   // load has had a success. The pane then leaves the line, so it can't count again.
   claim every name: Text {
-    streak_of(self, name) == match report {
-      :broke(broke) if counts_against(old self, name, broke.pane) => streak_of(old self, name) + 1
+    streak_of(@health, name) == match report {
+      :broke(broke) if counts_against(old self, name, broke.pane) =>
+        streak_of(old @health, name) + 1
       :done(done) if done.machine == name and result is :accepted => 0
       :ready(ready) if ready.machine == name and result is :accepted => 0
-      else => streak_of(old self, name)
+      else => streak_of(old @health, name)
     }
   }
 
   // A report only takes a machine offline for a counted breakage, at or above the limit, that
   // leaves its load with no unreported pane.
-  claim every name in @offline {
-    (old @offline).has(name)
+  claim every name in @health.offline {
+    (old @health.offline).has(name)
       or (report is :broke(broke)
         and counts_against(old self, name, broke.pane)
         and is_load_over((old self).floor(), @floor(), broke.pane)
-        and streak_of(self, name) >= @line.breakages_in_a_row)
+        and streak_of(@health, name) >= @line.breakages_in_a_row)
   }
 
   // No machine goes on breaking glass past twice the limit, whichever others are online.
@@ -159,88 +149,40 @@ pub fn Sequencer.receive(edit self, report: Report) -> Receipt {
     if report is :broke(broke)
         and counts_against(old self, name, broke.pane)
         and is_load_over((old self).floor(), @floor(), broke.pane)
-        and streak_of(self, name) >= 2 * @line.breakages_in_a_row {
-      @offline.has(name)
+        and streak_of(@health, name) >= 2 * @line.breakages_in_a_row {
+      @health.offline.has(name)
     }
   }
 
-  // A success vindicates its machine, and a vindicated machine isn't taken offline.
+  // A success vindicates its machine, so that no breakage counts against it.
   claim every name: Text {
-    @vindicated.has(name)
-      == ((old @vindicated).has(name)
+    @health.vindicated.has(name)
+      == ((old @health.vindicated).has(name)
         or (report is :done(done) and done.machine == name and result is :accepted))
   }
-
-  claim every name in old @vindicated { (old @offline).has(name) or not @offline.has(name) }
 
   match report {
     :done(done) => {
       machine = @line.machines.first_where(known => known.name == done.machine) else return :ignored
       if not @dispatcher.finish(done.pane, machine.id()) { return :ignored }
       @jobs.end(done.pane)
-      @breakages.swap_remove(done.machine)
-      @vindicated.add(done.machine)
+      @health.note_success(done.machine)
       :accepted
     }
     :broke(broke) => {
-      machine_id = @machine_working_on(broke.pane) else return @lose(broke.pane)
-      if @vindicated.has(machine_id.name) { return @lose(broke.pane) }
-
       // This comes first, so `offline` is sent before `scrap`.
-      receipt = @count_breakage(broke.pane, machine_id)
+      verdict =
+        @health.judge_breakage(broke.pane, @dispatcher.floor, @line) else return @lose(broke.pane)
+      if verdict is :taken_offline(streak) { @dispatcher.announce_offline(streak.machine_id.name) }
       _ = @lose(broke.pane)
-      receipt
+      :judged(verdict)
     }
-    :ready(ready) => {
-      if not @offline.swap_remove(ready.machine) { return :ignored }
-      @breakages.swap_remove(ready.machine)
-      :accepted
-    }
+    :ready(ready) => if @health.note_ready(ready.machine) { :accepted } else { :ignored }
     :stop => {
       @stop()
       :accepted
     }
   }
-}
-
-spec fn has_online_machine(sequencer: Sequencer, stage: Stage) -> Bool {
-  any machine in sequencer.line.machines {
-    machine.stage == stage and not sequencer.offline.has(machine.name)
-  }
-}
-
-// Each stage that had an online machine still has one, unless that has reached twice the limit.
-spec fn keeps_last_machines(before: Sequencer, after: Sequencer) -> Bool {
-  every machine in before.line.machines {
-    before.offline.has(machine.name)
-      or has_online_machine(after, machine.stage)
-      or streak_of(after, machine.name) >= 2 * before.line.breakages_in_a_row
-  }
-}
-
-spec fn streak_of(sequencer: Sequencer, name: Str) -> Int { sequencer.breakages.get(name) else 0 }
-
-spec fn counts_against(sequencer: Sequencer, name: Str, id: PaneId) -> Bool {
-  is_working_on(sequencer, name, id) and not sequencer.vindicated.has(name)
-}
-
-// Each other pane in this one's machine had been reported done, or has gone with this one's order.
-spec fn is_load_over(before: Floor, after: Floor, id: PaneId) -> Bool {
-  every other: PaneId {
-    if before.pane(other) is some(pane) and pane.place == before.pane(id)?.place {
-      pane.is_done
-        or other == id
-        or (other.order == id.order and after.closed.get(id.order)?.outcome == Outcome.abandoned)
-    }
-  }
-}
-
-spec fn is_working_on(sequencer: Sequencer, name: Str, id: PaneId) -> Bool {
-  sequencer.floor().pane(id) is some(pane)
-    and pane.place is :machine(machine_id)
-    and sequencer.line.has(machine_id)
-    and machine_id.name == name
-    and not pane.is_done
 }
 
 // Makes every move that's possible now, and returns the commands, which have to be kept in order.
@@ -251,8 +193,8 @@ pub fn Sequencer.advance(edit self, now: MonotonicTime) -> List<Command> {
   claim @dispatcher.plant.matches(@floor())
 
   // A success stops covering a machine only when it gets a new load, for which it has to be empty.
-  claim every name in old @vindicated {
-    @vindicated.has(name)
+  claim every name in old @health.vindicated {
+    @health.vindicated.has(name)
       or any Dispatcher.start(_, _, machine_id) returned true { machine_id.name == name }
   }
 
@@ -284,7 +226,8 @@ fn Sequencer.chase_late_jobs(edit self, now: MonotonicTime) {
       :retry(panes) => for pane in panes { @retry(pane) }
       :give_up(name, panes) => {
         lost.extend(panes)
-        @take_offline(name)
+        @health.take_offline(name)
+        @dispatcher.announce_offline(name)
       }
     }
   }
@@ -295,45 +238,6 @@ fn Sequencer.chase_late_jobs(edit self, now: MonotonicTime) {
 
 fn Sequencer.retry(edit self, pane: PaneId) {
   if not @dispatcher.retry(pane) { panic("the job is running") }
-}
-
-// Returns none unless the pane is in a machine that hasn't reported its job as done.
-fn Sequencer.machine_working_on(self, id: PaneId) -> MachineId? {
-  pane = try @floor().pane(id)
-  :machine(machine_id) = pane.place else return none
-  if @line.has(machine_id) and not pane.is_done { machine_id } else { none }
-}
-
-fn Sequencer.count_breakage(edit self, broken: PaneId, machine_id: MachineId) -> Receipt {
-  proved require @line.has(machine_id)
-  claim keeps_last_machines(old self, self)
-
-  @breakages.get_or_insert(machine_id.name, 0) += 1
-  streak = Streak { machine_id, panes: @breakages[machine_id.name] }
-  if streak.panes < @line.breakages_in_a_row { return :accepted }
-
-  // Another pane of the load may yet be reported done.
-  if not @floor().would_end_load(broken, machine_id, @line.remakes) { return :accepted }
-
-  // The count is halved, since doubling the limit could overflow.
-  is_below_twice = streak.panes / 2 < @line.breakages_in_a_row
-  if is_below_twice and not @has_stand_in(machine_id) { return :kept_online(streak) }
-  @take_offline(machine_id.name)
-  :taken_offline(streak)
-}
-
-// Whether another online machine does the same stage.
-fn Sequencer.has_stand_in(self, machine_id: MachineId) -> Bool {
-  @line.machines.any(other => {
-    other.stage == machine_id.stage
-      and other.name != machine_id.name
-      and not @offline.has(other.name)
-  })
-}
-
-fn Sequencer.take_offline(edit self, name: Str) {
-  @offline.add(name)
-  @dispatcher.announce_offline(name)
 }
 
 fn Sequencer.lose(edit self, id: PaneId) -> Receipt {
@@ -365,8 +269,8 @@ fn Sequencer.unload_machines(edit self, stage: Stage) {
 
 fn Sequencer.start_jobs(edit self, stage: Stage) {
   // No job is started on a machine that's offline.
-  claim before Dispatcher.start(_, _, machine_id) { not (old @offline).has(machine_id.name) }
-  claim identical(@offline, old @offline)
+  claim before Dispatcher.start(_, _, machine_id) { not (old @health.offline).has(machine_id.name) }
+  claim identical(@health.offline, old @health.offline)
 
   // No load here is below its machine's smallest.
   claim before Dispatcher.start(_, load, machine_id) {
@@ -375,8 +279,8 @@ fn Sequencer.start_jobs(edit self, stage: Stage) {
     }
   }
 
-  claim every name in old @vindicated {
-    @vindicated.has(name)
+  claim every name in old @health.vindicated {
+    @health.vindicated.has(name)
       or any Dispatcher.start(_, _, machine_id) returned true { machine_id.name == name }
   }
 
@@ -392,8 +296,7 @@ fn Sequencer.start_jobs(edit self, stage: Stage) {
 // No report is due that could get the line moving: no job is running, and no stage needs a `ready`.
 fn Sequencer.has_nothing_to_wait_for(self) -> Bool {
   @jobs.is_empty() and Stage.all.all(stage => {
-    @line.machines.any(machine => machine.stage == stage and not @offline.has(machine.name))
-      or (stage is :cutting and @is_all_cut())
+    not @health.online_machines(@line, stage).is_empty() or (stage is :cutting and @is_all_cut())
   })
 }
 
@@ -409,12 +312,12 @@ fn Sequencer.is_all_cut(self) -> Bool {
 // furnace takes what there is.
 fn Sequencer.start_short_load(edit self) {
   proved require @jobs.is_empty() and every stage: Stage {
-    has_online_machine(self, stage) or (stage is :cutting and @is_all_cut())
+    has_online_machine(@health, @line, stage) or (stage is :cutting and @is_all_cut())
   }
 
   claim Dispatcher.start.calls.size <= 1
-  claim before Dispatcher.start(_, _, machine_id) { not (old @offline).has(machine_id.name) }
-  claim identical(@offline, old @offline)
+  claim before Dispatcher.start(_, _, machine_id) { not (old @health.offline).has(machine_id.name) }
+  claim identical(@health.offline, old @health.offline)
 
   if @is_stopping { return }
   [furnace, ..] = @idle_machines(:tempering) else return
@@ -427,16 +330,20 @@ fn Sequencer.start(edit self, load: [PaneId], machine_id: MachineId) {
     panic("the machine is idle and the load waits for it")
   }
 
-  @vindicated.swap_remove(machine_id.name)
+  @health.note_new_load(machine_id.name)
   for pane in load { @jobs.add(pane, machine_id.name, @line.retries) }
   @tallies.add_load(machine_id.name, load.size)
 }
 
 fn Sequencer.idle_machines(self, stage: Stage) -> List<Machine> {
-  busy = Set.of(panes_in_machines(@floor(), _ => true).map(((_, machine_id)) => machine_id.name))
-  @line.machines.filter(machine => {
-    machine.stage == stage and not busy.has(machine.name) and not @offline.has(machine.name)
-  })
+  var busy = Set<Str>()
+  for _, unit in @floor().open {
+    for pane in unit.panes {
+      if pane.place is :machine(machine_id) { busy.add(machine_id.name) }
+    }
+  }
+
+  @health.online_machines(@line, stage).filter(machine => not busy.has(machine.name))
 }
 
 // The oldest unit goes first at every stage, so a remake overtakes the panes of newer orders. An

@@ -2,6 +2,7 @@ import json
 import random
 import ./factory { Factory }
 import ./floor { Unit }
+import ./health { Streak }
 import ./line { Name, Racks }
 import ./messages { Broke, Done, Job, Offline, Scrap }
 import ./record { Record }
@@ -365,7 +366,7 @@ test "a load with a pane done keeps its furnace online, in whatever order the re
   expect rig.factory.offline.is_empty() and streak(rig, "f1") == 0
 }
 
-fn streak(rig: Rig, machine: Str) -> Int { rig.sequencer.breakages.get(machine) else 0 }
+fn streak(rig: Rig, machine: Str) -> Int { rig.sequencer.health.breakages.get(machine) else 0 }
 
 test "a success only covers its own load, and only in this run" {
   var rig = Rig.loaded(Line { ..line_with_furnaces(2, 4), breakages_in_a_row: 1 })
@@ -402,14 +403,14 @@ test "breakages add up across loads, and are only judged at a load's last pane" 
 
     job = copy (rig.factory.jobs.first_where(job => job.machine == "f1") else panic("it's loaded"))
     all_four = Streak { machine_id: f1, panes: 4 }
-    verdict: Receipt = if is_last_furnace {
+    verdict: Verdict = if is_last_furnace {
       :kept_online(all_four)
     } else {
       :taken_offline(all_four)
     }
 
     receipt = rig.sequencer.receive(rig.factory.break_pane(job.pane))
-    expect receipt == if count < 4 { :accepted } else { verdict }
+    expect receipt == if count < 4 { :accepted } else { :judged(verdict) }
     rig.advance()
   }
 }

@@ -177,8 +177,8 @@ fn receive(edit sequencer: Sequencer, line: [u8]) -> Bool {
     :accepted => {}
     :ignored => Log.line("ignored a repeated, late or unknown report: {report}")
     :damaged => Log.line("{report}, but its unit is already assembled")
-    :taken_offline(streak) => Log.line("{streak}, so it goes offline")
-    :kept_online(streak) => {
+    :judged(:taken_offline(streak)) => Log.line("{streak}, so it goes offline")
+    :judged(:kept_online(streak)) => {
       Log.line("warning: {streak}, but it's the last one online for {streak.machine_id.stage.name}")
     }
   }
