@@ -7,12 +7,13 @@ import io
 import settings
 import sockets
 import ./dispatcher { Dispatcher }
-import ./floor { Floor, Outcome }
+import ./floor { Floor }
 import ./line { Line }
 import ./log { WholeLog }
 import ./orders { Order, Orders }
 import ./record { Found, Record }
 import ./sequencer { Sequencer }
+import ./summary { Scope, Summary }
 import ./worker { Ending }
 
 // Directs the machines that make the day's sealed units.
@@ -79,23 +80,11 @@ fn log_unmade_orders(floor: Floor, was_waiting: [Text], orders: [Order]) {
   }
 }
 
-fn damaged_ids(sequencer: Sequencer) -> Set<Text> {
-  Set.of(sequencer.floor().closed.filter_map((id, closed) => {
-    if closed.outcome is :damaged { copy id } else { none }
-  }))
-}
-
-// Logs what the furnaces were fired with and how the day's orders stand, and returns the exit code.
-fn sum_up(sequencer: Sequencer, order_ids: [Text], ending: Ending) -> u8 {
-  for furnace, tally in sequencer.tallies.by_furnace {
-    Log.line("{furnace} was fired with {tally.loads} load(s) and {tally.panes} pane(s)")
-  }
-
-  outcomes = order_ids.filter_map(id => sequencer.floor().closed.get(id)?.outcome)
-  counts = Outcome.all.map(outcome => "{outcomes.count(each => each == outcome)} {outcome.name}")
-  io.print_error("{counts.join(", ")}, {order_ids.size - outcomes.size} unfinished")
+// Logs the summary, and returns the exit code.
+fn sum_up(summary: Summary, ending: Ending) -> u8 {
+  summary.log()
   match ending {
-    :orderly => if outcomes.all(outcome => outcome is :assembled) { 0 } else { 1 }
+    :orderly => if summary.has_lost_orders() { 1 } else { 0 }
     :input_closed => io.report(3, "sequencer: the machines' reports ended early")
     :output_lost => io.report(3, "sequencer: the machines may have missed commands")
     :no_effect => io.report(3, "sequencer: no command could be written, so no glass was moved")
@@ -118,9 +107,8 @@ fn run(options: Options) -> u8 {
 
   found = Found.load(folder)
   var sequencer = found.record.resume(line, orders)
-  var order_ids = Set.of(sequencer.floor().open.keys())
-  for order in orders { order_ids.add(order.id) }
-  damaged_before = damaged_ids(sequencer)
+  scope = Scope(sequencer.floor(), orders)
+  opening_summary = Summary.of(sequencer, scope)
 
   sockets.receive_signals([:int, :term, :hup], signals => {
     // This may wait for the log's reader, and a signal mustn't kill the program meanwhile.
@@ -138,7 +126,7 @@ fn run(options: Options) -> u8 {
       found.put_back(folder) catch e { print_unsaved(found.record, e) }
 
       // The summary leaves out the moves that were chosen, since none was made.
-      return sum_up(found.record.resume(line, orders), order_ids.keys(), ending)
+      return sum_up(opening_summary, ending)
     }
 
     record = Record.of(sequencer, if ending is :output_lost { :commands_lost } else { :stopped })
@@ -147,9 +135,7 @@ fn run(options: Options) -> u8 {
       return 3
     }
 
-    // A unit from an earlier day may have been reported as damaged during this run.
-    order_ids.add_all(damaged_ids(sequencer).difference(damaged_before))
-    sum_up(sequencer, order_ids.keys(), ending)
+    sum_up(Summary.of(sequencer, scope), ending)
   })
 }
 
