@@ -11,7 +11,7 @@ import ./floor { Floor }
 import ./line { Line }
 import ./log { WholeLog }
 import ./orders { Order, Orders }
-import ./record { Found, Record }
+import ./record { Found, Record, lock_folder }
 import ./sequencer { Sequencer }
 import ./summary { Scope, Summary }
 import ./worker { Ending }
@@ -96,46 +96,69 @@ fn print_unsaved(record: Record, reason: io.Error) {
   Log.line("sequencer: the record is printed above, since it can't be saved: {reason}")
 }
 
+// Why a run had no effect, so that the record that it found is still true.
+type NoEffect = not_begun(io.Error) | nothing_written
+
+// Runs the line, saves where everything is, and returns the exit code.
+fn run_and_save(
+  edit sequencer: Sequencer,
+  scope: Scope,
+  folder: Path,
+  signals: sockets.SignalQueue,
+) -> u8 fails NoEffect {
+  // This comes before any glass moves, so that a crash can't leave an old record looking current.
+  Record.of(sequencer, :running).save(folder) catch e { fail NoEffect.not_begun(e) }
+
+  ending = worker.run(edit sequencer, signals)
+  record = Record.of(sequencer, match ending {
+    :orderly | :input_closed => :stopped
+    :output_lost => :commands_lost
+    :no_effect => fail NoEffect.nothing_written
+  })
+
+  record.save(folder) catch e {
+    print_unsaved(record, e)
+    return 3
+  }
+
+  sum_up(Summary.of(sequencer, scope), ending)
+}
+
+// Also returns the ids of the orders that were waiting. The rest of the decoded record, which may
+// be large, is dropped.
+fn resume(found: Found, line: Line, orders: [Order]) -> (Sequencer, List<Text>) {
+  record = found.record()
+  (record.resume(line, orders), take record.waiting)
+}
+
+fn put_back(found: Found, folder: Path) {
+  found.put_back(folder) catch e {
+    print_unsaved(found.record() catch _ { panic("this run has decoded it before") }, e)
+  }
+}
+
 fn run(options: Options) -> u8 {
   line = settings.json_file<Line>(options.line.path())
   orders = read_orders(options.orders.path(), line)
   folder = options.state.path()
-  io.make_folders(folder)
-  _lock = io.lock("{folder}/", 0s) catch io.Error { reason: :busy, .. } {
-    fail error.other("another sequencer is using {folder.display()}")
-  }
-
+  _lock = lock_folder(folder)
   found = Found.load(folder)
-  var sequencer = found.record.resume(line, orders)
+  var (sequencer, was_waiting) = resume(found, line, orders)
   scope = Scope(sequencer.floor(), orders)
   opening_summary = Summary.of(sequencer, scope)
 
   sockets.receive_signals([:int, :term, :hup], signals => {
     // This may wait for the log's reader, and a signal mustn't kill the program meanwhile.
-    log_unmade_orders(sequencer.floor(), found.record.waiting, orders)
+    log_unmade_orders(sequencer.floor(), was_waiting, orders)
 
-    // This comes before any glass moves, so that a crash can't leave an old record looking current.
-    Record.of(sequencer, :running).save(folder) catch e {
-      // A save that fails may still have replaced the file.
-      found.put_back(folder) catch reason { print_unsaved(found.record, reason) }
-      return io.report(2, "sequencer: {e}")
+    run_and_save(edit sequencer, scope, folder, signals) catch no_effect {
+      put_back(found, folder)  // Even a save that failed may have replaced the file.
+      match no_effect {
+        :not_begun(e) => io.report(2, "sequencer: {e}")
+        // The moves that were chosen are left out, since none was made.
+        :nothing_written => sum_up(opening_summary, :no_effect)
+      }
     }
-
-    ending = worker.run(edit sequencer, signals)
-    if ending is :no_effect {
-      found.put_back(folder) catch e { print_unsaved(found.record, e) }
-
-      // The summary leaves out the moves that were chosen, since none was made.
-      return sum_up(opening_summary, ending)
-    }
-
-    record = Record.of(sequencer, if ending is :output_lost { :commands_lost } else { :stopped })
-    record.save(folder) catch e {
-      print_unsaved(record, e)
-      return 3
-    }
-
-    sum_up(Summary.of(sequencer, scope), ending)
   })
 }
 

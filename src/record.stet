@@ -43,18 +43,24 @@ pub fn Record.of(sequencer: Sequencer, status: Status) -> Record {
   }
 }
 
-// What a run found in the state folder, so that it can be left just as it was.
-pub type Found { pub readonly record: Record, file: List<u8>? }
+// Makes the state folder if it's missing, and keeps other runs out until the result is dropped.
+pub fn lock_folder(folder: Path) -> io.Lock {
+  io.make_folders(folder)
+  io.lock("{folder}/", 0s) catch io.Error { reason: :busy, .. } {
+    fail error.other("another sequencer is using {folder.display()}")
+  }
+}
+
+// The bytes that a run found in the state folder, if any, so that it can be left just as it was.
+pub type Found { file: List<u8>? }
+
+pub fn Found.load(folder: Path) -> Found { Found { file: read_saved(folder) } }
 
 // With no record yet, the line is empty.
-pub fn Found.load(folder: Path) -> Found {
-  saved = read_saved(folder) else {
-    empty = Record { status: :stopped, open: [], closed: [], waiting: [], offline: [] }
-    return Found { record: empty, file: none }
-  }
-
-  record = decode(saved) catch e { fail error.other("record.json is damaged: {e}") }
-  Found { record, file: saved }
+pub fn Found.record(self) -> Record {
+  saved = @file
+    else return Record { status: :stopped, open: [], closed: [], waiting: [], offline: [] }
+  decode(saved) catch e { fail error.other("record.json is damaged: {e}") }
 }
 
 pub fn Found.put_back(self, folder: Path) {
