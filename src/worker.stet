@@ -7,7 +7,7 @@ import queue
 import sockets
 import tasks
 import ./messages { Command, Report }
-import ./sequencer { Sequencer }
+import ./sequencer { Receipt, Sequencer }
 
 const inbox_size = 4096
 const max_backlog = 65_536  // A pipe of 1 MiB holds no more reports than this.
@@ -23,10 +23,12 @@ type Event = line(List<u8>) | input_closed | signal
 // What has happened in this run.
 data SoFar {
   is_input_closed: Bool = false,
-  is_signaled: Bool = false,
-  skips_wait: Bool = false,
+  signals: Int = 0,
   has_effect: Bool = false,  // A byte has been written, or a report has changed something.
 }
+
+// The first signal asks for a stop, and the second says not to wait for the running jobs.
+fn SoFar.skips_wait(self) -> Bool { @signals >= 2 }
 
 pub type Ending =
   | orderly
@@ -89,14 +91,15 @@ fn direct(
     if so_far.is_input_closed { sequencer.stop() }
     var commands = sequencer.advance(now)
     is_finished = if is_stop_asked { sequencer.is_over() } else { sequencer.is_day_done() }
-    ending = ending_for(is_finished, so_far.is_input_closed, so_far.skips_wait)
+    ending = ending_for(is_finished, so_far.is_input_closed, so_far.skips_wait())
     if ending is not none { commands.push(:end) }
-    if so_far.skips_wait { log_skipped_wait(sequencer.working_machines()) }
-    send(commands, edit so_far.has_effect) catch e {
+    if so_far.skips_wait() { log_skipped_wait(sequencer.working_machines()) }
+    send(commands, edit so_far) catch e {
       Log.line("can't send commands: {e}")
       return if so_far.has_effect { :output_lost } else { :no_effect }
     }
 
+    log_sent(commands)
     if ending is some(reason) { return reason }
     sequencer.start_timers(Clock.monotonic())
 
@@ -112,15 +115,6 @@ spec fn has_written_nothing() -> Bool {
 
 spec fn has_accepted_nothing() -> Bool {
   every Sequencer.receive(_, report) returned receipt { report is :stop or receipt is :ignored }
-}
-
-fn log_skipped_wait(names: [Text]) {
-  [first, ..] = names else return
-
-  // The names are added one by one, since a log line cuts any long text short.
-  var line: LogLine = "skipped the wait at a second signal, with jobs still running on {first}"
-  for name in names[1..] { line.add(", {name}") }
-  Log.line(line)
 }
 
 // The run goes on if this is none.
@@ -153,26 +147,49 @@ fn catch_up(
 
 fn handle(edit sequencer: Sequencer, edit so_far: SoFar, event: Event) {
   match event {
-    :line(line) => if receive(edit sequencer, line) { so_far.has_effect = true }
+    :line(line) => receive(edit sequencer, edit so_far, line)
     :input_closed => so_far.is_input_closed = true
-    :signal if so_far.is_signaled => so_far.skips_wait = true
     :signal => {
-      so_far.is_signaled = true
-      sequencer.stop()
-      Log.line("stopping when the running jobs end, or at another signal")
+      so_far.signals += 1
+      if so_far.signals == 1 {
+        sequencer.stop()
+        Log.line("stopping when the running jobs end, or at another signal")
+      }
     }
   }
 }
 
-// Returns whether the line was a `done`, a `broke` or a `ready` that was accepted.
-fn receive(edit sequencer: Sequencer, line: [u8]) -> Bool {
-  if line.trim().is_empty() { return false }
+fn receive(edit sequencer: Sequencer, edit so_far: SoFar, line: [u8]) {
+  if line.trim().is_empty() { return }
   report = json.decode<Report>(line) catch e {
     Log.line("skipped a report that can't be read: {e}")
-    return false
+    return
   }
 
   receipt = sequencer.receive(report)
+  if report is not :stop and receipt is not :ignored { so_far.has_effect = true }
+  log_receipt(report, receipt)
+}
+
+fn send(commands: [Command], edit so_far: SoFar) {
+  claim never uses Stdout except [io.write_stdout]
+
+  if commands.is_empty() { return }
+  var lines = ""
+  for command in commands { lines.add("{json.encode(command)}\n") }
+  tasks.limit_waits(write_time_limit, () => write(lines, edit so_far))
+}
+
+// A write that fails doesn't say how much of it was made. So while that could decide whether the
+// run has had any effect, the first byte goes by itself.
+fn write(data: [u8], edit so_far: SoFar) {
+  if so_far.has_effect { return io.write_stdout(data) }
+  io.write_stdout(data[..1])
+  so_far.has_effect = true
+  io.write_stdout(data[1..])
+}
+
+fn log_receipt(report: Report, receipt: Receipt) {
   match receipt {
     :accepted => {}
     :ignored => Log.line("ignored a repeated, late or unknown report: {report}")
@@ -182,29 +199,20 @@ fn receive(edit sequencer: Sequencer, line: [u8]) -> Bool {
       Log.line("warning: {streak}, but it's the last one online for {streak.machine_id.stage.name}")
     }
   }
-
-  report is not :stop and receipt is not :ignored
 }
 
-fn send(commands: [Command], edit has_effect: Bool) {
-  claim never uses Stdout except [io.write_stdout]
-
-  if commands.is_empty() { return }
-  var lines = ""
-  for command in commands { lines.add("{json.encode(command)}\n") }
-  tasks.limit_waits(write_time_limit, () => write(lines, edit has_effect))
-
+fn log_sent(commands: [Command]) {
   for command in commands {
     if command is :abandon(abandon) { Log.line("abandoned order {abandon.order}") }
     if command is :offline(offline) { Log.line("{offline.machine} is offline until it's ready") }
   }
 }
 
-// A write that fails doesn't say how much of it was made. So while that could decide whether the
-// run has had any effect, the first byte goes by itself.
-fn write(data: [u8], edit has_effect: Bool) {
-  if has_effect { return io.write_stdout(data) }
-  io.write_stdout(data[..1])
-  has_effect = true
-  io.write_stdout(data[1..])
+fn log_skipped_wait(names: [Text]) {
+  [first, ..] = names else return
+
+  // The names are added one by one, since a log line cuts any long text short.
+  var line: LogLine = "skipped the wait at a second signal, with jobs still running on {first}"
+  for name in names[1..] { line.add(", {name}") }
+  Log.line(line)
 }
