@@ -220,6 +220,8 @@ pub fn Sequencer.advance(edit self, now: MonotonicTime) -> List<Command> {
 // Sends each late job again. When a machine's retries are used up, nobody knows what state its
 // unreported panes are in, so they're treated as broken, and it gets no more work.
 fn Sequencer.chase_late_jobs(edit self, now: MonotonicTime) {
+  claim identical(@health.vindicated, old @health.vindicated)
+
   var lost = List<PaneId>()
   for late in @jobs.time_out(now) {
     match late {
@@ -318,6 +320,10 @@ fn Sequencer.start_short_load(edit self) {
   claim Dispatcher.start.calls.size <= 1
   claim before Dispatcher.start(_, _, machine_id) { not (old @health.offline).has(machine_id.name) }
   claim identical(@health.offline, old @health.offline)
+  claim every name in old @health.vindicated {
+    @health.vindicated.has(name)
+      or any Dispatcher.start(_, _, machine_id) returned true { machine_id.name == name }
+  }
 
   if @is_stopping { return }
   [furnace, ..] = @idle_machines(:tempering) else return
