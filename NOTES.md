@@ -4,7 +4,8 @@
 1. **Capacity.** No rack ever holds more than its capacity. A furnace holds one load at a time: all
    of one glass, within its limit, and nothing joins it once it's fired. Every other machine holds
    one pane at most.
-2. **No clogging.** Panes that wait for their partners never fill the assembly rack, whatever breaks.
+2. **No clogging.** Panes that wait for their partners never fill the assembly rack, whatever
+   breaks.
 3. **Remakes.** A breakage gets exactly one replacement, however often or late it's reported, unless
    it's the one at which the order is abandoned.
 4. **Units.** A unit is assembled once, from its own panes, each of them cut, tempered, washed and
@@ -44,8 +45,8 @@ These are the ones that neither SPEC.md nor README.md gives.
   and scrapped for silence, in the order that they were loaded.
 
 **Offline machines**
-- A `ready` for a machine that's online is ignored. Any that's read after the breakage or the timeout
-  brings the machine back, even if the `offline` command hasn't been written yet.
+- A `ready` for a machine that's online is ignored. Any that's read after the breakage or the
+  timeout brings the machine back, even if the `offline` command hasn't been written yet.
 - A stage's last online machine that's kept goes on counting its breakages. Once another is ready,
   its next one takes it offline, even below twice the limit, unless a `done` comes first. In a load,
   it has to leave no pane unreported.
@@ -70,8 +71,3 @@ These are the ones that neither SPEC.md nor README.md gives.
 - The summary of a run that had no effect is that of the record that it found.
 - A furnace with a limit above 1 is named in the log even if it was never fired. A load that was
   taken over from the last run isn't counted.
-
-**Orders**
-- An order that has been started is finished even if it's no longer in the orders file.
-- A pane that's lost to a silent machine uses up one of its remakes, as a broken one does.
-- If every machine of a stage that's needed is offline, the line waits for a `ready` or a stop.
